@@ -1,6 +1,6 @@
 // How a marble moves while it's on the wheel. Nothing here steers it in a circle: that comes from
 // friction alone.
-import ./clay { Surface }
+import ./clay { Clay }
 import ./friction { Contact, friction, gravity, moving_share }
 import ./plane { Bearing, Vec, origin, toward }
 import ./wheel { Wheel, tick }
@@ -12,16 +12,26 @@ pub type Steepness = Int where 0 <= it <= 5
 pub data Tilt { tenths: Steepness = 0, downhill: Bearing = 180 }
 
 // These are all as seen from the room. `spin` is the velocity at which the marble's turning would
-// roll it across a still table.
-pub data Ball { position: Vec, velocity: Vec = origin, spin: Vec = origin }
+// roll it across a still table. `height` is from the top of the wheel to the bottom of the marble,
+// and `rise` is how fast that grows.
+pub data Ball {
+  position: Vec,
+  velocity: Vec = origin,
+  spin: Vec = origin,
+  height: F64 = 0.0,
+  rise: F64 = 0.0,
+}
 
 fn Tilt.acceleration(self) -> Vec {
   toward(@downhill) * gravity * (F64(@tenths) / 10.0).to_radians().sin()
 }
 
-// Moves the marble on by a tick, and says whether it rolled or slipped.
-pub fn Ball.roll(edit self, wheel: Wheel, surface: Surface, tilt: Tilt) -> Contact {
-  // Taking the clay's velocity at the middle of the step keeps a circle from creeping outward.
+// Moves the marble on by a tick, and says whether it rolls or slips on the clay that it comes to.
+pub fn Ball.roll(edit self, wheel: Wheel, clay: Clay, tilt: Tilt) -> Contact {
+  @position += @velocity * tick
+  surface = clay.surface_at(wheel.turn().to_clay(@position))
+
+  // Taking the clay's velocity at the middle of the next step keeps a circle from creeping outward.
   clay_velocity = wheel.velocity_at(@position + @velocity * (tick / 2.0))
 
   @velocity += (tilt.acceleration() - (@velocity - clay_velocity) * surface.drag) * tick
@@ -30,7 +40,6 @@ pub fn Ball.roll(edit self, wheel: Wheel, surface: Surface, tilt: Tilt) -> Conta
   rub = friction(surface, @velocity - @spin - clay_velocity)
   @velocity += rub.push
   @spin -= rub.push * (1.0 / moving_share - 1.0)
-  @position += @velocity * tick
   rub.contact
 }
 

@@ -1,6 +1,13 @@
 import math { tau }
+import ./clay { Smear }
 import ./plane { angle_between, vec }
 import ./wheel { Spin, ticks_a_second }
+
+const firm = Clay {}
+
+const wet = Clay {
+  smears: List.filled_by(8, i => Smear { radius: 0.04 * F64(i), from: 0.0, sweep: tau }),
+}
 
 // A marble that's put down rolling, as it is when it leaves the ramp.
 fn launched(position: Vec, velocity: Vec) -> Ball { Ball { position, velocity, spin: velocity } }
@@ -17,7 +24,7 @@ fn loops_of(
   while loops.size < count {
     heading = ball.velocity
     if coasts { wheel.advance() }
-    if ball.roll(wheel, :firm, tilt) == :slipping { continue }
+    if ball.roll(wheel, firm, tilt) == :slipping { continue }
     points.push(ball.position)
     turned += angle_between(heading, ball.velocity).abs()
     if turned >= tau {
@@ -40,7 +47,7 @@ fn width(points: [Vec]) -> F64 {
 
 test "on a still wheel a marble rolls straight" {
   var ball = launched(vec(0.0, 0.0), vec(0.1, 0.0))
-  for _ in 0..ticks_a_second { expect ball.roll(Wheel(), :firm, Tilt {}) == :rolling }
+  for _ in 0..ticks_a_second { expect ball.roll(Wheel(), firm, Tilt {}) == :rolling }
   expect ball.position.y == 0.0 and ball.position.x.is_near(0.1, 0.002)
 }
 
@@ -80,17 +87,30 @@ test "a tilt makes the loops drift across the slope, and not down it" {
 test "over wet clay a marble slips, and hardly turns" {
   var on_firm = launched(vec(0.1, 0.0), vec(0.0, 0.2))
   wheel = Wheel(rpm: 60.0)
-  for _ in 0..30 { _ = on_firm.roll(wheel, :firm, Tilt {}) }
+  for _ in 0..30 { _ = on_firm.roll(wheel, firm, Tilt {}) }
 
   var on_wet = copy on_firm
   heading = on_firm.velocity
   for _ in 0..30 {
-    expect on_firm.roll(wheel, :firm, Tilt {}) == :rolling
-    expect on_wet.roll(wheel, :wet, Tilt {}) == :slipping
+    expect on_firm.roll(wheel, firm, Tilt {}) == :rolling
+    expect on_wet.roll(wheel, wet, Tilt {}) == :slipping
   }
 
   expect angle_between(heading, on_firm.velocity).is_near(0.45, 0.02)
   expect angle_between(heading, on_wet.velocity) < 0.12
+}
+
+test "a smear turns with the wheel, so it's the clay now under the marble that counts" {
+  half_wet = Clay { smears: [Smear { radius: 0.2, from: 0.0, sweep: tau / 2.0 }] }
+  var wheel = Wheel(rpm: 60.0)
+  for _ in 0..ticks_a_second / 4 { wheel.advance() }
+
+  // A quarter turn has carried the wet half from the far side to the left.
+  for (x, expected) in [(-0.2, Contact.slipping), (0.2, Contact.rolling)] {
+    position = vec(x, 0.0)
+    var ball = Ball { position, spin: vec(0.05, 0.0) - wheel.velocity_at(position) }
+    expect ball.roll(wheel, half_wet, Tilt {}) == expected
+  }
 }
 
 test "marbles that meet head on swap speeds, and those that are parting are left alone" {
