@@ -1,0 +1,102 @@
+// One round of play: a wheel, a supply of marbles, and what has become of each.
+import ./marble { Marble, Shot, Stage, Studio }
+import ./ramp { Ramp }
+
+// Something that can be heard.
+pub type Happening = landed | collided | caught(cup: Size) | dropped
+
+pub type Round {
+  pub readonly studio: Studio,
+  pub readonly supply: Size,
+
+  // Those that have been rolled, in order.
+  pub readonly marbles: List<Marble> = [],
+}
+  claim @marbles.size <= @supply
+  claim every rolled in @marbles {
+    if rolled.stage is :in_cup(cup) { cup < @studio.cups.all.size }
+  }
+
+pub fn Round.new(take studio: Studio, supply: Size) -> Round { Round { studio, supply } }
+
+pub fn Round.kick(edit self) { @studio.wheel.kick() }
+
+pub fn Round.brake(edit self) { @studio.wheel.brake() }
+
+pub fn Round.in_hand(self) -> Size { @supply - @marbles.size }
+
+// The ramp takes one marble at a time.
+pub fn Round.can_release(self) -> Bool {
+  @in_hand() > 0 and not @marbles.any(rolled => rolled.stage == :on_ramp)
+}
+
+pub fn Round.release(edit self, from: Ramp) -> ignorable Bool {
+  claim result == old @can_release()
+  claim @marbles.size == old @marbles.size + (if result { 1 } else { 0 })
+  claim every i, earlier in old @marbles { identical(@marbles[i], earlier) }
+
+  if not @can_release() { return false }
+  @marbles.push(Marble(@marbles.size, Shot { ramp: from, rpm: @studio.wheel.rpm }))
+  true
+}
+
+// A marble that has ended stays where it ended, and any other is a tick nearer its end.
+spec fn follows(before: Marble, after: Marble) -> Bool {
+  if before.stage.is_end() { after.stage == before.stage } else { after.age == before.age + 1 }
+}
+
+// Moves everything on by a tick.
+pub fn Round.advance(edit self) -> List<Happening> {
+  claim @marbles.size == old @marbles.size
+  claim every i, before in old @marbles { follows(before, @marbles[i]) }
+
+  var heard = List<Happening>()
+  @studio.wheel.advance()
+  if collide_all(edit @marbles) { heard.push(:collided) }
+  for edit rolled in @marbles {
+    before = rolled.stage
+    rolled.advance(@studio)
+    if rolled.stage != before and sound_of(rolled.stage) is some(sound) { heard.push(sound) }
+  }
+
+  heard
+}
+
+// Returns true if any two marbles met.
+fn collide_all(edit marbles: [Marble]) -> Bool {
+  claim every i, before in old marbles {
+    marbles[i].stage == before.stage and marbles[i].age == before.age
+  }
+
+  var have_met = false
+  for later in 0..marbles.size {
+    for earlier in 0..later {
+      if marble.collide(edit marbles[..later][earlier], edit marbles[later]) { have_met = true }
+    }
+  }
+
+  have_met
+}
+
+fn sound_of(reached: Stage) -> Happening? {
+  match reached {
+    :on_wheel => :landed
+    :in_cup(cup) => :caught(cup)
+    :on_floor => :dropped
+    :on_ramp | :in_air(_) => none
+  }
+}
+
+pub data Tally { in_hand: Int, rolling: Int, in_cups: Int, on_floor: Int }
+
+pub fn Round.tally(self) -> Tally {
+  // Every marble is counted once, and only once.
+  claim result.in_hand + result.rolling + result.in_cups + result.on_floor == @supply
+
+  Tally {
+    in_hand: @in_hand(),
+    rolling: @marbles.count(rolled => not rolled.stage.is_end()),
+    in_cups: @marbles.count(rolled => rolled.stage is :in_cup(_)),
+    on_floor: @marbles.count(rolled => rolled.stage == :on_floor),
+  }
+}

@@ -1,0 +1,70 @@
+import ./ball { Tilt }
+import ./clay { Clay }
+import ./cups { Cup, Cups }
+import ./wheel { Wheel, ticks_a_second }
+
+fn still_round(supply: Size, tilt: Tilt = Tilt {}) -> Round {
+  standing = Cups.of([Cup(0, 0), Cup(90, 0)]) else panic("these are far apart")
+  Round(Studio { wheel: Wheel(), clay: Clay {}, tilt, cups: standing }, supply)
+}
+
+fn run(edit playing: Round, ticks: Int) -> List<Happening> {
+  var heard = List<Happening>()
+  for _ in 0..ticks { heard.append(playing.advance()) }
+  heard
+}
+
+const to_the_right = Ramp { around: 0, reach: 0, aim: 90, speed: 30 }
+
+test "marbles are heard and counted as they land, in a cup or on the floor" {
+  var playing = still_round(7)
+  for aim in [90, 180, 90] {
+    playing.release(Ramp { ..to_the_right, aim })
+    expect run(edit playing, 400) == [:landed, if aim == 90 { :caught(1) } else { :dropped }]
+  }
+
+  playing.release(to_the_right)
+  expect playing.tally() == Tally { in_hand: 3, rolling: 1, in_cups: 2, on_floor: 1 }
+}
+
+test "the ramp takes one marble at a time, until there are none left" {
+  var playing = still_round(2)
+  expect playing.release(to_the_right) and not playing.release(to_the_right)
+  _ = run(edit playing, marble.ramp_ticks)
+  expect playing.release(to_the_right)
+  _ = run(edit playing, 400)
+  expect not playing.release(to_the_right)
+}
+
+test "a fast marble knocks a slow one on ahead of it" {
+  var playing = still_round(2)
+  playing.release(Ramp { ..to_the_right, speed: 10 })
+  _ = run(edit playing, marble.ramp_ticks)
+  playing.release(Ramp { ..to_the_right, speed: 40 })
+  expect run(edit playing, 130).count(heard => heard == :collided) == 1
+  expect playing.marbles[0].ball.velocity.x > playing.marbles[1].ball.velocity.x
+}
+
+type Move = kick | brake | release(Ramp) | wait(ticks: u8)
+
+test "whatever the player does, every marble ends, and lies where it's said to" (
+  moves: List<Move>,
+  tilt: Tilt,
+) {
+  var playing = still_round(6, tilt: tilt)
+  for move in moves {
+    match move {
+      :kick => playing.kick()
+      :brake => playing.brake()
+      :release(from) => playing.release(from)
+      :wait(ticks) => _ = run(edit playing, ticks)
+    }
+  }
+
+  _ = run(edit playing, 33 * ticks_a_second)
+  for rolled in playing.marbles {
+    over = playing.studio.cups.all.find_where(cup => cup.is_under(rolled.ball.position))
+    expect rolled.stage == (if over is some(cup) { :in_cup(cup) } else { :on_floor })
+    expect rolled.ball.position.length() > wheel.radius
+  }
+}
