@@ -1,0 +1,49 @@
+import ./lessons { Lesson, first_ramp }
+import ./ramp { Ramp }
+
+// Kicks the wheel past `rpm`, lets it coast down to that, and rolls a marble to its end.
+fn roll_at(edit playing: Round, from: Ramp, rpm: F64) {
+  while playing.studio.wheel.rpm < rpm {
+    playing.kick()
+    for _ in 0..31 { _ = playing.advance() }
+  }
+
+  while playing.studio.wheel.rpm > rpm { _ = playing.advance() }
+  playing.release(from)
+  while playing.tally().rolling > 0 { _ = playing.advance() }
+}
+
+test "every lesson is won by its hints, even if each marble goes a little early or late" {
+  lesson = Lesson.all[each(0..8)]
+  error = each(-1.0, -0.5, 0.0, 0.5, 1.0)
+  var playing = lesson.start()
+  for cup in 0..playing.studio.cups.all.size {
+    expect verdict(playing) == :undecided and first_empty_cup(playing) == cup
+    roll_at(edit playing, lesson.hint(cup).ramp, lesson.hint(cup).rpm + error)
+  }
+
+  expect verdict(playing) == :won(playing.studio.cups.all.size)
+}
+
+test "a marble that drops in without looping doesn't fill the cup" {
+  var playing = Lesson.first_circle.start()
+  roll_at(edit playing, Ramp { around: 0, reach: 0, aim: 200, speed: 30 }, 0.0)
+  expect playing.marbles[0].stage == :in_cup(0) and verdict(playing) == :undecided
+
+  // A marble that's rolled after the cup is full isn't counted against the player.
+  roll_at(edit playing, first_ramp, 60.0)
+  roll_at(edit playing, first_ramp, 20.0)
+  expect verdict(playing) == :won(2)
+}
+
+test "a round is lost only when the last marble has ended" {
+  var playing = Lesson.first_circle.start()
+  for _ in 0..6 { roll_at(edit playing, first_ramp, 0.0) }
+  playing.release(first_ramp)
+  expect verdict(playing) == :undecided
+  for _ in 0..600 { _ = playing.advance() }
+  expect verdict(playing) == :lost
+}
+
+expect [0, 1, 2, 3, 4].map(misses => stars(misses, false)) == [3, 3, 2, 2, 1]
+expect [0, 1, 2, 3, 4].map(misses => stars(misses, true)) == [2, 2, 2, 2, 1]
