@@ -1,0 +1,74 @@
+// The clay on the wheel, as it looks to someone who turns with it.
+import browser
+import math { tau }
+import random
+import ../rules/clay { Clay, smear_half_width }
+import ../rules/plane { at_angle }
+import ../rules/wheel { radius }
+import ./brush { Pen }
+
+const sheet_size = 1024
+
+pub type Slab { ground: Pen }
+
+pub fn Slab.new() -> Slab {
+  ground = clay_sheet()
+  paint_ground(ground)
+  Slab { ground }
+}
+
+// A sheet that just covers the wheel, with a pen that draws in meters from the axis.
+fn clay_sheet() -> Pen {
+  pen = brush.new_sheet(sheet_size)
+  half = F64(sheet_size) / 2.0
+  pen.set_transform(half / radius, 0, 0, half / radius, half, half)
+  pen.line_cap = :round
+  pen.line_join = :round
+  pen
+}
+
+// The potter's fingers have left ridges, and there's grit. Both make the turning easy to see.
+fn paint_ground(pen: Pen) {
+  var rng = random.new(7)
+  brush.disk(pen, radius, "#a9603c")
+  for i in 0..260 {
+    from = rng.float() * tau
+    pen.begin_path()
+    pen.arc(0, 0, 0.004 + rng.float() * 0.29, from, from + 0.6 + rng.float() * 3.0)
+    shade = if i % 2 == 0 { "rgb(255 205 165 / 0.06)" } else { "rgb(70 25 10 / 0.06)" }
+    brush.stroke(pen, 0.001 + rng.float() * 0.007, shade)
+  }
+
+  for i in 0..500 {
+    speck = at_angle(rng.float() * tau) * (rng.float().sqrt() * 0.295)
+    shade = if i % 3 == 0 { "rgb(255 225 195 / 0.3)" } else { "rgb(55 22 10 / 0.3)" }
+    brush.disk(pen, 0.0004 + rng.float() * 0.0007, shade, center: speck)
+  }
+}
+
+// The pen has to be drawing in meters on the clay.
+pub fn Slab.draw(self, pen: Pen, surface: Clay) {
+  pen.draw_image(@ground.canvas, -radius, -radius, 2.0 * radius, 2.0 * radius)
+  draw_smears(pen, surface)
+}
+
+fn draw_smears(pen: Pen, surface: Clay) {
+  trace_smears(pen, surface, 0.0)
+  brush.stroke(pen, 2.0 * smear_half_width, "#5f3a2c")
+  for (offset, width, gleam) in [
+    (-0.013, 0.002, 0.16), (-0.002, 0.008, 0.1), (0.011, 0.003, 0.24),
+  ] {
+    trace_smears(pen, surface, offset)
+    brush.stroke(pen, width, "rgb(215 230 240 / {gleam})")
+  }
+}
+
+fn trace_smears(pen: Pen, surface: Clay, offset: F64) {
+  pen.begin_path()
+  for smear in surface.smears {
+    distance = max(0.0001, smear.radius + offset)
+    start = at_angle(smear.from) * distance
+    pen.move_to(start.x, start.y)
+    pen.arc(0, 0, distance, smear.from, smear.from + smear.sweep)
+  }
+}

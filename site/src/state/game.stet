@@ -1,0 +1,28 @@
+// The round that's being played, and the clock that moves it on.
+import ../rules/lessons { Lesson }
+import ../rules/wheel { tick }
+
+// A hidden tab gets no frames, so a long gap between two counts as this many seconds.
+const longest_frame = 0.25
+
+pub var lesson = Lesson.first_circle
+pub var round = Lesson.first_circle.start()
+
+pub live rpm = @round.studio.wheel.rpm.round().to_int_clamped(0, 100)
+
+pub fn kick() { @round.kick() }
+
+pub fn brake() { @round.brake() }
+
+task keep_time {
+  var last_frame = await Window.next_frame(), seconds_owed = 0.0
+  loop {
+    now = await Window.next_frame()
+    seconds_owed += min((now - last_frame) / 1000.0, longest_frame)
+    last_frame = now
+    while seconds_owed >= tick {
+      seconds_owed -= tick
+      _ = @round.advance()
+    }
+  }
+}

@@ -1,0 +1,47 @@
+.pedals {
+  display: flex;
+  align-items: center;
+  gap: 0.6rem;
+  width: min(100%, 46rem);
+  margin-inline: auto;
+}
+
+button {
+  min-height: 3rem;
+  padding-inline: 1.1rem;
+  font-size: 1rem;
+  touch-action: manipulation;
+  user-select: none;
+}
+
+.gauge {
+  flex: 1;
+  display: grid;
+  gap: 0.2rem;
+  padding-inline: 0.6rem;
+}
+
+.gauge p {
+  margin: 0;
+  color: var(--muted-foreground);
+  line-height: 1.2;
+}
+
+.gauge strong {
+  color: var(--foreground);
+  font-size: 1.5rem;
+  font-variant-numeric: tabular-nums;
+}
+
+.scale {
+  position: relative;
+  height: 0.5rem;
+  border-radius: 1rem;
+  background: rgb(255 255 255 / 0.12);
+}
+
+.level {
+  height: 100%;
+  border-radius: inherit;
+  background: var(--clay);
+}

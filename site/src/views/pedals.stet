@@ -1,0 +1,20 @@
+// The controls that are used while the wheel turns.
+import icons { Icon }
+import ../state/game
+
+pub view Pedals() {
+  <div class="pedals">
+    <button on.click={game.brake()}><Icon name={icons.chevrons_down}/>"Brake"</button>
+    <button on.click={game.kick()}><Icon name={icons.footprints}/>"Kick"</button>
+    <Gauge/>
+  </div>
+}
+
+view Gauge() {
+  <div class="gauge">
+    <p><strong id="rpm">"{game.rpm}"</strong>" rpm"</p>
+    <div class="scale" aria-hidden="true">
+      <div class="level" style.width="{game.rpm}%"></div>
+    </div>
+  </div>
+}
