@@ -50,9 +50,9 @@ main {
   grid-template-rows: minmax(0, 1fr) auto;
   padding-bottom: 1rem;
   background:
-    radial-gradient(ellipse 70% 62% at 47% 44%, rgb(255 200 140 / 0.13), rgb(25 19 16 / 0.35) 60%, var(--wall)),
-    repeating-linear-gradient(178deg, rgb(0 0 0 / 0.3) 0 2px, transparent 2px 74px),
-    repeating-linear-gradient(178deg, #3a2a1f 0 74px, #33251b 74px 148px, #3e2d21 148px 222px, #36271d 222px 296px);
+    radial-gradient(ellipse 70% 66% at 48% 44%, rgb(255 200 140 / 0.22), rgb(25 19 16 / 0.1) 65%, rgb(25 19 16 / 0.75)),
+    repeating-linear-gradient(180deg, rgb(0 0 0 / 0.3) 0 2px, transparent 2px 74px),
+    repeating-linear-gradient(180deg, #3a2a1f 0 74px, #33251b 74px 148px, #3e2d21 148px 222px, #36271d 222px 296px);
 }
 
 .stage {

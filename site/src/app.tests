@@ -1,14 +1,11 @@
-import test_tabs { BrowserTab, css, open_tab, wait }
+import test_tabs { wait }
+import ./helpers { color_in_room, is_blue, open_game, rpm }
+import ./rules/plane { vec }
 
 with test_tabs
 
-fn rpm(tab: BrowserTab) -> Int {
-  tab.texts(css("#rpm"))[0].to_int() else panic("the speed is a whole number")
-}
-
 test "kicks speed the wheel up, the brake slows it, and then it coasts" {
-  tab = open_tab("/")
-  tab.set_frame_rate(5)
+  tab = open_game()
   expect rpm(tab) == 0
   for _ in 0..3 { tab.click("Kick") }
   wait(1200ms)
@@ -18,4 +15,16 @@ test "kicks speed the wheel up, the brake slows it, and then it coasts" {
   expect 57 <= rpm(tab) <= 59
   wait(5s)
   expect 43 <= rpm(tab) <= 46
+}
+
+test "on a still wheel, a marble is drawn rolling straight on from the ramp" {
+  tab = open_game()
+  expect not is_blue(color_in_room(tab, vec(-0.075, 0.0), height: 0.0135))
+  tab.click("Roll")
+  expect tab.is_disabled("Roll")
+
+  // It lands 120 mm right of the axis after 0.6 s, and rolls left at nearly 190 mm a second.
+  wait(1700ms)
+  expect is_blue(color_in_room(tab, vec(-0.075, 0.0), height: 0.0135))
+  expect tab.is_enabled("Roll")
 }

@@ -2,6 +2,7 @@
 import browser
 import math { tau }
 import ../rules/plane { Vec, origin }
+import ./colors
 
 pub type Pen = CanvasRenderingContext2D
 
@@ -71,4 +72,12 @@ pub fn wipe(pen: Pen) -> (F64, F64) {
   pen.line_cap = :round
   pen.line_join = :round
   (F64(width), F64(height))
+}
+
+pub fn write(pen: Pen, text: Str, size: F64, center: Vec) {
+  pen.font = "600 {size}px system-ui, sans-serif"
+  pen.text_align = :center
+  pen.text_baseline = :middle
+  pen.fill_style = colors.chalk
+  pen.fill_text(text, center.x, center.y)
 }

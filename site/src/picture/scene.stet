@@ -1,14 +1,80 @@
 // The whole room, painted from the floor upward.
 import browser
+import ../rules/falling { floor_height }
+import ../rules/plane { origin }
+import ../rules/ramp { Ramp }
 import ../rules/round { Round }
+import ../rules/wheel
 import ./brush { Pen }
 import ./camera { Camera }
+import ./chute
+import ./colors { Glass, glass_of }
+import ./glass
+import ./pottery
 import ./slab { Slab }
 import ./turntable
 
-pub fn draw(pen: Pen, playing: Round, face: Slab) {
+pub fn draw(pen: Pen, playing: Round, setting: Ramp, face: Slab) {
   (width, height) = brush.wipe(pen)
   lens = Camera.fitting(width, height)
+
+  // The ramp holds still until the marble that's on it has left.
+  running = playing.marbles.first_where(rolled => rolled.stage == :on_ramp)
+  shown = running?.shot.ramp else setting
+
   turntable.draw_base(pen, lens)
+  draw_floor(pen, lens, playing)
   turntable.draw_head(pen, lens, playing.studio.wheel, playing.studio.clay, face)
+  draw_on_wheel(pen, lens, playing, shown)
+  draw_ramp(pen, lens, playing, shown)
+}
+
+type Standing = cup(Size) | marble(Size)
+
+// The cups and the marbles that missed them, from the furthest to the nearest.
+fn draw_floor(pen: Pen, lens: Camera, playing: Round) {
+  var things = List<(F64, Standing)>()
+  for i, cup in playing.studio.cups.all { things.push((-cup.center.y, :cup(i))) }
+  for i, rolled in playing.marbles {
+    if rolled.stage == :on_floor { things.push((-rolled.ball.position.y, :marble(i))) }
+  }
+
+  things.sort_with((a, b) => a.0 < b.0)
+  for (_, thing) in things {
+    match thing {
+      :cup(i) => {
+        pottery.draw_cup(pen, lens, playing, i)
+        pottery.draw_label(pen, lens, playing, i)
+      }
+      :marble(i) => {
+        glass.draw_shadow(pen, lens, playing.marbles[i], floor_height)
+        glass.draw(pen, lens, playing.marbles[i])
+      }
+    }
+  }
+}
+
+fn draw_on_wheel(pen: Pen, lens: Camera, playing: Round, shown: Ramp) {
+  pen.save()
+  lens.lay_flat(pen, origin)
+  brush.circle(pen, wheel.radius)
+  pen.clip()
+  chute.draw_shadow(pen, lens, shown)
+  for rolled in playing.marbles {
+    if not rolled.stage.is_end() { glass.draw_shadow(pen, lens, rolled, 0.0) }
+  }
+
+  pen.restore()
+  for rolled in playing.marbles {
+    if rolled.stage is :on_wheel | :in_air(_) { glass.draw(pen, lens, rolled) }
+  }
+}
+
+fn draw_ramp(pen: Pen, lens: Camera, playing: Round, shown: Ramp) {
+  chute.draw(pen, lens, shown)
+  waiting: Glass? = if playing.can_release() { glass_of(playing.marbles.size) } else { none }
+  chute.draw_knob(pen, lens, shown, waiting)
+  for rolled in playing.marbles {
+    if rolled.stage == :on_ramp { glass.draw(pen, lens, rolled) }
+  }
 }

@@ -5,7 +5,7 @@ import ./friction { Contact, friction, gravity, moving_share }
 import ./plane { Bearing, Vec, origin, toward }
 import ./wheel { Wheel, tick }
 
-pub const radius = 0.012
+pub const radius = 0.0135
 
 // A slope of the whole wheel, in tenths of a degree.
 pub type Steepness = Int where 0 <= it <= 5

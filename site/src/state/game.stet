@@ -7,12 +7,17 @@ const longest_frame = 0.25
 
 pub var lesson = Lesson.first_circle
 pub var round = Lesson.first_circle.start()
+pub var ramp = lessons.first_ramp
 
+pub live tally = @round.tally()
+pub live can_roll = @round.can_release()
 pub live rpm = @round.studio.wheel.rpm.round().to_int_clamped(0, 100)
 
 pub fn kick() { @round.kick() }
 
 pub fn brake() { @round.brake() }
+
+pub fn roll() { @round.release(@ramp) }
 
 task keep_time {
   var last_frame = await Window.next_frame(), seconds_owed = 0.0

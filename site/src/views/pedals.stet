@@ -7,6 +7,9 @@ pub view Pedals() {
     <button on.click={game.brake()}><Icon name={icons.chevrons_down}/>"Brake"</button>
     <button on.click={game.kick()}><Icon name={icons.footprints}/>"Kick"</button>
     <Gauge/>
+    <button class="primary" disabled={not game.can_roll} on.click={game.roll()}>
+      <Icon name={icons.circle_dot}/>"Roll"
+    </button>
   </div>
 }
 

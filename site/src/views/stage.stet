@@ -8,7 +8,7 @@ fn paint(canvas: HTMLCanvasElement) {
   pen = canvas.get_context("2d") else return
   face = Slab()
   loop {
-    scene.draw(pen, game.round, face)
+    scene.draw(pen, game.round, game.ramp, face)
     _ = await Window.next_frame()
   }
 }

@@ -1,0 +1,39 @@
+// Steps and questions that the page tests share.
+import test_tabs { BrowserTab, TestColor, becomes_true, css, open_tab, wait }
+import ./rules/plane { Vec, vec }
+
+pub const room = css("#room")
+
+// Ten frames a second keep the tests quick, and don't change how a marble rolls.
+pub fn open_game() -> BrowserTab {
+  tab = open_tab("/")
+  tab.set_frame_rate(10)
+  tab
+}
+
+pub fn rpm(tab: BrowserTab) -> Int {
+  tab.texts(css("#rpm"))[0].to_int() else panic("the speed is a whole number")
+}
+
+// Kicks the wheel past a speed, and lets it coast down to that.
+pub fn spin_to(tab: BrowserTab, wanted: Int) {
+  for _ in 0..(wanted - rpm(tab)) / 22 + 1 { tab.click("Kick") }
+  wait(1s)
+  expect becomes_true(20s, () => rpm(tab) <= wanted)
+}
+
+// Where a point of the room is drawn. This is worked out afresh, and not by the page's camera.
+pub fn pixel_of(tab: BrowserTab, point: Vec, height: F64 = 0.0) -> Vec {
+  box = tab.bounding_box(room)
+  scale = min(box.width / 0.94, box.height / 0.8)
+  vec(box.width / 2.0, box.height / 2.0)
+    + vec(point.x, -0.02 - 0.8 * point.y - 0.6 * height) * scale
+}
+
+pub fn color_in_room(tab: BrowserTab, point: Vec, height: F64 = 0.0) -> TestColor {
+  pixel = pixel_of(tab, point, height: height)
+  tab.color_at(room, pixel.x, pixel.y)
+}
+
+// The first marble is blue, as is its track, and the clay is red.
+pub fn is_blue(color: TestColor) -> Bool { color.b > 180 and color.b > color.r + 20 }

@@ -1,0 +1,77 @@
+// The cups, and the marbles that lie in them.
+import browser
+import math { pi }
+import ../rules/cups { Cup, mouth_radius }
+import ../rules/falling { cup_bottom_height, cup_rim_height, floor_height }
+import ../rules/goal
+import ../rules/plane { toward, vec }
+import ../rules/round { Round }
+import ./brush { Pen }
+import ./camera { Camera, depth_scale, drop_of }
+import ./colors { Glaze, glaze_of }
+import ./glass
+
+const rim_width = 0.005
+
+pub fn draw_cup(pen: Pen, lens: Camera, playing: Round, number: Size) {
+  cup = playing.studio.cups.all[number]
+  glaze = glaze_of(number)
+  is_filled = goal.filler(playing, number) is not none
+
+  lens.lay_flat(pen, cup.center, height: floor_height)
+  brush.haze(pen, mouth_radius * 1.3, "rgb(0 0 0 / 0.6)", center: vec(0.012, -0.002))
+  if is_filled {
+    brush.haze(pen, mouth_radius * 2.1, "rgb(255 200 110 / 0.4)")
+  }
+
+  draw_body(pen, lens, cup, glaze)
+
+  lens.lay_flat(pen, cup.center, height: cup_rim_height)
+  brush.circle(pen, mouth_radius)
+  pen.save()
+  pen.clip()
+  draw_inside(pen, lens, cup, glaze)
+  for rolled in playing.marbles {
+    if rolled.stage == :in_cup(number) { glass.draw(pen, lens, rolled) }
+  }
+
+  pen.restore()
+  brush.ring(pen, mouth_radius, rim_width, if is_filled { colors.gold } else { glaze.light })
+}
+
+fn draw_body(pen: Pen, lens: Camera, cup: Cup, glaze: Glaze) {
+  lens.face(pen, cup.center, height: cup_rim_height)
+  lip = (mouth_radius + rim_width / 2.0) * 1000.0
+  foot = lip * 0.76
+  depth = drop_of(cup_rim_height - floor_height)
+  pen.begin_path()
+  pen.move_to(lip, 0)
+  pen.quadratic_curve_to(lip, depth * 0.6, foot * 0.9, depth + foot * depth_scale * 0.44)
+  pen.ellipse(0, depth, foot, foot * depth_scale, 0, 0.45, pi - 0.45)
+  pen.quadratic_curve_to(-lip, depth * 0.6, -lip, 0)
+  brush.fill_rounded(pen, lip, glaze.light, glaze.dark)
+}
+
+fn draw_inside(pen: Pen, lens: Camera, cup: Cup, glaze: Glaze) {
+  brush.disk(pen, mouth_radius, glaze.dark)
+  pen.global_alpha = 0.5
+  brush.haze(pen, mouth_radius * 0.9, glaze.light, center: vec(0.022, 0.02), core: 0.0)
+  pen.global_alpha = 1
+  lens.lay_flat(pen, cup.center, height: cup_bottom_height)
+  brush.haze(pen, mouth_radius * 0.75, "rgb(0 0 0 / 0.45)")
+}
+
+// An empty cup says how many loops it asks for.
+pub fn draw_label(pen: Pen, lens: Camera, playing: Round, number: Size) {
+  cup = playing.studio.cups.all[number]
+  if cup.loops == 0 or goal.filler(playing, number) is not none { return }
+
+  // The wheel overhangs the cups on the far side, so their labels stand further out.
+  lens.face(
+    pen,
+    cup.center + vec(0.0, max(0.0, toward(cup.bearing).y) * 0.014),
+    height: cup_rim_height,
+  )
+  brush.write(pen, "{cup.loops}", 32.0, vec(0.0, -8.0))
+  brush.write(pen, if cup.loops == 1 { "loop" } else { "loops" }, 18.0, vec(0.0, 15.0))
+}
