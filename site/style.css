@@ -58,3 +58,29 @@ main {
 .stage {
   position: relative;
 }
+
+aside {
+  display: flex;
+  flex-direction: column;
+  gap: 1rem;
+  padding: 1.1rem 1.25rem;
+  border-left: 1px solid rgb(255 255 255 / 0.08);
+  overflow-y: auto;
+}
+
+.sliders {
+  display: grid;
+  grid-template-columns: 1fr 1fr;
+  gap: 0.3rem 1rem;
+  margin: 0;
+  padding: 0;
+  border: 0;
+}
+
+.sliders legend {
+  margin-bottom: 0.2rem;
+  padding: 0;
+  font-family: var(--font-heading);
+  font-size: 1rem;
+  font-weight: 600;
+}

@@ -1,6 +1,8 @@
 // Marbles on the Potter's Wheel. The rules are in rules/, the canvas is painted by picture/, the
 // vars are in state/, and the markup is in views/.
+import ./views/clay_view { ClayView }
 import ./views/pedals { Pedals }
+import ./views/ramp_settings { RampSettings }
 import ./views/stage { Stage }
 
 view Page() {
@@ -13,6 +15,7 @@ view Page() {
         <div class="stage"><Stage/></div>
         <Pedals/>
       </div>
+      <aside><RampSettings/><ClayView/></aside>
     </main>
   </div>
 }

@@ -37,3 +37,11 @@ pub fn color_in_room(tab: BrowserTab, point: Vec, height: F64 = 0.0) -> TestColo
 
 // The first marble is blue, as is its track, and the clay is red.
 pub fn is_blue(color: TestColor) -> Bool { color.b > 180 and color.b > color.r + 20 }
+
+pub fn point_in_room(tab: BrowserTab, point: Vec, height: F64 = 0.0) {
+  pixel = pixel_of(tab, point, height: height)
+  tab.point_at(room, pixel.x, pixel.y)
+}
+
+// The ramp's aim, speed, around and reach.
+pub fn ramp_settings(tab: BrowserTab) -> List<Text> { tab.texts(css("#ramp .amount")) }

@@ -10,6 +10,7 @@ import ./camera { Camera }
 import ./chute
 import ./colors { Glass, glass_of }
 import ./glass
+import ./paths
 import ./pottery
 import ./slab { Slab }
 import ./turntable
@@ -60,6 +61,7 @@ fn draw_on_wheel(pen: Pen, lens: Camera, playing: Round, shown: Ramp) {
   brush.circle(pen, wheel.radius)
   pen.clip()
   chute.draw_shadow(pen, lens, shown)
+  paths.draw_paths(pen, lens, playing.marbles)
   for rolled in playing.marbles {
     if not rolled.stage.is_end() { glass.draw_shadow(pen, lens, rolled, 0.0) }
   }

@@ -3,18 +3,72 @@ import browser
 import math { tau }
 import random
 import ../rules/clay { Clay, smear_half_width }
+import ../rules/friction { Contact }
+import ../rules/marble { Marble }
+import ../rules/mark { Mark }
 import ../rules/plane { at_angle }
 import ../rules/wheel { radius }
 import ./brush { Pen }
+import ./colors { Glass, glass_of }
 
 const sheet_size = 1024
 
-pub type Slab { ground: Pen }
+// Tracks only grow, so each frame adds their new marks to a sheet that's kept.
+pub type Slab {
+  ground: Pen,
+  tracks: Pen,
+  round_number: Int = 0,
+
+  // For each marble, how many of its marks are on the sheet.
+  painted: List<Size> = [],
+}
 
 pub fn Slab.new() -> Slab {
   ground = clay_sheet()
   paint_ground(ground)
-  Slab { ground }
+  Slab { ground, tracks: clay_sheet() }
+}
+
+pub fn Slab.catch_up(edit self, round_number: Int, marbles: [Marble]) {
+  if round_number != @round_number {
+    @round_number = round_number
+    @painted.clear()
+    @tracks.clear_rect(-radius, -radius, 2.0 * radius, 2.0 * radius)
+  }
+
+  for i, rolled in marbles {
+    if i == @painted.size { @painted.push(0) }
+
+    // Going back a mark joins the new piece to the old.
+    paint_track(@tracks, rolled.track[max(0, @painted[i] - 1)..], glass_of(i))
+    @painted[i] = rolled.track.size
+  }
+}
+
+// A rolling marble cuts a fine line, and a slipping one leaves a broad smudge. The pen has to be
+// drawing in meters on the clay.
+pub fn paint_track(pen: Pen, marks: [Mark], tint: Glass) {
+  if marks.size < 2 { return }
+  pen.save()
+  trace_marks(pen, marks, :rolling)
+  brush.stroke(pen, 0.0022, tint.slip)
+
+  pen.global_alpha = 0.45
+  pen.line_cap = :butt
+  trace_marks(pen, marks, :slipping)
+  brush.stroke(pen, 0.008, tint.slip)
+  pen.restore()
+}
+
+fn trace_marks(pen: Pen, marks: [Mark], contact: Contact) {
+  pen.begin_path()
+  for i, mark in marks {
+    if i > 0 and mark.contact == contact {
+      pen.line_to(mark.on_clay.x, mark.on_clay.y)
+    } else {
+      pen.move_to(mark.on_clay.x, mark.on_clay.y)
+    }
+  }
 }
 
 // A sheet that just covers the wheel, with a pen that draws in meters from the axis.
@@ -50,6 +104,7 @@ fn paint_ground(pen: Pen) {
 pub fn Slab.draw(self, pen: Pen, surface: Clay) {
   pen.draw_image(@ground.canvas, -radius, -radius, 2.0 * radius, 2.0 * radius)
   draw_smears(pen, surface)
+  pen.draw_image(@tracks.canvas, -radius, -radius, 2.0 * radius, 2.0 * radius)
 }
 
 fn draw_smears(pen: Pen, surface: Clay) {

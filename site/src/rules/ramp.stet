@@ -24,13 +24,19 @@ const gap = 0.016
 const lip_height = 0.03
 
 // A faster marble starts from higher up a longer ramp.
-pub const shortest_length = 0.085
-pub const length_by_speed = 0.003
+const shortest_length = 0.085
+const length_by_speed = 0.003
 const height_by_speed = 0.0015
 
 pub fn Ramp.spot(self) -> Vec { toward(@around) * (F64(@reach) / 1000.0) }
 
 fn Ramp.length(self) -> F64 { shortest_length + length_by_speed * F64(@speed) }
+
+// The speed of the ramp whose top is this far from its landing spot, or the nearest that there is.
+pub fn speed_for_run(meters: F64) -> Speed {
+  speed = (meters - gap - shortest_length) / length_by_speed
+  speed.round().to_int_clamped(lowest_speed, highest_speed)
+}
 
 // `share` runs from 0 at the lip to 1 at the top.
 pub fn Ramp.point(self, share: F64) -> RampPoint {

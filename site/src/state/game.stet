@@ -1,5 +1,6 @@
 // The round that's being played, and the clock that moves it on.
 import ../rules/lessons { Lesson }
+import ../rules/ramp { Ramp }
 import ../rules/wheel { tick }
 
 // A hidden tab gets no frames, so a long gap between two counts as this many seconds.
@@ -7,6 +8,9 @@ const longest_frame = 0.25
 
 pub var lesson = Lesson.first_circle
 pub var round = Lesson.first_circle.start()
+
+// This changes whenever the clay is wiped.
+pub var round_number = 0
 pub var ramp = lessons.first_ramp
 
 pub live tally = @round.tally()
@@ -16,6 +20,8 @@ pub live rpm = @round.studio.wheel.rpm.round().to_int_clamped(0, 100)
 pub fn kick() { @round.kick() }
 
 pub fn brake() { @round.brake() }
+
+pub fn set_ramp(setting: Ramp) { @ramp = setting }
 
 pub fn roll() { @round.release(@ramp) }
 

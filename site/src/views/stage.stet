@@ -1,23 +1,19 @@
 // The canvas that shows the room.
-import browser
-import ../picture/scene
-import ../picture/slab { Slab }
-import ../state/game
-
-fn paint(canvas: HTMLCanvasElement) {
-  pen = canvas.get_context("2d") else return
-  face = Slab()
-  loop {
-    scene.draw(pen, game.round, game.ramp, face)
-    _ = await Window.next_frame()
-  }
-}
+import ../state/hand
+import ./painter
 
 pub view Stage() {
   <canvas
     id="room"
     role="img"
     aria-label="The wheel, seen from the room"
-    on.mount={await paint(element)}
+    class.can-grab={hand.hovered is some(:knob | :body)}
+    class.can-point={hand.hovered == :clay}
+    class.is-holding={hand.is_holding}
+    on.pointerdown={hand.press(event)}
+    on.pointermove={hand.move(event)}
+    on.pointerup={hand.lift(event)}
+    on.pointercancel={hand.cancel(event)}
+    on.mount={await painter.paint_forever()}
   ></canvas>
 }

@@ -1,0 +1,15 @@
+// What dragging does to the ramp.
+import ./plane { Vec, bearing_of }
+import ./ramp { Ramp }
+
+// Puts the landing spot as near to `point` as the ramp can reach.
+pub fn moved_to(setting: Ramp, point: Vec) -> Ramp {
+  reach = (point.length() * 1000.0).round().to_int_clamped(0, ramp.longest_reach)
+  Ramp { ..setting, around: bearing_of(point), reach }
+}
+
+// Swings the top of the ramp round to `point`. Pulling it further back makes a faster marble.
+pub fn pulled_to(setting: Ramp, point: Vec) -> Ramp {
+  run = setting.spot() - point
+  Ramp { ..setting, aim: bearing_of(run), speed: ramp.speed_for_run(run.length()) }
+}

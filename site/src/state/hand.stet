@@ -1,0 +1,80 @@
+// What the pointer is doing on the canvas.
+import ../picture/camera { Camera }
+import ../rules/gesture
+import ../rules/plane { Vec, vec }
+import ../rules/ramp { Ramp }
+import ../rules/wheel
+import ./game
+
+// These are big enough for a finger, in pixels.
+const knob_reach = 28.0
+const body_reach = 22.0
+
+pub type Part = knob | body | clay
+
+// `offset` is from the pointer to the part that's held, so that the part doesn't jump to it.
+// `height` is the level that the part is dragged about on.
+data Grip { pointer: Int, part: Part, offset: Vec, height: F64, before: Ramp }
+
+var grip: Grip? = none
+pub var hovered: Part? = none
+
+pub live is_holding = @grip is not none
+
+fn position_of(event: PointerEvent, height: F64) -> Vec {
+  Camera.fitting(event.width, event.height).position_at(vec(event.x, event.y), height: height)
+}
+
+fn part_at(event: PointerEvent) -> Part? {
+  lens = Camera.fitting(event.width, event.height)
+  if distance_to_ramp(event, lens, 1.0) < knob_reach { return :knob }
+  if [0.0, 0.2, 0.4, 0.6, 0.8].any(share => distance_to_ramp(event, lens, share) < body_reach) {
+    return :body
+  }
+
+  if position_of(event, 0.0).length() <= wheel.radius { :clay } else { none }
+}
+
+fn distance_to_ramp(event: PointerEvent, lens: Camera, share: F64) -> F64 {
+  point = game.ramp.point(share)
+  (lens.pixel_of(point.position, height: point.height) - vec(event.x, event.y)).length()
+}
+
+pub fn press(event: PointerEvent) {
+  if @grip is not none or event.button != 0 { return }
+  part = part_at(event) else return
+  top = game.ramp.point(1.0)
+  (held, height) = match part {
+    :knob => (top.position, top.height)
+    :body => (game.ramp.spot(), 0.0)
+    :clay => (position_of(event, 0.0), 0.0)
+  }
+
+  offset = held - position_of(event, height)
+  @grip = Grip { pointer: event.id, part, offset, height, before: game.ramp }
+  if part == :clay { move(event) }
+}
+
+pub fn move(event: PointerEvent) {
+  held = @grip else {
+    @hovered = part_at(event)
+    return
+  }
+
+  if event.id != held.pointer { return }
+  point = position_of(event, held.height) + held.offset
+  game.set_ramp(match held.part {
+    :knob => gesture.pulled_to(game.ramp, point)
+    :body | :clay => gesture.moved_to(game.ramp, point)
+  })
+}
+
+pub fn lift(event: PointerEvent) {
+  if @grip?.pointer == event.id { @grip = none }
+}
+
+// A drag that the browser interrupts is undone.
+pub fn cancel(event: PointerEvent) {
+  if @grip is some(held) and held.pointer == event.id { game.set_ramp(held.before) }
+  lift(event)
+}

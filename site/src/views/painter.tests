@@ -1,0 +1,72 @@
+import test_tabs { BrowserTab, css, wait }
+import ../helpers { color_in_room, is_blue, open_game, pixel_of, room }
+import ../rules/lessons { Lesson, first_ramp }
+import ../rules/plane { Vec, vec }
+import ../rules/round { Round }
+
+with test_tabs
+
+const clay = css("#clay")
+
+// Four kicks and a roll, with no time between them, which a page and a model can do exactly alike.
+fn play_page() -> BrowserTab {
+  tab = open_game()
+  tab.set_frame_rate(4)
+  for _ in 0..4 { tab.click("Kick") }
+  tab.click("Roll")
+  wait(65s)
+  tab
+}
+
+fn play_model() -> Round {
+  var model = Lesson.first_circle.start()
+  for _ in 0..4 { model.kick() }
+  model.release(first_ramp)
+  for _ in 0..65 * 120 { _ = model.advance() }
+  model
+}
+
+// A track is about a pixel wide, so this looks at the four pixels round a point for its blue.
+fn has_track(tab: BrowserTab, canvas: Str, pixel: Vec) -> Bool {
+  [vec(-0.5, -0.5), vec(0.5, -0.5), vec(-0.5, 0.5), vec(0.5, 0.5)].any(nudge => {
+    tab.color_at(canvas, (pixel.x + nudge.x).floor(), (pixel.y + nudge.y).floor()).b > 130
+  })
+}
+
+fn ride_pixel(tab: BrowserTab, on_clay: Vec) -> Vec {
+  size = tab.bounding_box(clay).width
+  vec(size / 2.0, size / 2.0) + vec(on_clay.x, -on_clay.y) * (size / 0.63)
+}
+
+test "the path, the track on the wheel and the track in the riding view show one motion" {
+  set_time_limit(120s)
+  tab = play_page()
+  model = play_model()
+  track = model.marbles[0].track
+  stopped = model.studio.wheel
+  expect track.size > 1000 and stopped.rpm == 0.0
+
+  var seen_on_wheel = 0, mirror_hits = 0
+  for i in 100..1000 by 30 {
+    mark = track[i]
+
+    // The ramp hides some of the right side.
+    if mark.in_room.x < 0.1 { expect is_blue(color_in_room(tab, mark.in_room)) }
+    carried = mark.on_clay.rotate(vec(stopped.angle.cos(), stopped.angle.sin()))
+    is_under_path = track.any(other => (other.in_room - carried).length() < 0.008)
+    if carried.x < 0.1 and not is_under_path {
+      expect has_track(tab, room, pixel_of(tab, carried))
+      seen_on_wheel += 1
+    }
+
+    expect has_track(tab, clay, ride_pixel(tab, mark.on_clay))
+    if has_track(tab, clay, ride_pixel(tab, vec(mark.on_clay.x, -mark.on_clay.y))) {
+      mirror_hits += 1
+    }
+  }
+
+  expect seen_on_wheel >= 10
+
+  // The clay isn't so covered in tracks that any point would pass.
+  expect mirror_hits <= 10
+}
