@@ -46,9 +46,10 @@ main {
 
 /* The floorboards, under a lamp. The canvas is clear wherever nothing stands on them. */
 .room {
+  position: relative;
   display: grid;
   grid-template-rows: minmax(0, 1fr) auto;
-  padding-bottom: 1rem;
+  padding-block: 0.75rem 1rem;
   background:
     radial-gradient(ellipse 70% 66% at 48% 44%, rgb(255 200 140 / 0.22), rgb(25 19 16 / 0.1) 65%, rgb(25 19 16 / 0.75)),
     repeating-linear-gradient(180deg, rgb(0 0 0 / 0.3) 0 2px, transparent 2px 74px),

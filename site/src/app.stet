@@ -1,5 +1,6 @@
 // Marbles on the Potter's Wheel. The rules are in rules/, the canvas is painted by picture/, the
 // vars are in state/, and the markup is in views/.
+import ./views/captions { Captions }
 import ./views/clay_view { ClayView }
 import ./views/pedals { Pedals }
 import ./views/ramp_settings { RampSettings }
@@ -12,6 +13,7 @@ view Page() {
     </header>
     <main>
       <div class="room">
+        <Captions/>
         <div class="stage"><Stage/></div>
         <Pedals/>
       </div>

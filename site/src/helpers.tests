@@ -45,3 +45,7 @@ pub fn point_in_room(tab: BrowserTab, point: Vec, height: F64 = 0.0) {
 
 // The ramp's aim, speed, around and reach.
 pub fn ramp_settings(tab: BrowserTab) -> List<Text> { tab.texts(css("#ramp .amount")) }
+
+pub fn coach(tab: BrowserTab) -> Text { tab.texts(css("#coach")).join("") }
+
+pub fn news(tab: BrowserTab) -> Text { tab.texts(css("#news")).join("") }

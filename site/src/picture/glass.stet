@@ -31,3 +31,11 @@ pub fn draw_shadow(pen: Pen, lens: Camera, rolled: Marble, ground_height: F64) {
   lens.lay_flat(pen, rolled.ball.position, height: ground_height)
   brush.haze(pen, ball.radius * 1.5, "rgb(25 8 0 / 0.55)", center: vec(0.005, -0.002))
 }
+
+pub fn draw_loop_count(pen: Pen, lens: Camera, rolled: Marble) {
+  if rolled.stage != :on_wheel or rolled.winding.loops() == 0 { return }
+  lens.face(pen, rolled.ball.position, height: ball.radius)
+  badge = vec(22.0, -24.0)
+  brush.disk(pen, 14.0, "rgb(25 15 10 / 0.85)", center: badge)
+  brush.write(pen, "{rolled.winding.loops()}", 19.0, badge + vec(0.0, 1.0))
+}

@@ -1,8 +1,10 @@
 // Paths through the room, which stay where they are while the clay turns beneath them.
 import browser
+import ../rules/goal
 import ../rules/marble { Marble }
 import ../rules/mark { Mark }
 import ../rules/plane { origin }
+import ../rules/round { Round }
 import ../rules/wheel { ticks_a_second }
 import ./brush { Pen }
 import ./camera { Camera }
@@ -25,4 +27,36 @@ pub fn draw_paths(pen: Pen, lens: Camera, marbles: [Marble]) {
 fn trace_path(pen: Pen, marks: [Mark]) {
   pen.begin_path()
   for mark in marks { pen.line_to(mark.in_room.x, mark.in_room.y) }
+}
+
+// The dotted line, with a ring or a cross at its end if it's long enough to show that.
+pub fn draw_guide(pen: Pen, lens: Camera, ghost: Marble, playing: Round) {
+  pen.save()
+
+  // It keeps out of the way of a marble that's rolling.
+  if playing.tally().rolling > 0 { pen.global_alpha = 0.3 }
+  is_good = goal.would_fill(playing, ghost)
+  color = if is_good { colors.gold } else { colors.chalk }
+  lens.lay_flat(pen, origin)
+  trace_path(pen, ghost.track)
+  pen.set_line_dash([0.0, 0.011])
+  brush.stroke(pen, if is_good { 0.0065 } else { 0.0042 }, color)
+  pen.set_line_dash([])
+
+  if ghost.stage.is_end() and not ghost.was_flicked() {
+    lens.lay_flat(pen, ghost.ball.position, height: ghost.ball.height)
+    if is_good { brush.ring(pen, 0.014, 0.004, color) } else { draw_cross(pen, color) }
+  }
+
+  pen.restore()
+}
+
+fn draw_cross(pen: Pen, color: Str) {
+  pen.begin_path()
+  for lean in [-0.009, 0.009] {
+    pen.move_to(-0.009, -lean)
+    pen.line_to(0.009, lean)
+  }
+
+  brush.stroke(pen, 0.004, color)
 }

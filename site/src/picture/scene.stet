@@ -1,6 +1,7 @@
 // The whole room, painted from the floor upward.
 import browser
 import ../rules/falling { floor_height }
+import ../rules/marble { Marble }
 import ../rules/plane { origin }
 import ../rules/ramp { Ramp }
 import ../rules/round { Round }
@@ -15,19 +16,26 @@ import ./pottery
 import ./slab { Slab }
 import ./turntable
 
-pub fn draw(pen: Pen, playing: Round, setting: Ramp, face: Slab) {
+// `ghost` is the forecast for the next marble, whose shot has the ramp's settings.
+pub fn draw(pen: Pen, playing: Round, ghost: Marble, face: Slab) {
   (width, height) = brush.wipe(pen)
   lens = Camera.fitting(width, height)
 
   // The ramp holds still until the marble that's on it has left.
   running = playing.marbles.first_where(rolled => rolled.stage == :on_ramp)
-  shown = running?.shot.ramp else setting
+  shown = running?.shot.ramp else ghost.shot.ramp
 
   turntable.draw_base(pen, lens)
   draw_floor(pen, lens, playing)
   turntable.draw_head(pen, lens, playing.studio.wheel, playing.studio.clay, face)
-  draw_on_wheel(pen, lens, playing, shown)
+  draw_on_clay(pen, lens, playing, shown)
+  if playing.can_release() { paths.draw_guide(pen, lens, ghost, playing) }
+  for rolled in playing.marbles {
+    if rolled.stage is :on_wheel | :in_air(_) { glass.draw(pen, lens, rolled) }
+  }
+
   draw_ramp(pen, lens, playing, shown)
+  for rolled in playing.marbles { glass.draw_loop_count(pen, lens, rolled) }
 }
 
 type Standing = cup(Size) | marble(Size)
@@ -55,7 +63,8 @@ fn draw_floor(pen: Pen, lens: Camera, playing: Round) {
   }
 }
 
-fn draw_on_wheel(pen: Pen, lens: Camera, playing: Round, shown: Ramp) {
+// Shadows and paths stop at the wheel's edge.
+fn draw_on_clay(pen: Pen, lens: Camera, playing: Round, shown: Ramp) {
   pen.save()
   lens.lay_flat(pen, origin)
   brush.circle(pen, wheel.radius)
@@ -67,9 +76,6 @@ fn draw_on_wheel(pen: Pen, lens: Camera, playing: Round, shown: Ramp) {
   }
 
   pen.restore()
-  for rolled in playing.marbles {
-    if rolled.stage is :on_wheel | :in_air(_) { glass.draw(pen, lens, rolled) }
-  }
 }
 
 fn draw_ramp(pen: Pen, lens: Camera, playing: Round, shown: Ramp) {

@@ -7,7 +7,10 @@ import ./ramp { Ramp }
 pub fn forecast(studio: Studio, from: Ramp, ticks: Int) -> Marble {
   var imagined = copy studio
   var ghost = Marble(0, Shot { ramp: from, rpm: studio.wheel.rpm })
-  while not ghost.stage.is_end() and ghost.age < marble.ramp_ticks + ticks {
+
+  // Once it's in the air, there's no more path to hide, so it's followed to its end.
+  while ghost.stage is :in_air(_)
+      or (not ghost.stage.is_end() and ghost.age < marble.ramp_ticks + ticks) {
     imagined.wheel.advance()
     ghost.advance(imagined)
   }

@@ -20,6 +20,13 @@ pub fn filler(playing: Round, cup: Size) -> Size? {
   )
 }
 
+// Whether a marble that's only forecast would fill a cup that's still empty.
+pub fn would_fill(playing: Round, ghost: Marble) -> Bool {
+  ghost.stage is :in_cup(cup)
+    and is_good(ghost, playing.studio.cups)
+    and filler(playing, cup) is none
+}
+
 pub fn first_empty_cup(playing: Round) -> Size? {
   for cup in 0..playing.studio.cups.all.size {
     if filler(playing, cup) is none { return cup }

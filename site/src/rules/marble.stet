@@ -47,6 +47,8 @@ pub fn Marble.new(number: Size, shot: Shot) -> Marble {
   Marble { number, shot, ball: shot.ramp.ball_at(0.0) }
 }
 
+pub fn Marble.was_flicked(self) -> Bool { @age >= patience_ticks + flick_ticks }
+
 pub fn Marble.advance(edit self, studio: Studio) {
   // A marble that has ended stays where it ended, and any other gets older.
   claim if old @stage.is_end() { @stage == old @stage } else { @age == old @age + 1 }

@@ -45,7 +45,7 @@ test "a marble that stalls in wet clay is flicked to the floor after half a minu
   }
 
   rolled = roll_to_end(studio, Ramp { around: 180, reach: 220, aim: 0, speed: 5 })
-  expect rolled.stage == :on_floor and rolled.age == 30 * 120 + 72
+  expect rolled.stage == :on_floor and rolled.age == 30 * 120 + 72 and rolled.was_flicked()
 }
 
 // This works out the wheel's angle for itself, from the speeds that the wheel had.

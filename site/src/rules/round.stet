@@ -1,9 +1,9 @@
 // One round of play: a wheel, a supply of marbles, and what has become of each.
-import ./marble { Marble, Shot, Stage, Studio }
+import ./marble { Marble, Shot, Studio }
 import ./ramp { Ramp }
 
-// Something that can be heard.
-pub type Happening = landed | collided | caught(cup: Size) | dropped
+// A marble has landed on the wheel, two have met, or the one with this number has ended.
+pub type Happening = landed | collided | ended(number: Size)
 
 pub type Round {
   pub readonly studio: Studio,
@@ -50,16 +50,18 @@ pub fn Round.advance(edit self) -> List<Happening> {
   claim @marbles.size == old @marbles.size
   claim every i, before in old @marbles { follows(before, @marbles[i]) }
 
-  var heard = List<Happening>()
+  var happened = List<Happening>()
   @studio.wheel.advance()
-  if collide_all(edit @marbles) { heard.push(:collided) }
+  if collide_all(edit @marbles) { happened.push(:collided) }
   for edit rolled in @marbles {
     before = rolled.stage
     rolled.advance(@studio)
-    if rolled.stage != before and sound_of(rolled.stage) is some(sound) { heard.push(sound) }
+    if rolled.stage == before { continue }
+    if rolled.stage == :on_wheel { happened.push(:landed) }
+    if rolled.stage.is_end() { happened.push(:ended(rolled.number)) }
   }
 
-  heard
+  happened
 }
 
 // Returns true if any two marbles met.
@@ -76,15 +78,6 @@ fn collide_all(edit marbles: [Marble]) -> Bool {
   }
 
   have_met
-}
-
-fn sound_of(reached: Stage) -> Happening? {
-  match reached {
-    :on_wheel => :landed
-    :in_cup(cup) => :caught(cup)
-    :on_floor => :dropped
-    :on_ramp | :in_air(_) => none
-  }
 }
 
 pub data Tally { in_hand: Int, rolling: Int, in_cups: Int, on_floor: Int }

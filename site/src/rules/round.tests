@@ -16,11 +16,12 @@ fn run(edit playing: Round, ticks: Int) -> List<Happening> {
 
 const to_the_right = Ramp { around: 0, reach: 0, aim: 90, speed: 30 }
 
-test "marbles are heard and counted as they land, in a cup or on the floor" {
+test "marbles are reported and counted as they land, in a cup or on the floor" {
   var playing = still_round(7)
-  for aim in [90, 180, 90] {
+  for number, aim in [90, 180, 90] {
     playing.release(Ramp { ..to_the_right, aim })
-    expect run(edit playing, 400) == [:landed, if aim == 90 { :caught(1) } else { :dropped }]
+    expect run(edit playing, 400) == [:landed, :ended(number)]
+    expect playing.marbles[number].stage == (if aim == 90 { :in_cup(1) } else { :on_floor })
   }
 
   playing.release(to_the_right)

@@ -1,7 +1,10 @@
 // The round that's being played, and the clock that moves it on.
+import ../rules/forecast { forecast }
 import ../rules/lessons { Lesson }
 import ../rules/ramp { Ramp }
-import ../rules/wheel { tick }
+import ../rules/round { Happening }
+import ../rules/wheel { tick, ticks_a_second }
+import ../words
 
 // A hidden tab gets no frames, so a long gap between two counts as this many seconds.
 const longest_frame = 0.25
@@ -13,8 +16,12 @@ pub var round = Lesson.first_circle.start()
 pub var round_number = 0
 pub var ramp = lessons.first_ramp
 
+// What became of the latest marble to end.
+pub var news = ""
+
 pub live tally = @round.tally()
 pub live can_roll = @round.can_release()
+pub live guide = forecast(@round.studio, @ramp, @lesson.guide_seconds * ticks_a_second)
 pub live rpm = @round.studio.wheel.rpm.round().to_int_clamped(0, 100)
 
 pub fn kick() { @round.kick() }
@@ -33,7 +40,13 @@ task keep_time {
     last_frame = now
     while seconds_owed >= tick {
       seconds_owed -= tick
-      _ = @round.advance()
+      for happening in @round.advance() { notice(happening) }
     }
+  }
+}
+
+fn notice(happening: Happening) {
+  if happening is :ended(number) {
+    @news = words.report(@round.marbles[number], @round.studio.cups)
   }
 }

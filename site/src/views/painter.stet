@@ -14,7 +14,7 @@ pub fn paint_forever() {
   var face = Slab()
   loop {
     face.catch_up(game.round_number, game.round.marbles)
-    scene.draw(room, game.round, game.ramp, face)
+    scene.draw(room, game.round, game.guide, face)
     ride.draw(clay, game.round, face)
     _ = await Window.next_frame()
   }

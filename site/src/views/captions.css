@@ -1,0 +1,27 @@
+.captions {
+  position: absolute;
+  inset: 0 0 auto;
+  z-index: 1;
+  padding: 0.5rem 1rem 0;
+  text-align: center;
+  text-shadow: 0 1px 4px black;
+  pointer-events: none;
+}
+
+p {
+  min-height: 1.4em;
+  margin: 0;
+  line-height: 1.4;
+}
+
+#coach {
+  font-family: var(--font-heading);
+  font-size: 1.25rem;
+}
+
+.is-good { color: var(--gold) }
+
+#news {
+  color: #d8c7b6;
+  font-size: 0.9rem;
+}

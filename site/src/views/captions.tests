@@ -1,0 +1,29 @@
+import test_tabs { becomes_true, wait }
+import ../helpers { coach, news, open_game, spin_to }
+
+with test_tabs
+
+test "a player who does as the coach says gets what it promised" {
+  tab = open_game()
+  expect coach(tab) == "Kick the wheel to set it spinning."
+  spin_to(tab, 66)
+  expect coach(tab) == "This would make 2 loops, then hit the floor."
+  expect becomes_true(5s, () => coach(tab) == "Roll now: 1 loop, then the Cobalt cup!")
+  tab.click("Roll")
+  expect becomes_true(10s, () => news(tab) != "")
+  expect news(tab) == "Marble 1 made 1 loop and landed in the Cobalt cup."
+}
+
+test "on a slow wheel, the marble misses, or reaches the cup without its loop" {
+  tab = open_game()
+  spin_to(tab, 48)
+  expect coach(tab) == "This would reach the Cobalt cup, but with no loops."
+  tab.click("Roll")
+  wait(4s)
+  expect news(tab) == "Marble 1 made no loops, but the Cobalt cup asks for 1."
+  tab.click("Brake")
+  wait(1s)
+  tab.click("Roll")
+  wait(4s)
+  expect news(tab) == "Marble 2 made no loops and fell on the floor."
+}

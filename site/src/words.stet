@@ -1,0 +1,37 @@
+// The sentences that tell the player what a marble did, or would do.
+import ./picture/colors { glaze_of }
+import ./rules/cups { Cups }
+import ./rules/goal
+import ./rules/marble { Marble }
+import ./rules/round { Round }
+
+pub fn loops(count: Int) -> Text {
+  if count == 0 { "no loops" } else { count.with_noun("loop", "loops") }
+}
+
+pub fn cup_name(number: Size) -> Text { "{glaze_of(number).label} cup" }
+
+pub fn report(rolled: Marble, standing: Cups) -> Text {
+  name = "Marble {rolled.number + 1}"
+  made = "{name} made {loops(rolled.winding.loops())}"
+  match rolled.stage {
+    :in_cup(cup) if goal.is_good(rolled, standing) => "{made} and landed in the {cup_name(cup)}."
+    :in_cup(cup) => "{made}, but the {cup_name(cup)} asks for {standing.all[cup].loops}."
+    :on_floor if rolled.was_flicked() =>
+      "{name} stayed for 30 seconds, so it was flicked to the floor."
+    :on_floor => "{made} and fell on the floor."
+    :on_ramp | :on_wheel | :in_air(_) => "{name} is rolling."
+  }
+}
+
+pub fn prediction(ghost: Marble, playing: Round) -> Text {
+  made = loops(ghost.winding.loops())
+  match ghost.stage {
+    :in_cup(cup) if goal.would_fill(playing, ghost) => "Roll now: {made}, then the {cup_name(cup)}!"
+    :in_cup(cup) if goal.filler(playing, cup) is not none =>
+      "This would reach the {cup_name(cup)} again."
+    :in_cup(cup) => "This would reach the {cup_name(cup)}, but with {made}."
+    :on_floor => "This would make {made}, then hit the floor."
+    :on_ramp | :on_wheel | :in_air(_) => "Where the line ends, you’re on your own."
+  }
+}
