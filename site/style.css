@@ -22,7 +22,7 @@
   display: flex;
   align-items: center;
   gap: 0.5rem 1.5rem;
-  padding: 0.55rem 1.25rem;
+  padding: 0.3rem 1.25rem;
   border-bottom: 1px solid rgb(255 255 255 / 0.08);
 }
 
@@ -33,13 +33,42 @@ h1 {
   white-space: nowrap;
 }
 
+h2 {
+  font-family: var(--font-heading);
+}
+
 h1 i {
   color: var(--clay);
   font-weight: 400;
 }
 
-main {
+[role="tablist"] {
+  gap: 0.2rem;
+  margin-inline: auto;
+  border: 0;
+  box-shadow: none;
+}
+
+[role="tab"] {
+  min-width: 2.6rem;
+  min-height: 2.6rem;
+  margin: 0;
+  padding: 0;
+  border: 0;
+  border-radius: 0.6rem;
+  box-shadow: none;
+  justify-content: center;
+}
+
+[role="tab"][aria-selected="true"] {
+  background: rgb(217 138 88 / 0.22);
+}
+
+[role="tabpanel"] {
   display: grid;
+  height: 100%;
+  margin: 0;
+  padding: 0;
   grid-template-columns: minmax(0, 1fr) 22rem;
   grid-template-rows: minmax(0, 1fr);
 }
@@ -63,8 +92,8 @@ main {
 aside {
   display: flex;
   flex-direction: column;
-  gap: 1rem;
-  padding: 1.1rem 1.25rem;
+  gap: 0.8rem;
+  padding: 0.9rem 1.25rem;
   border-left: 1px solid rgb(255 255 255 / 0.08);
   overflow-y: auto;
 }

@@ -1,7 +1,11 @@
 // Marbles on the Potter's Wheel. The rules are in rules/, the canvas is painted by picture/, the
 // vars are in state/, and the markup is in views/.
+import widgets/tabs
+import widgets/tooltips
 import ./views/captions { Captions }
 import ./views/clay_view { ClayView }
+import ./views/lesson_card { LessonCard }
+import ./views/lesson_tabs { LessonTabs }
 import ./views/pedals { Pedals }
 import ./views/ramp_settings { RampSettings }
 import ./views/stage { Stage }
@@ -10,14 +14,22 @@ view Page() {
   <div class="page dark">
     <header>
       <h1>"Marbles " <i>"on the"</i> " Potter’s Wheel"</h1>
+      <LessonTabs/>
     </header>
     <main>
-      <div class="room">
-        <Captions/>
-        <div class="stage"><Stage/></div>
-        <Pedals/>
-      </div>
-      <aside><RampSettings/><ClayView/></aside>
+      <tabs.Panel id="lessons">
+        <div class="room">
+          <Captions/>
+          <div class="stage"><Stage/></div>
+          <Pedals/>
+        </div>
+        <aside>
+          <LessonCard/>
+          <RampSettings/>
+          <ClayView/>
+        </aside>
+      </tabs.Panel>
     </main>
+    <tooltips.Tooltips/>
   </div>
 }

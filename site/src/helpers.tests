@@ -49,3 +49,17 @@ pub fn ramp_settings(tab: BrowserTab) -> List<Text> { tab.texts(css("#ramp .amou
 pub fn coach(tab: BrowserTab) -> Text { tab.texts(css("#coach")).join("") }
 
 pub fn news(tab: BrowserTab) -> Text { tab.texts(css("#news")).join("") }
+
+pub fn tally(tab: BrowserTab) -> Text { tab.texts(css("#tally")).join("") }
+
+pub fn cups(tab: BrowserTab) -> List<Text> { tab.texts(css("#cups li")) }
+
+pub fn choose_lesson(tab: BrowserTab, number: Int) {
+  tab.click(css("[role=tab]:nth-child({number})"))
+}
+
+pub fn set_ramp(tab: BrowserTab, aim: Int, speed: Int, around: Int, reach: Int) {
+  for (label, amount) in [("Aim", aim), ("Speed", speed), ("Around", around), ("Reach", reach)] {
+    tab.type(label, "{amount}")
+  }
+}

@@ -3,7 +3,7 @@ import ./picture/colors { glaze_of }
 import ./rules/cups { Cups }
 import ./rules/goal
 import ./rules/marble { Marble }
-import ./rules/round { Round }
+import ./rules/round { Round, Tally }
 
 pub fn loops(count: Int) -> Text {
   if count == 0 { "no loops" } else { count.with_noun("loop", "loops") }
@@ -34,4 +34,18 @@ pub fn prediction(ghost: Marble, playing: Round) -> Text {
     :on_floor => "This would make {made}, then hit the floor."
     :on_ramp | :on_wheel | :in_air(_) => "Where the line ends, you’re on your own."
   }
+}
+
+pub fn tally(counts: Tally) -> Text {
+  parts = [
+    (counts.rolling, "rolling"),
+    (counts.in_cups, if counts.in_cups == 1 { "in a cup" } else { "in cups" }),
+    (counts.on_floor, "on the floor"),
+  ]
+  var line = "{counts.in_hand} in hand"
+  for (count, place) in parts {
+    if count > 0 { line.add(" · {count} {place}") }
+  }
+
+  line
 }

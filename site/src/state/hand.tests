@@ -58,10 +58,7 @@ test "a second finger is ignored, and an interrupted drag is undone" {
 
 test "the sliders move the ramp that's drawn" {
   tab = open_game()
-  for (label, amount) in [("Aim", "90"), ("Speed", "30"), ("Around", "180"), ("Reach", "100")] {
-    tab.type(label, amount)
-  }
-
+  helpers.set_ramp(tab, 90, 30, 180, 100)
   wait(200ms)
   expect ramp_settings(tab) == ["90°", "30 cm/s", "180°", "100 mm"]
 

@@ -1,13 +1,22 @@
 figure {
+  flex: 1;
   display: grid;
-  justify-items: center;
+  grid-template-rows: minmax(11rem, 20rem) auto;
+  align-content: end;
+  min-height: 14.5rem;
+  contain: size;
   gap: 0.3rem;
   margin: 0;
 }
 
+.frame {
+  position: relative;
+}
+
 canvas {
-  width: min(100%, 17rem);
-  aspect-ratio: 1;
+  position: absolute;
+  width: 100%;
+  height: 100%;
 }
 
 figcaption {
@@ -16,21 +25,16 @@ figcaption {
   text-align: center;
 }
 
-h3 {
-  margin: 0;
-  color: var(--foreground);
-  font-size: 1rem;
-}
-
 p {
   margin: 0;
+  color: var(--foreground);
 }
 
 ul {
   display: flex;
   justify-content: center;
   gap: 0.9rem;
-  margin: 0.3rem 0 0;
+  margin: 0.1rem 0 0;
   padding: 0;
   list-style: none;
 }

@@ -2,10 +2,11 @@
 
 pub view ClayView() {
   <figure>
-    <canvas id="clay" role="img" aria-label="The tracks on the clay"></canvas>
+    <div class="frame">
+      <canvas id="clay" role="img" aria-label="The tracks on the clay"></canvas>
+    </div>
     <figcaption>
-      <h3>"Riding the wheel"</h3>
-      <p>"The same rolls, seen by someone who turns with the clay."</p>
+      <p>"The same rolls, as seen by riding on the wheel"</p>
       <ul>
         <li><span class="line rolled"></span>"Rolled"</li>
         <li><span class="line slipped"></span>"Slipped"</li>

@@ -34,8 +34,9 @@ fn has_track(tab: BrowserTab, canvas: Str, pixel: Vec) -> Bool {
 }
 
 fn ride_pixel(tab: BrowserTab, on_clay: Vec) -> Vec {
-  size = tab.bounding_box(clay).width
-  vec(size / 2.0, size / 2.0) + vec(on_clay.x, -on_clay.y) * (size / 0.63)
+  box = tab.bounding_box(clay)
+  vec(box.width, box.height) / 2.0
+    + vec(on_clay.x, -on_clay.y) * (min(box.width, box.height) / 0.63)
 }
 
 test "the path, the track on the wheel and the track in the riding view show one motion" {

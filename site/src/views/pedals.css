@@ -22,6 +22,9 @@ button {
 }
 
 .gauge p {
+  display: flex;
+  justify-content: space-between;
+  align-items: baseline;
   margin: 0;
   color: var(--muted-foreground);
   line-height: 1.2;
@@ -44,4 +47,16 @@ button {
   height: 100%;
   border-radius: inherit;
   background: var(--clay);
+}
+
+#marked { color: var(--gold) }
+
+.mark {
+  position: absolute;
+  inset-block: -0.3rem;
+  width: 4px;
+  margin-left: -2px;
+  border-radius: 2px;
+  background: var(--gold);
+  box-shadow: 0 0 0 2px var(--wall);
 }

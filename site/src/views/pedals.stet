@@ -15,9 +15,13 @@ pub view Pedals() {
 
 view Gauge() {
   <div class="gauge">
-    <p><strong id="rpm">"{game.rpm}"</strong>" rpm"</p>
+    <p>
+      <span><strong id="rpm">"{game.rpm}"</strong>" rpm"</span>
+      if game.marked_rpm is some(marked) { <span id="marked">"Roll at {marked}"</span> }
+    </p>
     <div class="scale" aria-hidden="true">
       <div class="level" style.width="{game.rpm}%"></div>
+      if game.marked_rpm is some(marked) { <div class="mark" style.left="{marked}%"></div> }
     </div>
   </div>
 }

@@ -1,0 +1,18 @@
+// The row of lessons. None is locked.
+import widgets/tabs
+import ../rules/lessons { Lesson }
+import ../state/game
+
+pub view LessonTabs() {
+  <tabs.Tabs
+    id="lessons"
+    aria-label="Lessons"
+    items={Lesson.all}
+    selected={game.lesson}
+    on.select={if value != game.lesson { game.start(value) }}
+  >
+    view label(lesson) {
+      <span class="name" data-tip={lesson.title}>"{Int(lesson) + 1}"</span>
+    }
+  </tabs.Tabs>
+}
