@@ -2,11 +2,13 @@
 // vars are in state/, and the markup is in views/.
 import widgets/tabs
 import widgets/tooltips
+import ./state/game
 import ./views/captions { Captions }
 import ./views/clay_view { ClayView }
 import ./views/lesson_card { LessonCard }
 import ./views/lesson_tabs { LessonTabs }
 import ./views/pedals { Pedals }
+import ./views/plate_dialog { PlateDialog }
 import ./views/ramp_settings { RampSettings }
 import ./views/stage { Stage }
 
@@ -30,6 +32,7 @@ view Page() {
         </aside>
       </tabs.Panel>
     </main>
+    if game.is_plate_shown { <PlateDialog/> }
     <tooltips.Tooltips/>
   </div>
 }

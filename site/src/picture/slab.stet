@@ -118,7 +118,7 @@ fn draw_smears(pen: Pen, surface: Clay) {
   }
 }
 
-fn trace_smears(pen: Pen, surface: Clay, offset: F64) {
+pub fn trace_smears(pen: Pen, surface: Clay, offset: F64) {
   pen.begin_path()
   for smear in surface.smears {
     distance = max(0.0001, smear.radius + offset)

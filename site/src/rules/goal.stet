@@ -27,6 +27,15 @@ pub fn would_fill(playing: Round, ghost: Marble) -> Bool {
     and filler(playing, cup) is none
 }
 
+pub fn filled_count(playing: Round) -> Int {
+  var count = 0
+  for cup in 0..playing.studio.cups.all.size {
+    if filler(playing, cup) is not none { count += 1 }
+  }
+
+  count
+}
+
 pub fn first_empty_cup(playing: Round) -> Size? {
   for cup in 0..playing.studio.cups.all.size {
     if filler(playing, cup) is none { return cup }

@@ -116,3 +116,5 @@ pub fn Lesson.start(self) -> Round {
 }
 
 pub fn Lesson.hint(self, cup: Size) -> Shot { @targets()[cup].hint }
+
+pub fn Lesson.next(self) -> Lesson? { Lesson.all.get(Int(self) + 1) }

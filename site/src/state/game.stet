@@ -1,11 +1,13 @@
 // The round that's being played, and the clock that moves it on.
 import ../rules/forecast { forecast }
+import ../rules/goal { Stars }
 import ../rules/lessons { Lesson }
 import ../rules/marble { Shot }
 import ../rules/ramp { Ramp }
 import ../rules/round { Happening }
 import ../rules/wheel { tick, ticks_a_second }
 import ../words
+import ./record
 
 // A hidden tab gets no frames, so a long gap between two counts as this many seconds.
 const longest_frame = 0.25
@@ -21,6 +23,12 @@ pub var marked_rpm: Int? = none
 // What became of the latest marble to end.
 pub var news = ""
 
+// A round is settled once. Spare marbles can still be rolled, but they don't change its outcome.
+pub type Outcome = open | won(marbles: Int, stars: Stars) | lost
+pub var outcome = Outcome.open
+pub var is_plate_shown = false
+var had_hint = false
+
 pub live tally = @round.tally()
 pub live can_roll = @round.can_release()
 pub live guide = forecast(@round.studio, @ramp, @lesson.guide_seconds * ticks_a_second)
@@ -34,12 +42,22 @@ pub fn start(chosen: Lesson) {
   @round_number += 1
   @news = ""
   @marked_rpm = none
+  @outcome = :open
+  @had_hint = false
+  close_plate()
 }
 
 // Puts the ramp as it was for a shot, and marks that shot's speed on the gauge.
 pub fn set_up(shot: Shot) {
   @ramp = shot.ramp
   @marked_rpm = whole_rpm(shot.rpm)
+}
+
+pub fn give_hint() {
+  cup = goal.first_empty_cup(@round) else return
+  set_up(@lesson.hint(cup))
+  @had_hint = true
+  @news = "The ramp is set for the {words.cup_name(cup)}. Kick past the gold mark, and roll as the wheel slows to it."
 }
 
 fn whole_rpm(exact: F64) -> Int { exact.round().to_int_clamped(0, 100) }
@@ -53,6 +71,8 @@ pub fn set_ramp(setting: Ramp) { @ramp = setting }
 pub fn roll() { @round.release(@ramp) }
 
 task keep_time {
+  run while not @is_plate_shown
+
   var last_frame = await Window.next_frame(), seconds_owed = 0.0
   loop {
     now = await Window.next_frame()
@@ -68,5 +88,35 @@ task keep_time {
 fn notice(happening: Happening) {
   if happening is :ended(number) {
     @news = words.report(@round.marbles[number], @round.studio.cups)
+    if @outcome == :open { settle() }
   }
+}
+
+fn settle() {
+  match goal.verdict(@round) {
+    :undecided => return
+    :lost => @outcome = :lost
+    :won(marbles) => {
+      stars = goal.stars(marbles - @round.studio.cups.all.size, @had_hint)
+      @outcome = :won(marbles, stars)
+      record.add_win(@lesson, stars)
+    }
+  }
+
+  show_plate_soon()
+}
+
+// The last marble gets a moment to come to rest.
+action show_plate_soon() {
+  restart if running
+
+  await sleep(1200ms)
+  @is_plate_shown = true
+}
+
+pub fn show_plate() { @is_plate_shown = true }
+
+pub fn close_plate() {
+  show_plate_soon.stop()
+  @is_plate_shown = false
 }

@@ -77,3 +77,7 @@ p {
   color: var(--muted-foreground);
   font-size: 0.8rem;
 }
+
+.row {
+  --gap: 0.35rem;
+}

@@ -16,6 +16,14 @@ pub view LessonCard() {
       <button class="small" on.click={game.start(game.lesson)}>
         <Icon name={icons.rotate_ccw}/>"Start over"
       </button>
+      if game.outcome == :open {
+        <button class="small" on.click={game.give_hint()}>
+          <Icon name={icons.lightbulb}/>"Hint"
+        </button>
+      }
+      <button class="small" disabled={game.round.marbles.is_empty()} on.click={game.show_plate()}>
+        <Icon name={icons.flame}/>"Fire a plate"
+      </button>
     </div>
   </section>
 }

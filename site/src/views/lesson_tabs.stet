@@ -2,6 +2,8 @@
 import widgets/tabs
 import ../rules/lessons { Lesson }
 import ../state/game
+import ../state/record
+import ./stars { Stars }
 
 pub view LessonTabs() {
   <tabs.Tabs
@@ -12,7 +14,10 @@ pub view LessonTabs() {
     on.select={if value != game.lesson { game.start(value) }}
   >
     view label(lesson) {
-      <span class="name" data-tip={lesson.title}>"{Int(lesson) + 1}"</span>
+      <span class="name" data-tip={lesson.title}>
+        "{Int(lesson) + 1}"
+        <small><Stars count={record.stars(lesson)}/></small>
+      </span>
     }
   </tabs.Tabs>
 }

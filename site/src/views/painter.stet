@@ -1,16 +1,13 @@
 // Paints both canvases in each frame, from one sheet of tracks.
 import browser
-import ../picture/brush { Pen }
 import ../picture/ride
 import ../picture/scene
 import ../picture/slab { Slab }
 import ../state/game
 
-fn pen_of(canvas: HTMLCanvasElement?) -> Pen? { (try canvas).get_context("2d") }
-
 pub fn paint_forever() {
-  room = pen_of(document.element("canvas#room")) else return
-  clay = pen_of(document.element("canvas#clay")) else return
+  room = document.element("canvas#room").get_context("2d") else return
+  clay = document.element("canvas#clay").get_context("2d") else return
   var face = Slab()
   loop {
     face.catch_up(game.round_number, game.round.marbles)

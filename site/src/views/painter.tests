@@ -14,7 +14,11 @@ fn play_page() -> BrowserTab {
   tab.set_frame_rate(4)
   for _ in 0..4 { tab.click("Kick") }
   tab.click("Roll")
-  wait(65s)
+
+  // This shot happens to win, and the wheel waits while the plate is shown.
+  wait(20s)
+  tab.click("Back to the wheel")
+  wait(50s)
   tab
 }
 

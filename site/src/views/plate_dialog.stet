@@ -1,0 +1,78 @@
+// The end of a round: its tracks, fired into a plate, and where to go next.
+import browser
+import icons { Icon }
+import widgets/dialog
+import ../picture/plate
+import ../rules/goal
+import ../state/game
+import ./stars { Stars }
+
+fn paint(canvas: HTMLCanvasElement) {
+  if canvas.get_context("2d") is some(pen) { plate.draw(pen, game.round) }
+}
+
+pub view PlateDialog() {
+  var has_save_failed = false
+
+  action save() {
+    skip if running
+
+    picture = await document.element("canvas#plate").blob("image/png")
+    @has_save_failed = picture is none
+    if picture is some(bytes) {
+      Files.download(File([bytes], "plate.png", type: "image/png"))
+    }
+  }
+
+  <dialog.Dialog class="kiln" aria-label="Your plate" on.close={game.close_plate()}>
+    <canvas
+      id="plate"
+      width={plate.size}
+      height={plate.size}
+      role="img"
+      aria-label="A glazed plate, patterned with your marbles’ tracks"
+      on.mount={paint(element)}
+    ></canvas>
+    <Summary/>
+    if @has_save_failed {
+      <p role="alert">"This browser couldn’t save the picture."</p>
+    }
+    <div class="choices">
+      <button class="ghost" on.click={game.close_plate()}>"Back to the wheel"</button>
+      <button on.click={save()}><Icon name={icons.download}/>"Save picture"</button>
+      <Onward/>
+    </div>
+  </dialog.Dialog>
+}
+
+view Summary() {
+  live cup_count = game.round.studio.cups.all.size
+
+  match game.outcome {
+    :won(marbles, stars) => {
+      <h2>"Lesson learned " <Stars count={stars}/></h2>
+      <p>
+        "You filled {@cup_count.with_noun("cup", "cups")} with {marbles.with_noun("marble", "marbles")}."
+        if stars < 3 { " For three stars, take no hint and miss no more than once." }
+      </p>
+    }
+    :lost => {
+      <h2>"Out of marbles"</h2>
+      <p>
+        "You filled {goal.filled_count(game.round)} of {@cup_count.with_noun("cup", "cups")}. It still makes a fine plate."
+      </p>
+    }
+    :open => {
+      <h2>"Fresh from the kiln"</h2>
+      <p>"These are the tracks of {game.round.marbles.size.with_noun("marble", "marbles")}."</p>
+    }
+  }
+}
+
+view Onward() {
+  if game.outcome is :won(_, _) and game.lesson.next() is some(next) {
+    <button class="primary" autofocus on.click={game.start(next)}>"Next: {next.title}"</button>
+  } else if game.outcome != :open {
+    <button class="primary" autofocus on.click={game.start(game.lesson)}>"Try again"</button>
+  }
+}

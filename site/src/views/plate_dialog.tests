@@ -1,0 +1,105 @@
+import test_tabs { BrowserTab, becomes_true, css, role, wait }
+import ../helpers { choose_lesson, cups, news, open_game, ramp_settings, spin_to, tally }
+
+with test_tabs
+
+fn miss(tab: BrowserTab, times: Int) {
+  for _ in 0..times {
+    tab.click("Roll")
+    wait(800ms)
+  }
+
+  wait(3s)
+}
+
+fn roll_at(tab: BrowserTab, rpm: Int) {
+  spin_to(tab, rpm)
+  tab.click("Roll")
+  expect becomes_true(20s, () => not tally(tab).contains("rolling"))
+}
+
+fn summary(tab: BrowserTab) -> List<Text> {
+  wait(1500ms)
+  [tab.attribute(css("dialog .stars"), "aria-label") else "no stars"] + tab.texts(css("dialog p"))
+}
+
+fn first_lessons_stars(tab: BrowserTab) -> Text? {
+  tab.attribute(css("[role=tab]:first-child .stars"), "aria-label")
+}
+
+test "a win earns stars, which outlast a reload and a worse win" {
+  tab = open_game()
+  expect first_lessons_stars(tab) == "0 of 3 stars"
+  miss(tab, 1)
+  roll_at(tab, 60)
+  expect summary(tab) == ["3 of 3 stars", "You filled 1 cup with 2 marbles."]
+  tab.click("Next: A quarter turn")
+  expect tab.texts(css("h2")) == ["A quarter turn"]
+
+  choose_lesson(tab, 1)
+  miss(tab, 4)
+  roll_at(tab, 60)
+  expect summary(tab)[0] == "1 of 3 stars"
+  tab.reload()
+  expect first_lessons_stars(tab) == "3 of 3 stars"
+}
+
+test "following the hints wins a lesson, but not with three stars" {
+  tab = open_game()
+  choose_lesson(tab, 3)
+  tab.click("Hint")
+  expect ramp_settings(tab) == ["30°", "19 cm/s", "5°", "200 mm"] and tab.is_visible("Roll at 69")
+  expect news(tab).starts_with("The ramp is set for the Cobalt cup.")
+  roll_at(tab, 69)
+  expect cups(tab) == ["Cobalt: filled", "Celadon: 2 loops"]
+
+  tab.click("Hint")
+  expect tab.is_visible("Roll at 79")
+  roll_at(tab, 79)
+  expect summary(tab) == [
+    "2 of 3 stars",
+    "You filled 2 cups with 2 marbles. For three stars, take no hint and miss no more than once.",
+  ]
+
+  // A spare marble doesn't end the round a second time.
+  tab.press("escape")
+  roll_at(tab, 79)
+  wait(2s)
+  expect not tab.is_visible(role(:dialog))
+}
+
+test "running out of marbles ends the round, and it can be tried again" {
+  tab = open_game()
+  miss(tab, 7)
+  expect tab.is_disabled("Roll")
+  wait(1500ms)
+  expect tab.texts(css("dialog p")) == ["You filled 0 of 1 cup. It still makes a fine plate."]
+  tab.click("Try again")
+  expect tally(tab) == "7 in hand" and first_lessons_stars(tab) == "0 of 3 stars"
+}
+
+test "leaving just after a win keeps the stars, and brings no dialog into the next lesson" {
+  tab = open_game()
+  roll_at(tab, 60)
+  choose_lesson(tab, 2)
+  wait(2s)
+  expect not tab.is_visible(role(:dialog)) and first_lessons_stars(tab) == "3 of 3 stars"
+}
+
+test "the plate has the tracks on it, and is saved as a picture" {
+  tab = open_game()
+  expect tab.is_disabled("Fire a plate")
+  miss(tab, 1)
+  tab.click("Fire a plate")
+  wait(2s)
+  expect tab.texts(css("dialog p")) == ["These are the tracks of 1 marble."]
+
+  // The wheel was still, so the track runs straight through the middle, from right to left.
+  half = tab.bounding_box(css("#plate")).width / 2.0
+  expect tab.color_at(css("#plate"), half * 0.5, half).g > 200
+  expect tab.color_at(css("#plate"), half * 1.6, half).g < 100
+
+  tab.click("Save picture")
+  expect becomes_true(5s, () => tab.downloads().size == 1)
+  expect tab.downloads()[0].name == "plate.png" and tab.downloads()[0].body[1..4] == "PNG".bytes
+}
