@@ -114,3 +114,8 @@ aside {
   font-size: 1rem;
   font-weight: 600;
 }
+
+button[aria-pressed="true"] {
+  background: #2d5566;
+  color: white;
+}

@@ -5,6 +5,7 @@ import widgets/tooltips
 import ./state/game
 import ./views/captions { Captions }
 import ./views/clay_view { ClayView }
+import ./views/free_tools { FreeTools }
 import ./views/lesson_card { LessonCard }
 import ./views/lesson_tabs { LessonTabs }
 import ./views/pedals { Pedals }
@@ -27,6 +28,7 @@ view Page() {
         </div>
         <aside>
           <LessonCard/>
+          if game.is_free_play { <FreeTools/> }
           <RampSettings/>
           <ClayView/>
         </aside>

@@ -1,5 +1,6 @@
 // The sentences that tell the player what a marble did, or would do.
 import ./picture/colors { glaze_of }
+import ./rules/ball { Tilt }
 import ./rules/cups { Cups }
 import ./rules/goal
 import ./rules/marble { Marble }
@@ -48,4 +49,8 @@ pub fn tally(counts: Tally) -> Text {
   }
 
   line
+}
+
+pub fn tilt(slope: Tilt) -> Text {
+  if slope.tenths == 0 { "level" } else { "0.{slope.tenths}°" }
 }

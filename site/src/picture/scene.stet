@@ -11,6 +11,7 @@ import ./camera { Camera }
 import ./chute
 import ./colors { Glass, glass_of }
 import ./glass
+import ./level
 import ./paths
 import ./pottery
 import ./slab { Slab }
@@ -26,6 +27,7 @@ pub fn draw(pen: Pen, playing: Round, ghost: Marble, face: Slab) {
   shown = running?.shot.ramp else ghost.shot.ramp
 
   turntable.draw_base(pen, lens)
+  level.draw(pen, lens, playing.studio.tilt)
   draw_floor(pen, lens, playing)
   turntable.draw_head(pen, lens, playing.studio.wheel, playing.studio.clay, face)
   draw_on_clay(pen, lens, playing, shown)

@@ -1,6 +1,7 @@
 // What the wheel is covered in: firm clay, with smears of wet clay on it.
 import math { tau }
 import ./plane { Vec, angle_of, at_angle }
+import ./wheel
 
 // `grip` is the coefficient of friction. `drag` is the share of its speed over the clay that a
 // marble loses each second, as it sinks in a little.
@@ -10,6 +11,12 @@ pub table Surface | grip: F64 | drag: F64 {
 }
 
 pub const smear_half_width = 0.022
+
+// Past this many, the oldest smear dries.
+const most_smears = 150
+
+// The fastest clay moves less than this under the sponge in a tick, so its smear is unbroken.
+const longest_stroke = 0.03
 
 // The sponge is held still while the clay turns under it, so a smear is an arc about the axis. It
 // runs counterclockwise from the angle `from` for `sweep` radians, and has round ends.
@@ -23,6 +30,40 @@ pub fn Smear.covers(self, on_clay: Vec) -> Bool {
   [@from, @from + @sweep].any(
     end => (on_clay - at_angle(end) * @radius).length() <= smear_half_width
   )
+}
+
+// Presses the sponge on the clay. That lengthens a smear if it's at the end of one.
+pub fn Clay.wet(edit self, on_clay: Vec) {
+  distance = on_clay.length()
+  if distance > wheel.radius { return }
+  dab = Smear {
+    radius: min(distance, wheel.radius - smear_half_width),
+    from: angle_of(on_clay),
+    sweep: 0.0,
+  }
+
+  for edit smear in @smears {
+    if smear.joined_to(dab) is some(joined) {
+      smear = joined
+      return
+    }
+  }
+
+  if @smears.size >= most_smears { _ = @smears.remove(0) }
+  @smears.push(dab)
+}
+
+fn Smear.joined_to(self, dab: Smear) -> Smear? {
+  if (dab.radius - @radius).abs() > 0.006 { return none }
+  along = (dab.from - @from).floor_mod(tau)
+  (ahead, behind) = (along - @sweep, tau - along)
+  if ahead <= 0.0 { return self }
+  if min(ahead, behind) * @radius > longest_stroke { return none }
+  if ahead <= behind {
+    Smear { ..self, sweep: along }
+  } else {
+    Smear { ..self, from: dab.from, sweep: @sweep + behind }
+  }
 }
 
 pub fn Clay.surface_at(self, on_clay: Vec) -> Surface {

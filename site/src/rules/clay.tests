@@ -14,3 +14,35 @@ test "a smear is wet along its arc and round its ends, and nowhere else" {
 }
 
 expect Clay {}.surface_at(vec(0.1, 0.1)) == :firm
+
+test "a sponge that's held while the wheel turns either way leaves one unbroken arc" {
+  step = each(0.08, -0.08)
+  var clay = Clay {}
+  for i in 0..=30 { clay.wet(at_angle(2.5 + step * F64(i)) * 0.25) }
+  expect clay.smears.size == 1
+  for i in 0..60 {
+    expect clay.surface_at(at_angle(2.5 + step * F64(i) / 2.0) * 0.25) == :wet
+  }
+
+  for i in [-2, 32] {
+    expect clay.surface_at(at_angle(2.5 + step * F64(i)) * 0.25) == :firm
+  }
+}
+
+test "the clay is wet wherever the sponge has just been on it" (dabs: List<(i8, i8)>) {
+  var clay = Clay {}
+  for (x, y) in dabs {
+    point = vec(F64(x), F64(y)) / 400.0
+    clay.wet(point)
+    if point.length() < 0.299 { expect clay.surface_at(point) == :wet }
+  }
+}
+
+test "when there are too many smears, the oldest dries" {
+  var clay = Clay {}
+  for i in 0..151 {
+    clay.wet(at_angle(F64(i % 10) * 0.6) * (0.1 + 0.01 * F64(i / 10)))
+  }
+
+  expect clay.smears.size == 150 and clay.smears[0].from.is_near(0.6, 1e-9)
+}

@@ -18,17 +18,19 @@ pub table Lesson | title: Str           | guide_seconds: Int {
   wet_ring       | "Wet clay"           | 6
   left_foot      | "The other foot"     | 2
   masterpiece    | "Masterpiece"        | 3
+  free_play      | "Free play"          | 30
 }
 
 pub table advice(lesson: Lesson) -> Str {
   :first_circle => "Kick the wheel, and watch the dotted line curl. Roll a marble when the line ends in the cup."
   :quarter_turn => "A marble leaves about a quarter turn to the left of where the ramp points. Swing the ramp round for each cup."
-  :by_eye       => "The line now shows only three seconds. Loops widen as the wheel slows, so see which side of the rim they'll reach first."
+  :by_eye       => "The line now shows only three seconds. Loops widen as the wheel slows, so see which side of the rim they’ll reach first."
   :long_way     => "These cups want many loops. Use a fast wheel, and start with a small circle that has room to grow."
-  :off_level    => "The wheel leans a little toward you. The loops don't slide downhill, though. They creep sideways, across the slope."
-  :wet_ring     => "A marble can't grip wet clay. It slides nearly straight across, and picks up a different circle on the far side."
-  :left_foot    => "This wheel spins clockwise, so everything that you've learned is in a mirror."
+  :off_level    => "The wheel leans a little toward you. The loops don’t slide downhill, though. They creep sideways, across the slope."
+  :wet_ring     => "A marble can’t grip wet clay. It slides nearly straight across, and picks up a different circle on the far side."
+  :left_foot    => "This wheel spins clockwise, so everything that you’ve learned is in a mirror."
   :masterpiece  => "A lean, two smears, four cups and hardly any line. You can still kick and brake while a marble rolls."
+  :free_play    => "There’s nothing to win here. Wet the clay, tilt the wheel, roll several marbles at once, and fire the pattern into a plate."
 }
 
 // A cup, with one shot that's known to fill it.
@@ -74,6 +76,15 @@ fn Lesson.targets(self) -> List<Target> {
       target(Cup(225, 1), Ramp { around: 65, reach: 50, aim: 195, speed: 29 }, 72.0),
       target(Cup(315, 2), Ramp { around: 145, reach: 150, aim: 325, speed: 8 }, 79.0),
     ]
+    :free_play => []
+  }
+}
+
+fn Lesson.cups(self) -> List<Cup> {
+  if self == :free_play {
+    List.filled_by(6, i => Cup(30 + 60 * i, 0))
+  } else {
+    @targets().map(it => it.cup)
   }
 }
 
@@ -101,9 +112,10 @@ pub const first_ramp = Ramp { around: 90, reach: 120, aim: 270, speed: 19 }
 
 // A lesson has this many more marbles than cups.
 const spare_marbles = 6
+const free_marbles = 12
 
 pub fn Lesson.start(self) -> Round {
-  standing = Cups.of(@targets().map(it => it.cup)) else panic("the lesson's cups overlap")
+  standing = Cups.of(@cups()) else panic("the lesson's cups overlap")
   spin: Spin = if self == :left_foot { :clockwise } else { :counterclockwise }
   studio = Studio {
     wheel: Wheel(spin: spin),
@@ -112,7 +124,7 @@ pub fn Lesson.start(self) -> Round {
     cups: standing,
   }
 
-  Round(studio, standing.all.size + spare_marbles)
+  Round(studio, if self == :free_play { free_marbles } else { standing.all.size + spare_marbles })
 }
 
 pub fn Lesson.hint(self, cup: Size) -> Shot { @targets()[cup].hint }

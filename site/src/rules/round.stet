@@ -1,5 +1,7 @@
 // One round of play: a wheel, a supply of marbles, and what has become of each.
+import ./ball { Tilt }
 import ./marble { Marble, Shot, Studio }
+import ./plane { Vec }
 import ./ramp { Ramp }
 
 // A marble has landed on the wheel, two have met, or the one with this number has ended.
@@ -22,6 +24,15 @@ pub fn Round.new(take studio: Studio, supply: Size) -> Round { Round { studio, s
 pub fn Round.kick(edit self) { @studio.wheel.kick() }
 
 pub fn Round.brake(edit self) { @studio.wheel.brake() }
+
+pub fn Round.reverse(edit self) { @studio.wheel.reverse() }
+
+pub fn Round.set_tilt(edit self, tilt: Tilt) { @studio.tilt = tilt }
+
+// Wets the clay that's now under a point of the room.
+pub fn Round.wet(edit self, in_room: Vec) {
+  @studio.clay.wet(@studio.wheel.turn().to_clay(in_room))
+}
 
 pub fn Round.in_hand(self) -> Size { @supply - @marbles.size }
 

@@ -1,4 +1,3 @@
-import ./ball { Tilt }
 import ./clay { Clay }
 import ./cups { Cup, Cups }
 import ./wheel { Wheel, ticks_a_second }
@@ -46,7 +45,14 @@ test "a fast marble knocks a slow one on ahead of it" {
   expect playing.marbles[0].ball.velocity.x > playing.marbles[1].ball.velocity.x
 }
 
-type Move = kick | brake | release(Ramp) | wait(ticks: u8)
+type Move =
+  | kick
+  | brake
+  | reverse
+  | lean(Tilt)
+  | wet(x: i8, y: i8)
+  | release(Ramp)
+  | wait(ticks: u8)
 
 test "whatever the player does, every marble ends, and lies where it's said to" (
   moves: List<Move>,
@@ -57,6 +63,9 @@ test "whatever the player does, every marble ends, and lies where it's said to" 
     match move {
       :kick => playing.kick()
       :brake => playing.brake()
+      :reverse => playing.reverse()
+      :lean(steeper) => playing.set_tilt(steeper)
+      :wet(x, y) => playing.wet(plane.vec(F64(x), F64(y)) / 400.0)
       :release(from) => playing.release(from)
       :wait(ticks) => _ = run(edit playing, ticks)
     }

@@ -52,6 +52,13 @@ pub fn Wheel.kick(edit self) {
 
 pub fn Wheel.brake(edit self) { @foot = :braking(foot_ticks) }
 
+// Stops the wheel, so that the next kick turns it the other way.
+pub fn Wheel.reverse(edit self) {
+  @spin = if @spin == :clockwise { :counterclockwise } else { :clockwise }
+  @rpm = 0.0
+  @foot = :lifted
+}
+
 pub fn Wheel.advance(edit self) {
   coasting = (@rpm * coasting_share + coasting_rpm) * tick
   @rpm = (@rpm + @foot.rpm_a_tick() - coasting).clamp(0.0, top_rpm)

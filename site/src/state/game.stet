@@ -1,8 +1,10 @@
 // The round that's being played, and the clock that moves it on.
+import ../rules/ball { Tilt }
 import ../rules/forecast { forecast }
 import ../rules/goal { Stars }
 import ../rules/lessons { Lesson }
 import ../rules/marble { Shot }
+import ../rules/plane { Vec }
 import ../rules/ramp { Ramp }
 import ../rules/round { Happening }
 import ../rules/wheel { tick, ticks_a_second }
@@ -20,6 +22,10 @@ pub var round_number = 0
 pub var ramp = lessons.first_ramp
 pub var marked_rpm: Int? = none
 
+// In free play, the pointer can hold a sponge, and this is where in the room it's pressed.
+pub var has_sponge = false
+var sponge_at: Vec? = none
+
 // What became of the latest marble to end.
 pub var news = ""
 
@@ -29,6 +35,7 @@ pub var outcome = Outcome.open
 pub var is_plate_shown = false
 var had_hint = false
 
+pub live is_free_play = @lesson == :free_play
 pub live tally = @round.tally()
 pub live can_roll = @round.can_release()
 pub live guide = forecast(@round.studio, @ramp, @lesson.guide_seconds * ticks_a_second)
@@ -37,6 +44,8 @@ pub live rpm = whole_rpm(@round.studio.wheel.rpm)
 pub fn start(chosen: Lesson) {
   // Starting over keeps the ramp where the player had got it to.
   if chosen != @lesson { @ramp = lessons.first_ramp }
+  @has_sponge = false
+  @sponge_at = none
   @lesson = chosen
   @round = chosen.start()
   @round_number += 1
@@ -66,6 +75,18 @@ pub fn kick() { @round.kick() }
 
 pub fn brake() { @round.brake() }
 
+pub fn reverse() { @round.reverse() }
+
+pub fn set_tilt(tilt: Tilt) { @round.set_tilt(tilt) }
+
+pub fn take_sponge(is_taken: Bool) { @has_sponge = is_taken }
+
+pub fn press_sponge(at: Vec?) {
+  // The lesson may have changed under a pointer that's still down.
+  @sponge_at = if @has_sponge { at } else { none }
+  if @sponge_at is some(point) { @round.wet(point) }
+}
+
 pub fn set_ramp(setting: Ramp) { @ramp = setting }
 
 pub fn roll() { @round.release(@ramp) }
@@ -81,6 +102,7 @@ task keep_time {
     while seconds_owed >= tick {
       seconds_owed -= tick
       for happening in @round.advance() { notice(happening) }
+      if @sponge_at is some(point) { @round.wet(point) }
     }
   }
 }
@@ -88,7 +110,7 @@ task keep_time {
 fn notice(happening: Happening) {
   if happening is :ended(number) {
     @news = words.report(@round.marbles[number], @round.studio.cups)
-    if @outcome == :open { settle() }
+    if @outcome == :open and not @is_free_play { settle() }
   }
 }
 

@@ -10,7 +10,7 @@ import ./game
 const knob_reach = 28.0
 const body_reach = 22.0
 
-pub type Part = knob | body | clay
+pub type Part = knob | body | clay | sponge
 
 // `offset` is from the pointer to the part that's held, so that the part doesn't jump to it.
 // `height` is the level that the part is dragged about on.
@@ -26,6 +26,7 @@ fn position_of(event: PointerEvent, height: F64) -> Vec {
 }
 
 fn part_at(event: PointerEvent) -> Part? {
+  if game.has_sponge { return :sponge }
   lens = Camera.fitting(event.width, event.height)
   if distance_to_ramp(event, lens, 1.0) < knob_reach { return :knob }
   if [0.0, 0.2, 0.4, 0.6, 0.8].any(share => distance_to_ramp(event, lens, share) < body_reach) {
@@ -47,12 +48,12 @@ pub fn press(event: PointerEvent) {
   (held, height) = match part {
     :knob => (top.position, top.height)
     :body => (game.ramp.spot(), 0.0)
-    :clay => (position_of(event, 0.0), 0.0)
+    :clay | :sponge => (position_of(event, 0.0), 0.0)
   }
 
   offset = held - position_of(event, height)
   @grip = Grip { pointer: event.id, part, offset, height, before: game.ramp }
-  if part == :clay { move(event) }
+  if part is :clay | :sponge { move(event) }
 }
 
 pub fn move(event: PointerEvent) {
@@ -63,17 +64,20 @@ pub fn move(event: PointerEvent) {
 
   if event.id != held.pointer { return }
   point = position_of(event, held.height) + held.offset
-  game.set_ramp(match held.part {
-    :knob => gesture.pulled_to(game.ramp, point)
-    :body | :clay => gesture.moved_to(game.ramp, point)
-  })
+  match held.part {
+    :knob => game.set_ramp(gesture.pulled_to(game.ramp, point))
+    :body | :clay => game.set_ramp(gesture.moved_to(game.ramp, point))
+    :sponge => game.press_sponge(point)
+  }
 }
 
 pub fn lift(event: PointerEvent) {
-  if @grip?.pointer == event.id { @grip = none }
+  if @grip?.pointer != event.id { return }
+  @grip = none
+  game.press_sponge(none)
 }
 
-// A drag that the browser interrupts is undone.
+// If the browser interrupts a drag, the ramp goes back to where it was.
 pub fn cancel(event: PointerEvent) {
   if @grip is some(held) and held.pointer == event.id { game.set_ramp(held.before) }
   lift(event)

@@ -3,7 +3,11 @@ import ../rules/goal
 import ../state/game
 import ../words
 
-live coaching = if not game.can_roll {
+live coaching = if game.has_sponge {
+  "Hold the sponge on the clay to wet it."
+} else if game.tally.in_hand == 0 {
+  "That was the last marble."
+} else if not game.can_roll {
   ""
 } else if game.rpm == 0 {
   "Kick the wheel to set it spinning."
@@ -13,7 +17,14 @@ live coaching = if not game.can_roll {
 
 pub view Captions() {
   <div class="captions">
-    <p id="coach" class.is-good={goal.would_fill(game.round, game.guide)}>{@coaching}</p>
+    <p
+      id="coach"
+      class.is-good={
+        game.can_roll and not game.has_sponge and goal.would_fill(game.round, game.guide)
+      }
+    >
+      {@coaching}
+    </p>
     <p id="news" role="status">{game.news}</p>
   </div>
 }

@@ -10,13 +10,13 @@ pub view LessonCard() {
   <section class="lesson">
     <h2>{game.lesson.title}</h2>
     <p class="advice">{lessons.advice(game.lesson)}</p>
-    <CupList/>
+    if not game.is_free_play { <CupList/> }
     <Tray/>
     <div class="row">
       <button class="small" on.click={game.start(game.lesson)}>
         <Icon name={icons.rotate_ccw}/>"Start over"
       </button>
-      if game.outcome == :open {
+      if game.outcome == :open and not game.is_free_play {
         <button class="small" on.click={game.give_hint()}>
           <Icon name={icons.lightbulb}/>"Hint"
         </button>

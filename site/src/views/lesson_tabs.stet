@@ -14,10 +14,14 @@ pub view LessonTabs() {
     on.select={if value != game.lesson { game.start(value) }}
   >
     view label(lesson) {
-      <span class="name" data-tip={lesson.title}>
-        "{Int(lesson) + 1}"
-        <small><Stars count={record.stars(lesson)}/></small>
-      </span>
+      if lesson == :free_play {
+        <span class="name">{lesson.title}</span>
+      } else {
+        <span class="name" data-tip={lesson.title}>
+          "{Int(lesson) + 1}"
+          <small><Stars count={record.stars(lesson)}/></small>
+        </span>
+      }
     }
   </tabs.Tabs>
 }

@@ -9,3 +9,4 @@ canvas {
 .can-point { cursor: crosshair }
 .can-grab { cursor: grab }
 .is-holding { cursor: grabbing }
+.can-wet { cursor: cell }

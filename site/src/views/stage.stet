@@ -1,4 +1,5 @@
 // The canvas that shows the room.
+import ../state/game
 import ../state/hand
 import ./painter
 
@@ -9,6 +10,7 @@ pub view Stage() {
     aria-label="The wheel, seen from the room"
     class.can-grab={hand.hovered is some(:knob | :body)}
     class.can-point={hand.hovered == :clay}
+    class.can-wet={game.has_sponge}
     class.is-holding={hand.is_holding}
     on.pointerdown={hand.press(event)}
     on.pointermove={hand.move(event)}

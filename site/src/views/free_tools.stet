@@ -1,0 +1,36 @@
+// What can be done to the wheel in free play.
+import icons { Icon }
+import ../rules/ball { Tilt }
+import ../state/game
+import ../words
+import ./slider { Slider }
+
+pub view FreeTools() {
+  live tilt = game.round.studio.tilt
+
+  <fieldset id="wheel" class="sliders">
+    <legend>"Wheel"</legend>
+    <button
+      class="small"
+      aria-pressed={game.has_sponge}
+      on.click={game.take_sponge(not game.has_sponge)}
+    >
+      <Icon name={icons.droplets}/>"Wet sponge"
+    </button>
+    <button class="small" on.click={game.reverse()}><Icon name={icons.repeat}/>"Reverse"</button>
+    <Slider
+      label="Tilt"
+      amount={@tilt.tenths}
+      shown={words.tilt(@tilt)}
+      high={5}
+      on.slide={game.set_tilt(Tilt { ..@tilt, tenths: value })}
+    />
+    <Slider
+      label="Downhill"
+      amount={@tilt.downhill}
+      shown="{@tilt.downhill}°"
+      high={359}
+      on.slide={game.set_tilt(Tilt { ..@tilt, downhill: value })}
+    />
+  </fieldset>
+}
