@@ -14,7 +14,6 @@ pub fn draw(pen: Pen, playing: Round, face: Slab) {
   (width, height) = brush.wipe(pen)
   scale = min(width, height) / view_width
   pen.set_transform(scale, 0, 0, -scale, width / 2.0, height / 2.0)
-  pen.image_smoothing_quality = :high
   face.draw(pen, playing.studio.clay)
   brush.ring(pen, radius, 0.004, "#cf946c")
 

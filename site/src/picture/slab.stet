@@ -11,8 +11,6 @@ import ../rules/wheel { radius }
 import ./brush { Pen }
 import ./colors { Glass, glass_of }
 
-const sheet_size = 1024
-
 // Tracks only grow, so each frame adds their new marks to a sheet that's kept.
 pub type Slab {
   ground: Pen,
@@ -23,10 +21,11 @@ pub type Slab {
   painted: List<Size> = [],
 }
 
-pub fn Slab.new() -> Slab {
-  ground = clay_sheet()
+// `size` is in pixels. Fine lines break up if a slab is drawn at less than half of that.
+pub fn Slab.new(size: Int) -> Slab {
+  ground = clay_sheet(size)
   paint_ground(ground)
-  Slab { ground, tracks: clay_sheet() }
+  Slab { ground, tracks: clay_sheet(size) }
 }
 
 pub fn Slab.catch_up(edit self, round_number: Int, marbles: [Marble]) {
@@ -72,9 +71,9 @@ fn trace_marks(pen: Pen, marks: [Mark], contact: Contact) {
 }
 
 // A sheet that just covers the wheel, with a pen that draws in meters from the axis.
-fn clay_sheet() -> Pen {
-  pen = brush.new_sheet(sheet_size)
-  half = F64(sheet_size) / 2.0
+fn clay_sheet(size: Int) -> Pen {
+  pen = brush.new_sheet(size)
+  half = F64(size) / 2.0
   pen.set_transform(half / radius, 0, 0, half / radius, half, half)
   pen.line_cap = :round
   pen.line_join = :round

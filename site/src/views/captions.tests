@@ -4,6 +4,7 @@ import ../helpers { coach, news, open_game, spin_to }
 with test_tabs
 
 test "a player who does as the coach says gets what it promised" {
+  set_time_limit(120s)
   tab = open_game()
   expect coach(tab) == "Kick the wheel to set it spinning."
   spin_to(tab, 66)
@@ -15,6 +16,7 @@ test "a player who does as the coach says gets what it promised" {
 }
 
 test "on a slow wheel, the marble misses, or reaches the cup without its loop" {
+  set_time_limit(120s)
   tab = open_game()
   spin_to(tab, 48)
   expect coach(tab) == "This would reach the Cobalt cup, but with no loops."

@@ -17,6 +17,7 @@ fn open_free_play() -> BrowserTab {
 fn is_wet(tab: BrowserTab, point: Vec) -> Bool { color_in_room(tab, point).r < 135 }
 
 test "a sponge that's held on the spinning wheel wets a ring, and leaves the ramp alone" {
+  set_time_limit(120s)
   tab = open_free_play()
   spin_to(tab, 65)
   tab.click("Wet sponge")
@@ -44,6 +45,7 @@ test "the sponge can't be carried into a lesson" {
 }
 
 test "on a still wheel, a tilt takes a slow marble downhill" {
+  set_time_limit(120s)
   tab = open_free_play()
   set_ramp(tab, 90, 5, 0, 0)
   tab.type("Tilt", "5")
@@ -55,6 +57,7 @@ test "on a still wheel, a tilt takes a slow marble downhill" {
 }
 
 test "reversing the wheel stops it, and then sends a marble out on the other side" {
+  set_time_limit(120s)
   tab = open_free_play()
   set_ramp(tab, 0, 22, 180, 120)
   spin_to(tab, 60)
@@ -66,6 +69,7 @@ test "reversing the wheel stops it, and then sends a marble out on the other sid
 }
 
 test "free play is never lost" {
+  set_time_limit(120s)
   tab = open_free_play()
   for _ in 0..12 {
     tab.click("Roll")

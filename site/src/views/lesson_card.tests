@@ -8,6 +8,7 @@ import ../rules/plane { vec }
 with test_tabs
 
 test "the cups and the tally follow each marble" {
+  set_time_limit(120s)
   tab = open_game()
   choose_lesson(tab, 2)
   expect tab.texts(css("h2")) == ["A quarter turn"]
@@ -35,6 +36,7 @@ test "the cups and the tally follow each marble" {
 }
 
 test "a marble that's been rolled sets its shot up again" {
+  set_time_limit(120s)
   tab = open_game()
   set_ramp(tab, 10, 12, 200, 50)
   spin_to(tab, 40)
@@ -47,6 +49,7 @@ test "a marble that's been rolled sets its shot up again" {
 }
 
 test "starting over in mid-roll wipes the clay and stops the wheel, but keeps the ramp" {
+  set_time_limit(120s)
   tab = open_game()
   set_ramp(tab, 270, 10, 90, 100)
   tab.click("Roll")

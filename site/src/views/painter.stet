@@ -1,4 +1,4 @@
-// Paints both canvases in each frame, from one sheet of tracks.
+// Paints both canvases in each frame.
 import browser
 import ../picture/ride
 import ../picture/scene
@@ -8,11 +8,13 @@ import ../state/game
 pub fn paint_forever() {
   room = document.element("canvas#room").get_context("2d") else return
   clay = document.element("canvas#clay").get_context("2d") else return
-  var face = Slab()
+  size = if window.device_pixel_ratio > 1.0 { 1280 } else { 800 }
+  var large = Slab(size), small = Slab(size / 2)
   loop {
-    face.catch_up(game.round_number, game.round.marbles)
-    scene.draw(room, game.round, game.guide, face)
-    ride.draw(clay, game.round, face)
+    large.catch_up(game.round_number, game.round.marbles)
+    small.catch_up(game.round_number, game.round.marbles)
+    scene.draw(room, game.round, game.guide, large)
+    ride.draw(clay, game.round, small)
     _ = await Window.next_frame()
   }
 }

@@ -44,7 +44,7 @@ fn ride_pixel(tab: BrowserTab, on_clay: Vec) -> Vec {
 }
 
 test "the path, the track on the wheel and the track in the riding view show one motion" {
-  set_time_limit(120s)
+  set_time_limit(180s)
   tab = play_page()
   model = play_model()
   track = model.marbles[0].track

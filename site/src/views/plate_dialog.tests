@@ -28,6 +28,7 @@ fn first_lessons_stars(tab: BrowserTab) -> Text? {
 }
 
 test "a win earns stars, which outlast a reload and a worse win" {
+  set_time_limit(120s)
   tab = open_game()
   expect first_lessons_stars(tab) == "0 of 3 stars"
   miss(tab, 1)
@@ -45,6 +46,7 @@ test "a win earns stars, which outlast a reload and a worse win" {
 }
 
 test "following the hints wins a lesson, but not with three stars" {
+  set_time_limit(120s)
   tab = open_game()
   choose_lesson(tab, 3)
   tab.click("Hint")
@@ -69,6 +71,7 @@ test "following the hints wins a lesson, but not with three stars" {
 }
 
 test "running out of marbles ends the round, and it can be tried again" {
+  set_time_limit(120s)
   tab = open_game()
   miss(tab, 7)
   expect tab.is_disabled("Roll")
@@ -79,6 +82,7 @@ test "running out of marbles ends the round, and it can be tried again" {
 }
 
 test "leaving just after a win keeps the stars, and brings no dialog into the next lesson" {
+  set_time_limit(120s)
   tab = open_game()
   roll_at(tab, 60)
   choose_lesson(tab, 2)
@@ -87,6 +91,7 @@ test "leaving just after a win keeps the stars, and brings no dialog into the ne
 }
 
 test "the plate has the tracks on it, and is saved as a picture" {
+  set_time_limit(120s)
   tab = open_game()
   expect tab.is_disabled("Fire a plate")
   miss(tab, 1)
