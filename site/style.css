@@ -119,3 +119,8 @@ button[aria-pressed="true"] {
   background: #2d5566;
   color: white;
 }
+
+.switches {
+  display: flex;
+  gap: 0.2rem;
+}

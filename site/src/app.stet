@@ -3,21 +3,25 @@
 import widgets/tabs
 import widgets/tooltips
 import ./state/game
+import ./state/keys
 import ./views/captions { Captions }
 import ./views/clay_view { ClayView }
 import ./views/free_tools { FreeTools }
+import ./views/help_dialog { HelpDialog }
 import ./views/lesson_card { LessonCard }
 import ./views/lesson_tabs { LessonTabs }
 import ./views/pedals { Pedals }
 import ./views/plate_dialog { PlateDialog }
 import ./views/ramp_settings { RampSettings }
 import ./views/stage { Stage }
+import ./views/switches { Switches }
 
 view Page() {
-  <div class="page dark">
+  <div class="page dark" on.keydown={keys.press(event)}>
     <header>
       <h1>"Marbles " <i>"on the"</i> " Potter’s Wheel"</h1>
       <LessonTabs/>
+      <Switches/>
     </header>
     <main>
       <tabs.Panel id="lessons">
@@ -34,7 +38,8 @@ view Page() {
         </aside>
       </tabs.Panel>
     </main>
-    if game.is_plate_shown { <PlateDialog/> }
+    if game.dialog == :plate { <PlateDialog/> }
+    if game.dialog == :help { <HelpDialog/> }
     <tooltips.Tooltips/>
   </div>
 }

@@ -1,4 +1,4 @@
-// What dragging does to the ramp.
+// What dragging and the keys do to the ramp.
 import ./plane { Vec, bearing_of }
 import ./ramp { Ramp }
 
@@ -12,4 +12,10 @@ pub fn moved_to(setting: Ramp, point: Vec) -> Ramp {
 pub fn pulled_to(setting: Ramp, point: Vec) -> Ramp {
   run = setting.spot() - point
   Ramp { ..setting, aim: bearing_of(run), speed: ramp.speed_for_run(run.length()) }
+}
+
+// Swings the ramp clockwise by some degrees, and changes its speed, as the keys do.
+pub fn nudged(setting: Ramp, degrees: Int = 0, faster: Int = 0) -> Ramp {
+  speed = (setting.speed + faster).clamp(ramp.lowest_speed, ramp.highest_speed)
+  Ramp { ..setting, aim: (setting.aim + degrees).floor_mod(360), speed }
 }

@@ -16,3 +16,6 @@ test "the ramp points away from its knob, and is faster the further that's pulle
 test "taking hold of the knob changes nothing" (setting: Ramp) {
   expect pulled_to(setting, setting.point(1.0).position) == setting
 }
+
+expect nudged(Ramp { ..start, aim: 1, speed: 45 }, degrees: -3, faster: 1)
+  == Ramp { ..start, aim: 358, speed: 45 }

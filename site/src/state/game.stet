@@ -13,6 +13,7 @@ import ./record
 
 // A hidden tab gets no frames, so a long gap between two counts as this many seconds.
 const longest_frame = 0.25
+const slow_pace = 0.35
 
 pub var lesson = Lesson.first_circle
 pub var round = Lesson.first_circle.start()
@@ -32,8 +33,12 @@ pub var news = ""
 // A round is settled once. Spare marbles can still be rolled, but they don't change its outcome.
 pub type Outcome = open | won(marbles: Int, stars: Stars) | lost
 pub var outcome = Outcome.open
-pub var is_plate_shown = false
 var had_hint = false
+
+// The wheel waits while a dialog is open.
+pub type Dialog = plate | help
+pub var dialog: Dialog? = none
+pub var is_slow = false
 
 pub live is_free_play = @lesson == :free_play
 pub live tally = @round.tally()
@@ -53,7 +58,8 @@ pub fn start(chosen: Lesson) {
   @marked_rpm = none
   @outcome = :open
   @had_hint = false
-  close_plate()
+  @dialog = none
+  show_plate_soon.stop()
 }
 
 // Puts the ramp as it was for a shot, and marks that shot's speed on the gauge.
@@ -75,6 +81,8 @@ pub fn kick() { @round.kick() }
 
 pub fn brake() { @round.brake() }
 
+pub fn toggle_slow_motion() { @is_slow = not @is_slow }
+
 pub fn reverse() { @round.reverse() }
 
 pub fn set_tilt(tilt: Tilt) { @round.set_tilt(tilt) }
@@ -92,12 +100,13 @@ pub fn set_ramp(setting: Ramp) { @ramp = setting }
 pub fn roll() { @round.release(@ramp) }
 
 task keep_time {
-  run while not @is_plate_shown
+  run while @dialog is none
 
   var last_frame = await Window.next_frame(), seconds_owed = 0.0
   loop {
     now = await Window.next_frame()
     seconds_owed += min((now - last_frame) / 1000.0, longest_frame)
+      * (if @is_slow { slow_pace } else { 1.0 })
     last_frame = now
     while seconds_owed >= tick {
       seconds_owed -= tick
@@ -133,12 +142,13 @@ action show_plate_soon() {
   restart if running
 
   await sleep(1200ms)
-  @is_plate_shown = true
+  await until @dialog != :help
+  @dialog = :plate
 }
 
-pub fn show_plate() { @is_plate_shown = true }
+pub fn show(wanted: Dialog) { @dialog = wanted }
 
-pub fn close_plate() {
-  show_plate_soon.stop()
-  @is_plate_shown = false
+pub fn close_dialog() {
+  if @dialog == :plate { show_plate_soon.stop() }
+  @dialog = none
 }

@@ -21,7 +21,7 @@ pub view LessonCard() {
           <Icon name={icons.lightbulb}/>"Hint"
         </button>
       }
-      <button class="small" disabled={game.round.marbles.is_empty()} on.click={game.show_plate()}>
+      <button class="small" disabled={game.round.marbles.is_empty()} on.click={game.show(:plate)}>
         <Icon name={icons.flame}/>"Fire a plate"
       </button>
     </div>

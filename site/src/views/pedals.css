@@ -60,3 +60,16 @@ button {
   background: var(--gold);
   box-shadow: 0 0 0 2px var(--wall);
 }
+
+kbd {
+  border: 1px solid currentColor;
+  background: none;
+  box-shadow: none;
+  color: inherit;
+  font-size: 0.7rem;
+  opacity: 0.6;
+}
+
+@media (hover: none), (max-width: 40rem) {
+  kbd { display: none }
+}

@@ -4,11 +4,15 @@ import ../state/game
 
 pub view Pedals() {
   <div class="pedals">
-    <button on.click={game.brake()}><Icon name={icons.chevrons_down}/>"Brake"</button>
-    <button on.click={game.kick()}><Icon name={icons.footprints}/>"Kick"</button>
+    <button on.click={game.brake()}>
+      <Icon name={icons.chevrons_down}/>"Brake"<kbd aria-hidden="true">"B"</kbd>
+    </button>
+    <button on.click={game.kick()}>
+      <Icon name={icons.footprints}/>"Kick"<kbd aria-hidden="true">"K"</kbd>
+    </button>
     <Gauge/>
     <button class="primary" disabled={not game.can_roll} on.click={game.roll()}>
-      <Icon name={icons.circle_dot}/>"Roll"
+      <Icon name={icons.circle_dot}/>"Roll"<kbd aria-hidden="true">"R"</kbd>
     </button>
   </div>
 }

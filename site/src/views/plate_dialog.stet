@@ -24,7 +24,7 @@ pub view PlateDialog() {
     }
   }
 
-  <dialog.Dialog class="kiln" aria-label="Your plate" on.close={game.close_plate()}>
+  <dialog.Dialog class="kiln" aria-label="Your plate" on.close={game.close_dialog()}>
     <canvas
       id="plate"
       width={plate.size}
@@ -38,7 +38,7 @@ pub view PlateDialog() {
       <p role="alert">"This browser couldn’t save the picture."</p>
     }
     <div class="choices">
-      <button class="ghost" on.click={game.close_plate()}>"Back to the wheel"</button>
+      <button class="ghost" on.click={game.close_dialog()}>"Back to the wheel"</button>
       <button on.click={save()}><Icon name={icons.download}/>"Save picture"</button>
       <Onward/>
     </div>

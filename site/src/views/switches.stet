@@ -1,0 +1,26 @@
+// The small buttons at the end of the header.
+import icons { Icon }
+import ../state/game
+
+pub view Switches() {
+  <div class="switches">
+    <button
+      class="icon ghost"
+      aria-label="Slow motion"
+      aria-pressed={game.is_slow}
+      data-tip="Slow motion"
+      data-tip-keys="M"
+      on.click={game.toggle_slow_motion()}
+    >
+      <Icon name={icons.snail}/>
+    </button>
+    <button
+      class="icon ghost"
+      aria-label="How to play"
+      data-tip="How to play"
+      on.click={game.show(:help)}
+    >
+      <Icon name={icons.circle_question_mark}/>
+    </button>
+  </div>
+}
