@@ -22,6 +22,7 @@
   display: flex;
   align-items: center;
   gap: 0.5rem 1.5rem;
+  min-height: 3.3rem;
   padding: 0.3rem 1.25rem;
   border-bottom: 1px solid rgb(255 255 255 / 0.08);
 }
@@ -44,7 +45,7 @@ h1 i {
 
 [role="tablist"] {
   gap: 0.2rem;
-  margin-inline: auto;
+  margin-left: auto;
   border: 0;
   box-shadow: none;
 }
@@ -64,7 +65,7 @@ h1 i {
   background: rgb(217 138 88 / 0.22);
 }
 
-[role="tabpanel"] {
+.workshop {
   display: grid;
   height: 100%;
   margin: 0;
@@ -121,6 +122,7 @@ button[aria-pressed="true"] {
 }
 
 .switches {
+  margin-left: auto;
   display: flex;
   gap: 0.2rem;
 }

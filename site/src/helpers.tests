@@ -8,6 +8,8 @@ pub const room = css("#room")
 pub fn open_game() -> BrowserTab {
   tab = open_tab("/")
   tab.set_frame_rate(10)
+  tab.click("Take the wheel")
+  wait(200ms)
   tab
 }
 

@@ -1,5 +1,6 @@
 // The round that's being played, and the clock that moves it on.
 import ../rules/ball { Tilt }
+import ../rules/demo
 import ../rules/forecast { forecast }
 import ../rules/goal { Stars }
 import ../rules/lessons { Lesson }
@@ -16,7 +17,12 @@ const longest_frame = 0.25
 const slow_pace = 0.35
 
 pub var lesson = Lesson.first_circle
-pub var round = Lesson.first_circle.start()
+
+// Until the first lesson is started, the round is a demo. That's a still picture for someone who
+// has asked for less motion.
+pub var is_demo = true
+var is_demo_still = Window.matches_media("(prefers-reduced-motion: reduce)")
+pub var round = demo.start(9)
 
 // This changes whenever the clay is wiped.
 pub var round_number = 0
@@ -43,7 +49,8 @@ pub var is_slow = false
 pub live is_free_play = @lesson == :free_play
 pub live tally = @round.tally()
 pub live can_roll = @round.can_release()
-pub live guide = forecast(@round.studio, @ramp, @lesson.guide_seconds * ticks_a_second)
+live guide_seconds = if @is_demo { 0 } else { @lesson.guide_seconds }
+pub live guide = forecast(@round.studio, @ramp, @guide_seconds * ticks_a_second)
 pub live rpm = whole_rpm(@round.studio.wheel.rpm)
 
 pub fn start(chosen: Lesson) {
@@ -51,6 +58,7 @@ pub fn start(chosen: Lesson) {
   if chosen != @lesson { @ramp = lessons.first_ramp }
   @has_sponge = false
   @sponge_at = none
+  @is_demo = false
   @lesson = chosen
   @round = chosen.start()
   @round_number += 1
@@ -100,7 +108,7 @@ pub fn set_ramp(setting: Ramp) { @ramp = setting }
 pub fn roll() { @round.release(@ramp) }
 
 task keep_time {
-  run while @dialog is none
+  run while @dialog is none and not (@is_demo and @is_demo_still)
 
   var last_frame = await Window.next_frame(), seconds_owed = 0.0
   loop {
@@ -110,10 +118,23 @@ task keep_time {
     last_frame = now
     while seconds_owed >= tick {
       seconds_owed -= tick
-      for happening in @round.advance() { notice(happening) }
-      if @sponge_at is some(point) { @round.wet(point) }
+      if @is_demo { advance_demo() } else { advance() }
     }
   }
+}
+
+fn advance_demo() {
+  demo.take_turn(edit @round)
+  _ = @round.advance()
+  if demo.is_over(@round) {
+    @round = demo.start(0)
+    @round_number += 1
+  }
+}
+
+fn advance() {
+  for happening in @round.advance() { notice(happening) }
+  if @sponge_at is some(point) { @round.wet(point) }
 }
 
 fn notice(happening: Happening) {

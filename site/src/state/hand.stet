@@ -26,6 +26,7 @@ fn position_of(event: PointerEvent, height: F64) -> Vec {
 }
 
 fn part_at(event: PointerEvent) -> Part? {
+  if game.is_demo { return none }
   if game.has_sponge { return :sponge }
   lens = Camera.fitting(event.width, event.height)
   if distance_to_ramp(event, lens, 1.0) < knob_reach { return :knob }

@@ -21,6 +21,7 @@ var listener = shortcuts.Listener()
 
 pub fn press(event: KeyEvent) {
   pressed = @listener.press(event, @commands) else return
+  if game.is_demo and pressed is not :help | :slow_motion { return }
   match pressed {
     :kick => game.kick()
     :brake => game.brake()

@@ -11,3 +11,8 @@ pub fn stars(lesson: Lesson) -> Int { @saved.value.stars(lesson.name) }
 pub fn add_win(lesson: Lesson, earned: Stars) {
   @saved.change(it => it.record(lesson.name, earned))
 }
+
+// The first lesson that hasn't been won, if there is one.
+pub fn next_lesson() -> Lesson? {
+  Lesson.all.first_where(lesson => lesson != :free_play and stars(lesson) == 0)
+}

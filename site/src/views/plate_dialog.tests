@@ -42,6 +42,7 @@ test "a win earns stars, which outlast a reload and a worse win" {
   roll_at(tab, 60)
   expect summary(tab)[0] == "1 of 3 stars"
   tab.reload()
+  tab.click("Carry on: A quarter turn")
   expect first_lessons_stars(tab) == "3 of 3 stars"
 }
 

@@ -1,0 +1,26 @@
+// The screen that's played on.
+import widgets/tabs
+import ../state/game
+import ./captions { Captions }
+import ./clay_view { ClayView }
+import ./free_tools { FreeTools }
+import ./lesson_card { LessonCard }
+import ./pedals { Pedals }
+import ./ramp_settings { RampSettings }
+import ./stage { Stage }
+
+pub view Workshop() {
+  <tabs.Panel id="lessons" class="workshop">
+    <div class="room">
+      <Captions/>
+      <div class="stage"><Stage/></div>
+      <Pedals/>
+    </div>
+    <aside>
+      <LessonCard/>
+      if game.is_free_play { <FreeTools/> }
+      <RampSettings/>
+      <ClayView/>
+    </aside>
+  </tabs.Panel>
+}
