@@ -1,16 +1,18 @@
 // The round that's being played, and the clock that moves it on.
 import ../rules/ball { Tilt }
+import ../rules/cups { Cups }
 import ../rules/demo
 import ../rules/forecast { forecast }
 import ../rules/goal { Stars }
 import ../rules/lessons { Lesson }
-import ../rules/marble { Shot }
+import ../rules/marble { Marble, Shot }
 import ../rules/plane { Vec }
 import ../rules/ramp { Ramp }
 import ../rules/round { Happening }
 import ../rules/wheel { tick, ticks_a_second }
 import ../words
 import ./record
+import ./sound
 
 // A hidden tab gets no frames, so a long gap between two counts as this many seconds.
 const longest_frame = 0.25
@@ -85,7 +87,10 @@ pub fn give_hint() {
 
 fn whole_rpm(exact: F64) -> Int { exact.round().to_int_clamped(0, 100) }
 
-pub fn kick() { @round.kick() }
+pub fn kick() {
+  @round.kick()
+  sound.kick()
+}
 
 pub fn brake() { @round.brake() }
 
@@ -138,9 +143,22 @@ fn advance() {
 }
 
 fn notice(happening: Happening) {
-  if happening is :ended(number) {
-    @news = words.report(@round.marbles[number], @round.studio.cups)
-    if @outcome == :open and not @is_free_play { settle() }
+  match happening {
+    :landed => sound.landing()
+    :collided => sound.collision()
+    :ended(number) => {
+      announce(@round.marbles[number], @round.studio.cups)
+      if @outcome == :open and not @is_free_play { settle() }
+    }
+  }
+}
+
+fn announce(rolled: Marble, standing: Cups) {
+  @news = words.report(rolled, standing)
+  if rolled.stage is :in_cup(cup) {
+    sound.cup(cup, goal.is_good(rolled, standing))
+  } else {
+    sound.floor()
   }
 }
 

@@ -1,6 +1,7 @@
 // The small buttons at the end of the header.
 import icons { Icon }
 import ../state/game
+import ../state/sound
 
 pub view Switches() {
   <div class="switches">
@@ -13,6 +14,15 @@ pub view Switches() {
       on.click={game.toggle_slow_motion()}
     >
       <Icon name={icons.snail}/>
+    </button>
+    <button
+      class="icon ghost"
+      aria-label="Mute"
+      aria-pressed={sound.is_muted}
+      data-tip="Mute"
+      on.click={sound.toggle()}
+    >
+      if sound.is_muted { <Icon name={icons.volume_x}/> } else { <Icon name={icons.volume_2}/> }
     </button>
     <button
       class="icon ghost"
