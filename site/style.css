@@ -126,3 +126,54 @@ button[aria-pressed="true"] {
   display: flex;
   gap: 0.2rem;
 }
+
+/* On a narrow screen the page scrolls, with the wheel and its pedals together at the top. */
+@media (max-width: 60rem) {
+  .page {
+    display: block;
+    height: auto;
+    min-height: 100dvh;
+  }
+
+  .page > header {
+    flex-wrap: wrap;
+    gap: 0;
+    padding: 0.3rem 0.6rem;
+  }
+
+  h1 {
+    font-size: clamp(0.9rem, 4.4vw, 1.35rem);
+  }
+
+  [role="tablist"] {
+    order: 1;
+    flex-basis: 100%;
+    justify-content: space-between;
+    gap: 0;
+  }
+
+  [role="tab"] {
+    min-width: 0;
+  }
+
+  .workshop {
+    display: block;
+    height: auto;
+  }
+
+  .room {
+    grid-template-rows: none;
+    grid-template-columns: minmax(0, 1fr);
+    padding-top: 0;
+  }
+
+  .stage {
+    height: min(88vw, max(100dvh - 16rem, 15rem));
+  }
+
+  aside {
+    max-width: 36rem;
+    margin-inline: auto;
+    border: 0;
+  }
+}

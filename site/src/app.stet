@@ -12,7 +12,7 @@ import ./views/workshop { Workshop }
 
 view Page() {
   <div class="page dark" on.keydown={keys.press(event)}>
-    <header>
+    <header id="top">
       <h1>"Marbles " <i>"on the"</i> " Potter’s Wheel"</h1>
       if not game.is_demo { <LessonTabs/> }
       <Switches/>

@@ -1,5 +1,5 @@
-import test_tabs { wait }
-import ./helpers { color_in_room, is_blue, open_game, rpm }
+import test_tabs { css, wait }
+import ./helpers { choose_lesson, color_in_room, is_blue, open_game, room, rpm }
 import ./rules/plane { vec }
 
 with test_tabs
@@ -27,4 +27,24 @@ test "on a still wheel, a marble is drawn rolling straight on from the ramp" {
   wait(1700ms)
   expect is_blue(color_in_room(tab, vec(-0.075, 0.0), height: 0.0135))
   expect tab.is_enabled("Roll")
+}
+
+test "on a phone, nothing spills sideways, and the wheel and the pedals are on the screen together" {
+  tab = open_game()
+  tab.resize(360, 640)
+  tab.click("Start over")
+  wait(1s)
+  expect tab.bounding_box(css("header")).y == 0.0
+  for lesson in [8, 9] {
+    choose_lesson(tab, lesson)
+    expect not tab.overflows_horizontally(css("html"))
+    roll = tab.bounding_box("Roll")
+    expect tab.bounding_box(room).y >= 0.0 and roll.y + roll.height <= 640.0
+  }
+}
+
+test "pressing things at random never breaks the page" {
+  set_time_limit(180s)
+  tab = open_game()
+  tab.run_random_steps(80)
 }

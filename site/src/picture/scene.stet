@@ -23,8 +23,11 @@ pub fn draw(pen: Pen, playing: Round, ghost: Marble, face: Slab) {
   lens = Camera.fitting(width, height)
 
   // The ramp holds still until the marble that's on it has left.
-  running = playing.marbles.first_where(rolled => rolled.stage == :on_ramp)
-  shown = running?.shot.ramp else ghost.shot.ramp
+  shown = if playing.marbles.last() is some(latest) and latest.stage == :on_ramp {
+    latest.shot.ramp
+  } else {
+    ghost.shot.ramp
+  }
 
   turntable.draw_base(pen, lens)
   level.draw(pen, lens, playing.studio.tilt)

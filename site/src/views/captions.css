@@ -25,3 +25,14 @@ p {
   color: #d8c7b6;
   font-size: 0.9rem;
 }
+
+/* There's no spare floor to write on, and the lines have room to wrap without moving the wheel. */
+@media (max-width: 60rem) {
+  .captions {
+    position: static;
+    height: 4.4rem;
+  }
+
+  #coach { font-size: clamp(0.9rem, 4.2vw, 1.25rem) }
+  #news { font-size: 0.8rem }
+}

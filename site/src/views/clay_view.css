@@ -55,3 +55,10 @@ li {
 .rolled { height: 1.5px }
 .slipped { height: 7px; border-radius: 0; opacity: 0.45 }
 .path { height: 4px; background: #6cc4ff }
+
+@media (max-width: 60rem) {
+  figure {
+    grid-template-rows: 19rem auto;
+    contain: none;
+  }
+}

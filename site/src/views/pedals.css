@@ -4,6 +4,7 @@
   gap: 0.6rem;
   width: min(100%, 46rem);
   margin-inline: auto;
+  padding-inline: 0.75rem;
 }
 
 button {
@@ -72,4 +73,20 @@ kbd {
 
 @media (hover: none), (max-width: 40rem) {
   kbd { display: none }
+}
+
+@media (max-width: 34rem) {
+  .pedals { flex-wrap: wrap }
+
+  .gauge {
+    order: -1;
+    flex-basis: 100%;
+    margin-bottom: 0.3rem;
+    padding: 0;
+  }
+
+  button {
+    flex: 1;
+    padding-inline: 0.5rem;
+  }
 }

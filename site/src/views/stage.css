@@ -3,8 +3,10 @@ canvas {
   inset: 0;
   width: 100%;
   height: 100%;
-  touch-action: none;
 }
+
+/* A finger on the demo still scrolls the page. */
+.is-played { touch-action: none }
 
 .can-point { cursor: crosshair }
 .can-grab { cursor: grab }

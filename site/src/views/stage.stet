@@ -8,6 +8,7 @@ pub view Stage() {
     id="room"
     role="img"
     aria-label="The wheel, seen from the room"
+    class.is-played={not game.is_demo}
     class.can-grab={hand.hovered is some(:knob | :body)}
     class.can-point={hand.hovered == :clay}
     class.can-wet={game.has_sponge}

@@ -10,6 +10,13 @@ import ./ramp_settings { RampSettings }
 import ./stage { Stage }
 
 pub view Workshop() {
+  // On a phone, the button that starts a round is further down the page than the wheel.
+  task show_wheel {
+    restart on game.round_number
+
+    Window.scroll_into_view("top")
+  }
+
   <tabs.Panel id="lessons" class="workshop">
     <div class="room">
       <Captions/>
