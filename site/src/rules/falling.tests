@@ -10,7 +10,7 @@ test "a marble that grazes the edge still clears it, and is level with the cups 
 }
 
 test "a flicked marble flies over every cup" (bearing: Bearing, reach: Reach) {
-  var marble = Ball { position: toward(bearing) * (F64(reach) / 740.0), velocity: vec(0.2, 0.1) }
+  var marble = Ball { position: toward(bearing) * (F64(reach) / 670.0), velocity: vec(0.2, 0.1) }
   flick(edit marble)
   for _ in 0..flick_ticks { fly(edit marble) }
   expect marble.position.length() > cups.ring_radius + cups.mouth_radius

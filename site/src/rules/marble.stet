@@ -10,7 +10,7 @@ import ./winding { Winding }
 
 pub const ramp_ticks = 72
 
-// A marble that's still on the wheel at this age is flicked off, as one that has stalled must be.
+// A marble that's still on the wheel at this age is flicked off, since it might never leave.
 pub const patience_ticks = 30 * ticks_a_second
 
 // Everything that a marble meets.

@@ -1,5 +1,4 @@
 import math { tau }
-import ./clay { Smear }
 import ./cups { Cup }
 import ./plane { vec }
 import ./wheel { Spin }
@@ -38,13 +37,8 @@ test "on a spinning wheel, it loops, and leaves about a quarter turn from its ai
   expect rolled.ball.position.x * side > 0.27
 }
 
-test "a marble that stalls in wet clay is flicked to the floor after half a minute" {
-  var studio = studio_at(0.0)
-  for i in 0..8 {
-    studio.clay.smears.push(Smear { radius: 0.04 * F64(i), from: 0.0, sweep: tau })
-  }
-
-  rolled = roll_to_end(studio, Ramp { around: 180, reach: 220, aim: 0, speed: 5 })
+test "a marble that's still circling after half a minute is flicked to the floor" {
+  rolled = roll_to_end(studio_at(90.0), Ramp { around: 270, reach: 18, aim: 0, speed: 5 })
   expect rolled.stage == :on_floor and rolled.age == 30 * 120 + 72 and rolled.was_flicked()
 }
 

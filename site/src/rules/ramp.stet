@@ -3,9 +3,9 @@
 import ./ball { Ball }
 import ./plane { Bearing, Vec, toward }
 
-pub const longest_reach = 220
+pub const longest_reach = 200
 pub const lowest_speed = 5
-pub const highest_speed = 45
+pub const highest_speed = 35
 
 // In millimeters from the axis.
 pub type Reach = Int where 0 <= it <= longest_reach
@@ -26,7 +26,7 @@ const lip_height = 0.03
 // A faster marble starts from higher up a longer ramp.
 const shortest_length = 0.085
 const length_by_speed = 0.003
-const height_by_speed = 0.0015
+const height_by_speed = 0.001
 
 pub fn Ramp.spot(self) -> Vec { toward(@around) * (F64(@reach) / 1000.0) }
 

@@ -40,7 +40,7 @@ test "a fast marble knocks a slow one on ahead of it" {
   var playing = still_round(2)
   playing.release(Ramp { ..to_the_right, speed: 10 })
   _ = run(edit playing, marble.ramp_ticks)
-  playing.release(Ramp { ..to_the_right, speed: 40 })
+  playing.release(Ramp { ..to_the_right, speed: 35 })
   expect run(edit playing, 130).count(heard => heard == :collided) == 1
   expect playing.marbles[0].ball.velocity.x > playing.marbles[1].ball.velocity.x
 }

@@ -103,9 +103,8 @@ pub fn set_tilt(tilt: Tilt) { @round.set_tilt(tilt) }
 pub fn take_sponge(is_taken: Bool) { @has_sponge = is_taken }
 
 pub fn press_sponge(at: Vec?) {
-  // The lesson may have changed under a pointer that's still down.
-  @sponge_at = if @has_sponge { at } else { none }
-  if @sponge_at is some(point) { @round.wet(point) }
+  @sponge_at = at
+  if at is some(point) { @round.wet(point) }
 }
 
 pub fn set_ramp(setting: Ramp) { @ramp = setting }

@@ -73,9 +73,19 @@ pub fn move(event: PointerEvent) {
 }
 
 pub fn lift(event: PointerEvent) {
-  if @grip?.pointer != event.id { return }
+  if @grip?.pointer == event.id { let_go() }
+}
+
+fn let_go() {
   @grip = none
   game.press_sponge(none)
+}
+
+// A dialog can open in the middle of a drag, and so can a new round.
+task end_interrupted_drag {
+  restart on game.dialog, game.round_number
+
+  let_go()
 }
 
 // If the browser interrupts a drag, the ramp goes back to where it was.

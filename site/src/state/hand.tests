@@ -1,4 +1,4 @@
-import test_tabs { wait }
+import test_tabs { css, wait }
 import ../helpers {
   color_in_room, is_blue, open_game, pixel_of, point_in_room, ramp_settings, room,
 }
@@ -9,7 +9,7 @@ const at_first: List<Text> = ["270°", "19 cm/s", "90°", "120 mm"]
 
 // Where the knob is when a lesson begins, and how high.
 const knob = vec(0.278, 0.0)
-const knob_height = 0.0735
+const knob_height = 0.064
 
 test "a press on the clay puts the ramp there, and it follows until it's let go" {
   tab = open_game()
@@ -21,7 +21,7 @@ test "a press on the clay puts the ramp there, and it follows until it's let go"
   point_in_room(tab, vec(-0.4, 0.0))
   tab.pointer_up()
   point_in_room(tab, vec(0.0, -0.1))
-  expect ramp_settings(tab) == ["270°", "19 cm/s", "270°", "220 mm"]
+  expect ramp_settings(tab) == ["270°", "19 cm/s", "270°", "200 mm"]
 }
 
 test "the ramp is carried by its middle without jumping, and a press on the floor does nothing" {
@@ -63,5 +63,17 @@ test "the sliders move the ramp that's drawn" {
   expect ramp_settings(tab) == ["90°", "30 cm/s", "180°", "100 mm"]
 
   // The first marble waits on the knob.
-  expect is_blue(color_in_room(tab, vec(-0.191, -0.1), height: 0.09 + 0.0135))
+  expect is_blue(color_in_room(tab, vec(-0.191, -0.1), height: 0.075 + 0.0135))
+}
+
+test "a drag that a dialog interrupts is over, wherever the button is let go" {
+  tab = open_game()
+  point_in_room(tab, vec(0.0, 0.18))
+  tab.pointer_down()
+  tab.press("?")
+  tab.point_at(css("dialog h2"), 5.0, 5.0)
+  tab.pointer_up()
+  tab.press("escape")
+  point_in_room(tab, vec(-0.1, 0.0))
+  expect ramp_settings(tab) == ["270°", "19 cm/s", "0°", "180 mm"]
 }

@@ -41,7 +41,7 @@ test "a marble that's been rolled sets its shot up again" {
   set_ramp(tab, 10, 12, 200, 50)
   spin_to(tab, 40)
   tab.click("Roll")
-  set_ramp(tab, 300, 40, 0, 0)
+  set_ramp(tab, 300, 30, 0, 0)
   wait(2s)
   tab.click("Set up marble 1 again")
   expect ramp_settings(tab) == ["10°", "12 cm/s", "200°", "50 mm"]
