@@ -13,11 +13,13 @@ pub fn Cup.new(bearing: Bearing, loops: Size) -> Cup {
   Cup { bearing, loops, center: toward(bearing) * ring_radius }
 }
 
+// The square rules most points out cheaply, and is what the proof about overlaps relies on.
 pub fn Cup.is_under(self, point: Vec) -> Bool {
   offset = point - @center
   is_within(offset, mouth_radius) and offset.length() <= mouth_radius
 }
 
+// The squares round the two mouths have a millimeter between them.
 fn are_apart(a: Cup, b: Cup) -> Bool {
   is_within(a.center, 1.0)
     and is_within(b.center, 1.0)

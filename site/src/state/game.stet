@@ -35,7 +35,7 @@ pub var marked_rpm: Int? = none
 pub var has_sponge = false
 var sponge_at: Vec? = none
 
-// What became of the latest marble to end.
+// A hint, or what became of the latest marble to end. It lasts until the next is rolled.
 pub var news = ""
 
 // A round is settled once. Spare marbles can still be rolled, but they don't change its outcome.
@@ -109,7 +109,9 @@ pub fn press_sponge(at: Vec?) {
 
 pub fn set_ramp(setting: Ramp) { @ramp = setting }
 
-pub fn roll() { @round.release(@ramp) }
+pub fn roll() {
+  if @round.release(@ramp) { @news = "" }
+}
 
 task keep_time {
   run while @dialog is none and not (@is_demo and @is_demo_still)

@@ -3,28 +3,29 @@ import ../rules/goal
 import ../state/game
 import ../words
 
-live coaching = if game.has_sponge {
-  "Hold the sponge on the clay to wet it."
-} else if game.tally.in_hand == 0 {
-  "That was the last marble."
-} else if not game.can_roll {
-  ""
-} else if game.rpm == 0 {
-  "Kick the wheel to set it spinning."
-} else {
+// Below this, a marble seldom makes a whole loop.
+const looping_rpm = 40
+
+live is_good_moment =
+  game.can_roll and not game.has_sponge and goal.would_fill(game.round, game.guide)
+
+fn coaching() -> Text {
+  if game.has_sponge { return "Hold the sponge on the clay to wet it." }
+  if game.tally.in_hand == 0 { return "That was the last marble." }
+  if not game.can_roll { return "" }
+  if not @is_good_moment {
+    if game.rpm == 0 { return "Kick the wheel to set it spinning." }
+    if game.rpm < looping_rpm and game.tally.rolling == 0 {
+      return "Kick again. A faster wheel makes tighter loops."
+    }
+  }
+
   words.prediction(game.guide, game.round)
 }
 
 pub view Captions() {
   <div class="captions">
-    <p
-      id="coach"
-      class.is-good={
-        game.can_roll and not game.has_sponge and goal.would_fill(game.round, game.guide)
-      }
-    >
-      {@coaching}
-    </p>
+    <p id="coach" class.is-good={@is_good_moment}>{coaching()}</p>
     <p id="news" role="status">{game.news}</p>
   </div>
 }

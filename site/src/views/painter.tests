@@ -1,4 +1,4 @@
-import test_tabs { BrowserTab, css, wait }
+import test_tabs { BrowserTab, TestColor, css, wait }
 import ../helpers { color_in_room, is_blue, open_game, pixel_of, room }
 import ../rules/lessons { Lesson, first_ramp }
 import ../rules/plane { Vec, vec }
@@ -74,4 +74,21 @@ test "the path, the track on the wheel and the track in the riding view show one
 
   // The clay isn't so covered in tracks that any point would pass.
   expect mirror_hits <= 10
+}
+
+test "the dotted line runs where the marble will, and a filled cup's rim turns gold" {
+  set_time_limit(120s)
+  tab = open_game()
+
+  // On the still wheel the line is straight. Its dots are 11 mm apart, so one of these is on one.
+  dots = [-0.1, -0.103, -0.106, -0.109]
+  expect dots.any(x => color_in_room(tab, vec(x, 0.0)).b > 200)
+  expect not dots.any(x => color_in_room(tab, vec(x, 0.03)).b > 200)
+
+  near_rim = plane.toward(200) * 0.358 + vec(0.0, -0.058)
+  expect is_blue(color_in_room(tab, near_rim, height: -0.03))
+  helpers.spin_to(tab, 60)
+  tab.click("Roll")
+  wait(8s)
+  expect color_in_room(tab, near_rim, height: -0.03) == TestColor { r: 255, g: 210, b: 122, a: 255 }
 }
