@@ -19,6 +19,13 @@ pub type Round {
     if rolled.stage is :in_cup(cup) { cup < @studio.cups.all.size }
   }
 
+  // Whatever is done next, no marble disappears, and none leaves the place where it ended.
+  claim every method {
+    @marbles.size >= old @marbles.size and every i, before in old @marbles {
+      if before.stage.is_end() { @marbles[i].stage == before.stage }
+    }
+  }
+
 pub fn Round.new(take studio: Studio, supply: Size) -> Round { Round { studio, supply } }
 
 pub fn Round.kick(edit self) { @studio.wheel.kick() }

@@ -1,9 +1,11 @@
 import test_tabs { BrowserTab, css, role, wait }
 import ../helpers {
-  coach, color_in_room, news, open_game, point_in_room, ramp_settings, rpm, set_ramp, spin_to,
-  tally,
+  choose_lesson, coach, color_in_room, news, open_game, point_in_room, ramp_settings, rpm, set_ramp,
+  spin_to, tally,
 }
+import ../rules/lessons { Lesson }
 import ../rules/plane { Vec, vec }
+import ../rules/ramp { Ramp }
 
 with test_tabs
 
@@ -79,4 +81,59 @@ test "free play is never lost" {
   wait(5s)
   expect tally(tab) == "0 in hand · 12 in cups" and not tab.is_visible(role(:dialog))
   expect coach(tab) == "That was the last marble."
+}
+
+test "a track is a fine line over firm clay, and a broad smudge where the marble slipped" {
+  set_time_limit(120s)
+  tab = open_free_play()
+  tab.click("Wet sponge")
+  point_in_room(tab, vec(-0.1, 0.0))
+  tab.pointer_down()
+  tab.pointer_up()
+
+  // Nothing makes a marble slip on a still wheel, even where it's wet.
+  tab.click("Roll")
+  wait(4s)
+  tab.click("Fire a plate")
+  wait(2s)
+  expect plate_green(tab, -0.1, 0.0) > 200 and plate_green(tab, -0.1, 0.003) < 110
+
+  // This one lands in a wet ring on a spinning wheel. The model says where its track runs.
+  tab.press("escape")
+  choose_lesson(tab, 6)
+  set_ramp(tab, 0, 10, 90, 170)
+  var model = Lesson.wet_ring.start()
+  for _ in 0..2 {
+    tab.click("Kick")
+    model.kick()
+  }
+
+  tab.click("Roll")
+  model.release(Ramp { around: 90, reach: 170, aim: 0, speed: 10 })
+  wait(2s)
+  for _ in 0..100 { _ = model.advance() }
+  mark = model.marbles[0].track[20]
+  expect mark.contact == :slipping
+  tab.click("Fire a plate")
+  wait(2s)
+  for outward in [-0.0025, 0.0, 0.0025] {
+    point = mark.on_clay * (1.0 + outward / 0.17)
+    expect 120 < plate_green(tab, point.x, point.y) < 180
+  }
+}
+
+fn plate_green(tab: BrowserTab, x: F64, y: F64) -> Int {
+  half = tab.bounding_box(css("#plate")).width / 2.0
+  tab.color_at(css("#plate"), half + x * half / 0.337, half - y * half / 0.337).g
+}
+
+test "the dial on the floor points downhill" {
+  tab = open_free_play()
+  tab.type("Tilt", "3")
+  tab.type("Downhill", "90")
+  wait(200ms)
+
+  // The arrow's barbs are at its right end.
+  expect color_in_room(tab, vec(-0.39 + 0.014, -0.27 + 0.01), height: -0.095).r > 200
+  expect color_in_room(tab, vec(-0.39 - 0.014, -0.27 + 0.01), height: -0.095).r < 100
 }
