@@ -23,7 +23,7 @@ pub table Lesson | title: Str           | guide_seconds: Int {
 
 pub table advice(lesson: Lesson) -> Str {
   :first_circle => "Kick the wheel, and watch the dotted line curl. Roll a marble when the line ends in the cup."
-  :quarter_turn => "A marble leaves about a quarter turn to the left of where the ramp points. Swing the ramp round for each cup."
+  :quarter_turn => "A marble leaves about a quarter turn to the left of where the ramp points. Drag the ramp to move it, and its gold knob to aim."
   :by_eye       => "The line now shows only three seconds. Loops widen as the wheel slows, so see which side of the rim they’ll reach first."
   :long_way     => "These cups want many loops. Use a fast wheel, and start with a small circle that has room to grow."
   :off_level    => "The wheel leans a little toward you. The loops don’t slide downhill, though. They creep sideways, across the slope."

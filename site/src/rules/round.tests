@@ -1,3 +1,4 @@
+import math
 import ./clay { Clay }
 import ./cups { Cup, Cups }
 import ./wheel { Wheel, ticks_a_second }
@@ -77,4 +78,16 @@ test "whatever the player does, every marble ends, and lies where it's said to" 
     expect rolled.stage == (if over is some(cup) { :in_cup(cup) } else { :on_floor })
     expect rolled.ball.position.length() > wheel.radius
   }
+}
+
+test "the sponge wets the clay that's under it now, however far the wheel has turned" {
+  var playing = still_round(1)
+  playing.kick()
+  _ = run(edit playing, 90)
+  playing.wet(plane.vec(0.0, 0.2))
+
+  // The wheel has turned the dab from where it is on the clay to the far side of the room.
+  angle = playing.studio.wheel.angle
+  expect 1.0 < angle < 2.0
+  expect (playing.studio.clay.smears[0].from + angle).is_near(math.pi / 2.0, 1e-9)
 }

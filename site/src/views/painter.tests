@@ -92,3 +92,48 @@ test "the dotted line runs where the marble will, and a filled cup's rim turns g
   wait(8s)
   expect color_in_room(tab, near_rim, height: -0.03) == TestColor { r: 255, g: 210, b: 122, a: 255 }
 }
+
+test "the riding view has the marble at the end of its track, and the room has it on its path" {
+  tab = open_game()
+  var model = Lesson.first_circle.start()
+  for _ in 0..3 {
+    tab.click("Kick")
+    model.kick()
+  }
+
+  tab.click("Roll")
+  model.release(first_ramp)
+  wait(2s)
+
+  // The help stops the clock, and the model is run to within a few ticks of the same moment.
+  tab.press("?")
+  wait(200ms)
+  var matches = 0
+  for ticks in 1..=260 {
+    _ = model.advance()
+    mark = model.marbles[0].track.last() else continue
+    beside = ride_pixel(tab, mark.on_clay * (1.0 + 0.007 / mark.on_clay.length()))
+    if ticks >= 220 and is_blue(tab.color_at(clay, beside.x, beside.y)) {
+      expect is_blue(color_in_room(tab, mark.in_room, height: 0.0135))
+      matches += 1
+    }
+  }
+
+  expect matches > 0
+}
+
+test "the ramp waits for its marble before it moves, and the marble ends up lying in its cup" {
+  tab = open_game()
+  tab.click("Free play")
+  tab.click("Roll")
+  tab.type("Around", "0")
+  wait(200ms)
+  expect color_in_room(tab, vec(0.16, 0.0), height: 0.03).g > 140
+  wait(600ms)
+  expect color_in_room(tab, vec(0.16, 0.0), height: 0.03).g < 140
+
+  in_ivory_cup = vec(-0.358 + 0.018, 0.0)
+  expect not is_blue(color_in_room(tab, in_ivory_cup, height: -0.04))
+  wait(4s)
+  expect is_blue(color_in_room(tab, in_ivory_cup, height: -0.04))
+}

@@ -31,6 +31,10 @@ test "a win earns stars, which outlast a reload and a worse win" {
   set_time_limit(120s)
   tab = open_game()
   expect first_lessons_stars(tab) == "0 of 3 stars"
+
+  // A hint in an earlier round isn't held against this one.
+  tab.click("Hint")
+  tab.click("Start over")
   miss(tab, 1)
   roll_at(tab, 60)
   expect summary(tab) == ["3 of 3 stars", "You filled 1 cup with 2 marbles."]
