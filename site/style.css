@@ -70,7 +70,7 @@ h1 i {
   height: 100%;
   margin: 0;
   padding: 0;
-  grid-template-columns: minmax(0, 1fr) 22rem;
+  grid-template-columns: minmax(0, 1fr) clamp(22rem, 25vw, 32rem);
   grid-template-rows: minmax(0, 1fr);
 }
 

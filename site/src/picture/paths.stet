@@ -1,5 +1,6 @@
 // Paths through the room, which stay where they are while the clay turns beneath them.
 import browser
+import ../rules/cups
 import ../rules/goal
 import ../rules/marble { Marble }
 import ../rules/mark { Mark }
@@ -29,7 +30,7 @@ fn trace_path(pen: Pen, marks: [Mark]) {
   for mark in marks { pen.line_to(mark.in_room.x, mark.in_room.y) }
 }
 
-// The dotted line, with a ring or a cross at its end if it's long enough to show that.
+// The dotted line, and if it's long enough, a halo on the cup that it fills or a cross.
 pub fn draw_guide(pen: Pen, lens: Camera, ghost: Marble, playing: Round) {
   pen.save()
 
@@ -43,9 +44,12 @@ pub fn draw_guide(pen: Pen, lens: Camera, ghost: Marble, playing: Round) {
   brush.stroke(pen, if is_good { 0.0065 } else { 0.0042 }, color)
   pen.set_line_dash([])
 
-  if ghost.stage.is_end() and not ghost.was_flicked() {
+  if is_good and ghost.stage is :in_cup(cup) {
+    lens.lay_flat(pen, playing.studio.cups.all[cup].center, height: ghost.ball.height)
+    brush.ring(pen, cups.mouth_radius + 0.012, 0.005, color)
+  } else if ghost.stage.is_end() and not ghost.was_flicked() {
     lens.lay_flat(pen, ghost.ball.position, height: ghost.ball.height)
-    if is_good { brush.ring(pen, 0.014, 0.004, color) } else { draw_cross(pen, color) }
+    draw_cross(pen, color)
   }
 
   pen.restore()

@@ -15,7 +15,7 @@ pub table Lesson | title: Str           | guide_seconds: Int {
   by_eye         | "By eye"             | 3
   long_way       | "The long way round" | 6
   off_level      | "Off the level"      | 6
-  wet_ring       | "Wet clay"           | 6
+  wet_ring       | "Wet clay"           | 4
   left_foot      | "The other foot"     | 2
   masterpiece    | "Masterpiece"        | 3
   free_play      | "Free play"          | 30

@@ -1,7 +1,7 @@
 figure {
   flex: 1;
   display: grid;
-  grid-template-rows: minmax(11rem, 20rem) auto;
+  grid-template-rows: minmax(11rem, 29rem) auto;
   align-content: end;
   min-height: 14.5rem;
   contain: size;

@@ -33,7 +33,9 @@ fn play_model() -> Round {
 // A track is about a pixel wide, so this looks at the four pixels round a point for its blue.
 fn has_track(tab: BrowserTab, canvas: Str, pixel: Vec) -> Bool {
   [vec(-0.5, -0.5), vec(0.5, -0.5), vec(-0.5, 0.5), vec(0.5, 0.5)].any(nudge => {
-    tab.color_at(canvas, (pixel.x + nudge.x).floor(), (pixel.y + nudge.y).floor()).b > 130
+    // A pixel is read at its middle, since its edge may be rounded into the one before.
+    middle = (pixel + nudge).map(F64.floor) + 0.5
+    tab.color_at(canvas, middle.x, middle.y).b > 130
   })
 }
 
