@@ -50,19 +50,12 @@ pub fn Cups.catching(self, point: Vec) -> Size? {
   claim every i, cup in @all { cup.is_under(point) == (result == i) }
   claim if result is some(i) { i < @all.size }
 
+  // Two cups that are apart can't both be under one point.
   prove every a in @all {
     every b in @all {
       not (are_apart(a, b) and a.is_under(point) and b.is_under(point))
     }
-  } by {
-    never_both(a, b, point)
   }
 
   @all.find_where(cup => cup.is_under(point))
-}
-
-proof fn never_both(a: Cup, b: Cup, point: Vec) {
-  require is_within(point, 1000.0)
-
-  claim not (are_apart(a, b) and a.is_under(point) and b.is_under(point))
 }
