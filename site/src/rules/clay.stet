@@ -43,7 +43,7 @@ pub fn Clay.wet(edit self, on_clay: Vec) {
   }
 
   for edit smear in @smears {
-    if smear.joined_to(dab) is some(joined) {
+    if smear.joined_to(dab) is some(joined) and joined.covers(on_clay) {
       smear = joined
       return
     }

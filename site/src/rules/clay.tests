@@ -46,3 +46,10 @@ test "when there are too many smears, the oldest dries" {
 
   expect clay.smears.size == 150 and clay.smears[0].from.is_near(0.6, 1e-9)
 }
+
+test "a dab at the very edge isn't swallowed by a smear that doesn't reach it" {
+  var clay = Clay {}
+  clay.wet(vec(-0.175, 0.21))
+  clay.wet(vec(-0.21, 0.21))
+  expect clay.surface_at(vec(-0.21, 0.21)) == :wet
+}
