@@ -51,6 +51,14 @@ test "on a still wheel a marble rolls straight" {
   expect ball.position.y == 0.0 and ball.position.x.is_near(0.1, 0.002)
 }
 
+test "on a still wheel, a marble's speed and its spin die away by the drag of the clay that it's on" {
+  (clay, drag) = each((firm, 0.022), (wet, 0.09))
+  var ball = launched(vec(-0.2, 0.0), vec(0.1, 0.0))
+  for _ in 0..4 * ticks_a_second { expect ball.roll(Wheel(), clay, Tilt {}) == :rolling }
+  expected = 0.1 * (-4.0 * drag).exp()
+  expect ball.velocity.x.is_near(expected, 2e-5) and ball.spin.x.is_near(expected, 2e-5)
+}
+
 // The textbook's answer is that the marble's angular speed is 2/7 of the wheel's.
 test "a marble circles once for every three and a half turns of the wheel" {
   rpm = each(30.0, 60.0, 100.0)
