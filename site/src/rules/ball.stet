@@ -5,6 +5,8 @@ import ./friction { Contact, friction, gravity, moving_share }
 import ./plane { Bearing, Vec, is_within, origin, toward }
 import ./wheel { Wheel, tick }
 
+part proofs/ball
+
 pub const radius = 0.0135
 
 // A slope of the whole wheel, in tenths of a degree.
@@ -95,14 +97,56 @@ pub fn Ball.roll(edit self, wheel: Wheel, clay: Clay, tilt: Tilt) -> Contact {
   rub.contact
 }
 
+// Whether two marbles are too far apart to touch.
+pub spec fn are_clear(a: Ball, b: Ball) -> Bool {
+  (b.position - a.position).length() > 2.0 * radius
+}
+
+// The limits within which rounding is proved not to spoil a bounce.
+spec fn are_ordinary(a: Ball, b: Ball) -> Bool {
+  gap = b.position - a.position
+  is_within(gap, 1.0)
+    and gap.length() >= 0.001
+    and is_within(a.velocity, 100.0)
+    and is_within(b.velocity, 100.0)
+}
+
+// This is positive if two marbles are drawing together, and negative if they're parting.
+spec fn approach(a: Ball, b: Ball) -> F64 { (a.velocity - b.velocity).dot(b.position - a.position) }
+
+spec fn energy(a: Ball, b: Ball) -> F64 {
+  a.velocity.length_squared() + b.velocity.length_squared()
+}
+
 // Two marbles that touch swap their speeds along the line between them. They keep their spins, so
 // each then skids. Returns true if they met.
 pub fn collide(edit a: Ball, edit b: Ball) -> Bool {
+  // Nothing changes but their velocities, and those only if they touch.
+  claim identical(a, Ball { ..old a, velocity: a.velocity })
+  claim identical(b, Ball { ..old b, velocity: b.velocity })
+  claim if not result { identical(a, old a) and identical(b, old b) }
+  claim if are_clear(old a, old b) { not result }
+
+  // Two that touch do bounce, unless they're already parting.
+  claim if are_ordinary(old a, old b) and not are_clear(old a, old b) {
+    if result { approach(old a, old b) >= -1e-9 } else { approach(old a, old b) <= 1e-9 }
+  }
+
+  // A bounce keeps their momentum and their energy, pushes only along the line between them, and
+  // parts them as fast as they met.
+  claim if are_ordinary(old a, old b) and result {
+    is_within(a.velocity + b.velocity - old a.velocity - old b.velocity, 1e-9)
+      and (energy(a, b) - energy(old a, old b)).abs() <= 1e-6
+      and (a.velocity - old a.velocity).cross(b.position - a.position).abs() <= 1e-9
+      and (approach(a, b) + approach(old a, old b)).abs() <= 1e-6
+  }
+
   apart = b.position - a.position
   line = apart.normalize_or_zero()
   closing_speed = (a.velocity - b.velocity).dot(line)
   if apart.length() > 2.0 * radius or closing_speed <= 0.0 { return false }
 
+  proof if are_ordinary(a, b) { swap_is_fair(a.velocity, b.velocity, apart, line) }
   a.velocity -= line * closing_speed
   b.velocity += line * closing_speed
   true

@@ -128,3 +128,29 @@ test "marbles that meet head on swap speeds, and those that are parting are left
   expect (b.velocity - vec(0.3, 0.0)).length() < 1e-12
   expect not collide(edit a, edit b)
 }
+
+test "marbles bounce when they touch, from any side, and not a hair sooner" {
+  (gap, meets) = each((0.001, true), (0.0269, true), (0.0271, false), (0.04, false))
+  line = toward(each(0, 45, 130, 270))
+  (first, second) =
+    (launched(vec(0.1, 0.0), line * 0.3), Ball { position: vec(0.1, 0.0) + line * gap })
+  var a = copy first, b = copy second
+  expect collide(edit a, edit b) == meets
+  expect (b.velocity - if meets { first.velocity } else { origin }).length() < 1e-12
+
+  // Neither is moved or spun by it.
+  expect a == Ball { ..first, velocity: a.velocity }
+    and b == Ball { ..second, velocity: b.velocity }
+}
+
+test "a glancing blow on a resting marble sends the two off at right angles" {
+  var a = launched(origin, vec(0.5, 0.0)), b = Ball { position: vec(0.012, 0.016) }
+  expect collide(edit a, edit b)
+  expect (a.velocity - vec(0.32, -0.24)).length() < 1e-12
+  expect (b.velocity - vec(0.18, 0.24)).length() < 1e-12
+}
+
+test "marbles that are at the very same spot pass through each other" {
+  var a = launched(origin, vec(0.3, 0.0)), b = Ball { position: origin }
+  expect not collide(edit a, edit b)
+}
