@@ -43,32 +43,62 @@ pub type Marble {
     else => true
   }
 
+  // While it's on the wheel, its track has a mark for every tick there, and ends where it is.
+  claim if @stage == :on_ramp { @track.is_empty() }
+  claim if @stage == :on_wheel {
+    @track.size == @age - ramp_ticks
+      and if @track.last() is some(mark) { mark.in_room == @ball.position }
+  }
+
 pub fn Marble.new(number: Size, shot: Shot) -> Marble {
   Marble { number, shot, ball: shot.ramp.ball_at(0.0) }
 }
 
 pub fn Marble.was_flicked(self) -> Bool { @age >= patience_ticks + flick_ticks }
 
-pub fn Marble.advance(edit self, studio: Studio) {
-  // A marble that has ended stays where it ended, and any other gets older.
-  claim if old @stage.is_end() { @stage == old @stage } else { @age == old @age + 1 }
+// A marble that has ended stays where it ended. Any other gets older, and ends in the cup that it
+// comes down in, or on the floor if it comes down in none.
+pub spec fn nears_its_end(before: Marble, after: Marble, standing: Cups) -> Bool {
+  if before.stage.is_end() { return after.stage == before.stage }
+  after.age == before.age + 1
+    and if after.stage.is_end() {
+      every i, cup in standing.all {
+        (after.stage == :in_cup(i)) == cup.is_under(after.ball.position)
+      }
+    }
+}
 
-  // It ends in the cup that it comes down in, and on the floor if it comes down in none.
-  claim if @stage.is_end() and not old @stage.is_end() {
-    every i, cup in studio.cups.all { (@stage == :in_cup(i)) == cup.is_under(@ball.position) }
-  }
-
-  claim if @stage is :in_cup(cup) { @stage == old @stage or cup < studio.cups.all.size }
-
-  // Each tick on the wheel leaves one mark, where the marble is and with the wheel as it is.
-  claim if old @stage == :on_wheel and @stage == :on_wheel {
-    @track.last() is some(mark)
-      and identical(@track, old @track + [mark])
-      and mark.in_room == @ball.position
-      and mark.turn == studio.wheel.turn()
+// Each tick on the wheel leaves one mark, where the marble is and with the wheel as it is.
+pub spec fn leaves_its_mark(before: Marble, after: Marble, turning: Wheel) -> Bool {
+  if before.stage == :on_wheel and after.stage == :on_wheel {
+    after.track.last() is some(mark)
+      and identical(after.track, before.track + [mark])
+      and mark.in_room == after.ball.position
+      and mark.turn == turning.turn()
   } else {
-    identical(@track, old @track)
+    identical(after.track, before.track)
   }
+}
+
+// A marble on the wheel moves as this studio's wheel, clay and tilt make it, and its mark says
+// whether it rolled or slipped. It stays on until it passes the rim or its time is up.
+pub spec fn meets_the_clay(before: Marble, after: Marble, studio: Studio) -> Bool {
+  if before.stage != :on_wheel { return true }
+  (moved, contact) = ball.rolled(before.ball, studio.wheel, studio.clay, studio.tilt)
+  if moved.position.length() > wheel.radius or after.age == patience_ticks {
+    after.stage is :in_air(_) and identical(after.ball.position, moved.position)
+  } else {
+    after.stage == :on_wheel
+      and identical(after.ball, moved)
+      and after.track.last()?.contact == contact
+  }
+}
+
+pub fn Marble.advance(edit self, studio: Studio) {
+  claim nears_its_end(old self, self, studio.cups)
+  claim leaves_its_mark(old self, self, studio.wheel)
+  claim meets_the_clay(old self, self, studio)
+  claim if @stage is :in_cup(cup) { @stage == old @stage or cup < studio.cups.all.size }
 
   match @stage {
     :on_ramp => @run_down_ramp()
@@ -115,7 +145,19 @@ fn Marble.fall(edit self, lands_at: Int, standing: Cups) {
   }
 }
 
+// Whether two marbles are the same in all but their velocity.
+pub spec fn is_only_deflected(before: Marble, after: Marble) -> Bool {
+  identical(after, Marble { ..before, ball: Ball { ..before.ball, velocity: after.ball.velocity } })
+}
+
+pub spec fn are_touching(a: Marble, b: Marble) -> Bool {
+  a.stage == :on_wheel and b.stage == :on_wheel and not ball.are_clear(a.ball, b.ball)
+}
+
 // Bounces two marbles off each other if they meet on the wheel, and returns true if they did.
 pub fn collide(edit a: Marble, edit b: Marble) -> Bool {
+  claim is_only_deflected(old a, a) and is_only_deflected(old b, b)
+  claim if not are_touching(old a, old b) { identical(a, old a) and identical(b, old b) }
+
   a.stage == :on_wheel and b.stage == :on_wheel and ball.collide(edit a.ball, edit b.ball)
 }
