@@ -29,12 +29,12 @@ fn Tilt.acceleration(self) -> Vec {
 }
 
 // Where a marble has got to after a tick, which only its velocity decides.
-spec fn arrival(before: Ball) -> Vec { before.position + before.velocity * tick }
+fn arrival(before: Ball) -> Vec { before.position + before.velocity * tick }
 
 // What a tick on a surface does to a marble, and whether it rolls or slips there. `ground` is the
 // clay's velocity, and `slope` is the tilt's acceleration. `Ball.roll` is held to this, so the two
 // mustn't be merged.
-spec fn tick_on(surface: Surface, before: Ball, ground: Vec, slope: Vec) -> (Ball, Contact) {
+fn tick_on(surface: Surface, before: Ball, ground: Vec, slope: Vec) -> (Ball, Contact) {
   velocity = before.velocity + (slope - (before.velocity - ground) * surface.drag) * tick
   spin = before.spin - before.spin * (surface.drag * tick)
   rub = friction(surface, velocity - spin - ground)
@@ -48,8 +48,9 @@ spec fn tick_on(surface: Surface, before: Ball, ground: Vec, slope: Vec) -> (Bal
   (after, rub.contact)
 }
 
-// The same, where the grip and the drag are both those of the clay that the marble comes to.
-pub spec fn rolled(before: Ball, wheel: Wheel, clay: Clay, tilt: Tilt) -> (Ball, Contact) {
+// The same, where the grip and the drag are both those of the clay that the marble comes to. Only
+// claims call this. It's no `spec fn`, so that they can say that it returns.
+pub fn rolled(before: Ball, wheel: Wheel, clay: Clay, tilt: Tilt) -> (Ball, Contact) {
   surface = clay.surface_at(wheel.turn().to_clay(arrival(before)))
   ground = wheel.velocity_at(arrival(before) + before.velocity * (tick / 2.0))
   tick_on(surface, before, ground, tilt.acceleration())
@@ -63,6 +64,8 @@ pub proof fn a_tick_is_physical(surface: Surface, before: Ball, ground: Vec, slo
   spec after = tick_on(surface, before, ground, slope).0
   spec contact = tick_on(surface, before, ground, slope).1
 
+  claim tick_on(surface, before, ground, slope) returns _
+
   // A marble that's said to roll isn't sliding: its bottom keeps pace with the clay.
   claim if contact == :rolling { is_within(after.velocity - after.spin - ground, 1e-8) }
 
@@ -73,6 +76,15 @@ pub proof fn a_tick_is_physical(surface: Surface, before: Ball, ground: Vec, slo
     angular_momentum(after) - angular_momentum(before) - (slope * 5.0 - braking) * tick,
     1e-8,
   )
+
+  spec velocity = before.velocity + (slope - (before.velocity - ground) * surface.drag) * tick
+  spec spin = before.spin - before.spin * (surface.drag * tick)
+  prove is_within(velocity - spin - ground, 1000.0)
+  spec rub = friction(surface, velocity - spin - ground)
+  prove is_within(rub.push, 1.0)
+  prove identical(after.velocity, velocity + rub.push)
+  prove identical(after.spin, spin - rub.push * (1.0 / moving_share - 1.0))
+  prove contact == rub.contact
 }
 
 // About the point of contact, for a solid ball whose mass times its radius is 5.
@@ -80,6 +92,7 @@ spec fn angular_momentum(ball: Ball) -> Vec { ball.velocity * 5.0 + ball.spin * 
 
 // Moves the marble on by a tick, and says whether it rolls or slips on the clay that it comes to.
 pub fn Ball.roll(edit self, wheel: Wheel, clay: Clay, tilt: Tilt) -> Contact {
+  claim rolled(old self, wheel, clay, tilt) returns _
   claim identical((self, result), rolled(old self, wheel, clay, tilt))
 
   @position += @velocity * tick

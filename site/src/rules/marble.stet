@@ -84,6 +84,10 @@ pub spec fn leaves_its_mark(before: Marble, after: Marble, turning: Wheel) -> Bo
 // whether it rolled or slipped. It stays on until it passes the rim or its time is up.
 pub spec fn meets_the_clay(before: Marble, after: Marble, studio: Studio) -> Bool {
   if before.stage != :on_wheel { return true }
+  if not (ball.rolled(before.ball, studio.wheel, studio.clay, studio.tilt) returns _) {
+    return false
+  }
+
   (moved, contact) = ball.rolled(before.ball, studio.wheel, studio.clay, studio.tilt)
   if moved.position.length() > wheel.radius or after.age == patience_ticks {
     after.stage is :in_air(_) and identical(after.ball.position, moved.position)

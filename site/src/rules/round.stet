@@ -3,6 +3,7 @@ import ./ball { Tilt }
 import ./marble { Marble, Shot, Studio }
 import ./plane { Vec }
 import ./ramp { Ramp }
+import ./wheel { Wheel }
 
 // A marble has landed on the wheel, two have met, or the one with this number has ended.
 pub type Happening = landed | collided | ended(number: Size)
@@ -19,11 +20,32 @@ pub type Round {
     if rolled.stage is :in_cup(cup) { cup < @studio.cups.all.size }
   }
 
+  // The pictures color a marble by its number, and its track by its place in the list.
+  claim every i, rolled in @marbles { rolled.number == i }
+
+  // The latest mark of a marble on the wheel was made with the wheel as it's now drawn.
+  claim every rolled in @marbles {
+    if rolled.stage == :on_wheel and rolled.track.last() is some(mark) {
+      mark.turn == @studio.wheel.turn()
+    }
+  }
+
   // Whatever is done next, no marble disappears, and none leaves the place where it ended.
   claim every method {
     @marbles.size >= old @marbles.size and every i, before in old @marbles {
       if before.stage.is_end() { @marbles[i].stage == before.stage }
     }
+  }
+
+  // The cups stay where they are, and no marble is added to the supply.
+  claim every method {
+    identical(@studio.cups, old @studio.cups) and @supply == old @supply
+  }
+
+  // Only a tick moves a marble, marks the clay or turns the wheel.
+  claim every method except [advance] {
+    identical(@studio.wheel.angle, old @studio.wheel.angle)
+      and every i, before in old @marbles { identical(@marbles[i], before) }
   }
 
 pub fn Round.new(take studio: Studio, supply: Size) -> Round { Round { studio, supply } }
@@ -51,22 +73,30 @@ pub fn Round.can_release(self) -> Bool {
 pub fn Round.release(edit self, from: Ramp) -> ignorable Bool {
   claim result == old @can_release()
   claim @marbles.size == old @marbles.size + (if result { 1 } else { 0 })
-  claim every i, earlier in old @marbles { identical(@marbles[i], earlier) }
 
   if not @can_release() { return false }
   @marbles.push(Marble(@marbles.size, Shot { ramp: from, rpm: @studio.wheel.rpm }))
   true
 }
 
-// A marble that has ended stays where it ended, and any other is a tick nearer its end.
-spec fn follows(before: Marble, after: Marble) -> Bool {
-  if before.stage.is_end() { after.stage == before.stage } else { after.age == before.age + 1 }
-}
-
 // Moves everything on by a tick.
 pub fn Round.advance(edit self) -> List<Happening> {
+  claim identical(@studio, Studio { ..old @studio, wheel: turned(old @studio.wheel) })
   claim @marbles.size == old @marbles.size
-  claim every i, before in old @marbles { follows(before, @marbles[i]) }
+  claim every i, before in old @marbles {
+    marble.nears_its_end(before, @marbles[i], @studio.cups)
+      and marble.leaves_its_mark(before, @marbles[i], @studio.wheel)
+  }
+
+  // After any bounces, every marble meets the round's own wheel, clay and tilt.
+  claim every i, before in bounced(old @marbles) {
+    marble.meets_the_clay(before, @marbles[i], @studio)
+  }
+
+  // Nothing else steers a marble that's touching no other.
+  claim every i, before in old @marbles {
+    if is_alone(old @marbles, i) { marble.meets_the_clay(before, @marbles[i], @studio) }
+  }
 
   var happened = List<Happening>()
   @studio.wheel.advance()
@@ -82,10 +112,31 @@ pub fn Round.advance(edit self) -> List<Happening> {
   happened
 }
 
+fn turned(take turning: Wheel) -> Wheel {
+  turning.advance()
+  turning
+}
+
+fn bounced(take marbles: List<Marble>) -> List<Marble> {
+  _ = collide_all(edit marbles)
+  marbles
+}
+
+spec fn is_alone(marbles: [Marble], i: Int) -> Bool {
+  every j, other in marbles {
+    if j < i {
+      not marble.are_touching(other, marbles[i])
+    } else if j > i {
+      not marble.are_touching(marbles[i], other)
+    }
+  }
+}
+
 // Returns true if any two marbles met.
 fn collide_all(edit marbles: [Marble]) -> Bool {
+  claim every i, before in old marbles { marble.is_only_deflected(before, marbles[i]) }
   claim every i, before in old marbles {
-    marbles[i].stage == before.stage and marbles[i].age == before.age
+    if is_alone(old marbles, i) { identical(marbles[i], before) }
   }
 
   var have_met = false
