@@ -164,3 +164,9 @@ pub fn collide(edit a: Ball, edit b: Ball) -> Bool {
   b.velocity += line * closing_speed
   true
 }
+
+// Two marbles as `collide` leaves them, for claims to speak of.
+pub fn bounced(take a: Ball, take b: Ball) -> (Ball, Ball) {
+  _ = collide(edit a, edit b)
+  (a, b)
+}

@@ -161,7 +161,11 @@ pub spec fn are_touching(a: Marble, b: Marble) -> Bool {
 // Bounces two marbles off each other if they meet on the wheel, and returns true if they did.
 pub fn collide(edit a: Marble, edit b: Marble) -> Bool {
   claim is_only_deflected(old a, a) and is_only_deflected(old b, b)
-  claim if not are_touching(old a, old b) { identical(a, old a) and identical(b, old b) }
+  claim if are_touching(old a, old b) {
+    identical((a.ball, b.ball), ball.bounced(old a.ball, old b.ball))
+  } else {
+    identical(a, old a) and identical(b, old b)
+  }
 
   a.stage == :on_wheel and b.stage == :on_wheel and ball.collide(edit a.ball, edit b.ball)
 }

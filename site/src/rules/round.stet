@@ -5,6 +5,8 @@ import ./plane { Vec }
 import ./ramp { Ramp }
 import ./wheel { Wheel }
 
+part proofs/round
+
 // A marble has landed on the wheel, two have met, or the one with this number has ended.
 pub type Happening = landed | collided | ended(number: Size)
 
@@ -122,27 +124,50 @@ fn bounced(take marbles: List<Marble>) -> List<Marble> {
   marbles
 }
 
-spec fn is_alone(marbles: [Marble], i: Int) -> Bool {
-  every j, other in marbles {
-    if j < i {
-      not marble.are_touching(other, marbles[i])
-    } else if j > i {
-      not marble.are_touching(marbles[i], other)
-    }
+spec fn touch(marbles: [Marble], i: Size, j: Size) -> Bool {
+  i != j
+    and max(i, j) < marbles.size
+    and marble.are_touching(marbles[min(i, j)], marbles[max(i, j)])
+}
+
+spec fn is_alone(marbles: [Marble], i: Size) -> Bool {
+  every other in 0..marbles.size { not touch(marbles, i, other) }
+}
+
+// Whether two marbles touch each other, and neither touches a third.
+spec fn are_a_pair(marbles: [Marble], i: Size, j: Size) -> Bool {
+  i < j and every other in 0..marbles.size {
+    touch(marbles, i, other) == (other == j) and touch(marbles, j, other) == (other == i)
   }
 }
 
 // Returns true if any two marbles met.
 fn collide_all(edit marbles: [Marble]) -> Bool {
+  // No marble is moved, and one that touches no other isn't changed at all.
   claim every i, before in old marbles { marble.is_only_deflected(before, marbles[i]) }
   claim every i, before in old marbles {
     if is_alone(old marbles, i) { identical(marbles[i], before) }
   }
 
+  // Two that touch only each other bounce once, wherever they are in the list.
+  claim every j, b in old marbles {
+    every i, a in old marbles {
+      if are_a_pair(old marbles, i, j) {
+        identical((marbles[i].ball, marbles[j].ball), ball.bounced(a.ball, b.ball))
+      }
+    }
+  }
+
   var have_met = false
   for later in 0..marbles.size {
+    invariant is_bounced_up_to(old marbles, marbles, later, 0)
+
     for earlier in 0..later {
+      invariant is_bounced_up_to(old marbles, marbles, later, earlier)
+
+      spec was = marbles
       if marble.collide(edit marbles[..later][earlier], edit marbles[later]) { have_met = true }
+      proof bounces_one_more(old marbles, was, marbles, later, earlier)
     }
   }
 
