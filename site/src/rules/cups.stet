@@ -15,6 +15,13 @@ pub fn Cup.new(bearing: Bearing, loops: Size) -> Cup {
 
 // The square rules most points out cheaply, and is what the proof about overlaps relies on.
 pub fn Cup.is_under(self, point: Vec) -> Bool {
+  // The mouth is a circle. The square takes nothing from it, beyond rounding.
+  claim if result { (point - @center).length() <= mouth_radius }
+  claim if is_within(point - @center, 1000.0)
+      and (point - @center).length() <= mouth_radius - 1e-9 {
+    result
+  }
+
   offset = point - @center
   is_within(offset, mouth_radius) and offset.length() <= mouth_radius
 }

@@ -98,11 +98,17 @@ pub spec fn meets_the_clay(before: Marble, after: Marble, studio: Studio) -> Boo
   }
 }
 
+// All that's promised of a marble's tick.
+pub spec fn follows(before: Marble, after: Marble, studio: Studio) -> Bool {
+  after.number == before.number
+    and nears_its_end(before, after, studio.cups)
+    and leaves_its_mark(before, after, studio.wheel)
+    and meets_the_clay(before, after, studio)
+    and if after.stage is :in_cup(cup) { after.stage == before.stage or cup < studio.cups.all.size }
+}
+
 pub fn Marble.advance(edit self, studio: Studio) {
-  claim nears_its_end(old self, self, studio.cups)
-  claim leaves_its_mark(old self, self, studio.wheel)
-  claim meets_the_clay(old self, self, studio)
-  claim if @stage is :in_cup(cup) { @stage == old @stage or cup < studio.cups.all.size }
+  claim follows(old self, self, studio)
 
   match @stage {
     :on_ramp => @run_down_ramp()

@@ -26,11 +26,7 @@ pub type Round {
   claim every i, rolled in @marbles { rolled.number == i }
 
   // The latest mark of a marble on the wheel was made with the wheel as it's now drawn.
-  claim every rolled in @marbles {
-    if rolled.stage == :on_wheel and rolled.track.last() is some(mark) {
-      mark.turn == @studio.wheel.turn()
-    }
-  }
+  claim every rolled in @marbles { is_marked_at(rolled, @studio.wheel) }
 
   // Whatever is done next, no marble disappears, and none leaves the place where it ended.
   claim every method {
@@ -49,6 +45,14 @@ pub type Round {
     identical(@studio.wheel.angle, old @studio.wheel.angle)
       and every i, before in old @marbles { identical(@marbles[i], before) }
   }
+
+  // Only the sponge changes the clay, and only the player changes the tilt.
+  claim every method except [wet] { identical(@studio.clay, old @studio.clay) }
+  claim every method except [set_tilt] { @studio.tilt == old @studio.tilt }
+
+spec fn is_marked_at(rolled: Marble, turning: Wheel) -> Bool {
+  if rolled.stage == :on_wheel and rolled.track.last() is some(mark) { mark.turn == turning.turn() }
+}
 
 pub fn Round.new(take studio: Studio, supply: Size) -> Round { Round { studio, supply } }
 
@@ -100,18 +104,34 @@ pub fn Round.advance(edit self) -> List<Happening> {
     if is_alone(old @marbles, i) { marble.meets_the_clay(before, @marbles[i], @studio) }
   }
 
+  // The page learns of a marble's end in the tick when that comes, and in no other.
+  claim every i, before in old @marbles {
+    result.has(:ended(i)) == (@marbles[i].stage.is_end() and not before.stage.is_end())
+  }
+
   var happened = List<Happening>()
   @studio.wheel.advance()
   if collide_all(edit @marbles) { happened.push(:collided) }
-  for edit rolled in @marbles {
+  advance_all(edit @marbles, @studio, edit happened)
+  happened
+}
+
+fn advance_all(edit marbles: [Marble], studio: Studio, edit happened: List<Happening>) {
+  proved require every i, rolled in marbles { rolled.number == i and not happened.has(:ended(i)) }
+
+  claim every i, before in old marbles { marble.follows(before, marbles[i], studio) }
+  claim every rolled in marbles { is_marked_at(rolled, studio.wheel) }
+  claim every i, before in old marbles {
+    happened.has(:ended(i)) == (marbles[i].stage.is_end() and not before.stage.is_end())
+  }
+
+  for edit rolled in marbles {
     before = rolled.stage
-    rolled.advance(@studio)
+    rolled.advance(studio)
     if rolled.stage == before { continue }
     if rolled.stage == :on_wheel { happened.push(:landed) }
     if rolled.stage.is_end() { happened.push(:ended(rolled.number)) }
   }
-
-  happened
 }
 
 fn turned(take turning: Wheel) -> Wheel {
