@@ -1,0 +1,96 @@
+// What the tests of the pictures share: a page that's played in step with a model, and the colors
+// that it shows at places on the clay.
+import test_tabs { BrowserTab, TestColor, css, open_blank_tab, wait }
+import ../helpers
+import ../rules/lessons { Lesson }
+import ../rules/plane { Vec, vec }
+import ../rules/ramp { Ramp }
+import ../rules/round { Round }
+
+// The page and the model get the same moves in the same ticks.
+pub data Twins { tab: BrowserTab, model: Round }
+
+pub fn Twins.new(lesson: Lesson) -> Twins {
+  tab = open_blank_tab()
+  tab.resize(1280, 900, pixel_ratio: 2.0)
+  tab.set_frame_rate(4)
+  tab.visit("/")
+  tab.click("Take the wheel")
+  wait(500ms)
+
+  // A slow frame leaves half a tick owing, so rounding can't move a tick into another frame.
+  tab.press("m")
+  wait(250ms)
+  tab.press("m")
+  helpers.choose_lesson(tab, Int(lesson) + 1)
+  Twins { tab, model: lesson.start() }
+}
+
+pub fn Twins.kick(edit self) {
+  @tab.press("k")
+  @model.kick()
+}
+
+pub fn Twins.roll(edit self, from: Ramp) {
+  helpers.set_ramp(@tab, from.aim, from.speed, from.around, from.reach)
+  @tab.click("Roll")
+  expect @model.release(from)
+}
+
+// A frame is a quarter of a second. `sponge` is where that's being held.
+pub fn Twins.run(edit self, frames: Int, sponge: Vec? = none) {
+  wait(250ms * frames)
+  for _ in 0..30 * frames {
+    _ = @model.advance()
+    if sponge is some(point) { @model.wet(point) }
+  }
+}
+
+// This is out at the right edge, where it hides the least.
+pub const parked = Ramp { around: 90, reach: 200, aim: 270, speed: 5 }
+
+pub fn is_behind_parked_ramp(in_room: Vec) -> Bool { in_room.x > 0.17 and in_room.y > -0.04 }
+
+pub type Picture = room | ride | plate
+
+// A picture of the clay. `right` and `away` are the pixels that a meter of the clay's x and y cover.
+pub data Sight { tab: BrowserTab, canvas: Text, axis: Vec, right: Vec, away: Vec }
+
+// Firing a plate stops the clock, with all three pictures on the page.
+pub fn Twins.freeze(self) {
+  helpers.set_ramp(@tab, parked.aim, parked.speed, parked.around, parked.reach)
+  @tab.click("Fire a plate")
+  wait(2s)
+}
+
+pub fn Twins.in_room(self, on_clay: Vec) -> Vec { on_clay.rotate(@facing()) }
+
+pub fn Twins.on_clay(self, in_room: Vec) -> Vec { in_room.rotate(vec(@facing().x, -@facing().y)) }
+
+fn Twins.facing(self) -> Vec { vec(@model.studio.wheel.angle.cos(), @model.studio.wheel.angle.sin()) }
+
+// This is worked out afresh, and not by the page's own transforms.
+pub fn Twins.sight(self, picture: Picture) -> Sight {
+  if picture == :room {
+    axis = helpers.pixel_of(@tab, vec(0.0, 0.0))
+    right = helpers.pixel_of(@tab, @in_room(vec(1.0, 0.0))) - axis
+    away = helpers.pixel_of(@tab, @in_room(vec(0.0, 1.0))) - axis
+    return Sight { tab: @tab, canvas: helpers.room, axis, right, away }
+  }
+
+  (canvas, meters) = if picture == :ride { (css("#clay"), 0.63) } else { (css("#plate"), 0.674) }
+  box = @tab.bounding_box(canvas)
+  scale = min(box.width, box.height) / meters
+  axis = vec(box.width, box.height) / 2.0
+  Sight { tab: @tab, canvas, axis, right: vec(scale, 0.0), away: vec(0.0, -scale) }
+}
+
+pub fn Sight.color(self, on_clay: Vec) -> TestColor {
+  pixel = @axis + @right * on_clay.x + @away * on_clay.y
+  @tab.color_at(@canvas, pixel.x, pixel.y)
+}
+
+// Points that are spread evenly over the clay, as a sunflower's seeds are.
+pub fn scattered(count: Int) -> List<Vec> {
+  List.filled_by(count, i => plane.at_angle(F64(i) * 2.39996) * (0.29 * (F64(i) / F64(count)).sqrt()))
+}

@@ -1,0 +1,97 @@
+// The wet clay that's drawn is the wet clay that a marble slips on, in all three pictures.
+import math { tau }
+import test_tabs
+import ../helpers { point_in_room }
+import ../rules/clay { Clay }
+import ../rules/lessons { Lesson }
+import ../rules/plane { Vec, at_angle, vec }
+import ./readback { Picture, Sight, Twins, is_behind_parked_ramp, parked, scattered }
+
+with test_tabs
+
+// Wet clay is much less red than firm. On the plate it's greener than any shade of the glaze.
+fn looks_wet(sight: Sight, picture: Picture, on_clay: Vec) -> Bool {
+  color = sight.color(on_clay)
+  if picture == :plate { 3 * color.g - 2 * color.r - color.b > 18 } else { color.r - color.g < 48 }
+}
+
+// Points 2.5 mm to either side of each smear's edges, along its length and off its ends.
+fn edge_points(surface: Clay) -> List<Vec> {
+  var points = List<Vec>()
+  for smear in surface.smears {
+    for distance in [-0.0245, -0.0195, 0.0195, 0.0245] {
+      for share in [0.0, 0.5, 1.0] {
+        if share > 0.0 and smear.sweep == 0.0 { break }
+        points.push(at_angle(smear.from + smear.sweep * share) * (smear.radius + distance))
+      }
+
+      for end in [at_angle(smear.from), at_angle(smear.from + smear.sweep)] {
+        points.push(end * smear.radius + end.perpendicular() * distance)
+      }
+    }
+  }
+
+  points
+}
+
+// A pixel that's on a smear's very edge could go either way.
+fn is_on_edge(surface: Clay, point: Vec) -> Bool {
+  around = List.filled_by(8, i => point + at_angle(F64(i) * tau / 8.0) * 0.002)
+  around.any(near => surface.surface_at(near) != surface.surface_at(point))
+}
+
+fn expect_smears_drawn(edit twins: Twins) {
+  // While a marble is on the ramp, there's no dotted line in the way.
+  twins.roll(parked)
+  twins.freeze()
+  surface = twins.model.studio.clay
+  points = (edge_points(surface) + scattered(80)).filter(
+    point => point.length() < 0.296 and not is_on_edge(surface, point)
+  )
+  for picture in Picture.all {
+    sight = twins.sight(picture)
+    shown =
+      points.filter(point => picture != :room or not is_behind_parked_ramp(twins.in_room(point)))
+    wrong =
+      shown.filter(point => looks_wet(sight, picture, point) != (surface.surface_at(point) == :wet))
+    expect (picture, wrong) == (picture, [])
+    expect 25 <= shown.count(point => surface.surface_at(point) == :wet) <= shown.size - 25
+  }
+}
+
+test "a lesson's smears are drawn where they're wet, and turn with the wheel" {
+  set_time_limit(120s)
+  var twins = Twins(:masterpiece)
+  twins.kick()
+  twins.run(3)
+  expect 1.0 < twins.model.studio.wheel.angle < 2.0
+  expect_smears_drawn(edit twins)
+}
+
+fn hold_sponge(edit twins: Twins, in_room: Vec, frames: Int) {
+  point_in_room(twins.tab, in_room)
+  twins.tab.pointer_down()
+  twins.model.wet(in_room)
+  twins.run(frames, sponge: in_room)
+  twins.tab.pointer_up()
+}
+
+test "the sponge's dabs and arcs are drawn where they're wet, whichever way the wheel turned" {
+  set_time_limit(120s)
+  var twins = Twins(:free_play)
+  twins.tab.click("Wet sponge")
+  for dab in [vec(-0.2, 0.0), vec(0.0, 0.295), vec(-0.15, -0.21)] {
+    hold_sponge(edit twins, dab, 0)
+  }
+
+  // One arc is tighter than the sponge is wide, and one crosses the angle 0.
+  twins.kick()
+  hold_sponge(edit twins, vec(0.0, -0.01), 3)
+  hold_sponge(edit twins, vec(-0.05, 0.09), 3)
+  twins.tab.click("Reverse")
+  twins.model.reverse()
+  twins.kick()
+  hold_sponge(edit twins, vec(0.0, -0.17), 4)
+  expect twins.model.studio.clay.smears.size == 6
+  expect_smears_drawn(edit twins)
+}
