@@ -8,7 +8,7 @@ import ../rules/ramp { Ramp }
 import ../rules/round { Round }
 
 // The page and the model get the same moves in the same ticks.
-pub data Twins { tab: BrowserTab, model: Round }
+pub data Twins { tab: BrowserTab, model: Round, ramp: Ramp = lessons.first_ramp }
 
 pub fn Twins.new(lesson: Lesson) -> Twins {
   tab = open_blank_tab()
@@ -31,8 +31,17 @@ pub fn Twins.kick(edit self) {
   @model.kick()
 }
 
+// Typing is slow, so this leaves alone the sliders that are already right.
+fn Twins.set_ramp(edit self, wanted: Ramp) {
+  if wanted.aim != @ramp.aim { @tab.type("Aim", "{wanted.aim}") }
+  if wanted.speed != @ramp.speed { @tab.type("Speed", "{wanted.speed}") }
+  if wanted.around != @ramp.around { @tab.type("Around", "{wanted.around}") }
+  if wanted.reach != @ramp.reach { @tab.type("Reach", "{wanted.reach}") }
+  @ramp = wanted
+}
+
 pub fn Twins.roll(edit self, from: Ramp) {
-  helpers.set_ramp(@tab, from.aim, from.speed, from.around, from.reach)
+  @set_ramp(from)
   @tab.click("Roll")
   expect @model.release(from)
 }
@@ -53,12 +62,13 @@ pub fn is_behind_parked_ramp(in_room: Vec) -> Bool { in_room.x > 0.17 and in_roo
 
 pub type Picture = room | ride | plate
 
-// A picture of the clay. `right` and `away` are the pixels that a meter of the clay's x and y cover.
+// A picture of the clay. `right` and `away` are the pixels that a meter of the clay's x and y
+// cover.
 pub data Sight { tab: BrowserTab, canvas: Text, axis: Vec, right: Vec, away: Vec }
 
 // Firing a plate stops the clock, with all three pictures on the page.
-pub fn Twins.freeze(self) {
-  helpers.set_ramp(@tab, parked.aim, parked.speed, parked.around, parked.reach)
+pub fn Twins.freeze(edit self) {
+  @set_ramp(parked)
   @tab.click("Fire a plate")
   wait(2s)
 }
@@ -67,7 +77,9 @@ pub fn Twins.in_room(self, on_clay: Vec) -> Vec { on_clay.rotate(@facing()) }
 
 pub fn Twins.on_clay(self, in_room: Vec) -> Vec { in_room.rotate(vec(@facing().x, -@facing().y)) }
 
-fn Twins.facing(self) -> Vec { vec(@model.studio.wheel.angle.cos(), @model.studio.wheel.angle.sin()) }
+fn Twins.facing(self) -> Vec {
+  vec(@model.studio.wheel.angle.cos(), @model.studio.wheel.angle.sin())
+}
 
 // This is worked out afresh, and not by the page's own transforms.
 pub fn Twins.sight(self, picture: Picture) -> Sight {
@@ -92,5 +104,8 @@ pub fn Sight.color(self, on_clay: Vec) -> TestColor {
 
 // Points that are spread evenly over the clay, as a sunflower's seeds are.
 pub fn scattered(count: Int) -> List<Vec> {
-  List.filled_by(count, i => plane.at_angle(F64(i) * 2.39996) * (0.29 * (F64(i) / F64(count)).sqrt()))
+  List.filled_by(
+    count,
+    i => plane.at_angle(F64(i) * 2.39996) * (0.29 * (F64(i) / F64(count)).sqrt()),
+  )
 }

@@ -1,0 +1,167 @@
+// Every marble's track and path are drawn where it went, and nowhere else.
+import test_tabs { TestColor }
+import ../rules/marble { Marble }
+import ../rules/plane { Vec, vec }
+import ../rules/ramp { Ramp }
+import ./readback { Picture, Sight, Twins, is_behind_parked_ramp, scattered }
+
+with test_tabs
+
+// The colors of the marbles, in the order that they're rolled, and the paler ones of their tracks.
+const glass_colors = [0x6cc4ff, 0xffd84d, 0x5fe3b0, 0xff8fb8, 0xfffaf0, 0xb79bff]
+const track_colors = [0x9fdcff, 0xffe27a, 0x9cf0c8, 0xffc2d9, 0xfff6e6, 0xcfbcff]
+
+// This allows for the room's shading, which dims a color but hardly changes its hue.
+fn looks_like(seen: TestColor, wanted: Int) -> Bool {
+  (r, g, b) = (wanted >> 16, (wanted >> 8) & 255, wanted & 255)
+  brightest = max(seen.r, max(seen.g, seen.b))
+  brightest >= 170
+    and [(seen.r, r), (seen.g, g), (seen.b, b)].all(
+      ((got, part)) => (got * max(r, max(g, b)) / brightest - part).abs() <= 22
+    )
+}
+
+// Neither the clay nor the plate's glaze has as much green as any line.
+fn looks_bare(seen: TestColor) -> Bool {
+  seen.g < 140 or (seen.g < 165 and seen.r > seen.b + 50 and seen.g > seen.b)
+}
+
+fn distance_to(line: [Vec], point: Vec) -> F64 {
+  var nearest = 1.0
+  for i in 1..line.size {
+    (step, offset) = (line[i] - line[i - 1], point - line[i - 1])
+    share = (offset.dot(step) / max(step.length_squared(), 1e-18)).clamp(0.0, 1.0)
+    nearest = min(nearest, (offset - step * share).length())
+  }
+
+  nearest
+}
+
+// A free round in which all twelve have been rolled, so that there's no dotted line.
+fn play_crowd() -> Twins {
+  var twins = Twins(:free_play)
+  twins.kick()
+  for i in 0..12 {
+    twins.roll(Ramp { around: 90, reach: 0, aim: 110 * i % 360, speed: if i < 8 { 20 } else { 8 } })
+    twins.run(if i < 11 { 3 } else { 13 })
+  }
+
+  twins.freeze()
+  twins
+}
+
+// The latest marble's whole path is shown, and the last two seconds of any other's that's going.
+fn shown_path(rolled: Marble) -> List<Vec> {
+  path = rolled.track.map(mark => mark.in_room)
+  if rolled.number == 11 { return path }
+  if rolled.stage.is_end() { [] } else { path[max(0, path.size - 240)..] }
+}
+
+// All that should be on a picture, at its place on the clay. The lists go by the marbles' numbers.
+data Expected { tracks: List<List<Vec>>, paths: List<List<Vec>> }
+
+fn expected_in(twins: Twins, picture: Picture) -> Expected {
+  Expected {
+    tracks: twins.model.marbles.map(rolled => rolled.track.map(mark => mark.on_clay)),
+    paths: twins.model.marbles.map(rolled => if picture == :room {
+      shown_path(rolled).map(point => twins.on_clay(point))
+    } else {
+      []
+    }),
+  }
+}
+
+fn is_clear_of(lines: [List<Vec>], point: Vec, except: Int = -1) -> Bool {
+  for number, line in lines {
+    if number != except and distance_to(line, point) < 0.007 { return false }
+  }
+
+  true
+}
+
+// Whether a point is clear of the rim, the ramp, and the marbles with their shadows and badges.
+fn is_in_the_open(twins: Twins, picture: Picture, on_clay: Vec) -> Bool {
+  point = twins.in_room(on_clay)
+  reach = match picture {
+    :room => 0.06
+    :ride => 0.018
+    :plate => 0.0
+  }
+
+  point.length() < 0.29
+    and not (picture == :room and is_behind_parked_ramp(point))
+    and twins.model.marbles.all(
+      rolled => rolled.stage.is_end() or (rolled.ball.position - point).length() >= reach
+    )
+}
+
+// Five of the points, from the first to the last, of which there have to be plenty.
+fn samples(points: [Vec]) -> List<Vec> {
+  expect points.size >= 20
+  List.filled_by(5, i => points[i * (points.size - 1) / 4])
+}
+
+fn expect_tracks(twins: Twins, picture: Picture, sight: Sight, expected: Expected) {
+  for number, rolled in twins.model.marbles {
+    var line = List<Vec>()
+    for i in 1..rolled.track.size - 1 {
+      point = rolled.track[i].on_clay
+      is_fine = rolled.track[i..i + 2].all(mark => mark.contact == :rolling)
+      if is_fine
+          and is_in_the_open(twins, picture, point)
+          and is_clear_of(expected.tracks, point, except: number)
+          and is_clear_of(expected.paths, point) {
+        line.push(point)
+      }
+    }
+
+    missing =
+      samples(line).filter(point => not looks_like(sight.color(point), track_colors[number % 6]))
+    expect (picture, number, missing) == (picture, number, [])
+  }
+}
+
+fn expect_bare(twins: Twins, picture: Picture, sight: Sight, expected: Expected, points: [Vec]) {
+  clear = points.filter(
+    point => is_in_the_open(twins, picture, point)
+      and is_clear_of(expected.tracks, point)
+      and is_clear_of(expected.paths, point)
+  )
+  expect clear.size >= 20
+  expect (picture, clear.filter(point => not looks_bare(sight.color(point)))) == (picture, [])
+}
+
+test "each of twelve marbles leaves its own track in all three pictures, and the rest is bare" {
+  set_time_limit(180s)
+  twins = play_crowd()
+  for picture in Picture.all {
+    (sight, expected) = (twins.sight(picture), expected_in(twins, picture))
+    expect_tracks(twins, picture, sight, expected)
+    expect_bare(twins, picture, sight, expected, scattered(120))
+  }
+}
+
+test "the room shows the latest marble's whole path, a tail for each that's rolling, and no more" {
+  set_time_limit(180s)
+  twins = play_crowd()
+  (sight, expected) = (twins.sight(:room), expected_in(twins, :room))
+  marbles = twins.model.marbles
+  expect marbles.count(rolled => rolled.stage == :on_wheel and rolled.track.size > 300) >= 3
+  for number, path in expected.paths {
+    if path.is_empty() { continue }
+    line = path.filter(
+      point => is_in_the_open(twins, :room, point)
+        and is_clear_of(expected.paths, point, except: number)
+    )
+    missing =
+      samples(line).filter(point => not looks_like(sight.color(point), glass_colors[number % 6]))
+    expect (number, missing) == (number, [])
+  }
+
+  var passed = List<Vec>()
+  for rolled in marbles {
+    for i in 0..rolled.track.size by 12 { passed.push(twins.on_clay(rolled.track[i].in_room)) }
+  }
+
+  expect_bare(twins, :room, sight, expected, passed)
+}
