@@ -1,5 +1,7 @@
-// Every marble's track and path are drawn where it went, and nowhere else.
+// Every marble is drawn where it is, and its track and its path where it went, and nowhere else.
 import test_tabs { TestColor }
+import ../helpers { color_in_room }
+import ../rules/friction { Contact }
 import ../rules/marble { Marble }
 import ../rules/plane { Vec, vec }
 import ../rules/ramp { Ramp }
@@ -51,9 +53,9 @@ fn play_crowd() -> Twins {
 }
 
 // The latest marble's whole path is shown, and the last two seconds of any other's that's going.
-fn shown_path(rolled: Marble) -> List<Vec> {
+fn shown_path(rolled: Marble, is_latest: Bool) -> List<Vec> {
   path = rolled.track.map(mark => mark.in_room)
-  if rolled.number == 11 { return path }
+  if is_latest { return path }
   if rolled.stage.is_end() { [] } else { path[max(0, path.size - 240)..] }
 }
 
@@ -61,10 +63,11 @@ fn shown_path(rolled: Marble) -> List<Vec> {
 data Expected { tracks: List<List<Vec>>, paths: List<List<Vec>> }
 
 fn expected_in(twins: Twins, picture: Picture) -> Expected {
+  latest = twins.model.marbles.size - 1
   Expected {
     tracks: twins.model.marbles.map(rolled => rolled.track.map(mark => mark.on_clay)),
     paths: twins.model.marbles.map(rolled => if picture == :room {
-      shown_path(rolled).map(point => twins.on_clay(point))
+      shown_path(rolled, rolled.number == latest).map(point => twins.on_clay(point))
     } else {
       []
     }),
@@ -164,4 +167,84 @@ test "the room shows the latest marble's whole path, a tail for each that's roll
   }
 
   expect_bare(twins, :room, sight, expected, passed)
+}
+
+// A marble has its own color at these distances to the right of its middle, which no line could
+// reach across.
+const marble_sides = [-0.0065, 0.0095]
+
+fn shows_marble(twins: Twins, number: Size, position: Vec, height: F64) -> Bool {
+  marble_sides.all(
+    side => looks_like(
+      color_in_room(twins.tab, position + vec(side, 0.0), height: height + 0.0135),
+      glass_colors[number % 6],
+    )
+  )
+}
+
+test "each marble is drawn where it is: on the wheel, on the floor, or in its cup and no other" {
+  set_time_limit(180s)
+  twins = play_crowd()
+  expect helpers.tally(twins.tab) == "0 in hand · 3 rolling · 3 in cups · 6 on the floor"
+  (cups, ride) = (twins.model.studio.cups.all, twins.sight(:ride))
+  for number, rolled in twins.model.marbles {
+    (position, height) = (rolled.ball.position, rolled.ball.height)
+    expect (number, shows_marble(twins, number, position, height)) == (number, true)
+    if rolled.stage == :on_wheel {
+      for side in marble_sides {
+        expect looks_like(
+          ride.color(twins.on_clay(position) + vec(side, 0.0)),
+          glass_colors[number % 6],
+        )
+      }
+    }
+
+    if rolled.stage is :in_cup(own) {
+      for i, cup in cups {
+        expect shows_marble(twins, number, position - cups[own].center + cup.center, height)
+          == (i == own)
+      }
+    }
+  }
+}
+
+// The second marble's smudge is redder than the glaze, and yellower than firm or wet clay.
+fn looks_smudged(seen: TestColor) -> Bool {
+  seen.r > 110 and 20 * (seen.g - seen.b) > 9 * (seen.r - seen.b)
+}
+
+test "a later marble's track is broad just where it slipped, in all three pictures" {
+  set_time_limit(180s)
+  var twins = Twins(:wet_ring)
+  twins.roll(Ramp { around: 90, reach: 200, aim: 90, speed: 35 })
+  twins.run(6)
+  twins.kick()
+  twins.kick()
+  twins.roll(Ramp { around: 90, reach: 80, aim: 180, speed: 20 })
+  twins.run(16)
+  twins.roll(readback.parked)
+  twins.freeze()
+  track = twins.model.marbles[1].track
+  for picture in Picture.all {
+    (sight, expected) = (twins.sight(picture), expected_in(twins, picture))
+    for contact in Contact.all {
+      // These are 3 mm to one side of the track, which is outside a fine line and inside a smudge.
+      var beside = List<Vec>()
+      for i in 2..track.size - 2 {
+        (from, to) = (track[i - 1].on_clay, track[i].on_clay)
+        point = from.mix(to, 0.5) + (to - from).perpendicular().normalize_or_zero() * 0.003
+        is_steady = track[i - 2..i + 2].all(mark => mark.contact == contact)
+        if is_steady
+            and is_in_the_open(twins, picture, point)
+            and is_clear_of(expected.tracks, point, except: 1)
+            and is_clear_of(expected.paths, point) {
+          beside.push(point)
+        }
+      }
+
+      wrong =
+        samples(beside).filter(point => looks_smudged(sight.color(point)) != (contact == :slipping))
+      expect (picture, contact, wrong) == (picture, contact, [])
+    }
+  }
 }
