@@ -248,3 +248,21 @@ test "a later marble's track is broad just where it slipped, in all three pictur
     }
   }
 }
+
+test "a track that's painted a frame at a time has no gaps" {
+  set_time_limit(180s)
+  var twins = Twins(:free_play)
+  for _ in 0..3 { twins.kick() }
+  twins.roll(Ramp { around: 270, reach: 200, aim: 180, speed: 10 })
+  twins.run(5)
+  twins.freeze()
+
+  // These are between the marks of several frames, which are far enough apart for a gap to show.
+  track = twins.model.marbles[0].track
+  sight = twins.sight(:ride)
+  for i in 5..65 {
+    (from, to) = (track[i - 1].on_clay, track[i].on_clay)
+    expect (to - from).length() > 0.005
+    expect not looks_bare(sight.color(from.mix(to, 0.5)))
+  }
+}
