@@ -180,9 +180,11 @@ fn collide_all(edit marbles: [Marble]) -> Bool {
 
   var have_met = false
   for later in 0..marbles.size {
+    // The pairs that have had their turn have bounced, and the rest are as they were.
     invariant is_bounced_up_to(old marbles, marbles, later, 0)
 
     for earlier in 0..later {
+      // The same holds partway through this marble's pairs.
       invariant is_bounced_up_to(old marbles, marbles, later, earlier)
 
       spec was = marbles

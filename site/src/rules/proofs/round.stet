@@ -50,6 +50,5 @@ proof fn bounces_one_more(
 
   prove marble.is_only_deflected(before[earlier], was[earlier])
     and marble.is_only_deflected(before[later], was[later])
-  prove marble.are_touching(was[earlier], was[later]) == touch(before, earlier, later)
   prove touch(before, later, earlier) == touch(before, earlier, later)
 }
