@@ -98,9 +98,27 @@ pub spec fn meets_the_clay(before: Marble, after: Marble, studio: Studio) -> Boo
   }
 }
 
+// A marble follows its ramp down to the wheel. In the air it flies straight on, as seen from above,
+// until it's due to land.
+pub spec fn keeps_its_course(before: Marble, after: Marble) -> Bool {
+  match before.stage {
+    :on_ramp => identical(after.ball, before.shot.ramp.ball_at(F64(after.age) / F64(ramp_ticks)))
+      and after.stage == (if after.age == ramp_ticks { Stage.on_wheel } else { :on_ramp })
+    :in_air(lands_at) => identical(
+      after.ball.position,
+      before.ball.position + before.ball.velocity * wheel.tick,
+    )
+      and identical(after.ball.velocity, before.ball.velocity)
+      and if after.age == lands_at { after.stage.is_end() } else { after.stage == before.stage }
+    else => true
+  }
+}
+
 // All that's promised of a marble's tick.
 pub spec fn follows(before: Marble, after: Marble, studio: Studio) -> Bool {
   after.number == before.number
+    and identical(after.shot, before.shot)
+    and keeps_its_course(before, after)
     and nears_its_end(before, after, studio.cups)
     and leaves_its_mark(before, after, studio.wheel)
     and meets_the_clay(before, after, studio)

@@ -92,6 +92,7 @@ pub fn Round.advance(edit self) -> List<Happening> {
   claim every i, before in old @marbles {
     marble.nears_its_end(before, @marbles[i], @studio.cups)
       and marble.leaves_its_mark(before, @marbles[i], @studio.wheel)
+      and marble.keeps_its_course(before, @marbles[i])
   }
 
   // After any bounces, every marble meets the round's own wheel, clay and tilt.

@@ -3,9 +3,10 @@
 import math { pi, tau }
 import ./ball { Ball, Tilt }
 import ./clay { Clay, Smear }
+import ./cups { Cups }
 import ./friction { Contact }
 import ./lessons { Lesson }
-import ./marble { Stage }
+import ./marble { Marble, Stage }
 import ./plane { Vec, vec }
 import ./ramp { Ramp }
 import ./round { Round }
@@ -18,6 +19,8 @@ const marble_radius = 0.0135
 const inertia = 0.4 * marble_radius * marble_radius
 
 fn direction(angle: F64) -> Vec { vec(angle.cos(), angle.sin()) }
+
+fn compass(degrees: Int) -> Vec { direction(pi / 2.0 - F64(degrees) * pi / 180.0) }
 
 // The cross product of straight up with a level vector.
 fn up_cross(level: Vec) -> Vec { vec(-level.y, level.x) }
@@ -64,8 +67,7 @@ fn Model.roll(edit self, edit body: Ball, number: Size, speed: F64, smears: [Sme
   is_on_wet = is_wet(smears, body.position.rotate(direction(-@angle)))
   (grip, drag) = if is_on_wet { (0.012, 0.09) } else { (0.5, 0.022) }
   ground = up_cross(body.position + body.velocity * (seconds / 2.0)) * speed
-  downhill = direction(pi / 2.0 - F64(@tilt.downhill) * pi / 180.0)
-  pull = downhill * (gravity * (F64(@tilt.tenths) * pi / 1800.0).sin())
+  pull = compass(@tilt.downhill) * (gravity * (F64(@tilt.tenths) * pi / 1800.0).sin())
   body.velocity += (pull + (ground - body.velocity) * drag) * seconds
 
   // Friction is the impulse at the bottom of the ball that stops it sliding, up to Coulomb's limit.
@@ -86,6 +88,32 @@ fn Model.roll(edit self, edit body: Ball, number: Size, speed: F64, smears: [Sme
 
 fn is_near(a: Vec, b: Vec) -> Bool { (a - b).length() < 1e-9 }
 
+// The rim sends a marble outward at 0.22 meters a second, if it wasn't going faster.
+fn tipped(body: Ball) -> Vec {
+  out = body.position / body.position.length()
+  out * max(0.22, body.velocity.dot(out)) + up_cross(out) * body.velocity.dot(up_cross(out))
+}
+
+fn check_off_wheel(before: Ball, stage: Stage, rolled: Marble, standing: Cups) {
+  position = rolled.ball.position
+  if stage == :on_ramp and rolled.stage == :on_wheel {
+    from = rolled.shot.ramp
+    expect is_near(position, compass(from.around) * (F64(from.reach) / 1000.0))
+    expect is_near(rolled.ball.velocity, compass(from.aim) * (F64(from.speed) / 100.0))
+  }
+
+  if stage is not :in_air(_) { return }
+  expect is_near(position, before.position + before.velocity * seconds)
+  if rolled.stage.is_end() {
+    expect rolled.ball.height.is_near(-0.03, 1e-9) and rolled.stage == end_at(position, standing)
+  }
+}
+
+fn end_at(position: Vec, standing: Cups) -> Stage {
+  cup = standing.all.find_where(it => (compass(it.bearing) * 0.358 - position).length() <= 0.058)
+  if cup is some(number) { :in_cup(number) } else { :on_floor }
+}
+
 // Each tick starts from the round's own marbles, since bounces would soon magnify any rounding.
 fn Model.check_tick(edit self, edit playing: Round) {
   var balls = playing.marbles.map(rolled => rolled.ball)
@@ -97,12 +125,19 @@ fn Model.check_tick(edit self, edit playing: Round) {
   @angle += speed * seconds
   @bounce(edit balls, stages)
   for i, rolled in playing.marbles {
-    if stages[i] != :on_wheel { continue }
+    if stages[i] != :on_wheel {
+      check_off_wheel(balls[i], stages[i], rolled, playing.studio.cups)
+      continue
+    }
+
     contact = @roll(edit balls[i], i, speed, playing.studio.clay.smears)
     expected = balls[i]
     expect is_near(rolled.ball.position, expected.position)
     expect (rolled.stage == :on_wheel) == (expected.position.length() <= 0.3 and rolled.age < 3600)
-    if rolled.stage != :on_wheel { continue }
+    if rolled.stage != :on_wheel {
+      if rolled.age < 3600 { expect is_near(rolled.ball.velocity, tipped(expected)) }
+      continue
+    }
 
     expect is_near(rolled.ball.velocity, expected.velocity)
     expect is_near(rolled.ball.spin, expected.spin)
@@ -157,6 +192,11 @@ test "in a crowd of twelve, on wet and tilted clay, every marble moves as the te
 
   while playing.tally().rolling > 0 { model.check_tick(edit playing) }
   expect model.bounces >= 5 and model.slips_on_wet.size == 12 and model.rolls_on_slope.size == 12
+
+  // Each comes to rest where it's said to be.
+  for _ in 0..360 { model.check_tick(edit playing) }
+  expect playing.marbles.all(rolled => rolled.stage == end_at(rolled.ball.position, studio.cups))
+  expect playing.tally().in_cups >= 2 and playing.tally().on_floor >= 2
 }
 
 type Turns = List<(Move, Ramp)> where it.size <= 12
@@ -171,4 +211,22 @@ test "in any lesson, whatever the player does, every marble moves as the textboo
   for _ in 0..kicks % 5 { playing.kick() }
   for (move, from) in turns { model.take_turn(edit playing, move, from) }
   for _ in 0..240 { model.check_tick(edit playing) }
+}
+
+test "twelve marbles that are aimed at the six cups come to rest two in each" {
+  var playing = Lesson.free_play.start(), model = Model { tilt: Tilt {} }
+  for i in 0..12 {
+    model.take_turn(edit playing, :brake, Ramp {
+      around: 0,
+      reach: 0,
+      aim: 30 + 60 * (i % 6),
+      speed: 35,
+    })
+  }
+
+  for _ in 0..480 { model.check_tick(edit playing) }
+  for i, rolled in playing.marbles {
+    expect rolled.stage == :in_cup(i % 6)
+    expect end_at(rolled.ball.position, playing.studio.cups) == :in_cup(i % 6)
+  }
 }
