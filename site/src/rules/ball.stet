@@ -33,7 +33,7 @@ fn arrival(before: Ball) -> Vec { before.position + before.velocity * tick }
 
 // What a tick on a surface does to a marble, and whether it rolls or slips there. `ground` is the
 // clay's velocity, and `slope` is the tilt's acceleration. `Ball.roll` is held to this, so the two
-// mustn't be merged.
+// mustn't be merged. proofs/ball.stet checks it against mechanics.
 fn tick_on(surface: Surface, before: Ball, ground: Vec, slope: Vec) -> (Ball, Contact) {
   velocity = before.velocity + (slope - (before.velocity - ground) * surface.drag) * tick
   spin = before.spin - before.spin * (surface.drag * tick)
@@ -55,40 +55,6 @@ pub fn rolled(before: Ball, wheel: Wheel, clay: Clay, tilt: Tilt) -> (Ball, Cont
   ground = wheel.velocity_at(arrival(before) + before.velocity * (tick / 2.0))
   tick_on(surface, before, ground, tilt.acceleration())
 }
-
-// These check `tick_on` against mechanics, at speeds far beyond any in the game.
-pub proof fn a_tick_is_physical(surface: Surface, before: Ball, ground: Vec, slope: Vec) {
-  require is_within(before.velocity, 100.0), is_within(before.spin, 100.0)
-  require is_within(ground, 100.0), is_within(slope, 100.0)
-
-  spec after = tick_on(surface, before, ground, slope).0
-  spec contact = tick_on(surface, before, ground, slope).1
-
-  claim tick_on(surface, before, ground, slope) returns _
-
-  // A marble that's said to roll isn't sliding: its bottom keeps pace with the clay.
-  claim if contact == :rolling { is_within(after.velocity - after.spin - ground, 1e-8) }
-
-  // Friction acts at the point of contact, so only the slope and this surface's drag can change the
-  // angular momentum about that point.
-  spec braking = ((before.velocity - ground) * 5.0 + before.spin * 2.0) * surface.drag
-  claim is_within(
-    angular_momentum(after) - angular_momentum(before) - (slope * 5.0 - braking) * tick,
-    1e-8,
-  )
-
-  spec velocity = before.velocity + (slope - (before.velocity - ground) * surface.drag) * tick
-  spec spin = before.spin - before.spin * (surface.drag * tick)
-  prove is_within(velocity - spin - ground, 1000.0)
-  spec rub = friction(surface, velocity - spin - ground)
-  prove is_within(rub.push, 1.0)
-  prove identical(after.velocity, velocity + rub.push)
-  prove identical(after.spin, spin - rub.push * (1.0 / moving_share - 1.0))
-  prove contact == rub.contact
-}
-
-// About the point of contact, for a solid ball whose mass times its radius is 5.
-spec fn angular_momentum(ball: Ball) -> Vec { ball.velocity * 5.0 + ball.spin * 2.0 }
 
 // Moves the marble on by a tick, and says whether it rolls or slips on the clay that it comes to.
 pub fn Ball.roll(edit self, wheel: Wheel, clay: Clay, tilt: Tilt) -> Contact {

@@ -104,12 +104,12 @@ pub spec fn keeps_its_course(before: Marble, after: Marble) -> Bool {
   match before.stage {
     :on_ramp => identical(after.ball, before.shot.ramp.ball_at(F64(after.age) / F64(ramp_ticks)))
       and after.stage == (if after.age == ramp_ticks { Stage.on_wheel } else { :on_ramp })
-    :in_air(lands_at) => identical(
-      after.ball.position,
-      before.ball.position + before.ball.velocity * wheel.tick,
-    )
-      and identical(after.ball.velocity, before.ball.velocity)
-      and if after.age == lands_at { after.stage.is_end() } else { after.stage == before.stage }
+    :in_air(lands_at) => {
+      (from, to) = (before.ball, after.ball)
+      identical(to.position, from.position + from.velocity * wheel.tick)
+        and identical(to.velocity, from.velocity)
+        and if after.age == lands_at { after.stage.is_end() } else { after.stage == before.stage }
+    }
     else => true
   }
 }
