@@ -19,17 +19,27 @@ The bold line is the marble's path through the room, and the fine one is its tra
 
 ## The rules that it keeps
 
+What's proved is about a round, as the page moves it on a tick at a time, and holds for every marble in it. Nothing about the pictures is proved.
+
 **The track on the wheel and the path through the room describe the same motion.**
-- Proved: moving a marble on by a tick that it begins and ends on the wheel adds one mark, at the marble's position and with the wheel's angle at that moment, and changes no earlier mark. A mark's place on the clay, turned by that angle, is within a nanometer of its place in the room. That relies on the angle's sine and cosine making a direction of length 1, which is checked on every call.
-- Only tested: that the turn goes the right way and by the right angle, and that the two canvases and the plate draw the marks where they belong. Those tests read pixels back.
+- Proved: each tick that a marble begins and ends on the wheel adds one mark, at the marble's position and with the wheel's angle at that moment. Nothing else adds or changes a mark. A mark's place on the clay, turned by that angle, is within a nanometer of its place in the room.
+- Proved: while a marble is on the wheel, its track ends where it is, and only its velocity moves it. A kick, the brake, the sponge, a tilt or a reversal doesn't shift a marble or turn the wheel between ticks.
+- Proved: a collision changes nothing but velocities, and only of marbles that touch on the wheel. Two that touch only each other bounce once, unless they're already parting. A bounce keeps their momentum and energy, and pushes along the line between them. Those last two sentences hold to within rounding, for centers at least 1 mm apart and speeds up to 100 m/s.
+- Only tested: that the turn goes the right way and by the right angle, and how three or more marbles bounce when they touch at once. Tests also read pixels back from a round of twelve marbles, at sample points: each one's track in the room, the riding view and the plate, the paths and tails in the room, and bare clay elsewhere.
 
 **The surface under a marble decides whether it rolls or slips.**
-- Proved: given a surface and how fast a marble is sliding on it, the marble rolls exactly when that surface's grip can stop the slide within the tick, and the push that it gets then does stop it. Otherwise it slips, and is pushed as hard as the grip allows and no harder. Wet clay never holds a marble that firm clay would let slip.
-- Only tested: how hard a push each grip allows, finding the surface that's under a marble as the wheel turns, working out the slide, and applying the push. The tests compare the motion with the textbook's: two loops for every seven turns of the wheel, and a drift across a slope. They also check that the loops widen as the wheel slows.
+- Proved: in each tick on the wheel, a marble meets the round's own wheel and tilt, and the grip and the drag of the clay that it has come to. That clay is wet exactly when a smear covers it. The marble's mark records whether it rolled or slipped there.
+- Proved: it rolls exactly when that grip can stop its slide within the tick. Otherwise it slips, and is pushed as hard as the grip allows and no harder. Wet clay never holds a marble that firm clay would let slip.
+- Proved, to within rounding and for speeds up to 100 m/s: a marble that's said to roll isn't sliding, and only the slope and that surface's drag change its angular momentum about the point of contact.
+- Only tested: the figures that those proofs start from, which are each surface's grip and drag, which points a smear covers, the clay's velocity and the pull of a tilt. rules/textbook.tests checks them against a model of its own, in every tick of crowded and of generated rounds. Other tests look for two loops in every seven turns of the wheel, a drift across a slope, and loops that widen as the wheel slows.
+- Only tested: where the sponge leaves smears, that all three pictures draw them where the clay is wet, to 2.5 mm at sample points, and that a track is broad where the marble slipped.
 
 **Each marble ends in exactly one cup or on the floor.**
-- Proved: every tick ages each marble that hasn't ended, and none is still going after 31 seconds of the game's time. A marble ends in the cup that it comes down in, or on the floor if it comes down in none, and it can't come down in two. For the rest of the round, nothing removes it or changes where it ended. The counts in hand, rolling, in cups and on the floor add up to the supply.
-- Only tested: the flight from the rim, which points are inside a cup's mouth, that a marble comes to rest where it's said to be, and each count by itself.
+- Proved: every tick ages each marble that hasn't ended, and none is still going after 31 seconds of the game's time. It follows its ramp, stays on the wheel until it passes the rim or its time is up, and then flies straight on, as seen from above.
+- Proved: a marble ends in the cup whose round mouth it comes down in, or on the floor if it comes down in none, and it can't come down in two. The round reports its end in that tick and no other. For the rest of the round, nothing removes it, changes where it ended or moves a cup. The counts in hand, rolling, in cups and on the floor add up to the supply.
+- Only tested: the ramp's shape, where the cups stand, the push from the rim or the flick, how long a fall takes, that a marble comes to rest and is drawn where it's said to be, and each count by itself.
+
+**Checked on every call.** The proofs cover the ticks that finish, and a tick stops with an error if the sine and cosine of the wheel's angle don't make a direction of length 1. It also stops if a slide is over 1,000 m/s, a mark is over a meter from the axis, or a marble lands over a kilometer away. No test has met any of those.
 
 It's also proved that a round is judged won exactly when each cup holds a marble with enough loops, that it's never judged lost while a marble is in hand or rolling, and that recording a win never takes a star away. Counting loops, awarding stars and saving them are only tested, as are the page's controls and figures. Tests play every lesson to a win by its hints. Of the sounds, they check only that nothing breaks and that muting is remembered. Nothing reads back the numbers that are painted on the cups, the dial and the marbles.
 
@@ -47,8 +57,8 @@ It's also proved that a round is judged won exactly when each cup holds a marble
 
 It's all in site/src.
 
-- rules/ has the motion and the scoring, with no vars or views, and all the claims. Start with ball.stet, friction.stet and marble.stet.
-- picture/ paints the canvases.
+- rules/ has the motion and the scoring, with no vars or views, and all the claims. Start with ball.stet, friction.stet and marble.stet. Its lemmas are in rules/proofs/.
+- picture/ paints the canvases. Its tests play the page in step with a round of their own, by readback.tests.
 - state/ has the vars: the round and its clock, the pointer, the keys, the sound and what's saved.
 - views/ has the markup, and words.stet the sentences about marbles.
 
