@@ -80,6 +80,14 @@ pub fn Round.release(edit self, from: Ramp) -> ignorable Bool {
   claim result == old @can_release()
   claim @marbles.size == old @marbles.size + (if result { 1 } else { 0 })
 
+  // The new marble starts on the ramp that was asked for, so it has no track yet.
+  claim if result {
+    @marbles.last() is some(latest)
+      and latest.stage == :on_ramp
+      and latest.age == 0
+      and latest.shot.ramp == from
+  }
+
   if not @can_release() { return false }
   @marbles.push(Marble(@marbles.size, Shot { ramp: from, rpm: @studio.wheel.rpm }))
   true
