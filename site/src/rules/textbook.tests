@@ -6,7 +6,7 @@ import ./clay { Clay, Smear }
 import ./cups { Cups }
 import ./friction { Contact }
 import ./lessons { Lesson }
-import ./marble { Marble, Stage }
+import ./marble { Marble, Stage, Studio }
 import ./plane { Vec, vec }
 import ./ramp { Ramp }
 import ./round { Round }
@@ -25,14 +25,22 @@ fn compass(degrees: Int) -> Vec { direction(pi / 2.0 - F64(degrees) * pi / 180.0
 // The cross product of straight up with a level vector.
 fn up_cross(level: Vec) -> Vec { vec(-level.y, level.x) }
 
-// Clay is wet within 22 mm of the nearest point of a smear's arc.
-fn is_wet(smears: [Smear], on_clay: Vec) -> Bool {
+fn is_near_a_smear(smears: [Smear], on_clay: Vec, distance: F64) -> Bool {
   smears.any(smear => {
     middle = smear.from + smear.sweep / 2.0
     aside = (on_clay.y.atan2(on_clay.x) - middle + pi).floor_mod(tau) - pi
     nearest = direction(middle + aside.clamp(-smear.sweep / 2.0, smear.sweep / 2.0)) * smear.radius
-    (on_clay - nearest).length() <= 0.022
+    (on_clay - nearest).length() <= distance
   })
+}
+
+// Clay is wet within 22 mm of the nearest point of a smear's arc. On the very edge, rounding
+// decides, so there the model goes by the round.
+fn Model.is_wet(self, studio: Studio, in_room: Vec) -> Bool {
+  on_clay = in_room.rotate(direction(-@angle))
+  if is_near_a_smear(studio.clay.smears, on_clay, 0.022 - 1e-12) { return true }
+  is_near_a_smear(studio.clay.smears, on_clay, 0.022 + 1e-12)
+    and studio.clay.surface_at(studio.wheel.turn().to_clay(in_room)) == :wet
 }
 
 // What the model keeps track of, and how much it has seen, so that a test can tell it wasn't idle.
@@ -62,9 +70,9 @@ fn Model.bounce(edit self, edit balls: [Ball], stages: [Stage]) {
 }
 
 // `speed` is the wheel's, in radians a second.
-fn Model.roll(edit self, edit body: Ball, number: Size, speed: F64, smears: [Smear]) -> Contact {
+fn Model.roll(edit self, edit body: Ball, number: Size, speed: F64, studio: Studio) -> Contact {
   body.position += body.velocity * seconds
-  is_on_wet = is_wet(smears, body.position.rotate(direction(-@angle)))
+  is_on_wet = @is_wet(studio, body.position)
   (grip, drag) = if is_on_wet { (0.012, 0.09) } else { (0.5, 0.022) }
   ground = up_cross(body.position + body.velocity * (seconds / 2.0)) * speed
   pull = compass(@tilt.downhill) * (gravity * (F64(@tilt.tenths) * pi / 1800.0).sin())
@@ -130,7 +138,7 @@ fn Model.check_tick(edit self, edit playing: Round) {
       continue
     }
 
-    contact = @roll(edit balls[i], i, speed, playing.studio.clay.smears)
+    contact = @roll(edit balls[i], i, speed, playing.studio)
     expected = balls[i]
     expect is_near(rolled.ball.position, expected.position)
     expect (rolled.stage == :on_wheel) == (expected.position.length() <= 0.3 and rolled.age < 3600)
@@ -171,7 +179,7 @@ test "in a crowd of twelve, on wet and tilted clay, every marble moves as the te
     Smear { radius: 0.12, from: 5.0, sweep: 2.5 },
     Smear { radius: 0.2, from: 2.0, sweep: 1.0 },
   ]
-  studio = marble.Studio { ..Lesson.free_play.start().studio, clay: Clay { smears } }
+  studio = Studio { ..Lesson.free_play.start().studio, clay: Clay { smears } }
   var playing = Round(studio, 12), model = Model { tilt: Tilt {} }
   if each(false, true) { playing.reverse() }
   for _ in 0..3 { playing.kick() }
@@ -229,4 +237,12 @@ test "twelve marbles that are aimed at the six cups come to rest two in each" {
     expect rolled.stage == :in_cup(i % 6)
     expect end_at(rolled.ball.position, playing.studio.cups) == :in_cup(i % 6)
   }
+}
+
+// Its first tick takes it 2 mm outward, to the very edge of the wet ring.
+test "a marble that comes to a smear's very edge moves as on one surface or the other" {
+  var playing = Lesson.wet_ring.start(), model = Model { tilt: Tilt {} }
+  playing.kick()
+  model.take_turn(edit playing, :kick, Ramp { around: 91, reach: 146, aim: 91, speed: 24 })
+  expect playing.marbles[0].track[0].on_clay.length().is_near(0.17 - 0.022, 1e-15)
 }
