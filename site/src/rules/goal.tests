@@ -36,6 +36,23 @@ test "a marble that drops in without looping doesn't fill the cup" {
   expect verdict(playing) == :won(2)
 }
 
+// Its path turns 1.9 times round, and the Honey cup asks for 2 loops.
+test "a marble that a bounce has turned back short of its loops doesn't fill the cup" {
+  var playing = Lesson.quarter_turn.start()
+  for _ in 0..3 { playing.kick() }
+  for from in [
+    Ramp { around: 290, reach: 40, aim: 240, speed: 24 },
+    Ramp { around: 90, reach: 110, aim: 110, speed: 18 },
+  ] {
+    for _ in 0..120 { _ = playing.advance() }
+    playing.release(from)
+  }
+
+  while playing.tally().rolling > 0 { _ = playing.advance() }
+  expect playing.marbles[1].stage == :in_cup(2)
+  expect playing.marbles[1].winding.loops() == 1 and filler(playing, 2) is none
+}
+
 test "a round is lost only when the last marble has ended" {
   var playing = Lesson.first_circle.start()
   for _ in 0..6 { roll_at(edit playing, first_ramp, 0.0) }
