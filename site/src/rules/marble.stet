@@ -151,7 +151,7 @@ fn Marble.roll(edit self, studio: Studio) {
   @age += 1
   heading = @ball.velocity
   contact = @ball.roll(studio.wheel, studio.clay, studio.tilt)
-  @winding.follow(heading, @ball.velocity, contact)
+  @winding.follow(heading, contact)
   if @ball.position.length() > wheel.radius {
     falling.tip_over_edge(edit @ball)
     @stage = :in_air(@age + drop_ticks)

@@ -5,24 +5,29 @@ import ./plane { at_angle }
 import ./ramp { Ramp }
 import ./round { Round }
 
-fn swing(edit winding: Winding, tenths: Int, contact: Contact) {
-  step = tau / 10.0 * F64(tenths.clamp(-1, 1))
-  for _ in 0..tenths.abs() { winding.follow(at_angle(0.0), at_angle(step), contact) }
+// Turns a marble by some tenths of a loop, a tenth at each step. `facing` is in tenths too.
+fn swing(edit winding: Winding, edit facing: Int, tenths: Int, contact: Contact) {
+  for _ in 0..tenths.abs() {
+    facing += tenths.clamp(-1, 1)
+    winding.follow(at_angle(F64(facing) * tau / 10.0), contact)
+  }
 }
 
 test "only whole loops count, in either direction, and only once the marble has gripped" {
   direction = each(1, -1)
-  var winding = Winding()
-  swing(edit winding, 5 * direction, :slipping)
-  swing(edit winding, 10 * direction, :rolling)
+  var winding = Winding(), facing = 0
+  swing(edit winding, edit facing, 5 * direction, :slipping)
+
+  // It grips in the first of these steps, and turns nine tenths between the other ten.
+  swing(edit winding, edit facing, 11 * direction, :rolling)
   expect winding.loops() == 0
-  swing(edit winding, 2 * direction, :slipping)
+  swing(edit winding, edit facing, 2 * direction, :slipping)
   expect winding.loops() == 1
 }
 
 test "weaving from side to side makes no loop" {
-  var winding = Winding()
-  for direction in [1, -1, 1, -1] { swing(edit winding, 6 * direction, :rolling) }
+  var winding = Winding(), facing = 0
+  for direction in [1, -1, 1, -1] { swing(edit winding, edit facing, 6 * direction, :rolling) }
   expect winding.loops() == 0
 }
 
