@@ -1,5 +1,5 @@
 import test_tabs { BrowserTab, becomes_true, css, role, wait }
-import ../helpers { choose_lesson, cups, news, open_game, ramp_settings, spin_to, tally }
+import ../helpers { choose_lesson, cups, news, open_game, ramp_settings, set_ramp, spin_to, tally }
 
 with test_tabs
 
@@ -48,6 +48,25 @@ test "a win earns stars, which outlast a reload and a worse win" {
   tab.reload()
   tab.click("Carry on: A quarter turn")
   expect first_lessons_stars(tab) == "3 of 3 stars"
+}
+
+test "marbles that miss while the winner is still rolling cost stars" {
+  set_time_limit(120s)
+  tab = open_game()
+  tab.set_frame_rate(4)
+  for _ in 0..4 { tab.click("Kick") }
+  tab.click("Roll")
+
+  // The first marble circles for 14 seconds, and these go straight off the edge.
+  set_ramp(tab, 90, 35, 90, 200)
+  wait(1s)
+  miss(tab, 6)
+  expect tally(tab) == "0 in hand · 1 rolling · 6 on the floor"
+  expect becomes_true(20s, () => cups(tab) == ["Cobalt: filled"])
+  expect summary(tab) == [
+    "1 of 3 stars",
+    "You filled 1 cup with 7 marbles. For three stars, take no hint and miss no more than once.",
+  ]
 }
 
 test "following the hints wins a lesson, but not with three stars" {
