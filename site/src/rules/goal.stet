@@ -52,6 +52,11 @@ pub fn verdict(playing: Round) -> Verdict {
     }
   })
 
+  // The stars come from this count. No miss escapes it, and no marble in hand is in it.
+  claim if result is :won(marbles) {
+    playing.marbles.count(rolled => rolled.stage.is_end()) <= marbles <= playing.marbles.size
+  }
+
   // Nobody loses while they have a marble in hand or on its way.
   claim if result == :lost {
     playing.marbles.size == playing.supply and playing.marbles.all(rolled => rolled.stage.is_end())
