@@ -41,14 +41,14 @@ What's proved is about a round, as the page moves it on a tick at a time, and ho
 
 **Checked on every call.** The proofs cover the ticks that finish, and a tick stops with an error if the sine and cosine of the wheel's angle don't make a direction of length 1. It also stops if a slide is over 1,000 m/s, a mark is over a meter from the axis, or a marble lands over a kilometer away. No test has met any of those.
 
-It's also proved that a round is judged won exactly when each cup holds a marble with enough loops, that it's never judged lost while a marble is in hand or rolling, and that recording a win never takes a star away. Counting loops, awarding stars and saving them are only tested, as are the page's controls and figures. Tests play every lesson to a win by its hints, and hold each marble's loops to its drawn path in crowded rounds. Of the sounds, they check only that nothing breaks and that muting is remembered. Nothing reads back the numbers that are painted on the cups, the dial and the marbles.
+It's also proved that a round is judged won exactly when each cup holds a marble with enough loops, that it's never judged lost while a marble is in hand or rolling, that a win's count of marbles includes every one that has ended and none that's in hand, and that recording a win never takes a star away. Counting loops, turning a win's count into stars and saving them are only tested, as are the page's controls and figures. Tests play every lesson to a win by its hints, and hold each marble's loops to its drawn path in crowded rounds. Of the sounds, they check only that nothing breaks and that muting is remembered. Nothing reads back the numbers that are painted on the cups, the dial and the marbles.
 
 ## What was decided where the brief was silent
 
 - The ramp hangs over the wheel, since a circle that starts at the rim can't stay on it.
 - Any marble may fall into a cup, but only one that has made at least the cup's number of loops fills it. Otherwise the best shot would be a straight one, on a wheel that's standing still. A loop is a full turn of the marble's heading, as seen from the room, after it first grips. A bounce's turn counts like any other, but going straight back is no turn.
 - A marble that's still on the wheel 30 seconds after its release is flicked to the floor.
-- A lesson has six more marbles than cups. Three stars take no hint and at most one miss, and two take at most three misses. No lesson is locked. Stars and muting are kept in the browser.
+- A lesson has six more marbles than cups. Three stars take no hint and at most one miss, and two take at most three misses. A miss is a marble that fills no cup. One that's still rolling at the win counts only if it was rolled before one that filled a cup. No lesson is locked. Stars and muting are kept in the browser.
 - You may kick, brake and roll while other marbles are rolling, and marbles on the wheel collide. The dotted line assumes that none of that will happen.
 - The wheel waits while a dialog is open or the tab is hidden.
 - On the wheel, nothing steers a marble but friction, the tilt, the clay's drag and other marbles. The drag is what makes each loop wider than the last. A fall from the rim is slowed down so that the eye can follow it.

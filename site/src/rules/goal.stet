@@ -5,7 +5,8 @@ import ./round { Round }
 
 pub type Stars = Int where 1 <= it <= 3
 
-// `marbles` is how many had been rolled, up to the last one that was needed.
+// `marbles` is how many the win took: those up to the last one that was needed, and any later one
+// that has ended. So a win has to be judged in the tick when it comes.
 pub type Verdict = undecided | won(marbles: Int) | lost
 
 // Whether a marble has ended in a cup, after as many loops as that cup asks for.
@@ -68,7 +69,7 @@ pub fn verdict(playing: Round) -> Verdict {
     needed = max(needed, number + 1)
   }
 
-  :won(needed)
+  :won(playing.marbles.count(rolled => rolled.number < needed or rolled.stage.is_end()))
 }
 
 fn is_spent(playing: Round) -> Bool {

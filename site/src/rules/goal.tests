@@ -30,10 +30,23 @@ test "a marble that drops in without looping doesn't fill the cup" {
   roll_at(edit playing, Ramp { around: 0, reach: 0, aim: 200, speed: 30 }, 0.0)
   expect playing.marbles[0].stage == :in_cup(0) and verdict(playing) == :undecided
 
-  // A marble that's rolled after the cup is full isn't counted against the player.
   roll_at(edit playing, first_ramp, 60.0)
-  roll_at(edit playing, first_ramp, 20.0)
   expect verdict(playing) == :won(2)
+}
+
+test "a marble that's still rolling at the win counts only if it was rolled before the winner" {
+  winner = Ramp { around: 0, reach: 100, aim: 0, speed: 20 }
+  dawdler = Ramp { around: 180, reach: 0, aim: 180, speed: 5 }
+  (shots, marbles) = each(([winner, dawdler], 1), ([dawdler, winner], 2))
+  standing = Cups.of([cups.Cup(0, 0)]) else panic("one cup has room")
+  var playing = Round(marble.Studio { ..Lesson.first_circle.start().studio, cups: standing }, 7)
+  for from in shots {
+    playing.release(from)
+    for _ in 0..100 { _ = playing.advance() }
+  }
+
+  while playing.tally().rolling == 2 { _ = playing.advance() }
+  expect playing.tally().rolling == 1 and verdict(playing) == :won(marbles)
 }
 
 // Its path turns 1.9 times round, and the Honey cup asks for 2 loops.

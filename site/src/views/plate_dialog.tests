@@ -87,11 +87,13 @@ test "following the hints wins a lesson, but not with three stars" {
     "You filled 2 cups with 2 marbles. For three stars, take no hint and miss no more than once.",
   ]
 
-  // A spare marble doesn't end the round a second time.
+  // A spare marble doesn't end the round a second time, and isn't counted against the player.
   tab.press("escape")
   roll_at(tab, 79)
   wait(2s)
   expect not tab.is_visible(role(:dialog))
+  tab.click("Fire a plate")
+  expect summary(tab)[1].starts_with("You filled 2 cups with 2 marbles.")
 }
 
 test "running out of marbles ends the round, and it can be tried again" {
