@@ -58,9 +58,12 @@ pub fn verdict(playing: Round) -> Verdict {
     playing.marbles.count(rolled => rolled.stage.is_end()) <= marbles <= playing.marbles.size
   }
 
-  // Nobody loses while they have a marble in hand or on its way.
-  claim if result == :lost {
-    playing.marbles.size == playing.supply and playing.marbles.all(rolled => rolled.stage.is_end())
+  // Nobody loses while they have a marble in hand or on its way, and nobody who has none is left
+  // waiting for a verdict.
+  claim if result is not :won(_) {
+    (result == :lost)
+      == (playing.marbles.size == playing.supply
+        and playing.marbles.all(rolled => rolled.stage.is_end()))
   }
 
   var needed = 0
