@@ -1,4 +1,4 @@
-import test_tabs { css, wait }
+import test_tabs { TestColor, css, wait }
 import ../helpers {
   color_in_room, is_blue, open_game, pixel_of, point_in_room, ramp_settings, room,
 }
@@ -10,6 +10,8 @@ const at_first: List<Text> = ["270°", "19 cm/s", "90°", "120 mm"]
 // Where the knob is when a lesson begins, and how high.
 const knob = vec(0.278, 0.0)
 const knob_height = 0.064
+
+const gold = TestColor { r: 255, g: 210, b: 122, a: 255 }
 
 test "a press on the clay puts the ramp there, and it follows until it's let go" {
   tab = open_game()
@@ -43,6 +45,21 @@ test "the knob swings the ramp about its landing spot, and sets the speed" {
   point_in_room(tab, vec(0.12, -0.191), height: knob_height)
   tab.pointer_up()
   expect ramp_settings(tab) == ["0°", "30 cm/s", "90°", "120 mm"]
+}
+
+test "on a large screen, the top of the knob's gold ring takes hold of the knob" {
+  tab = open_game()
+  tab.resize(1920, 950)
+  tab.type("Reach", "0")
+  wait(200ms)
+
+  // The ring is 22 mm round the waiting marble, and heights are drawn at 0.6 of their size.
+  (top, height) = (vec(0.158, 0.0), knob_height + 0.0135 + 0.022 / 0.6)
+  expect color_in_room(tab, top, height: height) == gold
+  point_in_room(tab, top, height: height)
+  tab.pointer_down()
+  point_in_room(tab, vec(0.0, -0.191), height: height)
+  expect ramp_settings(tab) == ["0°", "30 cm/s", "90°", "0 mm"]
 }
 
 test "a second finger is ignored, and an interrupted drag is undone" {
