@@ -1,4 +1,4 @@
-import test_tabs { TestColor, css, wait }
+import test_tabs { BrowserTab, TestColor, css, wait }
 import ../helpers {
   color_in_room, is_blue, open_game, pixel_of, point_in_room, ramp_settings, room,
 }
@@ -93,4 +93,70 @@ test "a drag that a dialog interrupts is over, wherever the button is let go" {
   tab.press("escape")
   point_in_room(tab, vec(-0.1, 0.0))
   expect ramp_settings(tab) == ["270°", "19 cm/s", "0°", "180 mm"]
+}
+
+// The clay, the cups and the floor have none of these colors.
+fn part_painted(color: TestColor) -> Part? {
+  match (color.r << 16) | (color.g << 8) | color.b {
+    0xffd27a => :knob
+    0x6b5226 | 0x8f7135 | 0xd9bd7c | 0xbb9a56 | 0xf3e0aa => :body
+    else => none
+  }
+}
+
+// The first and the last pixel of a line that show a part of the ramp, if any does.
+fn ends_of_paint(tab: BrowserTab, from: Vec, to: Vec) -> List<(Vec, Part)> {
+  var ends = List<(Vec, Part)>()
+  for (start, end) in [(from, to), (to, from)] {
+    for i in 0..=40 {
+      pixel = start.mix(end, F64(i) / 40.0)
+      if part_painted(tab.color_at(room, pixel.x, pixel.y)) is some(part) {
+        ends.push((pixel, part))
+        break
+      }
+    }
+  }
+
+  ends
+}
+
+// This finds the ramp's outline by reading the picture, so it follows any change to the drawing.
+test "on any screen, the ramp is taken hold of right up to the edge of what's drawn" {
+  set_time_limit(180s)
+  (width, height, aim, speed) = each((390, 800, 200, 35), (1920, 950, 0, 19), (2560, 1300, 70, 35))
+  tab = open_game()
+  tab.resize(width, height, pixel_ratio: if width < 1000 { 2.0 } else { 1.0 })
+  helpers.set_ramp(tab, aim, speed, 0, 0)
+  wait(200ms)
+  ramp = Ramp { around: 0, reach: 0, aim, speed }
+  across = plane.toward(aim).perpendicular() * 0.04
+  var edges = List<(Vec, Part)>()
+  for share in [0.02, 0.1, 0.3, 0.5, 0.7] {
+    at = ramp.point(share)
+    sides = [at.position + across, at.position - across].map(
+      side => pixel_of(tab, side, height: at.height)
+    )
+    edges.append(ends_of_paint(tab, sides[0], sides[1]))
+  }
+
+  top = ramp.point(1.0)
+  middle = pixel_of(tab, top.position, height: top.height + 0.0135)
+  span = pixel_of(tab, vec(0.03, 0.0)).x - pixel_of(tab, vec(0.0, 0.0)).x
+  for bearing in [0, 45, 90, 135] {
+    out = plane.toward(bearing) * span
+    edges.append(ends_of_paint(tab, middle + out, middle - out))
+  }
+
+  expect edges.size == 18 and edges.count(((_, part)) => part == :knob) >= 3
+  for (pixel, part) in edges {
+    before = ramp_settings(tab)
+    tab.finger_down(room, pixel.x, pixel.y)
+    expect (pixel, ramp_settings(tab)) == (pixel, before)
+
+    // A drag then does something, and one by the knob leaves the landing spot alone.
+    tab.finger_move(room, pixel.x + span, pixel.y + span)
+    expect ramp_settings(tab) != before
+    if part == :knob { expect ramp_settings(tab)[2..] == before[2..] }
+    tab.cancel_touch()
+  }
 }
