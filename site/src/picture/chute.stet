@@ -11,6 +11,13 @@ import ./glass
 const half_width = 0.016
 const piece_count = 10
 
+// The knob's ring, in millimeters.
+const knob_radius = 22.0
+const knob_rim = 3.5
+
+// The bamboo's edges and underside stand out this far beyond its width.
+const overhang = 0.004
+
 // These lie on the wheel, under the marbles.
 pub fn draw_shadow(pen: Pen, lens: Camera, shown: Ramp) {
   lens.lay_flat(pen, vec(0.01, -0.004))
@@ -41,11 +48,31 @@ pub fn draw(pen: Pen, lens: Camera, shown: Ramp) {
 
 // The knob holds the next marble, if there is one.
 pub fn draw_knob(pen: Pen, lens: Camera, shown: Ramp, waiting: Glass?) {
-  top = shown.point(1.0)
-  lens.face(pen, top.position, height: top.height + ball.radius)
-  brush.disk(pen, 22.0, "rgb(40 24 12 / 0.85)")
-  brush.ring(pen, 22.0, 3.5, colors.gold)
+  knob = knob_of(shown)
+  lens.face(pen, knob.position, height: knob.height)
+  brush.disk(pen, knob_radius, "rgb(40 24 12 / 0.85)")
+  brush.ring(pen, knob_radius, knob_rim, colors.gold)
   if waiting is some(tint) { glass.draw_sphere(pen, tint) }
+}
+
+fn knob_of(shown: Ramp) -> RampPoint {
+  top = shown.point(1.0)
+  RampPoint { ..top, height: top.height + ball.radius }
+}
+
+// These say whether a pixel is on a part as it's drawn, or within `reach` pixels of its middle.
+pub fn is_on_knob(lens: Camera, shown: Ramp, pixel: Vec, reach: F64) -> Bool {
+  distance(lens, knob_of(shown), pixel) <= max(reach, (knob_radius + knob_rim) / 1000.0 * lens.scale)
+}
+
+pub fn is_on_body(lens: Camera, shown: Ramp, pixel: Vec, reach: F64) -> Bool {
+  List.filled_by(20, i => shown.point(F64(i) / 20.0)).any(
+    point => distance(lens, point, pixel) <= max(reach, (half_width + overhang) * lens.scale)
+  )
+}
+
+fn distance(lens: Camera, point: RampPoint, pixel: Vec) -> F64 {
+  (lens.pixel_of(point.position, height: point.height) - pixel).length()
 }
 
 // The ramp hangs from the ceiling, by cords that fade into the dark.

@@ -1,12 +1,13 @@
 // What the pointer is doing on the canvas.
 import ../picture/camera { Camera }
+import ../picture/chute
 import ../rules/gesture
 import ../rules/plane { Vec, vec }
 import ../rules/ramp { Ramp }
 import ../rules/wheel
 import ./game
 
-// These are big enough for a finger, in pixels.
+// However small the parts are drawn, these are big enough for a finger, in pixels.
 const knob_reach = 28.0
 const body_reach = 22.0
 
@@ -29,17 +30,10 @@ fn part_at(event: PointerEvent) -> Part? {
   if game.is_demo { return none }
   if game.has_sponge { return :sponge }
   lens = Camera.fitting(event.width, event.height)
-  if distance_to_ramp(event, lens, 1.0) < knob_reach { return :knob }
-  if [0.0, 0.2, 0.4, 0.6, 0.8].any(share => distance_to_ramp(event, lens, share) < body_reach) {
-    return :body
-  }
-
+  pixel = vec(event.x, event.y)
+  if chute.is_on_knob(lens, game.ramp, pixel, knob_reach) { return :knob }
+  if chute.is_on_body(lens, game.ramp, pixel, body_reach) { return :body }
   if position_of(event, 0.0).length() <= wheel.radius { :clay } else { none }
-}
-
-fn distance_to_ramp(event: PointerEvent, lens: Camera, share: F64) -> F64 {
-  point = game.ramp.point(share)
-  (lens.pixel_of(point.position, height: point.height) - vec(event.x, event.y)).length()
 }
 
 pub fn press(event: PointerEvent) {
