@@ -116,6 +116,16 @@ test "leaving just after a win keeps the stars, and brings no dialog into the ne
   expect not tab.is_visible(role(:dialog)) and first_lessons_stars(tab) == "3 of 3 stars"
 }
 
+test "a kick by the space bar, just as the plate appears, doesn't throw the plate away" {
+  set_time_limit(120s)
+  tab = open_game()
+  roll_at(tab, 60)
+  tab.focus("Kick")
+  expect becomes_true(2s, () => tab.is_visible(role(:dialog, "Your plate")))
+  tab.press("space")
+  expect tally(tab) == "6 in hand · 1 in a cup" and tab.is_visible(role(:dialog, "Your plate"))
+}
+
 test "the plate has the tracks on it, and is saved as a picture" {
   set_time_limit(120s)
   tab = open_game()
