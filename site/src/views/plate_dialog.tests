@@ -1,5 +1,6 @@
 import test_tabs { BrowserTab, becomes_true, css, role, wait }
 import ../helpers { choose_lesson, cups, news, open_game, ramp_settings, set_ramp, spin_to, tally }
+import ../state/keys { Key }
 
 with test_tabs
 
@@ -124,6 +125,23 @@ test "a kick by the space bar, just as the plate appears, doesn't throw the plat
   expect becomes_true(2s, () => tab.is_visible(role(:dialog, "Your plate")))
   tab.press("space")
   expect tally(tab) == "6 in hand · 1 in a cup" and tab.is_visible(role(:dialog, "Your plate"))
+}
+
+test "however a round ends, no key that's used in play does anything to the plate that appears" {
+  set_time_limit(120s)
+  tab = open_game()
+  is_won = each(false, true)
+  if is_won { roll_at(tab, 60) } else { miss(tab, 7) }
+  expect becomes_true(2s, () => tab.is_visible(role(:dialog, "Your plate")))
+  before = tab.screen()
+  for key in ["space", "enter", "left", "right", "up", "down"] + Key.all.map(it => it.keys) {
+    tab.press(key)
+    expect (key, tab.screen()) == (key, before)
+  }
+
+  // The way onward is still there for a keyboard.
+  for key in ["tab", "tab", "tab", "enter"] { tab.press(key) }
+  expect tally(tab) == (if is_won { "9 in hand" } else { "7 in hand" })
 }
 
 test "the plate has the tracks on it, and is saved as a picture" {
