@@ -23,6 +23,8 @@ canvas {
   }
 }
 
+.summary { outline: none }
+
 h2 {
   margin: 1rem 0 0.2rem;
   padding: 0;

@@ -33,7 +33,8 @@ pub view PlateDialog() {
       aria-label="A glazed plate, patterned with your marbles’ tracks"
       on.mount={paint(element)}
     ></canvas>
-    <Summary/>
+    // This opens by itself, so a key that was meant for the wheel mustn't find a button.
+    <div class="summary" tabindex="-1" autofocus><Summary/></div>
     if @has_save_failed {
       <p role="alert">"This browser couldn’t save the picture."</p>
     }
@@ -71,8 +72,8 @@ view Summary() {
 
 view Onward() {
   if game.outcome is :won(_, _) and game.lesson.next() is some(next) {
-    <button class="primary" autofocus on.click={game.start(next)}>"Next: {next.title}"</button>
+    <button class="primary" on.click={game.start(next)}>"Next: {next.title}"</button>
   } else if game.outcome != :open {
-    <button class="primary" autofocus on.click={game.start(game.lesson)}>"Try again"</button>
+    <button class="primary" on.click={game.start(game.lesson)}>"Try again"</button>
   }
 }
