@@ -46,6 +46,16 @@ test "the sponge can't be carried into a lesson" {
   expect not is_wet(tab, vec(0.0, 0.2)) and not is_wet(tab, vec(0.0, 0.15))
 }
 
+test "the first dab of the sponge on a still wheel shows" {
+  tab = open_free_play()
+  tab.click("Wet sponge")
+  point_in_room(tab, vec(0.0, 0.2))
+  tab.pointer_down()
+  tab.pointer_up()
+  wait(200ms)
+  expect is_wet(tab, vec(0.01, 0.2))
+}
+
 test "on a still wheel, a tilt takes a slow marble downhill" {
   set_time_limit(120s)
   tab = open_free_play()
