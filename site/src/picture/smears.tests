@@ -40,7 +40,8 @@ fn is_on_edge(surface: Clay, point: Vec) -> Bool {
   around.any(near => surface.surface_at(near) != surface.surface_at(point))
 }
 
-fn expect_smears_drawn(edit twins: Twins) {
+// `fewest` is how many of the points have to be wet, and how many firm.
+fn expect_smears_drawn(edit twins: Twins, fewest: Int = 25) {
   // While a marble is on the ramp, there's no dotted line in the way.
   twins.roll(parked)
   twins.freeze()
@@ -55,7 +56,7 @@ fn expect_smears_drawn(edit twins: Twins) {
     wrong =
       shown.filter(point => looks_wet(sight, picture, point) != (surface.surface_at(point) == :wet))
     expect (picture, wrong) == (picture, [])
-    expect 25 <= shown.count(point => surface.surface_at(point) == :wet) <= shown.size - 25
+    expect fewest <= shown.count(point => surface.surface_at(point) == :wet) <= shown.size - fewest
   }
 }
 
@@ -94,4 +95,20 @@ test "the sponge's dabs and arcs are drawn where they're wet, whichever way the 
   hold_sponge(edit twins, vec(0.0, -0.17), 4)
   expect twins.model.studio.clay.smears.size == 6
   expect_smears_drawn(edit twins)
+}
+
+test "a smear that's alone on the clay is drawn too, however small it is" {
+  set_time_limit(120s)
+  (dab, is_turning) = each(
+    (vec(-0.13, 0.11), false),
+    (vec(0.0, -0.295), false),
+    (vec(0.0, 0.0), false),
+    (vec(0.0, 0.0), true),
+  )
+  var twins = Twins(:free_play)
+  twins.tab.click("Wet sponge")
+  if is_turning { twins.kick() }
+  hold_sponge(edit twins, dab, 1)
+  expect twins.model.studio.clay.smears.size == 1
+  expect_smears_drawn(edit twins, fewest: 3)
 }
