@@ -122,7 +122,9 @@ pub fn trace_smears(pen: Pen, surface: Clay, offset: F64) {
   for smear in surface.smears {
     distance = max(0.0001, smear.radius + offset)
     start = at_angle(smear.from) * distance
-    pen.move_to(start.x, start.y)
+
+    // A browser may skip a stroke that has no length, such as a dab's, so each starts a hair aside.
+    pen.move_to(start.x + 0.0001, start.y)
     pen.arc(0, 0, distance, smear.from, smear.from + smear.sweep)
   }
 }
