@@ -34,6 +34,27 @@ test "a sponge that's held on the spinning wheel wets a ring, and leaves the ram
   expect ramp_settings(tab) == ["270°", "19 cm/s", "90°", "120 mm"]
 }
 
+test "the clay can be wetted with only a keyboard" {
+  set_time_limit(120s)
+  tab = open_free_play()
+  tab.press_in("Wet sponge", "space")
+  tab.type("Sponge around", "270")
+  tab.type("Sponge reach", "200")
+  for _ in 0..2 { tab.press_in("Hold it on the clay", "space") }
+  wait(200ms)
+  expect is_wet(tab, vec(-0.2, 0.01)) and not is_wet(tab, vec(0.0, 0.2))
+
+  // Held on the spinning wheel it wets a ring, and once it's lifted it wets no more.
+  spin_to(tab, 65)
+  tab.press_in("Hold it on the clay", "space")
+  wait(1500ms)
+  tab.press("space")
+  tab.type("Sponge reach", "270")
+  wait(1500ms)
+  expect is_wet(tab, vec(0.0, 0.2)) and is_wet(tab, vec(0.0, -0.2))
+  expect not is_wet(tab, vec(0.0, 0.27))
+}
+
 test "the sponge can't be carried into a lesson" {
   tab = open_free_play()
   tab.click("Wet sponge")
