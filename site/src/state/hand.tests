@@ -160,3 +160,49 @@ test "on any screen, the ramp is taken hold of right up to the edge of what's dr
     tab.cancel_touch()
   }
 }
+
+// The ramp's settings, and whether the far edge of the clay is dark, as it is when it's wet.
+fn setup_of(tab: BrowserTab) -> (List<Text>, Bool) {
+  wait(200ms)
+  (ramp_settings(tab), color_in_room(tab, vec(0.01, 0.28)).r < 135)
+}
+
+// A new part for the pointer to hold doesn't compile until it has its keys here.
+test "whatever a drag on the canvas does, the keyboard can do too" {
+  set_time_limit(120s)
+  part = Part.all[each(0..Part.all.size)]
+  (from, to, height) = match part {
+    :knob => (knob, vec(0.12, -0.3), knob_height)
+    :body => (vec(0.19, 0.0), vec(0.07, 0.25), 0.04)
+    :clay => (vec(-0.1, 0.1), vec(0.0, 0.25), 0.0)
+    :sponge => (vec(0.0, 0.28), vec(0.0, 0.28), 0.0)
+  }
+
+  keys: List<(Text, Text)> = match part {
+    :knob => [("Aim", "home"), ("Speed", "end")]
+    :body | :clay => [("Around", "home"), ("Reach", "end")]
+    :sponge => [
+      ("Sponge around", "home"),
+      ("Sponge reach", "end"),
+      ("Hold it on the clay", "space"),
+    ]
+  }
+
+  tab = open_game()
+  tab.click("Free play")
+  if part == :sponge { tab.click("Wet sponge") }
+  untouched = setup_of(tab)
+  point_in_room(tab, from, height: height)
+  tab.pointer_down()
+  point_in_room(tab, to, height: height)
+  tab.pointer_up()
+  dragged = setup_of(tab)
+  expect dragged != untouched
+
+  helpers.choose_lesson(tab, 1)
+  tab.click("Free play")
+  if part == :sponge { tab.press_in("Wet sponge", "space") }
+  expect setup_of(tab) == untouched
+  for (control, key) in keys { tab.press_in(control, key) }
+  expect setup_of(tab) == dragged
+}
