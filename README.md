@@ -15,6 +15,8 @@ It's written in Stet, whose pages are experimental. It has been tried only in Ch
 2. Drag the ramp to place it. Drag its gold knob to aim, and further back for more speed. The sliders do the same, and A, D, W and S set the aim and the speed.
 3. **Roll** (R). A dotted line shows the path ahead of time, though later lessons show only its start.
 
+In free play, take the **wet sponge** and hold it on the clay, with the pointer or by its own sliders and button.
+
 The bold line is the marble's path through the room, and the fine one is its track on the clay. The small view shows the clay as you'd see it if you turned with it.
 
 ## The rules that it keeps

@@ -1,8 +1,9 @@
 // The whole room, painted from the floor upward.
 import browser
+import ../rules/clay
 import ../rules/falling { floor_height }
 import ../rules/marble { Marble }
-import ../rules/plane { origin }
+import ../rules/plane { Vec, origin }
 import ../rules/ramp { Ramp }
 import ../rules/round { Round }
 import ../rules/wheel
@@ -17,8 +18,9 @@ import ./pottery
 import ./slab { Slab }
 import ./turntable
 
-// `ghost` is the forecast for the next marble, whose shot has the ramp's settings.
-pub fn draw(pen: Pen, playing: Round, ghost: Marble, face: Slab) {
+// `ghost` is the forecast for the next marble, whose shot has the ramp's settings. `sponge` is a
+// place to mark, where the sponge would be pressed.
+pub fn draw(pen: Pen, playing: Round, ghost: Marble, face: Slab, sponge: Vec?) {
   (width, height) = brush.wipe(pen)
   lens = Camera.fitting(width, height)
 
@@ -41,6 +43,10 @@ pub fn draw(pen: Pen, playing: Round, ghost: Marble, face: Slab) {
 
   draw_ramp(pen, lens, playing, shown)
   for rolled in playing.marbles { glass.draw_loop_count(pen, lens, rolled) }
+  if sponge is some(spot) {
+    lens.lay_flat(pen, spot)
+    brush.ring(pen, clay.smear_half_width, 0.003, colors.chalk)
+  }
 }
 
 type Standing = cup(Size) | marble(Size)

@@ -31,9 +31,11 @@ pub var round_number = 0
 pub var ramp = lessons.first_ramp
 pub var marked_rpm: Int? = none
 
-// In free play, the pointer can hold a sponge, and this is where in the room it's pressed.
+// In free play, the player can take a sponge. These are where in the room it's pressed, and where
+// its sliders point while they're in use.
 pub var has_sponge = false
-var sponge_at: Vec? = none
+pub var sponge_at: Vec? = none
+pub var sponge_aim: Vec? = none
 
 // A hint, or what became of the latest marble to end. It lasts until the next is rolled.
 pub var news = ""
@@ -58,8 +60,7 @@ pub live rpm = whole_rpm(@round.studio.wheel.rpm)
 pub fn start(chosen: Lesson) {
   // Starting over keeps the ramp where the player had got it to.
   if chosen != @lesson { @ramp = lessons.first_ramp }
-  @has_sponge = false
-  @sponge_at = none
+  take_sponge(false)
   @is_demo = false
   @lesson = chosen
   @round = chosen.start()
@@ -100,7 +101,13 @@ pub fn reverse() { @round.reverse() }
 
 pub fn set_tilt(tilt: Tilt) { @round.set_tilt(tilt) }
 
-pub fn take_sponge(is_taken: Bool) { @has_sponge = is_taken }
+pub fn take_sponge(is_taken: Bool) {
+  @has_sponge = is_taken
+  @sponge_at = none
+  @sponge_aim = none
+}
+
+pub fn aim_sponge(at: Vec?) { @sponge_aim = at }
 
 pub fn press_sponge(at: Vec?) {
   @sponge_at = at

@@ -55,6 +55,28 @@ test "the clay can be wetted with only a keyboard" {
   expect not is_wet(tab, vec(0.0, 0.27))
 }
 
+test "a ring shows where the sponge's sliders point, and a held sponge follows them" {
+  tab = open_free_play()
+  tab.press_in("Wet sponge", "space")
+  tab.press_in("Sponge around", "home")
+  wait(200ms)
+  on_ring = vec(0.022, 0.15)
+  expect color_in_room(tab, on_ring).b > 200 and not is_wet(tab, vec(0.0, 0.15))
+
+  tab.press_in("Hold it on the clay", "space")
+  tab.press_in("Sponge reach", "end")
+  wait(200ms)
+  expect color_in_room(tab, on_ring).b < 120
+  expect is_wet(tab, vec(0.0, 0.15)) and is_wet(tab, vec(0.0, 0.275))
+
+  // Putting the sponge away lifts it.
+  tab.press_in("Wet sponge", "space")
+  tab.press("k")
+  wait(1s)
+  expect color_in_room(tab, vec(0.022, 0.28)).b < 120
+  expect not is_wet(tab, vec(0.0, 0.275)) and not is_wet(tab, vec(-0.1, 0.256))
+}
+
 test "the sponge can't be carried into a lesson" {
   tab = open_free_play()
   tab.click("Wet sponge")

@@ -13,7 +13,7 @@ pub fn paint_forever() {
   loop {
     large.catch_up(game.round_number, game.round.marbles)
     small.catch_up(game.round_number, game.round.marbles)
-    scene.draw(room, game.round, game.guide, large)
+    scene.draw(room, game.round, game.guide, large, game.sponge_aim)
     ride.draw(clay, game.round, small)
     _ = await Window.next_frame()
   }

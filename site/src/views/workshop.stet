@@ -7,6 +7,7 @@ import ./free_tools { FreeTools }
 import ./lesson_card { LessonCard }
 import ./pedals { Pedals }
 import ./ramp_settings { RampSettings }
+import ./sponge_settings { SpongeSettings }
 import ./stage { Stage }
 
 pub view Workshop() {
@@ -26,6 +27,7 @@ pub view Workshop() {
     <aside>
       <LessonCard/>
       if game.is_free_play { <FreeTools/> }
+      if game.has_sponge { <SpongeSettings/> }
       <RampSettings/>
       <ClayView/>
     </aside>
