@@ -9,6 +9,18 @@ It's written in Stet, whose pages are experimental. It has been tried only in Ch
     stet prove
     stet release        # writes the site to site/dist
 
+## Open questions for the owner
+
+The brief doesn't settle these. Each says what the page does now, and then the alternative.
+
+- **Should the page ask before it wipes a plate?** Start over, Next, a reload or another lesson wipes the tracks at once, and so does an arrow key while a lesson's tab has the focus. It could ask first, or keep the last plate.
+- **Should wet clay ever dry?** The clay holds 150 smears, and then the oldest dries, on the plate too. Moving the sponge about on a spinning wheel gets there in about eight seconds. The sponge could run dry instead, or the limit could be raised at some cost in frame rate.
+- **What should happen when a marble lands on another?** It lands inside it, and the two overlap until they drift apart, which can take two seconds. The ramp could hold it back, or it could knock the other aside.
+- **Should a marble on the floor stay in sight?** A fast one can roll out of the picture, though it's still counted. A wall could stop it.
+- **Should a hint outlast Start over?** Starting over keeps the ramp where the hint put it, and forgets the hint, so that shot can earn three stars. The hint could be remembered until another lesson is chosen.
+- **Is a marble that's still rolling at the win a miss?** It is if it was rolled before one that filled a cup, and otherwise it isn't. All of them could count, or none.
+- **Does a phone on its side matter?** There the pedals start below the screen, and have to be scrolled to. They could stand beside the wheel.
+
 ## How to play
 
 1. **Kick** the wheel up to speed (K). It then coasts. **Brake** (B) slows it sooner.
@@ -43,7 +55,7 @@ What's proved is about a round, as the page moves it on a tick at a time, and ho
 
 **Checked on every call.** The proofs cover the ticks that finish, and a tick stops with an error if the sine and cosine of the wheel's angle don't make a direction of length 1. It also stops if a slide is over 1,000 m/s, a mark is over a meter from the axis, or a marble lands over a kilometer away. No test has met any of those.
 
-It's also proved that a round is judged won exactly when each cup holds a marble with enough loops, that it's otherwise judged lost exactly when no marble is in hand or rolling, that a win's count of marbles includes every one that has ended and none that's in hand, and that recording a win never takes a star away. Counting loops, turning a win's count into stars and saving them are only tested, as are the page's controls and figures. Tests play every lesson to a win by its hints, and hold each marble's loops to its drawn path in crowded rounds. Of the sounds, they check only that nothing breaks and that muting is remembered. Nothing reads back the numbers that are painted on the cups, the dial and the marbles.
+It's also proved that a round is judged won exactly when each cup holds a marble with enough loops, that it's otherwise judged lost exactly when no marble is in hand or rolling, that a win's count of marbles includes every one that has ended and none that's in hand, and that recording a win never takes a star away. Counting loops, turning a win's count into stars and saving them are only tested, as are the page's controls and figures. That includes taking hold of the ramp round its drawn outline on three sizes of screen, and doing each kind of drag by keyboard. Tests play every lesson to a win by its hints, and hold each marble's loops to its drawn path in crowded rounds. Of the sounds, they check only that nothing breaks and that muting is remembered. Nothing reads back the numbers that are painted on the cups, the dial and the marbles.
 
 ## What was decided where the brief was silent
 
