@@ -46,6 +46,26 @@ test "a fast marble knocks a slow one on ahead of it" {
   expect playing.marbles[0].ball.velocity.x > playing.marbles[1].ball.velocity.x
 }
 
+// Each of these stays near the axis of a fast wheel, where the next is going to land.
+const onto_the_axis = Ramp { around: 90, reach: 0, aim: 270, speed: 5 }
+
+test "twelve marbles that are rolled at one spot, a second apart, each land clear of the rest" {
+  var playing = Round(Studio { ..still_round(0).studio, wheel: Wheel(rpm: 90.0) }, 12)
+  while playing.in_hand() > 0 or playing.tally().rolling > 0 {
+    if playing.marbles.all(rolled => rolled.stage.is_end() or rolled.age >= 120) {
+      playing.release(onto_the_axis)
+    }
+
+    if playing.advance().has(:landed) {
+      for other in playing.marbles[..playing.marbles.size - 1] {
+        if other.stage == :on_wheel { expect other.ball.position.length() >= 0.027 }
+      }
+    }
+  }
+
+  expect playing.marbles.all(rolled => rolled.age <= 31 * 120)
+}
+
 type Move =
   | kick
   | brake
