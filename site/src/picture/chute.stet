@@ -62,13 +62,14 @@ fn knob_of(shown: Ramp) -> RampPoint {
 
 // These say whether a pixel is on a part as it's drawn, or within `reach` pixels of its middle.
 pub fn is_on_knob(lens: Camera, shown: Ramp, pixel: Vec, reach: F64) -> Bool {
-  distance(lens, knob_of(shown), pixel) <= max(reach, (knob_radius + knob_rim) / 1000.0 * lens.scale)
+  distance(lens, knob_of(shown), pixel)
+    <= max(reach, (knob_radius + knob_rim) / 1000.0 * lens.scale)
 }
 
 pub fn is_on_body(lens: Camera, shown: Ramp, pixel: Vec, reach: F64) -> Bool {
-  List.filled_by(20, i => shown.point(F64(i) / 20.0)).any(
-    point => distance(lens, point, pixel) <= max(reach, (half_width + overhang) * lens.scale)
-  )
+  List
+    .filled_by(20, i => shown.point(F64(i) / 20.0))
+    .any(point => distance(lens, point, pixel) <= max(reach, (half_width + overhang) * lens.scale))
 }
 
 fn distance(lens: Camera, point: RampPoint, pixel: Vec) -> F64 {
