@@ -28,6 +28,17 @@ pub type Round {
   // The latest mark of a marble on the wheel was made with the wheel as it's now drawn.
   claim every rolled in @marbles { is_marked_at(rolled, @studio.wheel) }
 
+  // No marble lands on another. One that's on the wheel with no track has only just landed.
+  claim every i, landed in @marbles {
+    if landed.stage == :on_wheel and landed.track.is_empty() {
+      every j, other in @marbles {
+        if j != i and other.stage is :on_wheel | :in_air(_) {
+          ball.are_clear(landed.ball, other.ball)
+        }
+      }
+    }
+  }
+
   // Whatever is done next, no marble disappears, and none leaves the place where it ended.
   claim every method {
     @marbles.size >= old @marbles.size and every i, before in old @marbles {

@@ -1,6 +1,7 @@
 // A plain model of the wheel, from a mechanics textbook, which every tick of a round is held to. It
 // has its own constants and helpers, so that it shares no mistake with the code or with its claims.
 import math { pi, tau }
+import random
 import ./ball { Ball, Tilt }
 import ./clay { Clay, Smear }
 import ./cups { Cups }
@@ -102,14 +103,28 @@ fn tipped(body: Ball) -> Vec {
   out * max(0.22, body.velocity.dot(out)) + up_cross(out) * body.velocity.dot(up_cross(out))
 }
 
-fn check_off_wheel(before: Ball, stage: Stage, rolled: Marble, standing: Cups) {
-  position = rolled.ball.position
-  if stage == :on_ramp and rolled.stage == :on_wheel {
-    from = rolled.shot.ramp
-    expect is_near(position, compass(from.around) * (F64(from.reach) / 1000.0))
-    expect is_near(rolled.ball.velocity, compass(from.aim) * (F64(from.speed) / 100.0))
+// A marble is due 0.6 seconds after its release, and lands in the first tick from then on when
+// there's room for it. If another is just touching its spot, rounding decides.
+fn check_on_ramp(rolled: Marble, marbles: [Marble]) {
+  from = rolled.shot.ramp
+  spot = compass(from.around) * (F64(from.reach) / 1000.0)
+  var room = 1.0
+  for other in marbles {
+    if other.number == rolled.number or other.stage.is_end() { continue }
+    room = min(room, (other.ball.position - spot).length() - 2.0 * marble_radius)
   }
 
+  if rolled.stage == :on_ramp {
+    expect rolled.age < 72 or room < 1e-12
+  } else {
+    expect rolled.stage == :on_wheel and rolled.age >= 72 and room > -1e-12
+    expect is_near(rolled.ball.position, spot)
+    expect is_near(rolled.ball.velocity, compass(from.aim) * (F64(from.speed) / 100.0))
+  }
+}
+
+fn check_off_wheel(before: Ball, stage: Stage, rolled: Marble, standing: Cups) {
+  position = rolled.ball.position
   if stage is not :in_air(_) { return }
   expect is_near(position, before.position + before.velocity * seconds)
   if rolled.stage.is_end() {
@@ -133,6 +148,7 @@ fn Model.check_tick(edit self, edit playing: Round) {
   @angle += speed * seconds
   @bounce(edit balls, stages)
   for i, rolled in playing.marbles {
+    if stages[i] == :on_ramp { check_on_ramp(rolled, playing.marbles) }
     if stages[i] != :on_wheel {
       check_off_wheel(balls[i], stages[i], rolled, playing.studio.cups)
       continue
@@ -219,6 +235,18 @@ test "in any lesson, whatever the player does, every marble moves as the textboo
   for _ in 0..kicks % 5 { playing.kick() }
   for (move, from) in turns { model.take_turn(edit playing, move, from) }
   for _ in 0..240 { model.check_tick(edit playing) }
+}
+
+// The shots are slow and near the axis, where marbles stay in each other's way.
+test "marbles that are rolled into a huddle land as soon as there's room, and no sooner" {
+  var rng = random.new(each(0..10))
+  var playing = Lesson.free_play.start(), model = Model { tilt: Tilt {} }
+  while playing.in_hand() > 0 {
+    from = Ramp { around: rng.below(360), reach: rng.below(15), aim: rng.below(360), speed: 5 }
+    model.take_turn(edit playing, :kick, from)
+  }
+
+  while playing.tally().rolling > 0 { model.check_tick(edit playing) }
 }
 
 test "twelve marbles that are aimed at the six cups come to rest two in each" {
