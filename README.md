@@ -15,7 +15,6 @@ The brief doesn't settle these. Each says what the page does now, and then the a
 
 - **Should the page ask before it wipes a plate?** Start over, Next, a reload or another lesson wipes the tracks at once, and so does an arrow key while a lesson's tab has the focus. It could ask first, or keep the last plate.
 - **Should wet clay ever dry?** The clay holds 150 smears, and then the oldest dries, on the plate too. Moving the sponge about on a spinning wheel gets there in about eight seconds. The sponge could run dry instead, or the limit could be raised at some cost in frame rate.
-- **What should happen when a marble lands on another?** It lands inside it, and the two overlap until they drift apart, which can take two seconds. The ramp could hold it back, or it could knock the other aside.
 - **Should a marble on the floor stay in sight?** A fast one can roll out of the picture, though it's still counted. A wall could stop it.
 - **Should a hint outlast Start over?** Starting over keeps the ramp where the hint put it, and forgets the hint, so that shot can earn three stars. The hint could be remembered until another lesson is chosen.
 - **Is a marble that's still rolling at the win a miss?** It is if it was rolled before one that filled a cup, and otherwise it isn't. All of them could count, or none.
@@ -48,8 +47,12 @@ What's proved is about a round, as the page moves it on a tick at a time, and ho
 - Only tested: the figures that those proofs start from, which are each surface's grip and drag, which points a smear covers, the clay's velocity and the pull of a tilt. rules/textbook.tests checks them against a model of its own, in every tick of crowded and of generated rounds. Other tests look for two loops in every seven turns of the wheel, a drift across a slope, and loops that widen as the wheel slows.
 - Only tested: where the sponge leaves smears, that all three pictures draw them where the clay is wet, to 2.5 mm at sample points, and that a track is broad where the marble slipped.
 
+**No marble lands on another.**
+- Proved: a marble lands with its center more than 27 mm from that of any other that's on the wheel or in the air, as seen from above. It lands in the first tick when that's so, from 0.6 seconds after its release until its 30 seconds are up. Meanwhile it waits on the ramp with no track, and the wait doesn't change the spot, aim or speed that it lands with.
+- Only tested: that a waiting marble is drawn at the ramp's lip, with Roll disabled and the coach saying "Waiting for a clear spot."
+
 **Each marble ends in exactly one cup or on the floor.**
-- Proved: every tick ages each marble that hasn't ended, and none is still going after 31 seconds of the game's time. It follows its ramp, stays on the wheel until it passes the rim or its time is up, and then flies straight on, as seen from above.
+- Proved: every tick ages each marble that hasn't ended, and none is still going after 31 seconds of the game's time. It follows its ramp, where it may wait, stays on the wheel until it passes the rim or its time is up, and then flies straight on, as seen from above.
 - Proved: a marble ends in the cup whose round mouth it comes down in, or on the floor if it comes down in none, and it can't come down in two. The round reports its end in that tick and no other. For the rest of the round, nothing removes it, changes where it ended or moves a cup. The counts in hand, rolling, in cups and on the floor add up to the supply.
 - Only tested: the ramp's shape, where the cups stand, the push from the rim or the flick, how long a fall takes, that a marble comes to rest and is drawn where it's said to be, and each count by itself.
 
@@ -61,9 +64,10 @@ It's also proved that a round is judged won exactly when each cup holds a marble
 
 - The ramp hangs over the wheel, since a circle that starts at the rim can't stay on it.
 - Any marble may fall into a cup, but only one that has made at least the cup's number of loops fills it. Otherwise the best shot would be a straight one, on a wheel that's standing still. A loop is a full turn of the marble's heading, as seen from the room, after it first grips. A bounce's turn counts like any other, but going straight back is no turn.
-- A marble that's still on the wheel 30 seconds after its release is flicked to the floor.
+- A marble that's still on the wheel 30 seconds after its release is flicked to the floor. Time spent waiting on the ramp counts.
+- Whether a spot is clear is judged at the moment of landing, so a marble that finds it taken hops back to the ramp's lip. While it waits, the coach says so in place of anything else.
 - A lesson has six more marbles than cups. Three stars take no hint and at most one miss, and two take at most three misses. A miss is a marble that fills no cup. One that's still rolling at the win counts only if it was rolled before one that filled a cup. No lesson is locked. Stars and muting are kept in the browser.
-- You may kick, brake and roll while other marbles are rolling, and marbles on the wheel collide. The dotted line assumes that none of that will happen.
+- You may kick, brake and roll while other marbles are rolling, and marbles on the wheel collide. The dotted line assumes that none of that will happen, and that the marble won't have to wait.
 - The wheel waits while a dialog is open or the tab is hidden.
 - On the wheel, nothing steers a marble but friction, the tilt, the clay's drag and other marbles. The drag is what makes each loop wider than the last. A fall from the rim is slowed down so that the eye can follow it.
 

@@ -43,6 +43,12 @@ pub fn draw(pen: Pen, playing: Round, ghost: Marble, face: Slab, sponge: Vec?) {
 
   draw_ramp(pen, lens, playing, shown)
   for rolled in playing.marbles { glass.draw_loop_count(pen, lens, rolled) }
+
+  // A marble that waits mustn't be hidden by the badge of the one that's in its way.
+  for rolled in playing.marbles {
+    if rolled.stage == :on_ramp { glass.draw(pen, lens, rolled) }
+  }
+
   if sponge is some(spot) {
     lens.lay_flat(pen, spot)
     brush.ring(pen, clay.smear_half_width, 0.003, colors.chalk)
@@ -93,7 +99,4 @@ fn draw_ramp(pen: Pen, lens: Camera, playing: Round, shown: Ramp) {
   chute.draw(pen, lens, shown)
   waiting: Glass? = if playing.can_release() { glass_of(playing.marbles.size) } else { none }
   chute.draw_knob(pen, lens, shown, waiting)
-  for rolled in playing.marbles {
-    if rolled.stage == :on_ramp { glass.draw(pen, lens, rolled) }
-  }
 }

@@ -208,6 +208,32 @@ test "each marble is drawn where it is: on the wheel, on the floor, or in its cu
   }
 }
 
+test "a marble that waits is drawn at the ramp's lip and counted as rolling, and the coach says so" {
+  set_time_limit(180s)
+  var twins = Twins(:free_play), waiters = Set<Size>()
+  for _ in 0..4 { twins.kick() }
+  twins.run(7)
+  expect helpers.rpm(twins.tab) == 90
+  while twins.model.in_hand() > 0 {
+    twins.roll(Ramp { around: 90, reach: 0, aim: 270, speed: 5 })
+    twins.run(3)
+    number = twins.model.marbles.size - 1
+    while twins.model.marbles[number].is_waiting() {
+      expect helpers.coach(twins.tab) == "Waiting for a clear spot."
+        and twins.tab.is_disabled("Roll")
+      expect helpers.tally(twins.tab).starts_with("{11 - number} in hand · {number + 1} rolling")
+      expect shows_marble(twins, number, vec(0.016, 0.0), 0.03)
+      _ = waiters.add(number)
+      twins.run(1)
+    }
+
+    expect helpers.coach(twins.tab) != "Waiting for a clear spot."
+    twins.run(1)
+  }
+
+  expect waiters.size > 0
+}
+
 // The second marble's smudge is redder than the glaze, and yellower than firm or wet clay.
 fn looks_smudged(seen: TestColor) -> Bool {
   seen.r > 110 and 20 * (seen.g - seen.b) > 9 * (seen.r - seen.b)

@@ -8,6 +8,7 @@ import ./ramp { Ramp }
 import ./wheel { Wheel, ticks_a_second }
 import ./winding { Winding }
 
+// A marble lands at this age, unless it has to wait for a clear spot.
 pub const ramp_ticks = 72
 
 // A marble that's still on the wheel at this age is flicked off, since it might never leave.
@@ -33,11 +34,14 @@ pub type Marble {
 
   // In ticks, from its release to its end.
   pub readonly age: Int = 0,
+
+  // How many of those it has spent waiting on the ramp.
+  waited: Int = 0,
 }
   // No marble is still going 31 seconds after its release.
   claim @stage.is_end() or 0 <= @age < 31 * ticks_a_second
   claim match @stage {
-    :on_ramp => @age < ramp_ticks
+    :on_ramp => @age < patience_ticks and @waited == max(0, @age + 1 - ramp_ticks)
     :on_wheel => @age < patience_ticks
     :in_air(lands_at) => @age < lands_at <= patience_ticks + flick_ticks
     else => true
@@ -46,13 +50,15 @@ pub type Marble {
   // While it's on the wheel, its track has a mark for every tick there, and ends where it is.
   claim if @stage == :on_ramp { @track.is_empty() }
   claim if @stage == :on_wheel {
-    @track.size == @age - ramp_ticks
+    @track.size == @age - ramp_ticks - @waited
       and if @track.last() is some(mark) { mark.in_room == @ball.position }
   }
 
 pub fn Marble.new(number: Size, shot: Shot) -> Marble {
   Marble { number, shot, ball: shot.ramp.ball_at(0.0) }
 }
+
+pub fn Marble.is_waiting(self) -> Bool { @stage == :on_ramp and @waited > 0 }
 
 pub fn Marble.was_flicked(self) -> Bool { @age >= patience_ticks + flick_ticks }
 
@@ -98,12 +104,15 @@ pub spec fn meets_the_clay(before: Marble, after: Marble, studio: Studio) -> Boo
   }
 }
 
-// A marble follows its ramp down to the wheel. In the air it flies straight on, as seen from above,
-// until it's due to land.
+// A marble follows its ramp, and however long it waits at the lip, it lands as it was sent. In the
+// air it flies straight on, as seen from above, until it's due to land.
 pub spec fn keeps_its_course(before: Marble, after: Marble) -> Bool {
   match before.stage {
-    :on_ramp => identical(after.ball, before.shot.ramp.ball_at(F64(after.age) / F64(ramp_ticks)))
-      and after.stage == (if after.age == ramp_ticks { Stage.on_wheel } else { :on_ramp })
+    :on_ramp if after.age < ramp_ticks => after.stage == :on_ramp
+      and identical(after.ball, before.shot.ramp.ball_at(F64(after.age) / F64(ramp_ticks)))
+    :on_ramp if after.age == patience_ticks => after.stage is :in_air(_)
+    :on_ramp if after.stage == :on_wheel => identical(after.ball, before.shot.ramp.ball_at(1.0))
+    :on_ramp => after.is_waiting() and identical(after.ball, before.shot.ramp.ball_at_lip())
     :in_air(lands_at) => {
       (from, to) = (before.ball, after.ball)
       identical(to.position, from.position + from.velocity * wheel.tick)
@@ -114,7 +123,18 @@ pub spec fn keeps_its_course(before: Marble, after: Marble) -> Bool {
   }
 }
 
-// All that's promised of a marble's tick.
+// A marble that's due lands if none of the others is at its spot, and otherwise it doesn't.
+pub spec fn lands_when_clear(before: Marble, after: Marble, others: [Marble]) -> Bool {
+  if before.stage == :on_ramp and ramp_ticks <= after.age < patience_ticks {
+    (after.stage == :on_wheel) == (every other in others {
+      if other.stage is :on_wheel | :in_air(_) {
+        ball.are_clear(before.shot.ramp.ball_at(1.0), other.ball)
+      }
+    })
+  }
+}
+
+// All that's promised of a marble's tick, whatever other marbles there are.
 pub spec fn follows(before: Marble, after: Marble, studio: Studio) -> Bool {
   after.number == before.number
     and identical(after.shot, before.shot)
@@ -125,11 +145,13 @@ pub spec fn follows(before: Marble, after: Marble, studio: Studio) -> Bool {
     and if after.stage is :in_cup(cup) { after.stage == before.stage or cup < studio.cups.all.size }
 }
 
-pub fn Marble.advance(edit self, studio: Studio) {
+// `others` are the marbles that it mustn't land on, which have already had this tick.
+pub fn Marble.advance(edit self, studio: Studio, others: [Marble] = []) {
   claim follows(old self, self, studio)
+  claim lands_when_clear(old self, self, others)
 
   match @stage {
-    :on_ramp => @run_down_ramp()
+    :on_ramp => @run_down_ramp(others)
     :on_wheel => @roll(studio)
     :in_air(lands_at) => @fall(lands_at, studio.cups)
     :in_cup(cup) => falling.settle_in_cup(edit @ball, studio.cups.all[cup], @number)
@@ -137,12 +159,30 @@ pub fn Marble.advance(edit self, studio: Studio) {
   }
 }
 
-fn Marble.run_down_ramp(edit self) {
+fn Marble.run_down_ramp(edit self, others: [Marble]) {
   proved require @stage == :on_ramp
 
   @age += 1
-  @ball = @shot.ramp.ball_at(F64(@age) / F64(ramp_ticks))
-  if @age == ramp_ticks { @stage = :on_wheel }
+  landing = @shot.ramp.ball_at(1.0)
+  if @age < ramp_ticks {
+    @ball = @shot.ramp.ball_at(F64(@age) / F64(ramp_ticks))
+  } else if @age == patience_ticks {
+    // Any marble that's in its way is older, and so is flicked first. This bounds the wait anyway.
+    falling.flick(edit @ball)
+    @stage = :in_air(@age + flick_ticks)
+  } else if others.all(other => other.leaves_room_for(landing)) {
+    @ball = landing
+    @stage = :on_wheel
+  } else {
+    @ball = @shot.ramp.ball_at_lip()
+    @waited += 1
+  }
+}
+
+// A marble that has just been flicked is in the air, but hasn't yet got out of the way.
+fn Marble.leaves_room_for(self, landing: Ball) -> Bool {
+  @stage is not :on_wheel | :in_air(_)
+    or (@ball.position - landing.position).length() > 2.0 * ball.radius
 }
 
 fn Marble.roll(edit self, studio: Studio) {

@@ -42,6 +42,14 @@ test "a marble that's still circling after half a minute is flicked to the floor
   expect rolled.stage == :on_floor and rolled.age == 30 * 120 + 72 and rolled.was_flicked()
 }
 
+test "a marble whose spot never clears is flicked from the ramp to the floor" {
+  shot = Shot { ramp: Ramp { around: 0, reach: 0, aim: 90, speed: 5 }, rpm: 0.0 }
+  var stuck = Marble(0, shot), rolled = Marble(1, shot)
+  for _ in 0..72 { stuck.advance(studio_at(0.0)) }
+  while not rolled.stage.is_end() { rolled.advance(studio_at(0.0), others: [stuck]) }
+  expect rolled.stage == :on_floor and rolled.age == 30 * 120 + 72 and rolled.track.is_empty()
+}
+
 // This works out the wheel's angle for itself, from the speeds that the wheel had.
 test "any track, turned by the wheel's angle at each moment, is the path through the room" (
   from: Ramp,

@@ -46,6 +46,12 @@ pub fn Ramp.point(self, share: F64) -> RampPoint {
   }
 }
 
+// A marble that has to wait is held here, where others can pass beneath it.
+pub fn Ramp.ball_at_lip(self) -> Ball {
+  lip = @point(0.0)
+  Ball { position: lip.position, height: lip.height }
+}
+
 // Where a marble is when it has had `time` of its run, from 0 at the top to 1 as it lands.
 pub fn Ramp.ball_at(self, time: F64) -> Ball {
   to_go = (1.0 - time * time) * (gap + @length())

@@ -28,6 +28,11 @@ pub type Round {
   // The latest mark of a marble on the wheel was made with the wheel as it's now drawn.
   claim every rolled in @marbles { is_marked_at(rolled, @studio.wheel) }
 
+  // Only the latest marble can be on the ramp.
+  claim every i, rolled in @marbles {
+    if rolled.stage == :on_ramp { i == @marbles.size - 1 }
+  }
+
   // No marble lands on another. One that's on the wheel with no track has only just landed.
   claim every i, landed in @marbles {
     if landed.stage == :on_wheel and landed.track.is_empty() {
@@ -112,6 +117,7 @@ pub fn Round.advance(edit self) -> List<Happening> {
     marble.nears_its_end(before, @marbles[i], @studio.cups)
       and marble.leaves_its_mark(before, @marbles[i], @studio.wheel)
       and marble.keeps_its_course(before, @marbles[i])
+      and marble.lands_when_clear(before, @marbles[i], @marbles[..i])
   }
 
   // After any bounces, every marble meets the round's own wheel, clay and tilt.
@@ -140,14 +146,16 @@ fn advance_all(edit marbles: [Marble], studio: Studio, edit happened: List<Happe
   proved require every i, rolled in marbles { rolled.number == i and not happened.has(:ended(i)) }
 
   claim every i, before in old marbles { marble.follows(before, marbles[i], studio) }
+  claim every i, before in old marbles { marble.lands_when_clear(before, marbles[i], marbles[..i]) }
   claim every rolled in marbles { is_marked_at(rolled, studio.wheel) }
   claim every i, before in old marbles {
     happened.has(:ended(i)) == (marbles[i].stage.is_end() and not before.stage.is_end())
   }
 
-  for edit rolled in marbles {
-    before = rolled.stage
-    rolled.advance(studio)
+  for i in 0..marbles.size {
+    before = marbles[i].stage
+    marbles[i].advance(studio, others: marbles[..i])
+    rolled = marbles[i]
     if rolled.stage == before { continue }
     if rolled.stage == :on_wheel { happened.push(:landed) }
     if rolled.stage.is_end() { happened.push(:ended(rolled.number)) }

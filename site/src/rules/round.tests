@@ -51,6 +51,7 @@ const onto_the_axis = Ramp { around: 90, reach: 0, aim: 270, speed: 5 }
 
 test "twelve marbles that are rolled at one spot, a second apart, each land clear of the rest" {
   var playing = Round(Studio { ..still_round(0).studio, wheel: Wheel(rpm: 90.0) }, 12)
+  var waiters = Set<Size>()
   while playing.in_hand() > 0 or playing.tally().rolling > 0 {
     if playing.marbles.all(rolled => rolled.stage.is_end() or rolled.age >= 120) {
       playing.release(onto_the_axis)
@@ -61,9 +62,38 @@ test "twelve marbles that are rolled at one spot, a second apart, each land clea
         if other.stage == :on_wheel { expect other.ball.position.length() >= 0.027 }
       }
     }
+
+    if playing.marbles.last() is some(latest) and latest.is_waiting() {
+      expect latest.track.is_empty() and not playing.can_release()
+      _ = waiters.add(latest.number)
+    }
   }
 
-  expect playing.marbles.all(rolled => rolled.age <= 31 * 120)
+  expect waiters.size > 0 and playing.marbles.all(rolled => rolled.age <= 31 * 120)
+}
+
+test "a marble that's rolled onto an empty wheel lands after 0.6 seconds" (from: Ramp) {
+  var playing = still_round(1)
+  playing.release(from)
+  expect run(edit playing, 71) == [] and not playing.marbles[0].is_waiting()
+  expect playing.advance() == [:landed]
+}
+
+// A marble that's put down here circles on the spot for as long as the wheel is kept fast.
+const into_its_own_circle = Ramp { around: 270, reach: 17, aim: 0, speed: 5 }
+
+test "a marble waits until the one in its way has been flicked clear, and gets no extra time" {
+  var playing = Round(Studio { ..still_round(0).studio, wheel: Wheel(rpm: 100.0) }, 2)
+  playing.release(into_its_own_circle)
+  var landed_at = 0
+  for ticks in 1..=31 * 120 + 72 {
+    playing.kick()
+    if playing.advance().has(:landed) { landed_at = ticks }
+    playing.release(Ramp { ..into_its_own_circle, reach: 0 })
+  }
+
+  expect 30 * 120 < landed_at < 30 * 120 + 12
+  expect playing.marbles.all(rolled => rolled.was_flicked() and rolled.age == 30 * 120 + 72)
 }
 
 type Move =

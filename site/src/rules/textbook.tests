@@ -188,6 +188,7 @@ fn Model.take_turn(edit self, edit playing: Round, move: Move, from: Ramp) {
 
   playing.release(from)
   for _ in 0..80 { @check_tick(edit playing) }
+  while playing.marbles.any(rolled => rolled.stage == :on_ramp) { @check_tick(edit playing) }
 }
 
 test "in a crowd of twelve, on wet and tilted clay, every marble moves as the textbook says" {

@@ -10,6 +10,7 @@ live is_good_moment =
   game.can_roll and not game.has_sponge and goal.would_fill(game.round, game.guide)
 
 fn coaching() -> Text {
+  if game.is_marble_waiting { return "Waiting for a clear spot." }
   if game.has_sponge { return "Hold the sponge on the clay to wet it." }
   if game.tally.in_hand == 0 { return "That was the last marble." }
   if not game.can_roll { return "" }

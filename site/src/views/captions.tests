@@ -42,6 +42,29 @@ test "a short line doesn't give away where the marble will end" {
   expect news(tab) == ""
 }
 
+test "the coach says that a marble is waiting, even if it's the last or the sponge is taken" {
+  set_time_limit(120s)
+  tab = open_game()
+  tab.click("Free play")
+  helpers.set_ramp(tab, 90, 35, 90, 200)
+  for _ in 0..10 {
+    tab.click("Roll")
+    wait(700ms)
+  }
+
+  // The eleventh marble circles on the spot, where the twelfth is going to land.
+  helpers.set_ramp(tab, 0, 5, 270, 18)
+  spin_to(tab, 90)
+  tab.click("Roll")
+  wait(700ms)
+  tab.type("Reach", "0")
+  tab.click("Roll")
+  wait(1s)
+  expect coach(tab) == "Waiting for a clear spot."
+  tab.click("Wet sponge")
+  expect coach(tab) == "Waiting for a clear spot."
+}
+
 test "a marble that won't leave is flicked to the floor, and the page says so" {
   set_time_limit(120s)
   tab = open_game()
