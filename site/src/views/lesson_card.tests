@@ -64,6 +64,21 @@ test "starting over in mid-roll wipes the clay and stops the wheel, but keeps th
   expect ramp_settings(tab) == ["0°", "10 cm/s", "90°", "100 mm"]
 }
 
+test "starting over after a hint puts the ramp back, and the next time leaves it alone" {
+  tab = open_game()
+  choose_lesson(tab, 4)
+  tab.click("Hint")
+  expect ramp_settings(tab) == ["320°", "29 cm/s", "260°", "200 mm"]
+  expect tab.count(css(".gauge .mark")) == 1
+  tab.click("Start over")
+  expect ramp_settings(tab) == ["270°", "19 cm/s", "90°", "120 mm"]
+  expect tab.count(css(".gauge .mark")) == 0
+
+  tab.type("Aim", "100")
+  tab.click("Start over")
+  expect ramp_settings(tab) == ["100°", "19 cm/s", "90°", "120 mm"]
+}
+
 test "pressing the open lesson's tab doesn't spoil the round" {
   tab = open_game()
   tab.click("Roll")
