@@ -97,6 +97,48 @@ test "following the hints wins a lesson, but not with three stars" {
   expect summary(tab)[1].starts_with("You filled 2 cups with 2 marbles.")
 }
 
+type Restart = at_once | in_mid_drag | after_a_roll | after_a_win | after_a_loss
+
+// Lesson 3's hints are nothing like the ramp that a lesson begins with.
+test "however a lesson is begun again, the ramp is kept exactly when no hint was taken" {
+  set_time_limit(180s)
+  restart = Restart.all[each(0..Restart.all.size)]
+  has_hint = each(true, false)
+  tab = open_game()
+  tab.set_frame_rate(4)
+  choose_lesson(tab, 3)
+  if has_hint { tab.click("Hint") } else { set_ramp(tab, 30, 19, 5, 200) }
+  match restart {
+    :at_once => {}
+    :in_mid_drag => tab.finger_down(helpers.room, 400.0, 300.0)
+    :after_a_roll => {
+      miss(tab, 1)
+      tab.click("Set up marble 1 again")
+    }
+    :after_a_win => {
+      roll_at(tab, 69)
+      set_ramp(tab, 175, 22, 135, 200)
+      roll_at(tab, 79)
+      expect summary(tab)[0] == (if has_hint { "2 of 3 stars" } else { "3 of 3 stars" })
+      tab.press("escape")
+    }
+    :after_a_loss => {
+      miss(tab, 8)
+      expect summary(tab)[0] == "no stars"
+    }
+  }
+
+  before = ramp_settings(tab)
+  tab.press_in(if restart == :after_a_loss { "Try again" } else { "Start over" }, "enter")
+
+  // An interrupted drag would put the ramp back as it was before the drag.
+  if restart == :in_mid_drag { tab.cancel_touch() }
+  at_first: List<Text> = ["270°", "19 cm/s", "90°", "120 mm"]
+  expect before != at_first and tally(tab) == "8 in hand"
+  expect ramp_settings(tab) == (if has_hint { at_first } else { before })
+  expect tab.count(css("#marked")) == 0 and news(tab) == ""
+}
+
 test "running out of marbles ends the round, and it can be tried again" {
   set_time_limit(120s)
   tab = open_game()
