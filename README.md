@@ -16,7 +16,6 @@ The brief doesn't settle these. Each says what the page does now, and then the a
 - **Should the page ask before it wipes a plate?** Start over, Next, a reload or another lesson wipes the tracks at once, and so does an arrow key while a lesson's tab has the focus. It could ask first, or keep the last plate.
 - **Should wet clay ever dry?** The clay holds 150 smears, and then the oldest dries, on the plate too. Moving the sponge about on a spinning wheel gets there in about eight seconds. The sponge could run dry instead, or the limit could be raised at some cost in frame rate.
 - **Should a marble on the floor stay in sight?** A fast one can roll out of the picture, though it's still counted. A wall could stop it.
-- **Should a hint outlast Start over?** Starting over keeps the ramp where the hint put it, and forgets the hint, so that shot can earn three stars. The hint could be remembered until another lesson is chosen.
 - **Is a marble that's still rolling at the win a miss?** It is if it was rolled before one that filled a cup, and otherwise it isn't. All of them could count, or none.
 - **Does a phone on its side matter?** There the pedals start below the screen, and have to be scrolled to. They could stand beside the wheel.
 
@@ -67,6 +66,7 @@ It's also proved that a round is judged won exactly when each cup holds a marble
 - A marble that's still on the wheel 30 seconds after its release is flicked to the floor. Time spent waiting on the ramp counts.
 - Whether a spot is clear is judged at the moment of landing, so a marble that finds it taken hops back to the ramp's lip. While it waits, the coach says so in place of anything else.
 - A lesson has six more marbles than cups. Three stars take no hint and at most one miss, and two take at most three misses. A miss is a marble that fills no cup. One that's still rolling at the win counts only if it was rolled before one that filled a cup. No lesson is locked. Stars and muting are kept in the browser.
+- After a round in which a hint was taken, Start over and Try again put the ramp back where a lesson begins, and the new round can earn three stars. After a round with no hint, the ramp stays where it was.
 - You may kick, brake and roll while other marbles are rolling, and marbles on the wheel collide. The dotted line assumes that none of that will happen, and that the marble won't have to wait.
 - The wheel waits while a dialog is open or the tab is hidden.
 - On the wheel, nothing steers a marble but friction, the tilt, the clay's drag and other marbles. The drag is what makes each loop wider than the last. A fall from the rim is slowed down so that the eye can follow it.

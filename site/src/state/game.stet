@@ -59,8 +59,8 @@ pub live guide = forecast(@round.studio, @ramp, @guide_seconds * ticks_a_second)
 pub live rpm = whole_rpm(@round.studio.wheel.rpm)
 
 pub fn start(chosen: Lesson) {
-  // Starting over keeps the ramp where the player had got it to.
-  if chosen != @lesson { @ramp = lessons.first_ramp }
+  // Starting over keeps the ramp where the player had got it to, unless a hint had a part in that.
+  if chosen != @lesson or @had_hint { @ramp = lessons.first_ramp }
   take_sponge(false)
   @is_demo = false
   @lesson = chosen

@@ -124,7 +124,7 @@ test "however a lesson is begun again, the ramp is kept exactly when no hint was
     }
     :after_a_loss => {
       miss(tab, 8)
-      expect summary(tab)[0] == "no stars"
+      expect becomes_true(5s, () => tab.is_visible("Out of marbles"))
     }
   }
 
