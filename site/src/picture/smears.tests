@@ -1,6 +1,6 @@
 // The wet clay that's drawn is the wet clay that a marble slips on, in all three pictures.
 import math { tau }
-import test_tabs
+import test_tabs { BrowserTab }
 import ../helpers { point_in_room }
 import ../rules/clay { Clay }
 import ../rules/lessons { Lesson }
@@ -111,4 +111,54 @@ test "a smear that's alone on the clay is drawn too, however small it is" {
   hold_sponge(edit twins, dab, 1)
   expect twins.model.studio.clay.smears.size == 1
   expect_smears_drawn(edit twins, fewest: 3)
+}
+
+// On a still wheel, each of these 169 dabs is a smear of its own. A step of the pointer is slow on
+// a large screen, so the window is shrunk meanwhile.
+fn use_up_sponge(tab: BrowserTab) {
+  tab.resize(360, 640)
+  point_in_room(tab, vec(0.08, 0.0))
+  tab.pointer_down()
+  for i in 0..169 {
+    point_in_room(tab, at_angle(F64(i) * tau / 13.0) * (0.08 + 0.01 * F64(i / 13)))
+  }
+
+  tab.pointer_up()
+  tab.resize(1280, 900)
+}
+
+test "a ring stays wet while the sponge is used up, and the sponge is dry until Start over" {
+  set_time_limit(240s)
+  var twins = Twins(:free_play)
+  for _ in 0..3 { twins.kick() }
+  twins.run(4)
+  expect helpers.rpm(twins.tab) == 70
+  twins.tab.click("Wet sponge")
+  hold_sponge(edit twins, vec(0.0, 0.27), 6)
+  expect helpers.coach(twins.tab) == "Hold the sponge on the clay to wet it."
+  twins.tab.click("Reverse")
+  twins.model.reverse()
+  use_up_sponge(twins.tab)
+  twins.roll(parked)
+  twins.freeze()
+  ring = List.filled_by(24, i => at_angle(F64(i) * tau / 24.0) * 0.27)
+  for picture in Picture.all {
+    sight = twins.sight(picture)
+    shown =
+      ring.filter(point => picture != :room or not is_behind_parked_ramp(twins.in_room(point)))
+    expect (picture, shown.filter(point => not looks_wet(sight, picture, point))) == (picture, [])
+  }
+
+  twins.tab.press("escape")
+  expect helpers.coach(twins.tab) == "The sponge is dry. Start over for fresh clay."
+  twins.tab.click("Wet sponge")
+  expect not helpers.coach(twins.tab).contains("sponge")
+
+  twins.tab.click("Start over")
+  twins.model = Lesson.free_play.start()
+  twins.tab.click("Wet sponge")
+  expect helpers.coach(twins.tab) == "Hold the sponge on the clay to wet it."
+  hold_sponge(edit twins, vec(-0.1, 0.1), 1)
+  expect looks_wet(twins.sight(:ride), :ride, vec(-0.1, 0.1))
+  expect not looks_wet(twins.sight(:ride), :ride, vec(0.0, 0.27))
 }

@@ -141,3 +141,17 @@ test "the sponge wets the clay that's under it now, however far the wheel has tu
   expect 1.0 < angle < 2.0
   expect (playing.studio.clay.smears[0].from + angle).is_near(math.pi / 2.0, 1e-9)
 }
+
+test "a ring near the rim stays wet through twenty seconds of scrubbing further in" {
+  var playing = Round(Studio { ..still_round(0).studio, wheel: Wheel(rpm: 70.0) }, 1)
+  for ticks in 0..180 + 20 * 120 {
+    scrubbed = 0.11 + 0.09 * (F64(ticks - 180) * math.tau / 120.0).cos()
+    playing.wet(plane.vec(0.0, if ticks < 180 { 0.27 } else { scrubbed }))
+    _ = playing.advance()
+  }
+
+  expect playing.studio.clay.smears.size == 150
+  for bearing in 0..360 {
+    expect playing.studio.clay.surface_at(plane.toward(bearing) * 0.27) == :wet
+  }
+}
