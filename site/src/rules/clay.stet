@@ -32,6 +32,20 @@ pub fn Smear.covers(self, on_clay: Vec) -> Bool {
   )
 }
 
+// Every smear is still there, and its arc takes in all that it did.
+pub spec fn stays_wet(before: Clay, after: Clay) -> Bool {
+  after.smears.size >= before.smears.size
+    and every i, smear in before.smears { has_only_grown(smear, after.smears[i]) }
+}
+
+// An arc grows at its end, or else its start moves back and its end stays where it was.
+spec fn has_only_grown(before: Smear, after: Smear) -> Bool {
+  moved_back = tau - (after.from - before.from).floor_mod(tau)
+  identical(after, before)
+    or (identical(after, Smear { ..before, sweep: after.sweep }) and after.sweep >= before.sweep)
+    or identical(after, Smear { ..before, from: after.from, sweep: before.sweep + moved_back })
+}
+
 // Presses the sponge on the clay. That lengthens a smear if it's at the end of one.
 pub fn Clay.wet(edit self, on_clay: Vec) {
   distance = on_clay.length()

@@ -1,4 +1,5 @@
 import math { pi }
+import random
 import ./plane { vec }
 
 test "a smear is wet along its arc and round its ends, and nowhere else" {
@@ -36,6 +37,24 @@ test "the clay is wet wherever the sponge has just been on it" (dabs: List<(i8, 
     clay.wet(point)
     if point.length() < 0.299 { expect clay.surface_at(point) == :wet }
   }
+}
+
+// The sponge mostly slides round the axis either way, which lengthens a smear, and sometimes jumps.
+test "whatever the sponge does next, a point that's wet stays wet" (seed: u8) {
+  var rng = random.new(seed), clay = Clay {}, wet_points = List<Vec>()
+  var angle = 0.0, reach = 0.1
+  for step in 1..=1000 {
+    if rng.below(3) == 0 { reach = rng.float() * 0.3 }
+    angle += (rng.float() - 0.5) * 0.06 / max(reach, 0.01)
+    clay.wet(at_angle(angle) * reach)
+    near = at_angle(angle) * reach + at_angle(rng.float() * tau) * 0.021
+    if step % 4 == 0 and clay.surface_at(near) == :wet { wet_points.push(near) }
+    if step % 100 == 0 {
+      expect wet_points.all(point => clay.surface_at(point) == :wet)
+    }
+  }
+
+  expect clay.smears.size == 150
 }
 
 test "when there are too many smears, the oldest dries" {

@@ -1,5 +1,6 @@
 // One round of play: a wheel, a supply of marbles, and what has become of each.
 import ./ball { Tilt }
+import ./clay
 import ./marble { Marble, Shot, Studio }
 import ./plane { Vec }
 import ./ramp { Ramp }
@@ -61,6 +62,9 @@ pub type Round {
     identical(@studio.wheel.angle, old @studio.wheel.angle)
       and every i, before in old @marbles { identical(@marbles[i], before) }
   }
+
+  // Clay that's wet stays wet for the rest of the round.
+  claim every method { clay.stays_wet(old @studio.clay, @studio.clay) }
 
   // Only the sponge changes the clay, and only the player changes the tilt.
   claim every method except [wet] { identical(@studio.clay, old @studio.clay) }
