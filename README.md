@@ -14,7 +14,6 @@ It's written in Stet, whose pages are experimental. It has been tried only in Ch
 The brief doesn't settle these. Each says what the page does now, and then the alternative.
 
 - **Should the page ask before it wipes a plate?** Start over, Next, a reload or another lesson wipes the tracks at once, and so does an arrow key while a lesson's tab has the focus. It could ask first, or keep the last plate.
-- **Should wet clay ever dry?** The clay holds 150 smears, and then the oldest dries, on the plate too. Moving the sponge about on a spinning wheel gets there in about eight seconds. The sponge could run dry instead, or the limit could be raised at some cost in frame rate.
 - **Should a marble on the floor stay in sight?** A fast one can roll out of the picture, though it's still counted. A wall could stop it.
 - **Is a marble that's still rolling at the win a miss?** It is if it was rolled before one that filled a cup, and otherwise it isn't. All of them could count, or none.
 - **Does a phone on its side matter?** There the pedals start below the screen, and have to be scrolled to. They could stand beside the wheel.
@@ -45,6 +44,10 @@ What's proved is about a round, as the page moves it on a tick at a time, and ho
 - Proved, to within rounding and for speeds up to 100 m/s: a marble that's said to roll isn't sliding, and only the slope and that surface's drag change its angular momentum about the point of contact.
 - Only tested: the figures that those proofs start from, which are each surface's grip and drag, which points a smear covers, the clay's velocity and the pull of a tilt. rules/textbook.tests checks them against a model of its own, in every tick of crowded and of generated rounds. Other tests look for two loops in every seven turns of the wheel, a drift across a slope, and loops that widen as the wheel slows.
 - Only tested: where the sponge leaves smears, that all three pictures draw them where the clay is wet, to 2.5 mm at sample points, and that a track is broad where the marble slipped.
+
+**Clay that's wet stays wet for the rest of the round.**
+- Proved: nothing removes a smear or moves it toward or from the axis, and its arc only grows. Once the clay holds 150 smears, the sponge changes nothing.
+- Only tested: that a longer arc covers every point that it did, that the sponge works until then, and that while a dry sponge is taken the coach says "The sponge is dry. Start over for fresh clay."
 
 **No marble lands on another.**
 - Proved: a marble lands with its center more than 27 mm from that of any other that's on the wheel or in the air, as seen from above. It lands in the first tick when that's so, from 0.6 seconds after its release until its 30 seconds are up. Meanwhile it waits on the ramp with no track, and the wait doesn't change the spot, aim or speed that it lands with.

@@ -12,7 +12,7 @@ pub table Surface | grip: F64 | drag: F64 {
 
 pub const smear_half_width = 0.022
 
-// Past this many, the oldest smear dries.
+// Once the clay holds this many, the sponge wets nothing more.
 const most_smears = 150
 
 // The fastest clay moves less than this under the sponge in a tick, so its smear is unbroken.
@@ -46,10 +46,15 @@ spec fn has_only_grown(before: Smear, after: Smear) -> Bool {
     or identical(after, Smear { ..before, from: after.from, sweep: before.sweep + moved_back })
 }
 
+pub fn Clay.is_sponge_dry(self) -> Bool { @smears.size >= most_smears }
+
 // Presses the sponge on the clay. That lengthens a smear if it's at the end of one.
 pub fn Clay.wet(edit self, on_clay: Vec) {
+  claim stays_wet(old self, self)
+  claim if old @smears.size >= 150 { identical(self, old self) }
+
   distance = on_clay.length()
-  if distance > wheel.radius { return }
+  if distance > wheel.radius or @is_sponge_dry() { return }
   dab = Smear {
     radius: min(distance, wheel.radius - smear_half_width),
     from: angle_of(on_clay),
@@ -63,7 +68,6 @@ pub fn Clay.wet(edit self, on_clay: Vec) {
     }
   }
 
-  if @smears.size >= most_smears { _ = @smears.remove(0) }
   @smears.push(dab)
 }
 

@@ -43,12 +43,12 @@ test "the clay is wet wherever the sponge has just been on it" (dabs: List<(i8, 
 test "whatever the sponge does next, a point that's wet stays wet" (seed: u8) {
   var rng = random.new(seed), clay = Clay {}, wet_points = List<Vec>()
   var angle = 0.0, reach = 0.1
-  for step in 1..=1000 {
+  for step in 1..=2000 {
     if rng.below(3) == 0 { reach = rng.float() * 0.3 }
     angle += (rng.float() - 0.5) * 0.06 / max(reach, 0.01)
     clay.wet(at_angle(angle) * reach)
     near = at_angle(angle) * reach + at_angle(rng.float() * tau) * 0.021
-    if step % 4 == 0 and clay.surface_at(near) == :wet { wet_points.push(near) }
+    if step % 8 == 0 and clay.surface_at(near) == :wet { wet_points.push(near) }
     if step % 100 == 0 {
       expect wet_points.all(point => clay.surface_at(point) == :wet)
     }
@@ -57,13 +57,17 @@ test "whatever the sponge does next, a point that's wet stays wet" (seed: u8) {
   expect clay.smears.size == 150
 }
 
-test "when there are too many smears, the oldest dries" {
+test "once the clay holds 150 smears, the sponge neither makes another nor lengthens one" {
   var clay = Clay {}
-  for i in 0..151 {
+  for i in 0..150 {
+    expect not clay.is_sponge_dry()
     clay.wet(at_angle(F64(i % 10) * 0.6) * (0.1 + 0.01 * F64(i / 10)))
   }
 
-  expect clay.smears.size == 150 and clay.smears[0].from.is_near(0.6, 1e-9)
+  full = copy clay
+  expect clay.smears.size == 150 and clay.is_sponge_dry()
+  for point in [vec(0.28, 0.0), at_angle(0.1) * 0.1] { clay.wet(point) }
+  expect clay == full
 }
 
 test "a dab at the very edge isn't swallowed by a smear that doesn't reach it" {

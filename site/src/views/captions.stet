@@ -11,6 +11,10 @@ live is_good_moment =
 
 fn coaching() -> Text {
   if game.is_marble_waiting { return "Waiting for a clear spot." }
+  if game.has_sponge and game.round.studio.clay.is_sponge_dry() {
+    return "The sponge is dry. Start over for fresh clay."
+  }
+
   if game.has_sponge { return "Hold the sponge on the clay to wet it." }
   if game.tally.in_hand == 0 { return "That was the last marble." }
   if not game.can_roll { return "" }
