@@ -13,7 +13,6 @@ It's written in Stet, whose pages are experimental. It has been tried only in Ch
 
 The brief doesn't settle these. Each says what the page does now, and then the alternative.
 
-- **Should the page ask before it wipes a plate?** Start over, Next, a reload or another lesson wipes the tracks at once, and so does an arrow key while a lesson's tab has the focus. It could ask first, or keep the last plate.
 - **Should a marble on the floor stay in sight?** A fast one can roll out of the picture, though it's still counted. A wall could stop it.
 - **Is a marble that's still rolling at the win a miss?** It is if it was rolled before one that filled a cup, and otherwise it isn't. All of them could count, or none.
 - **Does a phone on its side matter?** There the pedals start below the screen, and have to be scrolled to. They could stand beside the wheel.
@@ -71,6 +70,7 @@ It's also proved that a round is judged won exactly when each cup holds a marble
 - A lesson has six more marbles than cups. Three stars take no hint and at most one miss, and two take at most three misses. A miss is a marble that fills no cup. One that's still rolling at the win counts only if it was rolled before one that filled a cup. No lesson is locked. Stars and muting are kept in the browser.
 - After a round in which a hint was taken, Start over and Try again put the ramp back where a lesson begins, and the new round can earn three stars. After a round with no hint, the ramp stays where it was.
 - You may kick, brake and roll while other marbles are rolling, and marbles on the wheel collide. The dotted line assumes that none of that will happen, and that the marble won't have to wait.
+- Choosing another tab, by pointer or key, first asks "Leave this round?" if a marble has been rolled and the round is neither won nor lost, as free play never is. Stay has the focus, Escape means Stay, and a click outside does nothing. Start over, Next, Try again and a reload don't ask.
 - The wheel waits while a dialog is open or the tab is hidden.
 - On the wheel, nothing steers a marble but friction, the tilt, the clay's drag and other marbles. The drag is what makes each loop wider than the last. A fall from the rim is slowed down so that the eye can follow it.
 

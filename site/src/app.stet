@@ -4,6 +4,7 @@ import widgets/tooltips
 import ./state/game
 import ./state/keys
 import ./views/help_dialog { HelpDialog }
+import ./views/leave_dialog { LeaveDialog }
 import ./views/lesson_tabs { LessonTabs }
 import ./views/plate_dialog { PlateDialog }
 import ./views/switches { Switches }
@@ -22,6 +23,7 @@ view Page() {
     </main>
     if game.dialog == :plate { <PlateDialog/> }
     if game.dialog == :help { <HelpDialog/> }
+    if game.dialog is some(:leave(chosen)) { <LeaveDialog chosen={chosen}/> }
     <tooltips.Tooltips/>
   </div>
 }

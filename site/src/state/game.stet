@@ -46,7 +46,7 @@ pub var outcome = Outcome.open
 var had_hint = false
 
 // The wheel waits while a dialog is open.
-pub type Dialog = plate | help
+pub type Dialog = plate | help | leave(chosen: Lesson)
 pub var dialog: Dialog? = none
 pub var is_slow = false
 
@@ -72,6 +72,16 @@ pub fn start(chosen: Lesson) {
   @had_hint = false
   @dialog = none
   show_plate_soon.stop()
+}
+
+// A tab is easily chosen by mistake, so this asks before it wipes an unfinished round.
+pub fn choose(chosen: Lesson) {
+  if chosen == @lesson { return }
+  if @outcome == :open and not @round.marbles.is_empty() {
+    @dialog = :leave(chosen)
+  } else {
+    start(chosen)
+  }
 }
 
 // Puts the ramp as it was for a shot, and marks that shot's speed on the gauge.

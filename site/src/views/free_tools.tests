@@ -154,6 +154,7 @@ test "a track is a fine line over firm clay, and a broad smudge where the marble
   // This one lands in a wet ring on a spinning wheel. The model says where its track runs.
   tab.press("escape")
   choose_lesson(tab, 6)
+  tab.click("Leave")
   set_ramp(tab, 0, 10, 90, 170)
   var model = Lesson.wet_ring.start()
   for _ in 0..2 {

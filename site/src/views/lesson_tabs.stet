@@ -11,7 +11,7 @@ pub view LessonTabs() {
     aria-label="Lessons"
     items={Lesson.all}
     selected={game.lesson}
-    on.select={if value != game.lesson { game.start(value) }}
+    on.select={game.choose(value)}
   >
     view label(lesson) {
       if lesson == :free_play {
