@@ -1,5 +1,5 @@
 import test_tabs { css, wait }
-import ./helpers { choose_lesson, color_in_room, is_blue, open_game, room, rpm }
+import ./helpers { choose_lesson, color_in_room, is_blue, open_game, pixel_of, room, rpm }
 import ./rules/plane { vec }
 
 with test_tabs
@@ -40,6 +40,19 @@ test "on a phone, nothing spills sideways, and the wheel and the pedals are on t
     expect not tab.overflows_horizontally(css("html"))
     roll = tab.bounding_box("Roll")
     expect tab.bounding_box(room).y >= 0.0 and roll.y + roll.height <= 640.0
+  }
+}
+
+test "on a phone on its side, the wheel is large and the pedals are on the screen with it" {
+  (width, height) = each((800, 390), (667, 375))
+  tab = open_game()
+  tab.resize(width, height)
+  choose_lesson(tab, 8)
+  wait(1s)
+  expect pixel_of(tab, vec(0.3, 0.0)).x - pixel_of(tab, vec(-0.3, 0.0)).x >= 220.0
+  for pedal in ["Kick", "Roll"] {
+    box = tab.bounding_box(pedal)
+    expect box.y + box.height <= F64(height)
   }
 }
 
