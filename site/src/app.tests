@@ -1,6 +1,6 @@
-import test_tabs { css, wait }
+import test_tabs { BoundingBox, BrowserTab, css, wait }
 import ./helpers { choose_lesson, color_in_room, is_blue, open_game, pixel_of, room, rpm }
-import ./rules/plane { vec }
+import ./rules/plane { Vec, toward, vec }
 
 with test_tabs
 
@@ -54,6 +54,67 @@ test "on a phone on its side, the wheel is large and the pedals are on the scree
     box = tab.bounding_box(pedal)
     expect box.y + box.height <= F64(height)
   }
+}
+
+// Where something round is on the screen, from its top down to its foot.
+fn box_of(tab: BrowserTab, center: Vec, radius: F64, top: F64) -> BoundingBox {
+  canvas = tab.bounding_box(room)
+  from = pixel_of(tab, center + vec(-radius, radius), height: top)
+  size = pixel_of(tab, center + vec(radius, -radius), height: -0.095) - from
+  BoundingBox { x: canvas.x + from.x, y: canvas.y + from.y, width: size.x, height: size.y }
+}
+
+fn is_inside(inner: BoundingBox, outer: BoundingBox) -> Bool {
+  outer.x <= inner.x <= outer.x + outer.width - inner.width
+    and outer.y <= inner.y <= outer.y + outer.height - inner.height
+}
+
+test "on any screen, all that's needed to play shows at once, and nothing covers anything else" {
+  set_time_limit(120s)
+  (width, height) =
+    each((800, 390), (667, 375), (640, 360), (932, 430), (360, 640), (768, 1024), (1280, 800))
+  tab = open_game()
+  tab.resize(width, height)
+  choose_lesson(tab, 8)
+
+  // A hint is the longest news, and adds to the gauge. The coach has a long line for a slow wheel.
+  tab.click("Hint")
+  tab.click("Kick")
+  tab.scroll_by(css("h1"), 0.0, -2000.0)
+  wait(1s)
+  pottery = [box_of(tab, vec(0.0, 0.0), 0.3, 0.0)]
+    + [45, 135, 225, 315].map(bearing => box_of(tab, toward(bearing) * 0.358, 0.061, -0.03))
+  expect pottery[0].width >= 220.0 or width < height
+  expect pottery.all(box => is_inside(box, tab.bounding_box(room)))
+
+  controls = [css("#coach"), css("#news"), "Brake", "Kick", css(".gauge"), "Roll"].map(
+    target => tab.bounding_box(target)
+  ) + tab.bounding_boxes(css("header button, h1"))
+  screen = BoundingBox { x: 0.0, y: 0.0, width: F64(width), height: F64(height) }
+  expect (pottery + controls).filter(box => not is_inside(box, screen)) == []
+  for i, control in controls {
+    expect (i, (pottery + controls[..i]).filter(other => other.overlaps(control))) == (i, [])
+  }
+
+  expect not tab.overflows_horizontally(css("html"))
+}
+
+test "on a phone on its side, a finger can drag the ramp, and scroll to its sliders" {
+  (width, height) = each((800, 390), (667, 375))
+  tab = open_game()
+  tab.resize(width, height)
+  choose_lesson(tab, 8)
+  (from, to) =
+    (pixel_of(tab, vec(0.19, 0.0), height: 0.04), pixel_of(tab, vec(0.12, 0.0), height: 0.04))
+  tab.finger_down(room, from.x, from.y)
+  tab.finger_move(room, to.x, to.y)
+  tab.finger_up()
+  expect helpers.ramp_settings(tab) == ["270°", "19 cm/s", "90°", "50 mm"]
+
+  tab.scroll_by(css("#coach"), 0.0, tab.bounding_box(css("#ramp")).y - 100.0)
+  wait(1s)
+  screen = BoundingBox { x: 0.0, y: 0.0, width: F64(width), height: F64(height) }
+  expect tab.bounding_boxes(css("#ramp input")).count(box => is_inside(box, screen)) == 4
 }
 
 test "pressing things at random never breaks the page" {
