@@ -15,7 +15,6 @@ The brief doesn't settle these. Each says what the page does now, and then the a
 
 - **Should a marble on the floor stay in sight?** A fast one can roll out of the picture, though it's still counted. A wall could stop it.
 - **Is a marble that's still rolling at the win a miss?** It is if it was rolled before one that filled a cup, and otherwise it isn't. All of them could count, or none.
-- **Does a phone on its side matter?** There the pedals start below the screen, and have to be scrolled to. They could stand beside the wheel.
 
 ## How to play
 
@@ -72,6 +71,7 @@ It's also proved that a round is judged won exactly when each cup holds a marble
 - You may kick, brake and roll while other marbles are rolling, and marbles on the wheel collide. The dotted line assumes that none of that will happen, and that the marble won't have to wait.
 - Choosing another tab, by pointer or key, first asks "Leave this round?" if a marble has been rolled and the round is neither won nor lost, as free play never is. Stay has the focus, Escape means Stay, and a click outside does nothing. Start over, Next, Try again and a reload don't ask.
 - The wheel waits while a dialog is open or the tab is hidden.
+- On a phone on its side, the coach, the news, the gauge and the pedals stand beside the wheel, and all show at once. From 640 by 360 up, the wheel is at least 220 pixels wide. The lesson and the sliders are below, and are scrolled to.
 - On the wheel, nothing steers a marble but friction, the tilt, the clay's drag and other marbles. The drag is what makes each loop wider than the last. A fall from the rim is slowed down so that the eye can follow it.
 
 ## The code

@@ -177,3 +177,37 @@ button[aria-pressed="true"] {
     border: 0;
   }
 }
+
+/* A phone on its side has a header of one line, and its captions and pedals beside the wheel. */
+@media (max-width: 60rem) and (max-height: 31rem) and (orientation: landscape) {
+  .page > header {
+    flex-wrap: nowrap;
+    gap: 0.5rem;
+    height: 3rem;
+    min-height: 0;
+    padding-block: 0;
+  }
+
+  h1 {
+    font-size: clamp(0.7rem, 2.1vw, 1.2rem);
+    line-height: 1.1;
+    white-space: normal;
+  }
+
+  [role="tablist"] {
+    order: 0;
+    flex: 1 0 auto;
+  }
+
+  .room:has(.pedals) {
+    grid-template-rows: minmax(0, 1fr) auto;
+    grid-template-columns: minmax(0, 1fr) clamp(15rem, 36vw, 20rem);
+    height: calc(100dvh - 3rem);
+    padding: 0;
+  }
+
+  .room:has(.pedals) .stage {
+    grid-area: 1 / 1 / 3;
+    height: auto;
+  }
+}

@@ -36,3 +36,13 @@ p {
   #coach { font-size: clamp(0.9rem, 4.2vw, 1.25rem) }
   #news { font-size: 0.8rem }
 }
+
+/* On a phone on its side, they have the space above the pedals. */
+@media (max-width: 60rem) and (max-height: 31rem) and (orientation: landscape) {
+  .captions { height: auto }
+
+  #coach {
+    min-height: 2.8em;
+    font-size: 1rem;
+  }
+}

@@ -75,7 +75,8 @@ kbd {
   kbd { display: none }
 }
 
-@media (max-width: 34rem) {
+/* The pedals have little width on an upright phone, or beside the wheel on one that's on its side. */
+@media (max-width: 34rem), (max-width: 60rem) and (max-height: 31rem) and (orientation: landscape) {
   .pedals { flex-wrap: wrap }
 
   .gauge {
@@ -89,4 +90,13 @@ kbd {
     flex: 1;
     padding-inline: 0.5rem;
   }
+}
+
+@media (max-width: 60rem) and (max-height: 31rem) and (orientation: landscape) {
+  .pedals {
+    gap: 0.4rem;
+    padding-bottom: 0.6rem;
+  }
+
+  .primary { flex-basis: 100% }
 }
