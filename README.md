@@ -58,7 +58,7 @@ What's proved is about a round, as the page moves it on a tick at a time, and ho
 
 **Checked on every call.** The proofs cover the ticks that finish, and a tick stops with an error if the sine and cosine of the wheel's angle don't make a direction of length 1. It also stops if a slide is over 1,000 m/s, a mark is over a meter from the axis, or a marble lands over a kilometer away. No test has met any of those.
 
-It's also proved that a round is judged won exactly when each cup holds a marble with enough loops, that it's otherwise judged lost exactly when no marble is in hand or rolling, that a win's count of marbles includes every one that has ended and none that's in hand, and that recording a win never takes a star away. Counting loops, turning a win's count into stars and saving them are only tested, as are the page's controls and figures. That includes taking hold of the ramp round its drawn outline on three sizes of screen, and doing each kind of drag by keyboard. Tests play every lesson to a win by its hints, and hold each marble's loops to its drawn path in crowded rounds. Of the sounds, they check only that nothing breaks and that muting is remembered. Nothing reads back the numbers that are painted on the cups, the dial and the marbles.
+It's also proved that a round is judged won exactly when each cup holds a marble with enough loops, that it's otherwise judged lost exactly when no marble is in hand or rolling, that a win's count of marbles includes every one that has ended and none that's in hand, and that recording a win never takes a star away. Counting loops, turning a win's count into stars and saving them are only tested, as are the page's controls and figures. That includes taking hold of the ramp round its drawn outline on three sizes of screen, and doing each kind of drag by keyboard. Tests play every lesson to a win by its hints, and hold each marble's loops to its drawn path in crowded rounds. Of the sounds, they check only that nothing breaks and that muting is remembered. Tests read the digits that are painted on the cups of lessons 2 and 4, and on one marble's badge. Nothing reads the number on the dial.
 
 ## What was decided where the brief was silent
 
