@@ -57,7 +57,7 @@ fn expect_loops_as_drawn(playing: Round) {
 test "whatever turns a marble, its count is the loops of the path that's drawn" {
   var rng = random.new(each(0..40)), bounces = 0
   var playing = Lesson.all[rng.below(Lesson.all.size)].start()
-  for _ in 0..playing.supply {
+  while playing.in_hand() > 0 {
     playing.kick()
     playing.release(Ramp {
       around: rng.below(360),
@@ -85,6 +85,7 @@ test "marbles that are knocked to and fro along one line make no loop" {
     speed = 5 + rng.below(20)
     playing.release(Ramp { around, reach: 100 + rng.below(100), aim: (around + 180) % 360, speed })
     for _ in 0..75 { _ = playing.advance() }
+    while playing.marbles[i].is_waiting() { _ = playing.advance() }
 
     // Each bounce magnifies any rounding, which in time takes a marble off the line.
     marks = playing.marbles.flat_map(rolled => rolled.track)
