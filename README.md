@@ -9,13 +9,6 @@ It's written in Stet, whose pages are experimental. It has been tried only in Ch
     stet prove
     stet release        # writes the site to site/dist
 
-## Open questions for the owner
-
-The brief doesn't settle these. Each says what the page does now, and then the alternative.
-
-- **Should a marble on the floor stay in sight?** A fast one can roll out of the picture, though it's still counted. A wall could stop it.
-- **Is a marble that's still rolling at the win a miss?** It is if it was rolled before one that filled a cup, and otherwise it isn't. All of them could count, or none.
-
 ## How to play
 
 1. **Kick** the wheel up to speed (K). It then coasts. **Brake** (B) slows it sooner.
@@ -49,7 +42,7 @@ What's proved is about a round, as the page moves it on a tick at a time, and ho
 
 **No marble lands on another.**
 - Proved: a marble lands with its center more than 27 mm from that of any other that's on the wheel or in the air, as seen from above. It lands in the first tick when that's so, from 0.6 seconds after its release until its 30 seconds are up. Meanwhile it waits on the ramp with no track, and the wait doesn't change the spot, aim or speed that it lands with.
-- Only tested: that a waiting marble is drawn at the ramp's lip, with Roll disabled and the coach saying "Waiting for a clear spot."
+- Only tested: where the ramp's spot is, and that a waiting marble is drawn at the ramp's lip, with Roll disabled and the coach saying "Waiting for a clear spot."
 
 **Each marble ends in exactly one cup or on the floor.**
 - Proved: every tick ages each marble that hasn't ended, and none is still going after 31 seconds of the game's time. It follows its ramp, where it may wait, stays on the wheel until it passes the rim or its time is up, and then flies straight on, as seen from above.
@@ -58,7 +51,7 @@ What's proved is about a round, as the page moves it on a tick at a time, and ho
 
 **Checked on every call.** The proofs cover the ticks that finish, and a tick stops with an error if the sine and cosine of the wheel's angle don't make a direction of length 1. It also stops if a slide is over 1,000 m/s, a mark is over a meter from the axis, or a marble lands over a kilometer away. No test has met any of those.
 
-It's also proved that a round is judged won exactly when each cup holds a marble with enough loops, that it's otherwise judged lost exactly when no marble is in hand or rolling, that a win's count of marbles includes every one that has ended and none that's in hand, and that recording a win never takes a star away. Counting loops, turning a win's count into stars and saving them are only tested, as are the page's controls and figures. That includes taking hold of the ramp round its drawn outline on three sizes of screen, and doing each kind of drag by keyboard. Tests play every lesson to a win by its hints, and hold each marble's loops to its drawn path in crowded rounds. Of the sounds, they check only that nothing breaks and that muting is remembered. Tests read the digits that are painted on the cups of lessons 2 and 4, and on one marble's badge. Nothing reads the number on the dial.
+It's also proved that a round is judged won exactly when each cup holds a marble with enough loops, that it's otherwise judged lost exactly when no marble is in hand or rolling, that a win's count of marbles includes every one that has ended and none that's in hand, and that recording a win never takes a star away. Counting loops, turning a win's count into stars and saving them are only tested, as are the page's controls and figures. That includes taking hold of the ramp round its drawn outline on three sizes of screen, doing each kind of drag by keyboard, where the ramp is after Start over, when the page asks before leaving a round, and what shows at once on seven sizes of screen. Tests play every lesson to a win by its hints, and hold each marble's loops to its drawn path in crowded rounds. Of the sounds, they check only that nothing breaks and that muting is remembered. Tests read the digits that are painted on the cups of lessons 2 and 4, and on one marble's badge. Nothing reads the number on the dial.
 
 ## What was decided where the brief was silent
 
@@ -66,12 +59,13 @@ It's also proved that a round is judged won exactly when each cup holds a marble
 - Any marble may fall into a cup, but only one that has made at least the cup's number of loops fills it. Otherwise the best shot would be a straight one, on a wheel that's standing still. A loop is a full turn of the marble's heading, as seen from the room, after it first grips. A bounce's turn counts like any other, but going straight back is no turn.
 - A marble that's still on the wheel 30 seconds after its release is flicked to the floor. Time spent waiting on the ramp counts.
 - Whether a spot is clear is judged at the moment of landing, so a marble that finds it taken hops back to the ramp's lip. While it waits, the coach says so in place of anything else.
+- A marble on the floor may roll out of the picture, and is still counted.
 - A lesson has six more marbles than cups. Three stars take no hint and at most one miss, and two take at most three misses. A miss is a marble that fills no cup. One that's still rolling at the win counts only if it was rolled before one that filled a cup. No lesson is locked. Stars and muting are kept in the browser.
 - After a round in which a hint was taken, Start over and Try again put the ramp back where a lesson begins, and the new round can earn three stars. After a round with no hint, the ramp stays where it was.
 - You may kick, brake and roll while other marbles are rolling, and marbles on the wheel collide. The dotted line assumes that none of that will happen, and that the marble won't have to wait.
 - Choosing another tab, by pointer or key, first asks "Leave this round?" if a marble has been rolled and the round is neither won nor lost, as free play never is. Stay has the focus, Escape means Stay, and a click outside does nothing. Start over, Next, Try again and a reload don't ask.
 - The wheel waits while a dialog is open or the tab is hidden.
-- On a phone on its side, the coach, the news, the gauge and the pedals stand beside the wheel, and all show at once. From 640 by 360 up, the wheel is at least 220 pixels wide. The lesson and the sliders are below, and are scrolled to.
+- On a phone on its side, the coach, the news, the gauge and the pedals stand beside the wheel, and all show at once. At 667 by 375 and at 800 by 390, the wheel is at least 220 pixels wide. The lesson and the sliders are below, and are scrolled to.
 - On the wheel, nothing steers a marble but friction, the tilt, the clay's drag and other marbles. The drag is what makes each loop wider than the last. A fall from the rim is slowed down so that the eye can follow it.
 
 ## The code
