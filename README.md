@@ -19,6 +19,22 @@ In free play, take the **wet sponge** and hold it on the clay, with the pointer 
 
 The bold line is the marble's path through the room, and the fine one is its track on the clay. The small view shows the clay as you'd see it if you turned with it.
 
+## Looking back
+
+Once a marble has ended, **Look back** (L) opens a replay of the one that ended last, paused at its end. Any other that has ended can be chosen there. The round waits meanwhile, and a plate that's due opens afterward.
+
+- **The replay** shows the room and the riding view as they were at any 120th of a second from the marble's release to its end. Play is silent, and obeys Slow motion (M).
+- **The miss** is measured round the axis, from where a marble that rolled off came down to the nearest cup that was then unfilled.
+- **What if** draws the whole line of the same shot, with another speed of the wheel or with the ramp swung round the axis. It starts from that release's clay, tilt, and wheel's angle and direction, and is judged by the cups as they're filled now. **Use this shot** sets the ramp and marks the gauge.
+- In a lesson, pressing What if counts as a hint, even once the round is won or lost. Stars already won stay. The replay and the miss are free.
+
+**The real shot can still go otherwise** than What if's line:
+- if it's rolled at another speed. Half an rpm moves a landing by about 2°, and more if the marble then makes another loop.
+- if the wheel is kicked, braked or reversed while it rolls, or a kick hasn't yet worn off.
+- if it meets another marble, or has to wait for one.
+- if the clay has been wetted, or the tilt or the wheel's direction changed, since that release. Use this shot puts none of those back.
+- if there's a smear that isn't a whole ring, as in lesson 8, since the wheel will be at another angle.
+
 ## The rules that it keeps
 
 What's proved is about a round, as the page moves it on a tick at a time, and holds for every marble in it. Nothing about the pictures is proved.
