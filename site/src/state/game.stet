@@ -4,6 +4,7 @@ import ../rules/cups { Cups }
 import ../rules/demo
 import ../rules/forecast { forecast }
 import ../rules/goal { Stars }
+import ../rules/history { History }
 import ../rules/lessons { Lesson }
 import ../rules/marble { Marble, Shot }
 import ../rules/plane { Vec }
@@ -24,7 +25,11 @@ pub var lesson = Lesson.first_circle
 // has asked for less motion.
 pub var is_demo = true
 var is_demo_still = Window.matches_media("(prefers-reduced-motion: reduce)")
-pub var round = demo.start(9)
+var demo_round = demo.start(9)
+
+// The player's own round can only be changed by way of this, so no move goes unrecorded.
+pub var played = History(Lesson.first_circle.start())
+pub live round = if @is_demo { @demo_round } else { @played.round }
 
 // This changes whenever the clay is wiped.
 pub var round_number = 0
@@ -64,7 +69,7 @@ pub fn start(chosen: Lesson) {
   take_sponge(false)
   @is_demo = false
   @lesson = chosen
-  @round = chosen.start()
+  @played = History(chosen.start())
   @round_number += 1
   @news = ""
   @marked_rpm = none
@@ -100,17 +105,17 @@ pub fn give_hint() {
 fn whole_rpm(exact: F64) -> Int { exact.round().to_int_clamped(0, 100) }
 
 pub fn kick() {
-  @round.kick()
+  @played.play(:kick)
   sound.kick()
 }
 
-pub fn brake() { @round.brake() }
+pub fn brake() { @played.play(:brake) }
 
 pub fn toggle_slow_motion() { @is_slow = not @is_slow }
 
-pub fn reverse() { @round.reverse() }
+pub fn reverse() { @played.play(:reverse) }
 
-pub fn set_tilt(tilt: Tilt) { @round.set_tilt(tilt) }
+pub fn set_tilt(tilt: Tilt) { @played.play(:set_tilt(tilt)) }
 
 pub fn take_sponge(is_taken: Bool) {
   @has_sponge = is_taken
@@ -122,13 +127,15 @@ pub fn aim_sponge(at: Vec?) { @sponge_aim = at }
 
 pub fn press_sponge(at: Vec?) {
   @sponge_at = at
-  if at is some(point) { @round.wet(point) }
+  if at is some(point) { @played.play(:wet(point)) }
 }
 
 pub fn set_ramp(setting: Ramp) { @ramp = setting }
 
 pub fn roll() {
-  if @round.release(@ramp) { @news = "" }
+  if not @can_roll { return }
+  @played.play(:release(@ramp))
+  @news = ""
 }
 
 task keep_time {
@@ -148,17 +155,16 @@ task keep_time {
 }
 
 fn advance_demo() {
-  demo.take_turn(edit @round)
-  _ = @round.advance()
-  if demo.is_over(@round) {
-    @round = demo.start(0)
+  demo.take_turn(edit @demo_round)
+  _ = @demo_round.advance()
+  if demo.is_over(@demo_round) {
+    @demo_round = demo.start(0)
     @round_number += 1
   }
 }
 
 fn advance() {
-  for happening in @round.advance() { notice(happening) }
-  if @sponge_at is some(point) { @round.wet(point) }
+  for happening in @played.advance(@sponge_at) { notice(happening) }
 }
 
 fn notice(happening: Happening) {
