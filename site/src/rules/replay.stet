@@ -1,0 +1,42 @@
+// A marble's recording, wound to any moment. A moment is a number of ticks since the release.
+import ./history { Recording }
+import ./marble { Marble }
+import ./round { Round }
+
+// The round is kept at moments this far apart, so that winding never repeats more ticks than this.
+const ticks_apart = 120
+
+pub type Replay {
+  pub readonly number: Size,
+  recording: Recording,
+  kept: List<Round>,
+  pub readonly at_end: Round,
+  pub readonly moment: Size,
+  pub readonly shown: Round,
+}
+
+// It begins at the end.
+pub fn Replay.new(take recording: Recording, number: Size) -> Replay {
+  var shown = copy recording.start, kept = [shown].list()
+  for i, step in recording.steps {
+    history.repeat(edit shown, step)
+    if (i + 1) % ticks_apart == 0 { kept.push(shown) }
+  }
+
+  Replay { number, moment: recording.steps.size, recording, kept, at_end: shown, shown }
+}
+
+pub fn Replay.length(self) -> Size { @recording.steps.size }
+
+pub fn Replay.wind_to(edit self, moment: Size) {
+  require moment <= @length()
+
+  nearest = moment / ticks_apart
+  if not (nearest * ticks_apart <= @moment <= moment) {
+    @shown = @kept[nearest]
+    @moment = nearest * ticks_apart
+  }
+
+  for step in @recording.steps[@moment..moment] { history.repeat(edit @shown, step) }
+  @moment = moment
+}

@@ -1,0 +1,123 @@
+import ./ball { Tilt }
+import ./history { History, Move }
+import ./lessons { Lesson }
+import ./plane { Vec, vec }
+import ./ramp { Ramp }
+import ./round { Happening }
+
+// A plain round gets the same moves as the history, and is copied whole at every moment of each
+// marble's roll.
+data Filmed { played: History, model: Round, films: List<List<Round>> = [], collisions: Int = 0 }
+
+fn Filmed.new(lesson: Lesson) -> Filmed {
+  Filmed { played: History(lesson.start()), model: lesson.start() }
+}
+
+fn Filmed.play(edit self, move: Move) {
+  @played.play(move)
+  match move {
+    :kick => @model.kick()
+    :brake => @model.brake()
+    :reverse => @model.reverse()
+    :set_tilt(tilt) => @model.set_tilt(tilt)
+    :wet(in_room) => @model.wet(in_room)
+    :release(from) => if @model.release(from) { @films.push([@model]) }
+  }
+}
+
+fn Filmed.run(edit self, ticks: Int, sponge: Vec? = none) {
+  for _ in 0..ticks {
+    were_going = @model.marbles.map(rolled => not rolled.stage.is_end())
+    happened = @model.advance()
+    if sponge is some(in_room) { @model.wet(in_room) }
+    expect @played.advance(sponge) == happened
+    if happened.has(:collided) { @collisions += 1 }
+    for number, was_going in were_going {
+      if was_going { @films[number].push(@model) }
+    }
+  }
+}
+
+fn Filmed.replay(self, number: Size) -> Replay {
+  replay = Replay(@played.recordings[number], number)
+  expect replay.length() == @films[number].size - 1 and replay.moment == replay.length()
+  expect replay.shown == @films[number][replay.length()] and replay.at_end == replay.shown
+  replay
+}
+
+test "every moment of twelve crowded rolls is as it was, whether it's reached forward or backward" {
+  set_time_limit(120s)
+  var filmed = Filmed(:free_play)
+  for _ in 0..4 { filmed.play(:kick) }
+  filmed.run(120)
+  while filmed.model.studio.wheel.rpm > 80.0 { filmed.run(1) }
+  for i in 0..12 {
+    while not filmed.model.can_release() { filmed.run(1) }
+    filmed.play(:release(lessons.first_ramp))
+    filmed.run(20, sponge: if i % 4 == 2 { vec(0.0, 0.02 * F64(i)) } else { none })
+    match i {
+      1 | 5 | 11 => filmed.play(:kick)
+      3 => filmed.play(:brake)
+      4 => filmed.play(:wet(vec(-0.1, 0.1)))
+      7 => filmed.play(:set_tilt(Tilt { tenths: 4, downhill: 45 }))
+      10 => filmed.play(:reverse)
+      else => {}
+    }
+  }
+
+  while filmed.model.tally().rolling > 0 { filmed.run(1) }
+  expect filmed.films.size == 12 and filmed.collisions > 0 and filmed.played.round == filmed.model
+  for number, film in filmed.films {
+    var replay = filmed.replay(number)
+    for moment in reverse 0..film.size {
+      replay.wind_to(moment)
+      expect replay.shown == film[moment]
+    }
+
+    for moment in 0..film.size {
+      replay.wind_to(moment)
+      expect replay.shown == film[moment]
+    }
+  }
+}
+
+type Deed =
+  | kick
+  | brake
+  | reverse
+  | lean(Tilt)
+  | dab(x: i8, y: i8)
+  | scrub(x: i8, y: i8, ticks: u8)
+  | release(Ramp)
+  | wait(ticks: u8)
+
+test "whatever the player does, a replay that jumps about shows the round as it was" (
+  lesson: Lesson,
+  deeds: List<Deed>,
+  jumps: List<u16>,
+) {
+  set_time_limit(120s)
+  var filmed = Filmed(lesson)
+  for deed in deeds {
+    match deed {
+      :kick => filmed.play(:kick)
+      :brake => filmed.play(:brake)
+      :reverse => filmed.play(:reverse)
+      :lean(tilt) => filmed.play(:set_tilt(tilt))
+      :dab(x, y) => filmed.play(:wet(vec(F64(x), F64(y)) / 400.0))
+      :scrub(x, y, ticks) => filmed.run(ticks, sponge: vec(F64(x), F64(y)) / 400.0)
+      :release(from) => filmed.play(:release(from))
+      :wait(ticks) => filmed.run(ticks)
+    }
+  }
+
+  while filmed.model.tally().rolling > 0 { filmed.run(1) }
+  expect filmed.played.round == filmed.model
+  for number, film in filmed.films {
+    var replay = filmed.replay(number)
+    for jump in jumps {
+      replay.wind_to(Int(jump) % film.size)
+      expect replay.shown == film[Int(jump) % film.size]
+    }
+  }
+}
