@@ -3,8 +3,10 @@ import ./picture/colors { glaze_of }
 import ./rules/ball { Tilt }
 import ./rules/cups { Cups }
 import ./rules/goal
-import ./rules/marble { Marble }
+import ./rules/marble { Marble, Studio }
+import ./rules/miss { Miss }
 import ./rules/round { Round, Tally }
+import ./rules/wheel { ticks_a_second }
 
 pub fn loops(count: Int) -> Text {
   if count == 0 { "no loops" } else { count.with_noun("loop", "loops") }
@@ -22,6 +24,38 @@ pub fn report(rolled: Marble, standing: Cups) -> Text {
       "{name} stayed for 30 seconds, so it was flicked to the floor."
     :on_floor => "{made} and fell on the floor."
     :on_ramp | :on_wheel | :in_air(_) => "{name} is rolling."
+  }
+}
+
+// The news of a marble and how far it missed by, from the round in the tick when it ended.
+pub fn review(at_end: Round, number: Size) -> Text {
+  var line = report(at_end.marbles[number], at_end.studio.cups)
+  missed = Miss.of(at_end, number) else return line
+  way = if missed.clockwise < 0 { "counterclockwise" } else { "clockwise" }
+  line.add(" It came down {missed.clockwise.abs()}° {way} of the {cup_name(missed.cup)}.")
+  if missed.loops_short > 0 { line.add(" It was {loops(missed.loops_short)} short.") }
+  line
+}
+
+// A marble's time since its release, the wheel's speed, its loops and what it's doing.
+pub fn readout(then: Round, number: Size) -> Text {
+  rolled = then.marbles[number]
+  rpm = wheel.whole_rpm(then.studio.wheel.rpm)
+  "{seconds(rolled.age)} · {rpm} rpm · {loops(rolled.winding.loops())} · {doing(rolled, then.studio)}"
+}
+
+pub fn seconds(ticks: Int) -> Text { "{(F64(ticks) / F64(ticks_a_second)).to_fixed(2)} s" }
+
+fn doing(rolled: Marble, studio: Studio) -> Text {
+  match rolled.stage {
+    :on_ramp => "on the ramp"
+    :on_wheel => {
+      surface = studio.clay.surface_at(studio.wheel.turn().to_clay(rolled.ball.position))
+      "{rolled.contact(studio).name} on {surface.name} clay"
+    }
+    :in_air(_) => "in the air"
+    :in_cup(cup) => "in the {cup_name(cup)}"
+    :on_floor => "on the floor"
   }
 }
 

@@ -3,6 +3,7 @@ import ./ball { Ball, Tilt }
 import ./clay { Clay }
 import ./cups { Cups }
 import ./falling { drop_ticks, flick_ticks }
+import ./friction { Contact }
 import ./mark { Mark }
 import ./ramp { Ramp }
 import ./wheel { Wheel, ticks_a_second }
@@ -61,6 +62,14 @@ pub fn Marble.new(number: Size, shot: Shot) -> Marble {
 pub fn Marble.is_waiting(self) -> Bool { @stage == :on_ramp and @waited > 0 }
 
 pub fn Marble.was_flicked(self) -> Bool { @age >= patience_ticks + flick_ticks }
+
+// Whether a marble on the wheel rolls or slips. One that has only just landed has no mark to say,
+// so its first step is tried.
+pub fn Marble.contact(self, studio: Studio) -> Contact {
+  if @track.last() is some(mark) { return mark.contact }
+  var landed = copy @ball
+  landed.roll(studio.wheel, studio.clay, studio.tilt)
+}
 
 // A marble that has ended stays where it ended. Any other gets older, and ends in the cup that it
 // comes down in, or on the floor if it comes down in none.

@@ -10,7 +10,7 @@ import ../rules/marble { Marble, Shot }
 import ../rules/plane { Vec }
 import ../rules/ramp { Ramp }
 import ../rules/round { Happening }
-import ../rules/wheel { tick, ticks_a_second }
+import ../rules/wheel { tick, ticks_a_second, whole_rpm }
 import ../words
 import ./record
 import ./sound
@@ -101,8 +101,6 @@ pub fn give_hint() {
   @had_hint = true
   @news = "The ramp is set for the {words.cup_name(cup)}. Kick past the gold mark, and roll as the wheel slows to it."
 }
-
-fn whole_rpm(exact: F64) -> Int { exact.round().to_int_clamped(0, 100) }
 
 pub fn kick() {
   @played.play(:kick)
