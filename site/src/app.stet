@@ -3,9 +3,11 @@
 import widgets/tooltips
 import ./state/game
 import ./state/keys
+import ./state/look_back
 import ./views/help_dialog { HelpDialog }
 import ./views/leave_dialog { LeaveDialog }
 import ./views/lesson_tabs { LessonTabs }
+import ./views/look_back_dialog { LookBackDialog }
 import ./views/plate_dialog { PlateDialog }
 import ./views/switches { Switches }
 import ./views/welcome { Welcome }
@@ -24,6 +26,7 @@ view Page() {
     if game.dialog == :plate { <PlateDialog/> }
     if game.dialog == :help { <HelpDialog/> }
     if game.dialog is some(:leave(chosen)) { <LeaveDialog chosen={chosen}/> }
+    if look_back.replay is some(replay) { <LookBackDialog replay={replay}/> }
     <tooltips.Tooltips/>
   </div>
 }

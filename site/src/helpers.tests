@@ -56,6 +56,10 @@ pub fn tally(tab: BrowserTab) -> Text { tab.texts(css("#tally")).join("") }
 
 pub fn cups(tab: BrowserTab) -> List<Text> { tab.texts(css("#cups li")) }
 
+pub fn readout(tab: BrowserTab) -> Text { tab.texts(css("#readout")).join("") }
+
+pub fn review(tab: BrowserTab) -> Text { tab.texts(css("#review")).join("") }
+
 pub fn choose_lesson(tab: BrowserTab, number: Int) {
   tab.click(css("[role=tab]:nth-child({number})"))
 }

@@ -46,6 +46,14 @@ pub fn draw(pen: Pen, lens: Camera, shown: Ramp) {
   }
 }
 
+// A second ramp, which mustn't be taken for the one that's being shown.
+pub fn draw_faintly(pen: Pen, lens: Camera, other: Ramp) {
+  pen.save()
+  pen.global_alpha = 0.22
+  draw(pen, lens, other)
+  pen.restore()
+}
+
 // The knob holds the next marble, if there is one.
 pub fn draw_knob(pen: Pen, lens: Camera, shown: Ramp, waiting: Glass?) {
   knob = knob_of(shown)

@@ -11,18 +11,21 @@ import ./brush { Pen }
 import ./camera { Camera }
 import ./colors { glass_of }
 
-// The latest marble's whole path stays, to learn from. The others just have tails as they roll.
-pub fn draw_paths(pen: Pen, lens: Camera, marbles: [Marble]) {
+// One marble's whole path stays, to learn from. The others just have tails as they roll.
+pub fn draw_paths(pen: Pen, lens: Camera, marbles: [Marble], featured: Int) {
   lens.lay_flat(pen, origin)
   for i, rolled in marbles {
-    is_latest = i == marbles.size - 1
-    if rolled.stage.is_end() and not is_latest { continue }
-
-    start = if is_latest { 0 } else { max(0, rolled.track.size - 2 * ticks_a_second) }
-    trace_path(pen, rolled.track[start..])
-    brush.stroke(pen, 0.0085, "rgb(35 14 6 / 0.6)")
-    brush.stroke(pen, 0.0045, glass_of(i).light)
+    if rolled.stage.is_end() or i == featured { continue }
+    draw_path(pen, rolled.track[max(0, rolled.track.size - 2 * ticks_a_second)..], i)
   }
+
+  if marbles.get(featured) is some(rolled) { draw_path(pen, rolled.track, rolled.number) }
+}
+
+fn draw_path(pen: Pen, marks: [Mark], number: Size) {
+  trace_path(pen, marks)
+  brush.stroke(pen, 0.0085, "rgb(35 14 6 / 0.6)")
+  brush.stroke(pen, 0.0045, glass_of(number).light)
 }
 
 fn trace_path(pen: Pen, marks: [Mark]) {

@@ -31,6 +31,15 @@ pub fn Twins.kick(edit self) {
   @model.kick()
 }
 
+// Brings a still wheel to within a hundredth of 70 rpm, coasting.
+pub fn Twins.spin_to_70(edit self) {
+  for _ in 0..3 { @kick() }
+  @run(17)
+  @kick()
+  @run(14)
+  expect @model.studio.wheel.rpm.is_near(70.0, 0.01)
+}
+
 // Typing is slow, so this leaves alone the sliders that are already right.
 fn Twins.set_ramp(edit self, wanted: Ramp) {
   if wanted.aim != @ramp.aim { @tab.type("Aim", "{wanted.aim}") }
@@ -53,6 +62,10 @@ pub fn Twins.run(edit self, frames: Int, sponge: Vec? = none) {
     _ = @model.advance()
     if sponge is some(point) { @model.wet(point) }
   }
+}
+
+pub fn Twins.run_to_the_end(edit self) {
+  while @model.tally().rolling > 0 { @run(1) }
 }
 
 // This is out at the right edge, where it hides the least.

@@ -31,28 +31,40 @@ pub fn draw(pen: Pen, playing: Round, ghost: Marble, face: Slab, sponge: Vec?) {
     ghost.shot.ramp
   }
 
-  turntable.draw_base(pen, lens)
-  level.draw(pen, lens, playing.studio.tilt)
-  draw_floor(pen, lens, playing)
-  turntable.draw_head(pen, lens, playing.studio.wheel, playing.studio.clay, face)
-  draw_on_clay(pen, lens, playing, shown)
+  draw_wheel(pen, lens, playing, face)
+  draw_on_clay(pen, lens, playing, shown, playing.marbles.size - 1)
   if playing.can_release() { paths.draw_guide(pen, lens, ghost, playing) }
-  for rolled in playing.marbles {
-    if rolled.stage is :on_wheel | :in_air(_) { glass.draw(pen, lens, rolled) }
-  }
-
-  draw_ramp(pen, lens, playing, shown)
-  for rolled in playing.marbles { glass.draw_loop_count(pen, lens, rolled) }
-
-  // A marble that waits mustn't be hidden by the badge of the one that's in its way.
-  for rolled in playing.marbles {
-    if rolled.stage == :on_ramp { glass.draw(pen, lens, rolled) }
-  }
-
+  waiting: Glass? = if playing.can_release() { glass_of(playing.marbles.size) } else { none }
+  draw_above_clay(pen, lens, playing, shown, waiting)
   if sponge is some(spot) {
     lens.lay_flat(pen, spot)
     brush.ring(pen, clay.smear_half_width, 0.003, colors.chalk)
   }
+}
+
+// A moment in the roll of the marble with this number, with that marble's ramp and path.
+pub fn draw_replay(pen: Pen, then: Round, number: Size, face: Slab) {
+  (width, height) = brush.wipe(pen)
+  lens = Camera.fitting(width, height)
+  shown = then.marbles[number].shot.ramp
+  draw_wheel(pen, lens, then, face)
+  draw_on_clay(pen, lens, then, shown, number)
+
+  // A later marble that was sent from elsewhere would otherwise run down thin air.
+  for rolled in then.marbles {
+    if rolled.stage == :on_ramp and rolled.shot.ramp != shown {
+      chute.draw_faintly(pen, lens, rolled.shot.ramp)
+    }
+  }
+
+  draw_above_clay(pen, lens, then, shown, none)
+}
+
+fn draw_wheel(pen: Pen, lens: Camera, playing: Round, face: Slab) {
+  turntable.draw_base(pen, lens)
+  level.draw(pen, lens, playing.studio.tilt)
+  draw_floor(pen, lens, playing)
+  turntable.draw_head(pen, lens, playing.studio.wheel, playing.studio.clay, face)
 }
 
 type Standing = cup(Size) | marble(Size)
@@ -81,13 +93,13 @@ fn draw_floor(pen: Pen, lens: Camera, playing: Round) {
 }
 
 // Shadows and paths stop at the wheel's edge.
-fn draw_on_clay(pen: Pen, lens: Camera, playing: Round, shown: Ramp) {
+fn draw_on_clay(pen: Pen, lens: Camera, playing: Round, shown: Ramp, featured: Int) {
   pen.save()
   lens.lay_flat(pen, origin)
   brush.circle(pen, wheel.radius)
   pen.clip()
   chute.draw_shadow(pen, lens, shown)
-  paths.draw_paths(pen, lens, playing.marbles)
+  paths.draw_paths(pen, lens, playing.marbles, featured)
   for rolled in playing.marbles {
     if not rolled.stage.is_end() { glass.draw_shadow(pen, lens, rolled, 0.0) }
   }
@@ -95,8 +107,18 @@ fn draw_on_clay(pen: Pen, lens: Camera, playing: Round, shown: Ramp) {
   pen.restore()
 }
 
-fn draw_ramp(pen: Pen, lens: Camera, playing: Round, shown: Ramp) {
+// `waiting` is the marble that's in the ramp's knob.
+fn draw_above_clay(pen: Pen, lens: Camera, playing: Round, shown: Ramp, waiting: Glass?) {
+  for rolled in playing.marbles {
+    if rolled.stage is :on_wheel | :in_air(_) { glass.draw(pen, lens, rolled) }
+  }
+
   chute.draw(pen, lens, shown)
-  waiting: Glass? = if playing.can_release() { glass_of(playing.marbles.size) } else { none }
   chute.draw_knob(pen, lens, shown, waiting)
+  for rolled in playing.marbles { glass.draw_loop_count(pen, lens, rolled) }
+
+  // A marble that waits mustn't be hidden by the badge of the one that's in its way.
+  for rolled in playing.marbles {
+    if rolled.stage == :on_ramp { glass.draw(pen, lens, rolled) }
+  }
 }

@@ -15,7 +15,7 @@ import ./colors { Glass, glass_of }
 pub type Slab {
   ground: Pen,
   tracks: Pen,
-  round_number: Int = 0,
+  edition: Int = 0,
 
   // For each marble, how many of its marks are on the sheet.
   painted: List<Size> = [],
@@ -28,9 +28,10 @@ pub fn Slab.new(size: Int) -> Slab {
   Slab { ground, tracks: clay_sheet(size) }
 }
 
-pub fn Slab.catch_up(edit self, round_number: Int, marbles: [Marble]) {
-  if round_number != @round_number {
-    @round_number = round_number
+// The sheet is wiped whenever `edition` changes, as it has to for a new round or an earlier moment.
+pub fn Slab.catch_up(edit self, edition: Int, marbles: [Marble]) {
+  if edition != @edition {
+    @edition = edition
     @painted.clear()
     @tracks.clear_rect(-radius, -radius, 2.0 * radius, 2.0 * radius)
   }

@@ -51,7 +51,7 @@ pub var outcome = Outcome.open
 var had_hint = false
 
 // The wheel waits while a dialog is open.
-pub type Dialog = plate | help | leave(chosen: Lesson)
+pub type Dialog = plate | help | look_back | leave(chosen: Lesson)
 pub var dialog: Dialog? = none
 pub var is_slow = false
 
@@ -204,7 +204,7 @@ action show_plate_soon() {
   restart if running
 
   await sleep(1200ms)
-  await until @dialog != :help
+  await until @dialog is not some(:help | :look_back)
   @dialog = :plate
 }
 

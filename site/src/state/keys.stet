@@ -2,11 +2,13 @@
 import widgets/shortcuts
 import ../rules/gesture { nudged }
 import ./game
+import ./look_back
 
 pub table Key | keys: Str | label: Str {
   kick        | "k"       | "Kick the wheel"
   brake       | "b"       | "Touch the brake"
   roll        | "r"       | "Roll a marble"
+  look_back   | "l"       | "Look back"
   slow_motion | "m"       | "Slow motion"
   aim_left    | "a"       | "Aim left"
   aim_right   | "d"       | "Aim right"
@@ -29,6 +31,7 @@ pub fn press(event: KeyEvent) {
     // A key that's held a moment too long mustn't spend a second marble.
     :roll => if not event.repeat { game.roll() }
     :slow_motion => if not event.repeat { game.toggle_slow_motion() }
+    :look_back => look_back.open()
     :aim_left => game.set_ramp(nudged(game.ramp, degrees: -3))
     :aim_right => game.set_ramp(nudged(game.ramp, degrees: 3))
     :faster => game.set_ramp(nudged(game.ramp, faster: 1))

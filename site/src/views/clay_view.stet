@@ -1,9 +1,9 @@
 // The second canvas, which turns with the wheel, and a key to the lines on both.
 
-pub view ClayView() {
+pub view ClayView(id: Literal = "clay") {
   <figure>
     <div class="frame">
-      <canvas id="clay" role="img" aria-label="The tracks on the clay"></canvas>
+      <canvas id={id} role="img" aria-label="The tracks on the clay"></canvas>
     </div>
     <figcaption>
       <p>"The same rolls, as seen by riding on the wheel"</p>

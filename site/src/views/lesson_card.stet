@@ -4,6 +4,7 @@ import ../picture/colors { glass_of, glaze_of }
 import ../rules/goal
 import ../rules/lessons
 import ../state/game
+import ../state/look_back
 import ../words
 
 pub view LessonCard() {
@@ -21,6 +22,9 @@ pub view LessonCard() {
           <Icon name={icons.lightbulb}/>"Hint"
         </button>
       }
+      <button class="small" disabled={not look_back.can_open} on.click={look_back.open()}>
+        <Icon name={icons.rewind}/>"Look back"
+      </button>
       <button class="small" disabled={game.round.marbles.is_empty()} on.click={game.show(:plate)}>
         <Icon name={icons.flame}/>"Fire a plate"
       </button>

@@ -1,20 +1,39 @@
-// Paints both canvases in each frame.
+// Paints both canvases in each frame, or Look back's two while that covers them.
 import browser
 import ../picture/ride
 import ../picture/scene
 import ../picture/slab { Slab }
 import ../state/game
+import ../state/look_back
 
 pub fn paint_forever() {
   room = document.element("canvas#room").get_context("2d") else return
   clay = document.element("canvas#clay").get_context("2d") else return
-  size = if window.device_pixel_ratio > 1.0 { 1280 } else { 800 }
-  var large = Slab(size), small = Slab(size / 2)
+  var large = Slab(slab_size()), small = Slab(slab_size() / 2)
   loop {
+    await until game.dialog != :look_back
     large.catch_up(game.round_number, game.round.marbles)
     small.catch_up(game.round_number, game.round.marbles)
     scene.draw(room, game.round, game.guide, large, game.sponge_aim)
     ride.draw(clay, game.round, small)
     _ = await Window.next_frame()
   }
+}
+
+pub fn paint_replay_forever() {
+  room = document.element("canvas#past-room").get_context("2d") else return
+  clay = document.element("canvas#past-clay").get_context("2d") else return
+  var large = Slab(slab_size()), small = Slab(slab_size() / 2)
+  loop {
+    replay = look_back.replay else return
+    large.catch_up(look_back.jumps, replay.shown.marbles)
+    small.catch_up(look_back.jumps, replay.shown.marbles)
+    scene.draw_replay(room, replay.shown, replay.number, large)
+    ride.draw(clay, replay.shown, small)
+    _ = await Window.next_frame()
+  }
+}
+
+fn slab_size() -> Int {
+  if window.device_pixel_ratio > 1.0 { 1280 } else { 800 }
 }

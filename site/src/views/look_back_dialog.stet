@@ -1,0 +1,70 @@
+// A replay of one marble's roll, which fills the screen.
+import browser
+import icons { Icon }
+import widgets/dialog
+import ../picture/colors { glass_of }
+import ../rules/replay { Replay }
+import ../state/game
+import ../state/look_back
+import ../words
+import ./clay_view { ClayView }
+import ./painter
+
+pub view LookBackDialog(replay: Replay) {
+  <dialog.Dialog class="look-back" aria-label="Look back" on.close={look_back.close()}>
+    <header>
+      <h2>"Look back"</h2>
+      <button class="small" on.click={look_back.close()}><Icon name={icons.x}/>"Close"</button>
+    </header>
+    <div class="room">
+      <canvas
+        id="past-room"
+        role="img"
+        aria-label="The replay, seen from the room"
+        on.mount={await painter.paint_replay_forever()}
+      ></canvas>
+    </div>
+    <Timeline replay={replay}/>
+    <div class="study">
+      <Choices chosen={replay.number}/>
+      <p id="review" role="status">{words.review(replay.at_end, replay.number)}</p>
+      <ClayView id="past-clay"/>
+    </div>
+  </dialog.Dialog>
+}
+
+view Timeline(replay: Replay) {
+  live readout = words.readout(replay.shown, replay.number)
+
+  <div class="timeline">
+    <p id="readout">{@readout}</p>
+    <input
+      type="range"
+      aria-label="Moment"
+      aria-valuetext={@readout}
+      autofocus
+      min={0}
+      max={replay.length()}
+      value={replay.moment}
+      on.input={look_back.jump_to(value)}
+    />
+  </div>
+}
+
+view Choices(chosen: Size) {
+  <div class="choices" role="group" aria-label="Marbles that have ended">
+    for number, rolled in game.round.marbles key number {
+      if rolled.stage.is_end() {
+        <button
+          class="plain"
+          style.border-color={glass_of(number).light}
+          aria-label="Marble {number + 1}"
+          aria-pressed={number == chosen}
+          on.click={if number != chosen { look_back.choose(number) }}
+        >
+          "{number + 1}"
+        </button>
+      }
+    }
+  </div>
+}
