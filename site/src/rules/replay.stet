@@ -28,6 +28,8 @@ pub fn Replay.new(take recording: Recording, number: Size) -> Replay {
 
 pub fn Replay.length(self) -> Size { @recording.steps.size }
 
+pub fn Replay.is_at_end(self) -> Bool { @moment == @length() }
+
 pub fn Replay.wind_to(edit self, moment: Size) {
   require moment <= @length()
 

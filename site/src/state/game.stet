@@ -139,6 +139,11 @@ pub fn roll() {
 task keep_time {
   run while @dialog is none and not (@is_demo and @is_demo_still)
 
+  await tick_forever(() => if @is_demo { advance_demo() } else { advance() })
+}
+
+// Calls `on_tick` at the game's pace, however often the frames come.
+pub fn tick_forever(on_tick: fn()) {
   var last_frame = await Window.next_frame(), seconds_owed = 0.0
   loop {
     now = await Window.next_frame()
@@ -147,7 +152,7 @@ task keep_time {
     last_frame = now
     while seconds_owed >= tick {
       seconds_owed -= tick
-      if @is_demo { advance_demo() } else { advance() }
+      on_tick()
     }
   }
 }

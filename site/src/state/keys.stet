@@ -39,3 +39,10 @@ pub fn press(event: KeyEvent) {
     :help => game.show(:help)
   }
 }
+
+// Look back hears its own keys, and of the game's it takes only slow motion.
+pub fn press_in_replay(event: KeyEvent) {
+  if @listener.press(event, @commands) == :slow_motion and not event.repeat {
+    game.toggle_slow_motion()
+  }
+}

@@ -4,6 +4,7 @@ import ./game
 
 // This is none unless Look back is open.
 pub var replay: Replay? = none
+pub var is_playing = false
 
 // This changes whenever the replay jumps, since its tracks then have to be painted afresh.
 pub var jumps = 0
@@ -17,15 +18,36 @@ pub fn open() {
 
 pub fn close() {
   @replay = none
+  @is_playing = false
   game.close_dialog()
 }
 
 pub fn choose(number: Size) {
   @replay = Replay(game.played.recordings[number], number)
+  @is_playing = false
   @jumps += 1
 }
 
 pub fn jump_to(moment: Size) {
   if edit @replay is some(watched) { watched.wind_to(moment) }
+  @is_playing = false
   @jumps += 1
+}
+
+pub fn toggle_play() {
+  if @replay is some(watched) and watched.is_at_end() { jump_to(0) }
+  @is_playing = not @is_playing
+}
+
+task keep_playing {
+  run while @is_playing
+
+  await game.tick_forever(() => play_a_tick())
+}
+
+fn play_a_tick() {
+  if @is_playing and edit @replay is some(watched) {
+    watched.wind_to(watched.moment + 1)
+    @is_playing = not watched.is_at_end()
+  }
 }

@@ -51,7 +51,7 @@ canvas {
 .timeline {
   grid-area: timeline;
   display: grid;
-  grid-template-columns: auto minmax(0, 1fr);
+  grid-template-columns: 5.5rem minmax(0, 1fr);
   align-items: center;
   gap: 0.1rem 0.75rem;
   margin: 0;
@@ -64,7 +64,6 @@ canvas {
 }
 
 input {
-  grid-column: -2;
   width: 100%;
   min-height: 2rem;
   margin: 0;

@@ -5,15 +5,23 @@ import widgets/dialog
 import ../picture/colors { glass_of }
 import ../rules/replay { Replay }
 import ../state/game
+import ../state/keys
 import ../state/look_back
 import ../words
 import ./clay_view { ClayView }
 import ./painter
+import ./switches { SlowMotion }
 
 pub view LookBackDialog(replay: Replay) {
-  <dialog.Dialog class="look-back" aria-label="Look back" on.close={look_back.close()}>
+  <dialog.Dialog
+    class="look-back"
+    aria-label="Look back"
+    on.close={look_back.close()}
+    on.keydown={keys.press_in_replay(event)}
+  >
     <header>
       <h2>"Look back"</h2>
+      <SlowMotion/>
       <button class="small" on.click={look_back.close()}><Icon name={icons.x}/>"Close"</button>
     </header>
     <div class="room">
@@ -38,6 +46,13 @@ view Timeline(replay: Replay) {
 
   <div class="timeline">
     <p id="readout">{@readout}</p>
+    <button class="small" on.click={look_back.toggle_play()}>
+      if look_back.is_playing {
+        <Icon name={icons.pause}/>"Pause"
+      } else {
+        <Icon name={icons.play}/>"Play"
+      }
+    </button>
     <input
       type="range"
       aria-label="Moment"

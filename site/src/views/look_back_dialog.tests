@@ -74,6 +74,48 @@ test "it opens on the marble that ended last, and any other opens at its own end
   expect (readout(tab), tab.value("Moment")) == at_first
 }
 
+fn moment(tab: BrowserTab) -> Int { tab.value("Moment").to_int() else panic("it's whole") }
+
+// The clock starts at the first frame, so a tenth of a second may be lost.
+fn expect_pace(tab: BrowserTab, ticks_a_second: Int) {
+  from = moment(tab)
+  wait(1s)
+  expect ticks_a_second * 9 / 10 - 1 <= moment(tab) - from <= ticks_a_second + 1
+}
+
+test "Play runs on from the moment, or from the release at the end, and obeys Slow motion" {
+  set_time_limit(120s)
+  tab = open_game()
+  tab.click("Roll")
+  wait(4s)
+  tab.press("l")
+  at_end = readout(tab)
+  tab.press_in("Play", "space")
+  expect moment(tab) == 0
+  expect_pace(tab, 120)
+  tab.click("Pause")
+  expect_pace(tab, 0)
+
+  tab.type("Moment", "50")
+  tab.press("m")
+  tab.click("Play")
+  expect moment(tab) == 50
+  expect_pace(tab, 42)
+  tab.click(css("dialog [aria-label='Slow motion']"))
+  wait(3s)
+  expect readout(tab) == at_end and tab.is_visible("Play")
+
+  // Taking the slider pauses it, and so does closing.
+  tab.click("Play")
+  tab.type("Moment", "200")
+  expect_pace(tab, 0)
+  tab.click("Play")
+  tab.press("escape")
+  tab.press("l")
+  wait(500ms)
+  expect readout(tab) == at_end and tab.is_visible("Play")
+}
+
 // The second marble's end, with or without a look back at the first while the second rolls.
 fn second_end(looks_back: Bool) -> (Text, Text) {
   var twins = Twins(:long_way)
@@ -87,6 +129,8 @@ fn second_end(looks_back: Bool) -> (Text, Text) {
     before = tab.screen()
     tab.press("l")
     expect choices(tab) == ["1"]
+    tab.click("Play")
+    wait(1s)
     tab.type("Moment", "100")
     for key in Key.all.filter(it => it != :slow_motion) { tab.press(key.keys) }
     wait(2s)

@@ -5,16 +5,7 @@ import ../state/sound
 
 pub view Switches() {
   <div class="switches">
-    <button
-      class="icon ghost"
-      aria-label="Slow motion"
-      aria-pressed={game.is_slow}
-      data-tip="Slow motion"
-      data-tip-keys="M"
-      on.click={game.toggle_slow_motion()}
-    >
-      <Icon name={icons.snail}/>
-    </button>
+    <SlowMotion/>
     <button
       class="icon ghost"
       aria-label="Mute"
@@ -33,4 +24,17 @@ pub view Switches() {
       <Icon name={icons.circle_question_mark}/>
     </button>
   </div>
+}
+
+pub view SlowMotion() {
+  <button
+    class="icon ghost"
+    aria-label="Slow motion"
+    aria-pressed={game.is_slow}
+    data-tip="Slow motion"
+    data-tip-keys="M"
+    on.click={game.toggle_slow_motion()}
+  >
+    <Icon name={icons.snail}/>
+  </button>
 }
