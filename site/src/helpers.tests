@@ -3,6 +3,7 @@ import test_tabs { BrowserTab, TestColor, becomes_true, css, open_tab, wait }
 import ./rules/plane { Vec, vec }
 
 pub const room = css("#room")
+pub const past_room = css("#past-room")
 
 // Ten frames a second keep the tests quick, and don't change how a marble rolls.
 pub fn open_game() -> BrowserTab {
@@ -25,16 +26,16 @@ pub fn spin_to(tab: BrowserTab, wanted: Int) {
 }
 
 // Where a point of the room is drawn. This is worked out afresh, and not by the page's camera.
-pub fn pixel_of(tab: BrowserTab, point: Vec, height: F64 = 0.0) -> Vec {
-  box = tab.bounding_box(room)
+pub fn pixel_of(tab: BrowserTab, point: Vec, height: F64 = 0.0, canvas: Str = room) -> Vec {
+  box = tab.bounding_box(canvas)
   scale = min(box.width / 0.94, box.height / 0.8)
   vec(box.width / 2.0, box.height / 2.0)
     + vec(point.x, -0.02 - 0.8 * point.y - 0.6 * height) * scale
 }
 
-pub fn color_in_room(tab: BrowserTab, point: Vec, height: F64 = 0.0) -> TestColor {
-  pixel = pixel_of(tab, point, height: height)
-  tab.color_at(room, pixel.x, pixel.y)
+pub fn color_in_room(tab: BrowserTab, point: Vec, height: F64 = 0.0, canvas: Str = room) -> TestColor {
+  pixel = pixel_of(tab, point, height: height, canvas: canvas)
+  tab.color_at(canvas, pixel.x, pixel.y)
 }
 
 // The first marble is blue, as is its track, and the clay is red.
@@ -55,6 +56,8 @@ pub fn news(tab: BrowserTab) -> Text { tab.texts(css("#news")).join("") }
 pub fn tally(tab: BrowserTab) -> Text { tab.texts(css("#tally")).join("") }
 
 pub fn cups(tab: BrowserTab) -> List<Text> { tab.texts(css("#cups li")) }
+
+pub fn moment(tab: BrowserTab) -> Int { tab.value("Moment").to_int() else panic("the moment is a whole number") }
 
 pub fn readout(tab: BrowserTab) -> Text { tab.texts(css("#readout")).join("") }
 

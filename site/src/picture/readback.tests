@@ -94,16 +94,18 @@ fn Twins.facing(self) -> Vec {
   vec(@model.studio.wheel.angle.cos(), @model.studio.wheel.angle.sin())
 }
 
-// This is worked out afresh, and not by the page's own transforms.
-pub fn Twins.sight(self, picture: Picture) -> Sight {
+// This is worked out afresh, and not by the page's own transforms. Look back has its own canvases.
+pub fn Twins.sight(self, picture: Picture, is_replay: Bool = false) -> Sight {
   if picture == :room {
-    axis = helpers.pixel_of(@tab, vec(0.0, 0.0))
-    right = helpers.pixel_of(@tab, @in_room(vec(1.0, 0.0))) - axis
-    away = helpers.pixel_of(@tab, @in_room(vec(0.0, 1.0))) - axis
-    return Sight { tab: @tab, canvas: helpers.room, axis, right, away }
+    room = if is_replay { helpers.past_room } else { helpers.room }
+    axis = helpers.pixel_of(@tab, vec(0.0, 0.0), canvas: room)
+    right = helpers.pixel_of(@tab, @in_room(vec(1.0, 0.0)), canvas: room) - axis
+    away = helpers.pixel_of(@tab, @in_room(vec(0.0, 1.0)), canvas: room) - axis
+    return Sight { tab: @tab, canvas: room, axis, right, away }
   }
 
-  (canvas, meters) = if picture == :ride { (css("#clay"), 0.63) } else { (css("#plate"), 0.674) }
+  ride = css(if is_replay { "#past-clay" } else { "#clay" })
+  (canvas, meters) = if picture == :ride { (ride, 0.63) } else { (css("#plate"), 0.674) }
   box = @tab.bounding_box(canvas)
   scale = min(box.width, box.height) / meters
   axis = vec(box.width, box.height) / 2.0

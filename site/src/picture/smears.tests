@@ -10,7 +10,7 @@ import ./readback { Picture, Sight, Twins, is_behind_parked_ramp, parked, scatte
 with test_tabs
 
 // Wet clay is much less red than firm. On the plate it's greener than any shade of the glaze.
-fn looks_wet(sight: Sight, picture: Picture, on_clay: Vec) -> Bool {
+pub fn looks_wet(sight: Sight, picture: Picture, on_clay: Vec) -> Bool {
   color = sight.color(on_clay)
   if picture == :plate { 3 * color.g - 2 * color.r - color.b > 18 } else { color.r - color.g < 48 }
 }
@@ -35,7 +35,7 @@ fn edge_points(surface: Clay) -> List<Vec> {
 }
 
 // A pixel that's on a smear's very edge could go either way.
-fn is_on_edge(surface: Clay, point: Vec) -> Bool {
+pub fn is_on_edge(surface: Clay, point: Vec) -> Bool {
   around = List.filled_by(8, i => point + at_angle(F64(i) * tau / 8.0) * 0.002)
   around.any(near => surface.surface_at(near) != surface.surface_at(point))
 }

@@ -10,11 +10,11 @@ import ./readback { Picture, Sight, Twins, is_behind_parked_ramp, scattered }
 with test_tabs
 
 // The colors of the marbles, in the order that they're rolled, and the paler ones of their tracks.
-const glass_colors = [0x6cc4ff, 0xffd84d, 0x5fe3b0, 0xff8fb8, 0xfffaf0, 0xb79bff]
-const track_colors = [0x9fdcff, 0xffe27a, 0x9cf0c8, 0xffc2d9, 0xfff6e6, 0xcfbcff]
+pub const glass_colors = [0x6cc4ff, 0xffd84d, 0x5fe3b0, 0xff8fb8, 0xfffaf0, 0xb79bff]
+pub const track_colors = [0x9fdcff, 0xffe27a, 0x9cf0c8, 0xffc2d9, 0xfff6e6, 0xcfbcff]
 
 // This allows for the room's shading, which dims a color but hardly changes its hue.
-fn looks_like(seen: TestColor, wanted: Int) -> Bool {
+pub fn looks_like(seen: TestColor, wanted: Int) -> Bool {
   (r, g, b) = (wanted >> 16, (wanted >> 8) & 255, wanted & 255)
   brightest = max(seen.r, max(seen.g, seen.b))
   brightest >= 170
@@ -24,7 +24,7 @@ fn looks_like(seen: TestColor, wanted: Int) -> Bool {
 }
 
 // Neither the clay nor the plate's glaze has as much green as any line.
-fn looks_bare(seen: TestColor) -> Bool {
+pub fn looks_bare(seen: TestColor) -> Bool {
   seen.g < 140 or (seen.g < 165 and seen.r > seen.b + 50 and seen.g > seen.b)
 }
 
@@ -53,7 +53,7 @@ fn play_crowd() -> Twins {
 }
 
 // The latest marble's whole path is shown, and the last two seconds of any other's that's going.
-fn shown_path(rolled: Marble, is_latest: Bool) -> List<Vec> {
+pub fn shown_path(rolled: Marble, is_latest: Bool) -> List<Vec> {
   path = rolled.track.map(mark => mark.in_room)
   if is_latest { return path }
   if rolled.stage.is_end() { [] } else { path[max(0, path.size - 240)..] }
@@ -74,7 +74,7 @@ fn expected_in(twins: Twins, picture: Picture) -> Expected {
   }
 }
 
-fn is_clear_of(lines: [List<Vec>], point: Vec, except: Int = -1) -> Bool {
+pub fn is_clear_of(lines: [List<Vec>], point: Vec, except: Int = -1) -> Bool {
   for number, line in lines {
     if number != except and distance_to(line, point) < 0.007 { return false }
   }
@@ -171,7 +171,7 @@ test "the room shows the latest marble's whole path, a tail for each that's roll
 
 // A marble has its own color at these distances to the right of its middle, which no line could
 // reach across.
-const marble_sides = [-0.0065, 0.0095]
+pub const marble_sides = [-0.0065, 0.0095]
 
 fn shows_marble(twins: Twins, number: Size, position: Vec, height: F64) -> Bool {
   marble_sides.all(

@@ -1,5 +1,5 @@
 import test_tabs { BrowserTab, becomes_true, css, role, wait }
-import ../helpers { choose_lesson, open_game, readout, review, rpm, set_ramp, spin_to, tally }
+import ../helpers { moment, open_game, readout, review, set_ramp, spin_to, tally }
 import ../picture/readback { Twins }
 import ../rules/lessons { first_ramp }
 import ../state/keys { Key }
@@ -73,8 +73,6 @@ test "it opens on the marble that ended last, and any other opens at its own end
   tab.click("Marble 1")
   expect (readout(tab), tab.value("Moment")) == at_first
 }
-
-fn moment(tab: BrowserTab) -> Int { tab.value("Moment").to_int() else panic("it's whole") }
 
 // The clock starts at the first frame, so a tenth of a second may be lost.
 fn expect_pace(tab: BrowserTab, ticks_a_second: Int) {
