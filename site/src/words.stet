@@ -71,6 +71,15 @@ pub fn prediction(ghost: Marble, playing: Round) -> Text {
   }
 }
 
+// As the coach would say it, but of a shot that can't be rolled this instant.
+pub fn what_if(ghost: Marble, playing: Round) -> Text {
+  if ghost.stage is :in_cup(cup) and goal.would_fill(playing, ghost) {
+    return "This would make {loops(ghost.winding.loops())}, then fill the {cup_name(cup)}."
+  }
+
+  prediction(ghost, playing)
+}
+
 pub fn tally(counts: Tally) -> Text {
   parts = [
     (counts.rolling, "rolling"),

@@ -2,6 +2,7 @@ import ./rules/history { History }
 import ./rules/lessons { Lesson, first_ramp }
 import ./rules/ramp { Ramp }
 import ./rules/replay { Replay }
+import ./rules/what_if { WhatIf }
 import ./rules/wheel { Wheel }
 
 // A lesson whose wheel is coasting at exactly this speed.
@@ -129,4 +130,21 @@ test "on a still wheel, a marble rolls from the moment that it lands, even on we
   var played = History(Lesson.wet_ring.start())
   roll(edit played, Ramp { ..first_ramp, reach: 170 })
   expect readouts(played, [72]) == ["0.60 s · 0 rpm · no loops · rolling on wet clay"]
+}
+
+test "What if says how its line would end, for the cups as they're filled now" {
+  var played = coasting(:long_way, 70.0)
+  roll(edit played, first_ramp)
+  trial = WhatIf.as_rolled(played.recordings[0].start, 0)
+  mended = WhatIf { ..trial, rpm: 84, turn: 34 }
+  expect [trial, WhatIf { ..trial, turn: 39 }, mended].map(it => what_if(it.line(), played.round))
+    == [
+      "This would make 2 loops, then hit the floor.",
+      "This would reach the Cobalt cup, but with 2 loops.",
+      "This would make 3 loops, then fill the Cobalt cup.",
+    ]
+
+  spin_to(edit played, 84.0)
+  roll(edit played, mended.shot().ramp)
+  expect what_if(mended.line(), played.round) == "This would reach the Cobalt cup again."
 }

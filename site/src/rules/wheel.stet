@@ -36,6 +36,8 @@ pub type Wheel {
 
 pub fn Wheel.new(spin: Spin = :counterclockwise, rpm: F64 = 0.0) -> Wheel { Wheel { spin, rpm } }
 
+pub fn Wheel.coasting_at(self, rpm: F64) -> Wheel { Wheel { ..self, rpm, foot: :lifted } }
+
 pub fn whole_rpm(exact: F64) -> Int { exact.round().to_int_clamped(0, 100) }
 
 pub fn Wheel.turn(self) -> Turn { Turn(@angle) }

@@ -1,0 +1,68 @@
+import ./ball { Tilt }
+import ./history { History }
+import ./lessons { Lesson, first_ramp }
+import ./mark
+import ./plane { vec }
+
+fn run(edit played: History, ticks: Int) {
+  for _ in 0..ticks { _ = played.advance(none) }
+}
+
+fn roll(edit played: History, from: Ramp) -> Marble {
+  played.play(:release(from))
+  while played.round.tally().rolling > 0 { run(edit played, 1) }
+  played.round.marbles[played.round.marbles.size - 1]
+}
+
+fn course_of(rolled: Marble) -> (marble.Stage, Int, Size, List<mark.Mark>) {
+  (rolled.stage, rolled.age, rolled.winding.loops(), rolled.track)
+}
+
+test "it starts as the very roll that was made, whatever has been done to the wheel since" (
+  lesson: Lesson,
+  from: Ramp,
+  kicks: u8,
+  delay: u8,
+) {
+  var played = History(lesson.start())
+  _ = roll(edit played, first_ramp)
+  for _ in 0..kicks % 5 { played.play(:kick) }
+  for _ in 0..40 { _ = played.advance(vec(0.1, 0.0)) }
+  run(edit played, 80 + Int(delay))
+  real = roll(edit played, from)
+
+  played.play(:set_tilt(Tilt { tenths: 5 }))
+  played.play(:reverse)
+  played.play(:kick)
+  for _ in 0..200 { _ = played.advance(vec(0.2, 0.0)) }
+  trial = WhatIf.as_rolled(played.recordings[1].start, 1)
+  expect trial.shot() == real.shot and course_of(trial.line()) == course_of(real)
+}
+
+// The first marble is let go in the middle of a kick, which the line has to leave out.
+test "the line is what a marble does on a coasting wheel, with the sliders anywhere" (
+  lesson: Lesson,
+  from: Ramp,
+  rpm: Rpm,
+  turn: Swing,
+) {
+  var played = History(lesson.start())
+  for _ in 0..3 { played.play(:kick) }
+  run(edit played, 70)
+  then = played.round.studio
+  played.play(:release(from))
+  line = WhatIf { ..WhatIf.as_rolled(played.recordings[0].start, 0), rpm, turn }.line()
+
+  // The wheel was at 55.08 rpm.
+  turning = then.wheel.coasting_at(if rpm == 55 { then.wheel.rpm } else { F64(rpm) })
+  expect turning.angle == then.wheel.angle and turning.spin == then.wheel.spin
+  expect turning.foot == :lifted and then.wheel.foot != :lifted
+  var again = History(Round(Studio { ..then, wheel: turning }, 1))
+  swung = Ramp {
+    ..from,
+    around: (from.around + turn + 360) % 360,
+    aim: (from.aim + turn + 360) % 360,
+  }
+
+  expect course_of(line) == course_of(roll(edit again, swung))
+}
