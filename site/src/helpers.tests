@@ -25,6 +25,12 @@ pub fn spin_to(tab: BrowserTab, wanted: Int) {
   expect becomes_true(20s, () => rpm(tab) <= wanted)
 }
 
+pub fn roll_at(tab: BrowserTab, speed: Int) {
+  spin_to(tab, speed)
+  tab.click("Roll")
+  expect becomes_true(20s, () => not tally(tab).contains("rolling"))
+}
+
 // Where a point of the room is drawn. This is worked out afresh, and not by the page's camera.
 pub fn pixel_of(tab: BrowserTab, point: Vec, height: F64 = 0.0, canvas: Str = room) -> Vec {
   box = tab.bounding_box(canvas)
@@ -33,7 +39,12 @@ pub fn pixel_of(tab: BrowserTab, point: Vec, height: F64 = 0.0, canvas: Str = ro
     + vec(point.x, -0.02 - 0.8 * point.y - 0.6 * height) * scale
 }
 
-pub fn color_in_room(tab: BrowserTab, point: Vec, height: F64 = 0.0, canvas: Str = room) -> TestColor {
+pub fn color_in_room(
+  tab: BrowserTab,
+  point: Vec,
+  height: F64 = 0.0,
+  canvas: Str = room,
+) -> TestColor {
   pixel = pixel_of(tab, point, height: height, canvas: canvas)
   tab.color_at(canvas, pixel.x, pixel.y)
 }
@@ -57,7 +68,9 @@ pub fn tally(tab: BrowserTab) -> Text { tab.texts(css("#tally")).join("") }
 
 pub fn cups(tab: BrowserTab) -> List<Text> { tab.texts(css("#cups li")) }
 
-pub fn moment(tab: BrowserTab) -> Int { tab.value("Moment").to_int() else panic("the moment is a whole number") }
+pub fn moment(tab: BrowserTab) -> Int {
+  tab.value("Moment").to_int() else panic("the moment is a whole number")
+}
 
 pub fn readout(tab: BrowserTab) -> Text { tab.texts(css("#readout")).join("") }
 

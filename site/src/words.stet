@@ -97,3 +97,7 @@ pub fn tally(counts: Tally) -> Text {
 pub fn tilt(slope: Tilt) -> Text {
   if slope.tenths == 0 { "level" } else { "0.{slope.tenths}°" }
 }
+
+pub fn turn(degrees: Int) -> Text {
+  if degrees < 0 { "−{-degrees}°" } else { "{degrees}°" }
+}

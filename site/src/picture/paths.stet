@@ -33,18 +33,26 @@ fn trace_path(pen: Pen, marks: [Mark]) {
   for mark in marks { pen.line_to(mark.in_room.x, mark.in_room.y) }
 }
 
-// The dotted line, and if it's long enough, a halo on the cup that it fills or a cross.
-pub fn draw_guide(pen: Pen, lens: Camera, ghost: Marble, playing: Round) {
+// The dotted line, and if it's long enough, a halo on the cup that it fills or a cross. Dots that
+// lie over a real path have dark edges, so that they show even on a white one.
+pub fn draw_guide(
+  pen: Pen,
+  lens: Camera,
+  ghost: Marble,
+  playing: Round,
+  is_over_path: Bool = false,
+) {
   pen.save()
 
-  // It keeps out of the way of a marble that's rolling.
-  if playing.tally().rolling > 0 { pen.global_alpha = 0.3 }
+  // The next marble's line keeps out of the way of one that's rolling.
+  if not is_over_path and playing.tally().rolling > 0 { pen.global_alpha = 0.3 }
   is_good = goal.would_fill(playing, ghost)
-  color = if is_good { colors.gold } else { colors.chalk }
+  (color, width) = if is_good { (colors.gold, 0.0065) } else { (colors.chalk, 0.0042) }
   lens.lay_flat(pen, origin)
   trace_path(pen, ghost.track)
   pen.set_line_dash([0.0, 0.011])
-  brush.stroke(pen, if is_good { 0.0065 } else { 0.0042 }, color)
+  if is_over_path { brush.stroke(pen, width + 0.002, "rgb(35 14 6 / 0.85)") }
+  brush.stroke(pen, width, color)
   pen.set_line_dash([])
 
   if is_good and ghost.stage is :in_cup(cup) {

@@ -5,6 +5,7 @@ import ../rules/falling { floor_height }
 import ../rules/marble { Marble }
 import ../rules/plane { Vec, origin }
 import ../rules/ramp { Ramp }
+import ../rules/replay { Replay }
 import ../rules/round { Round }
 import ../rules/wheel
 import ./brush { Pen }
@@ -42,13 +43,19 @@ pub fn draw(pen: Pen, playing: Round, ghost: Marble, face: Slab, sponge: Vec?) {
   }
 }
 
-// A moment in the roll of the marble with this number, with that marble's ramp and path.
-pub fn draw_replay(pen: Pen, then: Round, number: Size, face: Slab) {
+// A moment of a marble's roll, with that marble's ramp and path. `what_if` is the marble whose line
+// is drawn over them, and is judged by the cups of the round as it is `now`.
+pub fn draw_replay(pen: Pen, replay: Replay, face: Slab, what_if: read Marble?, now: Round) {
   (width, height) = brush.wipe(pen)
   lens = Camera.fitting(width, height)
-  shown = then.marbles[number].shot.ramp
+  then = replay.shown
+  shown = then.marbles[replay.number].shot.ramp
   draw_wheel(pen, lens, then, face)
-  draw_on_clay(pen, lens, then, shown, number)
+  draw_on_clay(pen, lens, then, shown, replay.number)
+  if what_if is some(ghost) {
+    paths.draw_guide(pen, lens, ghost, now, is_over_path: true)
+    if ghost.shot.ramp != shown { chute.draw_faintly(pen, lens, ghost.shot.ramp) }
+  }
 
   // A later marble that was sent from elsewhere would otherwise run down thin air.
   for rolled in then.marbles {

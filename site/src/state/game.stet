@@ -102,6 +102,11 @@ pub fn give_hint() {
   @news = "The ramp is set for the {words.cup_name(cup)}. Kick past the gold mark, and roll as the wheel slows to it."
 }
 
+// Free play has no hints. A win's stars are settled already, so this takes none of them away.
+pub fn count_as_hint() {
+  if not @is_free_play { @had_hint = true }
+}
+
 pub fn kick() {
   @played.play(:kick)
   sound.kick()

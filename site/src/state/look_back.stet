@@ -1,5 +1,6 @@
 // The roll that's being looked back at. This only reads the round, which waits meanwhile.
 import ../rules/replay { Replay }
+import ../rules/what_if { WhatIf }
 import ./game
 
 // This is none unless Look back is open.
@@ -8,6 +9,10 @@ pub var is_playing = false
 
 // This changes whenever the replay jumps, since its tracks then have to be painted afresh.
 pub var jumps = 0
+
+// These are none until What if is pressed.
+pub var trial: WhatIf? = none
+pub live line = @trial.map(it => it.line())
 
 pub live can_open = game.played.last_ended is not none
 
@@ -18,12 +23,14 @@ pub fn open() {
 
 pub fn close() {
   @replay = none
+  @trial = none
   @is_playing = false
   game.close_dialog()
 }
 
 pub fn choose(number: Size) {
   @replay = Replay(game.played.recordings[number], number)
+  if @trial is not none { @trial = as_rolled(number) }
   @is_playing = false
   @jumps += 1
 }
@@ -50,4 +57,21 @@ fn play_a_tick() {
     watched.wind_to(watched.moment + 1)
     @is_playing = not watched.is_at_end()
   }
+}
+
+fn as_rolled(number: Size) -> WhatIf {
+  WhatIf.as_rolled(game.played.recordings[number].start, number)
+}
+
+pub fn toggle_what_if() {
+  number = @replay?.number else return
+  @trial = if @trial is none { as_rolled(number) } else { none }
+  game.count_as_hint()
+}
+
+pub fn try_out(changed: WhatIf) { @trial = changed }
+
+pub fn use_shot() {
+  if @trial is some(tried) { game.set_up(tried.shot()) }
+  close()
 }

@@ -7,7 +7,7 @@
     "timeline study" auto
     / minmax(0, 1fr) clamp(22rem, 25vw, 32rem);
   gap: 0;
-  width: 100vw;
+  width: 100%;
   max-width: none;
   height: 100dvh;
   max-height: none;
@@ -26,6 +26,8 @@ header {
   margin: 0;
   padding: 0.5rem 1.25rem;
 }
+
+header :global(button) { margin: 0 }
 
 h2 {
   flex: 1;
@@ -77,6 +79,7 @@ input {
   margin: 0;
   padding: 0.3rem 1.25rem 0.9rem;
   overflow-y: auto;
+  overscroll-behavior: contain;
 }
 
 .choices {
@@ -119,16 +122,18 @@ input {
   }
 
   .study {
+    display: grid;
+    grid-auto-rows: max-content;
     gap: 0.5rem;
     padding-inline: 0.75rem;
   }
 
   h2 { font-size: 1.2rem }
 
-  #readout,
-  #review {
-    font-size: 0.8rem;
-  }
+  #review { font-size: 0.8rem }
+
+  /* A longer readout mustn't wrap, and so move the slider under a finger. */
+  #readout { font-size: min(0.8rem, 3.5vw) }
 }
 
 /* On a phone on its side, the room has the whole height, and the rest stands beside it. */
@@ -138,6 +143,8 @@ input {
       "room header" auto
       "room timeline" auto
       "room study" minmax(0, 1fr)
-      / minmax(0, 1fr) 21rem;
+      / minmax(0, 1fr) clamp(17.5rem, 44vw, 21rem);
   }
+
+  #readout { font-size: clamp(0.68rem, 1.7vw, 0.8rem) }
 }

@@ -11,6 +11,7 @@ import ../words
 import ./clay_view { ClayView }
 import ./painter
 import ./switches { SlowMotion }
+import ./what_if_panel { WhatIfPanel }
 
 pub view LookBackDialog(replay: Replay) {
   <dialog.Dialog
@@ -36,6 +37,7 @@ pub view LookBackDialog(replay: Replay) {
     <div class="study">
       <Choices chosen={replay.number}/>
       <p id="review" role="status">{words.review(replay.at_end, replay.number)}</p>
+      <WhatIfPanel/>
       <ClayView id="past-clay"/>
     </div>
   </dialog.Dialog>

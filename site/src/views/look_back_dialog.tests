@@ -1,5 +1,5 @@
-import test_tabs { BrowserTab, becomes_true, css, role, wait }
-import ../helpers { moment, open_game, readout, review, set_ramp, spin_to, tally }
+import test_tabs { BrowserTab, css, role, wait }
+import ../helpers { moment, open_game, readout, review, roll_at, set_ramp, tally }
 import ../picture/readback { Twins }
 import ../rules/lessons { first_ramp }
 import ../state/keys { Key }
@@ -9,12 +9,6 @@ with test_tabs
 fn is_open(tab: BrowserTab) -> Bool { tab.is_visible(role(:dialog, "Look back")) }
 
 fn choices(tab: BrowserTab) -> List<Text> { tab.texts(css("dialog [role=group] button")) }
-
-fn roll_at(tab: BrowserTab, speed: Int) {
-  spin_to(tab, speed)
-  tab.click("Roll")
-  expect becomes_true(20s, () => not tally(tab).contains("rolling"))
-}
 
 test "it opens once a marble has ended, paused at that end, and the slider picks any moment" {
   set_time_limit(180s)
@@ -130,6 +124,9 @@ fn second_end(looks_back: Bool) -> (Text, Text) {
     tab.click("Play")
     wait(1s)
     tab.type("Moment", "100")
+    tab.click("What if")
+    tab.type("Wheel", "30")
+    tab.type("Turn", "-90")
     for key in Key.all.filter(it => it != :slow_motion) { tab.press(key.keys) }
     wait(2s)
     tab.press("escape")

@@ -28,7 +28,7 @@ pub fn paint_replay_forever() {
     replay = look_back.replay else return
     large.catch_up(look_back.jumps, replay.shown.marbles)
     small.catch_up(look_back.jumps, replay.shown.marbles)
-    scene.draw_replay(room, replay.shown, replay.number, large)
+    scene.draw_replay(room, replay, large, look_back.line, game.round)
     ride.draw(clay, replay.shown, small)
     _ = await Window.next_frame()
   }

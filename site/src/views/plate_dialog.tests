@@ -1,5 +1,5 @@
 import test_tabs { BrowserTab, becomes_true, css, role, wait }
-import ../helpers { choose_lesson, cups, news, open_game, ramp_settings, set_ramp, spin_to, tally }
+import ../helpers { choose_lesson, cups, news, open_game, ramp_settings, roll_at, set_ramp, tally }
 import ../state/keys { Key }
 
 with test_tabs
@@ -11,12 +11,6 @@ fn miss(tab: BrowserTab, times: Int) {
   }
 
   wait(3s)
-}
-
-fn roll_at(tab: BrowserTab, rpm: Int) {
-  spin_to(tab, rpm)
-  tab.click("Roll")
-  expect becomes_true(20s, () => not tally(tab).contains("rolling"))
 }
 
 fn summary(tab: BrowserTab) -> List<Text> {
