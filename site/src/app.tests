@@ -122,3 +122,65 @@ test "pressing things at random never breaks the page" {
   tab = open_game()
   tab.run_random_steps(80)
 }
+
+test "on any screen, Look back's room shows with the slider and the readout, and with What if" {
+  set_time_limit(240s)
+  tab = open_game()
+  tab.set_frame_rate(4)
+  choose_lesson(tab, 8)
+
+  // Ten marbles make the longest row of a lesson, and the last has all three sentences of a miss.
+  for _ in 0..10 {
+    tab.press("r")
+    wait(750ms)
+  }
+
+  wait(6s)
+  tab.click("Back to the wheel")
+  for (width, height) in [
+    (800, 390), (667, 375), (568, 320), (932, 430), (360, 640), (320, 568), (768, 1024),
+    (1280, 800),
+  ] {
+    tab.resize(width, height)
+    tab.press("l")
+    wait(500ms)
+    screen = BoundingBox { x: 0.0, y: 0.0, width: F64(width), height: F64(height) }
+    replay = [helpers.past_room, "Moment", "Play", css("#readout"), "Close"]
+    expect_apart(tab, replay, screen)
+    expect helpers.review(tab).ends_with("short.")
+
+    // The longest readouts are of a marble on the wheel, and they mustn't move the slider.
+    slider = tab.bounding_box("Moment")
+    tab.type("Moment", "100")
+    expect tab.bounding_box("Moment") == slider
+
+    tab.click("What if")
+    wait(1s)
+    trial = ["Wheel", "Turn"].map(label => css("dialog [aria-label={label}]"))
+      + [css("#outcome"), "Use this shot"]
+    expect_apart(tab, replay + trial + [css("#past-clay")], none)
+    expect_apart(tab, trial, tab.bounding_box(css(".study")))
+    expect_apart(tab, replay + [css(".study")], screen)
+    expect tab.bounding_box(helpers.past_room).height >= 200.0
+    expect not tab.overflows_horizontally(css(".study"))
+    tab.press("escape")
+  }
+}
+
+// None of these covers another, and they're all within the frame, to a pixel, if there is one.
+fn expect_apart(tab: BrowserTab, targets: [Text], frame: BoundingBox?) {
+  boxes = targets.map(target => tab.bounding_box(target)).map(box => BoundingBox {
+    x: box.x + 0.5,
+    y: box.y + 0.5,
+    width: box.width - 1.0,
+    height: box.height - 1.0,
+  })
+
+  for i, box in boxes {
+    if frame is some(outer) {
+      expect (targets[i], outer, is_inside(box, outer)) == (targets[i], outer, true)
+    }
+
+    expect (targets[i], boxes[..i].filter(other => other.overlaps(box))) == (targets[i], [])
+  }
+}
