@@ -28,7 +28,7 @@ pub fn Slab.new(size: Int) -> Slab {
   Slab { ground, tracks: clay_sheet(size) }
 }
 
-// The sheet is wiped whenever `edition` changes, as it has to for a new round or an earlier moment.
+// The sheet is wiped whenever `edition` changes, as it has to for a new round or another replay.
 pub fn Slab.catch_up(edit self, edition: Int, marbles: [Marble]) {
   if edition != @edition {
     @edition = edition
@@ -43,6 +43,20 @@ pub fn Slab.catch_up(edit self, edition: Int, marbles: [Marble]) {
     paint_track(@tracks, rolled.track[max(0, @painted[i] - 1)..], glass_of(i))
     @painted[i] = rolled.track.size
   }
+}
+
+pub type SavedTracks { sheet: Pen, painted: List<Size> }
+
+pub fn Slab.save_tracks(self) -> SavedTracks {
+  sheet = brush.new_sheet(@tracks.canvas.width)
+  sheet.draw_image(@tracks.canvas, 0, 0)
+  SavedTracks { sheet, painted: @painted }
+}
+
+pub fn Slab.restore_tracks(edit self, saved: SavedTracks) {
+  @tracks.clear_rect(-radius, -radius, 2.0 * radius, 2.0 * radius)
+  @tracks.draw_image(saved.sheet.canvas, -radius, -radius, 2.0 * radius, 2.0 * radius)
+  @painted = saved.painted
 }
 
 // A rolling marble cuts a fine line, and a slipping one leaves a broad smudge. The pen has to be

@@ -30,6 +30,9 @@ pub fn Replay.length(self) -> Size { @recording.steps.size }
 
 pub fn Replay.is_at_end(self) -> Bool { @moment == @length() }
 
+// The round at this moment, or at most a second earlier, with no winding.
+pub fn Replay.kept_before(self, moment: Size) -> read Round { @kept[moment / ticks_apart] }
+
 pub fn Replay.wind_to(edit self, moment: Size) {
   require moment <= @length()
 

@@ -1,5 +1,6 @@
 // Paints both canvases in each frame, or Look back's two while that covers them.
 import browser
+import ../picture/flipbook { Flipbook }
 import ../picture/ride
 import ../picture/scene
 import ../picture/slab { Slab }
@@ -23,13 +24,13 @@ pub fn paint_forever() {
 pub fn paint_replay_forever() {
   room = document.element("canvas#past-room").get_context("2d") else return
   clay = document.element("canvas#past-clay").get_context("2d") else return
-  var large = Slab(slab_size()), small = Slab(slab_size() / 2)
+  var large = Flipbook(slab_size()), small = Flipbook(slab_size() / 2)
   loop {
     replay = look_back.replay else return
-    large.catch_up(look_back.jumps, replay.shown.marbles)
-    small.catch_up(look_back.jumps, replay.shown.marbles)
-    scene.draw_replay(room, replay, large, look_back.line, game.round)
-    ride.draw(clay, replay.shown, small)
+    large.catch_up(replay, look_back.jumps)
+    small.catch_up(replay, look_back.jumps)
+    scene.draw_replay(room, replay, large.face, look_back.line, game.round)
+    ride.draw(clay, replay.shown, small.face)
     _ = await Window.next_frame()
   }
 }
