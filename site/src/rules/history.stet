@@ -28,6 +28,52 @@ pub type History {
   pub readonly recordings: List<Recording> = [],
   pub readonly last_ended: Size? = none,
 }
+  claim @recordings.size == @round.marbles.size
+  claim if @last_ended is some(number) {
+    number < @round.marbles.size and @round.marbles[number].stage.is_end()
+  }
+
+  // While a marble is going, its recording has all that has been done to the round.
+  claim every i, recording in @recordings {
+    if not @round.marbles[i].stage.is_end() {
+      identical(@round, after_moves(recording.latest(), recording.moves))
+    }
+  }
+
+  // Nothing that's done later changes a moment that has been recorded, or adds to an ended roll.
+  claim every method {
+    @recordings.size >= old @recordings.size and every i, before in old @recordings {
+      identical(@recordings[i].start, before.start)
+        and @recordings[i].steps.size >= before.steps.size
+        and identical(@recordings[i].steps[..before.steps.size], before.steps[..])
+        and if (old @round).marbles[i].stage.is_end() { identical(@recordings[i], before) }
+    }
+  }
+
+// What a replay shows, this many ticks after the release.
+pub spec fn Recording.at(self, moment: Size) -> Round { after_steps(@start, @steps[..moment]) }
+
+spec fn Recording.latest(self) -> Round { after_steps(@start, @steps) }
+
+pub spec fn after_steps(start: Round, steps: [Step]) -> Round {
+  last = steps.last() else return start
+  ticked(after_moves(after_steps(start, steps[..steps.size - 1]), last.moves), last.sponge)
+}
+
+spec fn after_moves(start: Round, moves: [Move]) -> Round {
+  last = moves.last() else return start
+  moved(after_moves(start, moves[..moves.size - 1]), last)
+}
+
+fn moved(take playing: Round, move: Move) -> Round {
+  make(edit playing, move)
+  playing
+}
+
+fn ticked(take playing: Round, sponge: Vec?) -> Round {
+  _ = tick(edit playing, sponge)
+  playing
+}
 
 // No marble may have been rolled yet.
 pub fn History.new(take fresh: Round) -> History {
@@ -38,6 +84,13 @@ pub fn History.new(take fresh: Round) -> History {
 
 // A release does nothing if the ramp isn't free, or no marble is left.
 pub fn History.play(edit self, move: Move) {
+  claim identical(@round, moved(old @round, move))
+
+  // A new marble's replay begins with the round as its release left it.
+  claim every i in old @recordings.size..@recordings.size {
+    @recordings[i].steps.is_empty() and identical(@recordings[i].start, @round)
+  }
+
   for i, edit recording in @recordings {
     if not @round.marbles[i].stage.is_end() { recording.moves.push(move) }
   }
@@ -48,6 +101,16 @@ pub fn History.play(edit self, move: Move) {
 
 // Moves the round on by a tick, during which the sponge may be held on the clay.
 pub fn History.advance(edit self, sponge: Vec?) -> List<Happening> {
+  claim identical(@round, ticked(old @round, sponge))
+
+  // Each marble that was going gains one moment, which is the round as this tick leaves it.
+  claim every i, before in old @recordings {
+    if not (old @round).marbles[i].stage.is_end() {
+      @recordings[i].steps.size == before.steps.size + 1
+        and identical(@recordings[i].latest(), @round)
+    }
+  }
+
   for i, edit recording in @recordings {
     if not @round.marbles[i].stage.is_end() {
       recording.steps.push(Step { moves: replace(edit recording.moves, []), sponge })
@@ -55,8 +118,8 @@ pub fn History.advance(edit self, sponge: Vec?) -> List<Happening> {
   }
 
   happened = tick(edit @round, sponge)
-  for happening in happened {
-    if happening is :ended(number) { @last_ended = number }
+  for number in 0..@round.marbles.size {
+    if happened.has(:ended(number)) { @last_ended = number }
   }
 
   happened
@@ -80,6 +143,13 @@ fn tick(edit playing: Round, sponge: Vec?) -> List<Happening> {
 }
 
 pub fn repeat(edit playing: Round, step: Step) {
-  for move in step.moves { make(edit playing, move) }
+  claim identical(playing, ticked(after_moves(old playing, step.moves), step.sponge))
+
+  for i, move in step.moves {
+    invariant identical(playing, after_moves(old playing, step.moves[..i]))
+
+    make(edit playing, move)
+  }
+
   _ = tick(edit playing, step.sponge)
 }

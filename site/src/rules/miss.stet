@@ -10,6 +10,33 @@ pub data Miss { cup: Size, clockwise: Int, loops_short: Int }
 // `at_end` has to be the round in the tick when the marble ended, since it rolls on over the floor,
 // and later marbles fill cups.
 pub fn Miss.of(at_end: Round, number: Size) -> Miss? {
+  spec landed = at_end.marbles[number]
+  spec standing = at_end.studio.cups.all
+  spec came_down = bearing_of(landed.ball.position)
+
+  claim (result is not none)
+    == (landed.stage == :on_floor
+      and not landed.was_flicked()
+      and any i in 0..standing.size { not is_filled(at_end, i) })
+
+  // It's measured from an unfilled cup, by the shorter way round.
+  claim if result is some(missed) {
+    missed.cup < standing.size
+      and not is_filled(at_end, missed.cup)
+      and missed.clockwise.abs() == degrees_apart(standing[missed.cup].bearing, came_down)
+      and (standing[missed.cup].bearing + missed.clockwise + 360) % 360 == came_down
+      and missed.loops_short == max(0, standing[missed.cup].loops - landed.winding.loops())
+  }
+
+  // No unfilled cup is nearer, and none that's listed earlier is as near.
+  claim if result is some(missed) {
+    every i, cup in standing {
+      if not is_filled(at_end, i) {
+        (missed.clockwise.abs(), missed.cup) <= (degrees_apart(cup.bearing, came_down), i)
+      }
+    }
+  }
+
   rolled = at_end.marbles[number]
   if rolled.stage != :on_floor or rolled.was_flicked() { return none }
 
@@ -26,3 +53,11 @@ pub fn Miss.of(at_end: Round, number: Size) -> Miss? {
 }
 
 fn degrees_from(from: Bearing, to: Bearing) -> Int { (to - from + 179).floor_mod(360) - 179 }
+
+spec fn degrees_apart(a: Bearing, b: Bearing) -> Int { min((a - b).abs(), 360 - (a - b).abs()) }
+
+spec fn is_filled(playing: Round, cup: Size) -> Bool {
+  any rolled in playing.marbles {
+    rolled.stage == :in_cup(cup) and rolled.winding.loops() >= playing.studio.cups.all[cup].loops
+  }
+}

@@ -14,9 +14,20 @@ pub type Replay {
   pub readonly moment: Size,
   pub readonly shown: Round,
 }
+  // However it has been wound, it shows the round as the recording has it at that moment.
+  claim @moment <= @recording.steps.size and identical(@shown, @recording.at(@moment))
+  claim identical(@at_end, @recording.at(@recording.steps.size))
+  claim @kept.size == @recording.steps.size / ticks_apart + 1
+  claim every i, earlier in @kept { identical(earlier, @recording.at(i * ticks_apart)) }
+  claim every method {
+    identical(@recording, old @recording) and @number == old @number
+  }
 
 // It begins at the end.
 pub fn Replay.new(take recording: Recording, number: Size) -> Replay {
+  claim identical(result.recording, recording) and result.number == number
+  claim result.moment == recording.steps.size
+
   var shown = copy recording.start, kept = [shown].list()
   for i, step in recording.steps {
     history.repeat(edit shown, step)
@@ -35,6 +46,8 @@ pub fn Replay.kept_before(self, moment: Size) -> read Round { @kept[moment / tic
 
 pub fn Replay.wind_to(edit self, moment: Size) {
   require moment <= @length()
+
+  claim @moment == moment
 
   nearest = moment / ticks_apart
   if not (nearest * ticks_apart <= @moment <= moment) {

@@ -34,6 +34,9 @@ pub fn WhatIf.shot(self) -> Shot {
 
 // The marble at its end, alone on a wheel that coasts.
 pub fn WhatIf.line(self) -> Marble {
+  // The line is never cut short.
+  claim result.stage.is_end()
+
   tried = @shot()
   imagined = Studio { ..@start, wheel: @start.wheel.coasting_at(tried.rpm) }
   forecast(imagined, tried.ramp, marble.patience_ticks)
