@@ -203,3 +203,21 @@ test "a crowded round is replayed as it was, whether the slider comes forward or
     }
   }
 }
+
+test "a shot's own ramp always shows, and a later marble's shows faintly while that's on it" {
+  set_time_limit(120s)
+  var twins = Twins(:free_play)
+  twins.roll(first_ramp)
+  twins.run(4)
+  twins.roll(Ramp { around: 180, reach: 100, aim: 0, speed: 19 })
+  twins.run_to_the_end()
+  twins.tab.press("l")
+  twins.tab.click("Marble 1")
+  for (moment, is_on_ramp) in [(120, false), (121, true), (192, false)] {
+    twins.tab.type("Moment", "{moment}")
+    wait(250ms)
+    own = color_in_room(twins.tab, vec(0.16, 0.0), height: 0.03, canvas: past_room)
+    later = color_in_room(twins.tab, vec(0.004, -0.14), height: 0.03, canvas: past_room)
+    expect own.g > 140 and later.g < 140 and (later.g > 108) == is_on_ramp
+  }
+}

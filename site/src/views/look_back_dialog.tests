@@ -108,6 +108,10 @@ test "Play runs on from the moment, or from the release at the end, and obeys Sl
   expect readout(tab) == at_end and tab.is_visible("Play")
 }
 
+fn press_game_keys(tab: BrowserTab) {
+  for key in Key.all.filter(it => it != :slow_motion) { tab.press(key.keys) }
+}
+
 // The second marble's end, with or without a look back at the first while the second rolls.
 fn second_end(looks_back: Bool) -> (Text, Text) {
   var twins = Twins(:long_way)
@@ -127,7 +131,11 @@ fn second_end(looks_back: Bool) -> (Text, Text) {
     tab.click("What if")
     tab.type("Wheel", "30")
     tab.type("Turn", "-90")
-    for key in Key.all.filter(it => it != :slow_motion) { tab.press(key.keys) }
+    press_game_keys(tab)
+
+    // A click on the picture takes the focus from every control.
+    tab.click(helpers.past_room)
+    press_game_keys(tab)
     wait(2s)
     tab.press("escape")
     expect tab.screen() == before
