@@ -5,12 +5,18 @@ import ./plane { Vec, vec }
 import ./ramp { Ramp }
 import ./round { Happening }
 
-// A plain round gets the same moves as the history, and is copied whole at every moment of each
-// marble's roll.
-data Filmed { played: History, model: Round, films: List<List<Round>> = [], collisions: Int = 0 }
+// A plain round gets the same moves as the history. It's copied whole at each marble's release and
+// end, and every `stride` ticks between them.
+data Filmed {
+  played: History,
+  model: Round,
+  stride: Int,
+  films: List<List<Round>> = [],
+  collisions: Int = 0,
+}
 
-fn Filmed.new(lesson: Lesson) -> Filmed {
-  Filmed { played: History(lesson.start()), model: lesson.start() }
+fn Filmed.new(lesson: Lesson, stride: Int) -> Filmed {
+  Filmed { played: History(lesson.start()), model: lesson.start(), stride }
 }
 
 fn Filmed.play(edit self, move: Move) {
@@ -33,21 +39,24 @@ fn Filmed.run(edit self, ticks: Int, sponge: Vec? = none) {
     expect @played.advance(sponge) == happened
     if happened.has(:collided) { @collisions += 1 }
     for number, was_going in were_going {
-      if was_going { @films[number].push(@model) }
+      rolled = @model.marbles[number]
+      if was_going and (rolled.age % @stride == 0 or rolled.stage.is_end()) {
+        @films[number].push(@model)
+      }
     }
   }
 }
 
 fn Filmed.replay(self, number: Size) -> Replay {
   replay = Replay(@played.recordings[number], number)
-  expect replay.length() == @films[number].size - 1 and replay.moment == replay.length()
-  expect replay.shown == @films[number][replay.length()] and replay.at_end == replay.shown
+  expect replay.length() == @model.marbles[number].age and replay.is_at_end()
+  expect replay.shown == @films[number].last() and replay.at_end == replay.shown
   replay
 }
 
 test "every moment of twelve crowded rolls is as it was, whether it's reached forward or backward" {
   set_time_limit(120s)
-  var filmed = Filmed(:free_play)
+  var filmed = Filmed(:free_play, 1)
   for _ in 0..4 { filmed.play(:kick) }
   filmed.run(120)
   while filmed.model.studio.wheel.rpm > 80.0 { filmed.run(1) }
@@ -97,7 +106,9 @@ test "whatever the player does, a replay that jumps about shows the round as it 
   jumps: List<u16>,
 ) {
   set_time_limit(120s)
-  var filmed = Filmed(lesson)
+
+  // A copy of every tick of several long rolls would take gigabytes.
+  var filmed = Filmed(lesson, 17)
   for deed in deeds {
     match deed {
       :kick => filmed.play(:kick)
@@ -116,8 +127,9 @@ test "whatever the player does, a replay that jumps about shows the round as it 
   for number, film in filmed.films {
     var replay = filmed.replay(number)
     for jump in jumps {
-      replay.wind_to(Int(jump) % film.size)
-      expect replay.shown == film[Int(jump) % film.size]
+      then = film[Int(jump) % film.size]
+      replay.wind_to(then.marbles[number].age)
+      expect replay.shown == then
     }
   }
 }
