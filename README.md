@@ -15,6 +15,8 @@ It's written in Stet, whose pages are experimental. It has been tried only in Ch
 2. Drag the ramp to place it. Drag its gold knob to aim, and further back for more speed. The sliders do the same, and A, D, W and S set the aim and the speed.
 3. **Roll** (R). A dotted line shows the path ahead of time, though later lessons show only its start.
 
+After a miss, **Look back** (L) to watch the roll again and mend it.
+
 In free play, take the **wet sponge** and hold it on the clay, with the pointer or by its own sliders and button.
 
 The bold line is the marble's path through the room, and the fine one is its track on the clay. The small view shows the clay as you'd see it if you turned with it.
@@ -29,7 +31,7 @@ Once a marble has ended, **Look back** (L) opens a replay of the one that ended 
 - In a lesson, pressing What if counts as a hint, even once the round is won or lost. Stars already won stay. The replay and the miss are free.
 
 **The real shot can still go otherwise** than What if's line:
-- if it's rolled at another speed. Half an rpm moves a landing by about 2°, and more if the marble then makes another loop.
+- if it's rolled at another speed. Half an rpm usually moves a landing by about 2°, but it can add or lose a whole loop.
 - if the wheel is kicked, braked or reversed while it rolls, or a kick hasn't yet worn off.
 - if it meets another marble, or has to wait for one.
 - if the clay has been wetted, or the tilt or the wheel's direction changed, since that release. Use this shot puts none of those back.
@@ -65,9 +67,25 @@ What's proved is about a round, as the page moves it on a tick at a time, and ho
 - Proved: a marble ends in the cup whose round mouth it comes down in, or on the floor if it comes down in none, and it can't come down in two. The round reports its end in that tick and no other. For the rest of the round, nothing removes it, changes where it ended or moves a cup. The counts in hand, rolling, in cups and on the floor add up to the supply.
 - Only tested: the ramp's shape, where the cups stand, the push from the rim or the flick, how long a fall takes, that a marble comes to rest and is drawn where it's said to be, and each count by itself.
 
+**A replay shows exactly what happened.**
+- Proved: a marble's recording begins with the round as its release left it. Each tick until it ends adds one moment, which is the whole round as that tick left it, and nothing that's done later changes one. However a replay is wound, forward or backward, it holds the recording's round for the moment that was asked for. So the rules above hold in a replay too.
+- Only tested: that the page opens the right marble's recording, the readout, Play, and that both pictures draw the replay's round and nothing later, at sample points. Nothing tests that Play is silent. The pace of a dragged slider was measured by hand: about 30 ms of script for each move, with twelve long rolls, 150 smears and no GPU.
+
+**Looking back changes nothing on the wheel.**
+- Proved: a round that's being recorded is just what its moves and ticks alone would make it.
+- Only tested: that Look back makes no move and lets no tick pass, whatever is pressed in it, so that a marble that was rolling ends where it would have.
+
+**A miss is measured to the nearest unfilled cup.**
+- Proved: there's a measure exactly when the marble is on the floor, wasn't flicked, and some cup is unfilled. It goes the shorter way round, in whole degrees, from the nearest such cup or the first of two that are as near, and says how many loops short of that cup the marble was.
+- Only tested: that it's given the round at the marble's end, the bearing of the place where the marble came down, and the sentence.
+
+**What if's line is what a marble would really do from the same start.**
+- Proved: the line is followed until the marble has ended.
+- Only tested: that it's mark for mark a real marble's, in generated lessons and shots with the sliders anywhere, that it starts from the release and not from the present, where it's drawn, and what it costs in stars.
+
 **Checked on every call.** The proofs cover the ticks that finish, and a tick stops with an error if the sine and cosine of the wheel's angle don't make a direction of length 1. It also stops if a slide is over 1,000 m/s, a mark is over a meter from the axis, or a marble lands over a kilometer away. No test has met any of those.
 
-It's also proved that a round is judged won exactly when each cup holds a marble with enough loops, that it's otherwise judged lost exactly when no marble is in hand or rolling, that a win's count of marbles includes every one that has ended and none that's in hand, and that recording a win never takes a star away. Counting loops, turning a win's count into stars and saving them are only tested, as are the page's controls and figures. That includes taking hold of the ramp round its drawn outline on three sizes of screen, doing each kind of drag by keyboard, where the ramp is after Start over, when the page asks before leaving a round, and what shows at once on seven sizes of screen. Tests play every lesson to a win by its hints, and hold each marble's loops to its drawn path in crowded rounds. Of the sounds, they check only that nothing breaks and that muting is remembered. Tests read the digits that are painted on the cups of lessons 2 and 4, and on one marble's badge. Nothing reads the number on the dial.
+It's also proved that a round is judged won exactly when each cup holds a marble with enough loops, that it's otherwise judged lost exactly when no marble is in hand or rolling, that a win's count of marbles includes every one that has ended and none that's in hand, and that recording a win never takes a star away. Counting loops, turning a win's count into stars and saving them are only tested, as are the page's controls and figures. That includes taking hold of the ramp round its drawn outline on three sizes of screen, doing each kind of drag by keyboard, where the ramp is after Start over, when the page asks before leaving a round, and what shows at once on seven sizes of screen, or eight in Look back. Tests play every lesson to a win by its hints, and hold each marble's loops to its drawn path in crowded rounds. Of the sounds, they check only that nothing breaks and that muting is remembered. Tests read the digits that are painted on the cups of lessons 2 and 4, and on one marble's badge. Nothing reads the number on the dial.
 
 ## What was decided where the brief was silent
 
@@ -80,7 +98,11 @@ It's also proved that a round is judged won exactly when each cup holds a marble
 - After a round in which a hint was taken, Start over and Try again put the ramp back where a lesson begins, and the new round can earn three stars. After a round with no hint, the ramp stays where it was.
 - You may kick, brake and roll while other marbles are rolling, and marbles on the wheel collide. The dotted line assumes that none of that will happen, and that the marble won't have to wait.
 - Choosing another tab, by pointer or key, first asks "Leave this round?" if a marble has been rolled and the round is neither won nor lost, as free play never is. Stay has the focus, Escape means Stay, and a click outside does nothing. Start over, Next, Try again and a reload don't ask.
-- The wheel waits while a dialog is open or the tab is hidden.
+- The wheel waits while a dialog is open or the tab is hidden. Any dialog ends a drag. All but Look back also lift a sponge that's held by its button.
+- Look back fills the screen. On a phone, the room, the readout and the moment's slider stay in sight while the rest scrolls, and the riding view is last. Taking the slider or choosing another marble pauses it. It has Slow motion's button, and no other key of the game works there.
+- A moment is the round as a tick left it, so a move shows from the tick after it was made. In a replay the chosen marble has the whole path, and the ramp's knob is empty. A later marble's ramp is drawn faintly while that marble is on it, and so is What if's once it's turned.
+- A miss's nearest cup is judged in whole degrees, so two can tie without being exactly as near. 0° and 180° are both called clockwise.
+- Wheel's first setting stands for the shot's exact speed, such as 70.3 for "70 rpm", so that the line lies on the real path. It won't if the wheel was kicked or braked, the clay or the tilt changed, or another marble got in the way. What if stays on for another marble, is off whenever Look back opens, and is no hint in free play.
 - On a phone on its side, the coach, the news, the gauge and the pedals stand beside the wheel, and all show at once. At 667 by 375 and at 800 by 390, the wheel is at least 220 pixels wide. The lesson and the sliders are below, and are scrolled to.
 - On the wheel, nothing steers a marble but friction, the tilt, the clay's drag and other marbles. The drag is what makes each loop wider than the last. A fall from the rim is slowed down so that the eye can follow it.
 
@@ -88,9 +110,9 @@ It's also proved that a round is judged won exactly when each cup holds a marble
 
 It's all in site/src.
 
-- rules/ has the motion and the scoring, with no vars or views, and all the claims. Start with ball.stet, friction.stet and marble.stet. Its lemmas are in rules/proofs/.
+- rules/ has the motion and the scoring, with no vars or views, and all the claims. Start with ball.stet, friction.stet and marble.stet. history.stet records a round, and replay.stet winds a recording. The lemmas are in rules/proofs/.
 - picture/ paints the canvases. Its tests play the page in step with a round of their own, by readback.tests.
-- state/ has the vars: the round and its clock, the pointer, the keys, the sound and what's saved.
+- state/ has the vars: the round and its clock, the replay, the pointer, the keys, the sound and what's saved.
 - views/ has the markup, and words.stet the sentences about marbles.
 
 It uses Stet's look, icons, tabs, dialogs, tooltips and shortcuts. It leaves out extra/gestures, which pans and zooms a picture, since a drag here takes hold of one part of the ramp. It leaves out extra/data_table since it has no table, and toasts since the news has a fixed line above the wheel, where the player is looking.
