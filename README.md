@@ -1,6 +1,6 @@
 # Marbles on the Potter's Wheel
 
-A marble that's rolled onto a spinning wheel doesn't fly straight off. It goes round in circles. This page is a game about that, drawn on a 2D canvas. It has eight lessons in landing marbles in the cups round the rim, and free play with a wet sponge and a tilt. The tracks that a round leaves on the clay are fired into a plate, which you can save as a picture.
+A marble that's rolled onto a spinning wheel doesn't fly straight off. It goes round in circles. This page is a game about that, drawn on a 2D canvas. It has eight lessons in landing marbles in the cups round the rim, and free play with a wet sponge, a tilt and cups that can be moved. The tracks that a round leaves on the clay are fired into a plate, which you can save as a picture.
 
 It's written in Stet, whose pages are experimental. It has been tried only in Chromium.
 
@@ -21,13 +21,23 @@ In free play, take the **wet sponge** and hold it on the clay, with the pointer 
 
 The bold line is the marble's path through the room, and the fine one is its track on the clay. The small view shows the clay as you'd see it if you turned with it.
 
+## Moving the cups
+
+In free play, drag a cup to slide it round the rim, even while marbles roll. Or choose it by its glaze under **Cup**, and set its **Place**, which is measured as Around is. The dotted line and the coach go by its new place at once. A lesson's cups never move.
+
+- **Two cups never overlap,** so they stand at least 20° apart. A cup that's sent where there's no room takes the nearest place that has some, and no other cup moves. So a dragged cup stops against its neighbor, and hops over once the pointer is nearer the far side. An arrow key on Place hops straight over.
+- **Marbles that have ended stay as they ended.** Those in a cup go with it. One on the floor is pushed aside, and never scooped up.
+- Where the ramp or the clay is drawn over a cup, a press takes that. While the sponge is taken, a drag is the sponge's, though Place still works.
+- Start over leaves the cups where they are. Coming from a lesson, or a reload, puts them back.
+- A replay and its miss have the cups where they stood then. What if goes by where they stand now, since that's what its shot would meet, and draws a cup faintly there if it has moved.
+
 ## Looking back
 
 Once a marble has ended, **Look back** (L) opens a replay of the one that ended last, paused at its end. Any other that has ended can be chosen there. The round waits meanwhile, and a plate that's due opens afterward.
 
 - **The replay** shows the room and the riding view as they were at any 120th of a second from the marble's release to its end. Play is silent, and obeys Slow motion (M).
 - **The miss** is measured round the axis, from where a marble that rolled off came down to the nearest cup that was then unfilled.
-- **What if** draws the whole line of the same shot, with another speed of the wheel or with the ramp swung round the axis. It starts from that release's clay, tilt, and wheel's angle and direction, and is judged by the cups as they're filled now. **Use this shot** sets the ramp and marks the gauge.
+- **What if** draws the whole line of the same shot, with another speed of the wheel or with the ramp swung round the axis. It starts from that release's clay, tilt, and wheel's angle and direction, and is judged by the cups as they stand and are filled now. **Use this shot** sets the ramp and marks the gauge.
 - In a lesson, pressing What if counts as a hint, even once the round is won or lost. Stars already won stay. The replay and the miss are free.
 
 **The real shot can still go otherwise** than What if's line:
