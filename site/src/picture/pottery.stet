@@ -1,7 +1,7 @@
 // The cups, and the marbles that lie in them.
 import browser
 import math { pi }
-import ../rules/cups { Cup, mouth_radius }
+import ../rules/cups { Cup, mouth_radius, outer_radius }
 import ../rules/falling { cup_bottom_height, cup_rim_height, floor_height }
 import ../rules/goal
 import ../rules/plane { toward, vec }
@@ -11,7 +11,7 @@ import ./camera { Camera, depth_scale, drop_of }
 import ./colors { Glaze, glaze_of }
 import ./glass
 
-const rim_width = 0.005
+const rim_width = 2.0 * (outer_radius - mouth_radius)
 
 pub fn draw_cup(pen: Pen, lens: Camera, playing: Round, number: Size) {
   cup = playing.studio.cups.all[number]
@@ -41,7 +41,7 @@ pub fn draw_cup(pen: Pen, lens: Camera, playing: Round, number: Size) {
 
 fn draw_body(pen: Pen, lens: Camera, cup: Cup, glaze: Glaze) {
   lens.face(pen, cup.center, height: cup_rim_height)
-  lip = (mouth_radius + rim_width / 2.0) * 1000.0
+  lip = outer_radius * 1000.0
   foot = lip * 0.76
   depth = drop_of(cup_rim_height - floor_height)
   pen.begin_path()

@@ -1,7 +1,10 @@
 // The cups that stand round the rim, and which of them catches a falling marble.
-import ./plane { Bearing, Vec, is_within, toward }
+import ./plane { Bearing, Vec, degrees_apart, degrees_from, is_within, toward }
 
 pub const mouth_radius = 0.058
+
+// To the outside of the rim.
+pub const outer_radius = 0.0605
 
 // From the axis to the middle of each cup, which puts the cup's edge just under the wheel's.
 pub const ring_radius = 0.358
@@ -13,7 +16,7 @@ pub fn Cup.new(bearing: Bearing, loops: Size) -> Cup {
   Cup { bearing, loops, center: toward(bearing) * ring_radius }
 }
 
-// The square rules most points out cheaply, and is what the proof about overlaps relies on.
+// The square rules most points out cheaply.
 pub fn Cup.is_under(self, point: Vec) -> Bool {
   // The mouth is a circle. The square takes nothing from it, beyond rounding.
   claim if result { (point - @center).length() <= mouth_radius }
@@ -26,11 +29,11 @@ pub fn Cup.is_under(self, point: Vec) -> Bool {
   is_within(offset, mouth_radius) and offset.length() <= mouth_radius
 }
 
-// The squares round the two mouths have a millimeter between them.
+// The two rims don't touch.
 fn are_apart(a: Cup, b: Cup) -> Bool {
   is_within(a.center, 1.0)
     and is_within(b.center, 1.0)
-    and not is_within(a.center - b.center, 2.0 * mouth_radius + 0.001)
+    and (a.center - b.center).length() > 2.0 * outer_radius
 }
 
 pub type Cups { pub readonly all: List<Cup> }
@@ -47,6 +50,40 @@ pub fn Cups.of(take all: List<Cup>) -> Cups? {
   }
 
   Cups { all }
+}
+
+// Whether this cup could stand at a place, and touch none of the others.
+pub fn Cups.has_room(self, number: Size, place: Bearing) -> Bool {
+  moved = Cup(place, @all[number].loops)
+  for i, other in @all {
+    if i != number and not are_apart(moved, other) { return false }
+  }
+
+  true
+}
+
+// Puts a cup at the nearest place to `wanted` that has room. Of two, it takes the shorter trip.
+pub fn Cups.move(edit self, number: Size, wanted: Bearing) {
+  claim @all.size == old @all.size and every i, before in old @all {
+    @all[i].loops == before.loops and (i == number or identical(@all[i], before))
+  }
+
+  claim if (old self).has_room(number, wanted) { @all[number].bearing == wanted }
+  claim every place: Bearing {
+    if (old self).has_room(number, place) {
+      degrees_apart(@all[number].bearing, wanted) <= degrees_apart(place, wanted)
+    }
+  }
+
+  stood = @all[number].bearing
+  var best = stood
+  for place in 0..360 {
+    is_nearer = (degrees_from(wanted, place).abs(), degrees_from(stood, place).abs())
+      < (degrees_from(wanted, best).abs(), degrees_from(stood, best).abs())
+    if is_nearer and @has_room(number, place) { best = place }
+  }
+
+  if best != stood { @all[number] = Cup(best, @all[number].loops) }
 }
 
 // The position of the cup that catches a marble which comes down at `point`, if any does.

@@ -1,6 +1,6 @@
 // How far a marble that rolled off to the floor was from filling a cup.
 import ./goal
-import ./plane { Bearing, bearing_of }
+import ./plane { bearing_of, degrees_apart, degrees_from }
 import ./round { Round }
 
 // `clockwise` is the degrees round the axis from the cup to where the marble came down. It's
@@ -51,10 +51,6 @@ pub fn Miss.of(at_end: Round, number: Size) -> Miss? {
 
   nearest
 }
-
-fn degrees_from(from: Bearing, to: Bearing) -> Int { (to - from + 179).floor_mod(360) - 179 }
-
-spec fn degrees_apart(a: Bearing, b: Bearing) -> Int { min((a - b).abs(), 360 - (a - b).abs()) }
 
 spec fn is_filled(playing: Round, cup: Size) -> Bool {
   any rolled in playing.marbles {

@@ -25,6 +25,11 @@ pub fn bearing_of(direction: Vec) -> Bearing {
   direction.x.atan2(direction.y).to_degrees().round().to_int_clamped(-180, 180).floor_mod(360)
 }
 
+// Clockwise, or negative if the shorter way round is counterclockwise.
+pub fn degrees_from(from: Bearing, to: Bearing) -> Int { (to - from + 179).floor_mod(360) - 179 }
+
+pub spec fn degrees_apart(a: Bearing, b: Bearing) -> Int { min((a - b).abs(), 360 - (a - b).abs()) }
+
 pub fn is_within(point: Vec, bound: F64) -> Bool {
   point.x.abs() <= bound and point.y.abs() <= bound
 }
