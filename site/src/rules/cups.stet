@@ -62,18 +62,22 @@ pub fn Cups.has_room(self, number: Size, place: Bearing) -> Bool {
   true
 }
 
-// Puts a cup at the nearest place to `wanted` that has room. Of two, it takes the shorter trip.
-pub fn Cups.move(edit self, number: Size, wanted: Bearing) {
-  claim @all.size == old @all.size and every i, before in old @all {
-    @all[i].loops == before.loops and (i == number or identical(@all[i], before))
-  }
-
-  claim if (old self).has_room(number, wanted) { @all[number].bearing == wanted }
-  claim every place: Bearing {
-    if (old self).has_room(number, place) {
-      degrees_apart(@all[number].bearing, wanted) <= degrees_apart(place, wanted)
+// This cup has gone where it was sent, or as near as there's room, and the others haven't changed.
+pub spec fn is_moved(before: Cups, after: Cups, number: Size, wanted: Bearing) -> Bool {
+  after.all.size == before.all.size
+    and (every i, cup in before.all {
+      after.all[i].loops == cup.loops and (i == number or identical(after.all[i], cup))
+    })
+    and every place: Bearing {
+      if before.has_room(number, place) {
+        degrees_apart(after.all[number].bearing, wanted) <= degrees_apart(place, wanted)
+      }
     }
-  }
+}
+
+// Of two places that are as near to `wanted`, the cup takes the one that's the shorter trip.
+pub fn Cups.move(edit self, number: Size, wanted: Bearing) {
+  claim is_moved(old self, self, number, wanted)
 
   stood = @all[number].bearing
   var best = stood

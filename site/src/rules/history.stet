@@ -2,12 +2,19 @@
 // same moves in the same ticks, so a recording holds only those, and the round that they began
 // from.
 import ./ball { Tilt }
-import ./plane { Vec }
+import ./plane { Bearing, Vec }
 import ./ramp { Ramp }
 import ./round { Happening, Round }
 
 // All that a player can do to a round.
-pub type Move = kick | brake | reverse | set_tilt(Tilt) | wet(in_room: Vec) | release(Ramp)
+pub type Move =
+  | kick
+  | brake
+  | reverse
+  | set_tilt(Tilt)
+  | wet(in_room: Vec)
+  | move_cup(cup: Size, wanted: Bearing)
+  | release(Ramp)
 
 // One tick: the moves that were made since the last, and where the sponge was being held.
 pub data Step { moves: List<Move>, sponge: Vec? }
@@ -132,6 +139,7 @@ fn make(edit playing: Round, move: Move) {
     :reverse => playing.reverse()
     :set_tilt(tilt) => playing.set_tilt(tilt)
     :wet(in_room) => playing.wet(in_room)
+    :move_cup(cup, wanted) => playing.move_cup(cup, wanted)
     :release(from) => playing.release(from)
   }
 }

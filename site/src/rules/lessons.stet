@@ -115,6 +115,9 @@ const spare_marbles = 6
 const free_marbles = 12
 
 pub fn Lesson.start(self) -> Round {
+  // A lesson's cups are fixed.
+  claim result.can_move_cups == (self == :free_play)
+
   standing = Cups.of(@cups()) else panic("the lesson's cups overlap")
   spin: Spin = if self == :left_foot { :clockwise } else { :counterclockwise }
   studio = Studio {
@@ -124,7 +127,8 @@ pub fn Lesson.start(self) -> Round {
     cups: standing,
   }
 
-  Round(studio, if self == :free_play { free_marbles } else { standing.all.size + spare_marbles })
+  if self == :free_play { return Round(studio, free_marbles, can_move_cups: true) }
+  Round(studio, standing.all.size + spare_marbles)
 }
 
 pub fn Lesson.hint(self, cup: Size) -> Shot { @targets()[cup].hint }

@@ -5,6 +5,7 @@ import ./cups { Cups }
 import ./falling { drop_ticks, flick_ticks }
 import ./friction { Contact }
 import ./mark { Mark }
+import ./plane { Vec }
 import ./ramp { Ramp }
 import ./wheel { Wheel, ticks_a_second }
 import ./winding { Winding }
@@ -220,6 +221,22 @@ fn Marble.fall(edit self, lands_at: Int, standing: Cups) {
   if @age == lands_at {
     @stage = if standing.catching(@ball.position) is some(cup) { :in_cup(cup) } else { :on_floor }
   }
+}
+
+// Takes a marble along with the cup that it lies in.
+pub fn Marble.carry(edit self, by: Vec) {
+  proved require @stage is :in_cup(_)
+
+  claim is_carried(old self, self, by)
+
+  @ball.position += by
+}
+
+pub spec fn is_carried(before: Marble, after: Marble, by: Vec) -> Bool {
+  identical(
+    after,
+    Marble { ..before, ball: Ball { ..before.ball, position: before.ball.position + by } },
+  )
 }
 
 // Whether two marbles are the same in all but their velocity.

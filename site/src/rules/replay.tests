@@ -1,7 +1,7 @@
 import ./ball { Tilt }
 import ./history { History, Move }
 import ./lessons { Lesson }
-import ./plane { Vec, vec }
+import ./plane { Bearing, Vec, vec }
 import ./ramp { Ramp }
 import ./round { Happening }
 
@@ -27,6 +27,7 @@ fn Filmed.play(edit self, move: Move) {
     :reverse => @model.reverse()
     :set_tilt(tilt) => @model.set_tilt(tilt)
     :wet(in_room) => @model.wet(in_room)
+    :move_cup(cup, wanted) => @model.move_cup(cup, wanted)
     :release(from) => if @model.release(from) { @films.push([@model]) }
   }
 }
@@ -68,6 +69,7 @@ test "every moment of twelve crowded rolls is as it was, whether it's reached fo
       1 | 5 | 11 => filmed.play(:kick)
       3 => filmed.play(:brake)
       4 => filmed.play(:wet(vec(-0.1, 0.1)))
+      6 | 8 | 9 => filmed.play(:move_cup(i - 6, 40 * i - 100))
       7 => filmed.play(:set_tilt(Tilt { tenths: 4, downhill: 45 }))
       10 => filmed.play(:reverse)
       else => {}
@@ -97,6 +99,7 @@ type Deed =
   | lean(Tilt)
   | dab(x: i8, y: i8)
   | scrub(x: i8, y: i8, ticks: u8)
+  | move_cup(u8, Bearing)
   | release(Ramp)
   | wait(ticks: u8)
 
@@ -117,6 +120,7 @@ test "whatever the player does, a replay that jumps about shows the round as it 
       :lean(tilt) => filmed.play(:set_tilt(tilt))
       :dab(x, y) => filmed.play(:wet(vec(F64(x), F64(y)) / 400.0))
       :scrub(x, y, ticks) => filmed.run(ticks, sponge: vec(F64(x), F64(y)) / 400.0)
+      :move_cup(pick, wanted) => filmed.play(:move_cup(Int(pick) % 6, wanted))
       :release(from) => filmed.play(:release(from))
       :wait(ticks) => filmed.run(ticks)
     }

@@ -1,8 +1,9 @@
 // One round of play: a wheel, a supply of marbles, and what has become of each.
 import ./ball { Tilt }
 import ./clay
+import ./cups
 import ./marble { Marble, Shot, Studio }
-import ./plane { Vec }
+import ./plane { Bearing, Vec }
 import ./ramp { Ramp }
 import ./wheel { Wheel }
 
@@ -14,6 +15,7 @@ pub type Happening = landed | collided | ended(number: Size)
 pub type Round {
   pub readonly studio: Studio,
   pub readonly supply: Size,
+  pub readonly can_move_cups: Bool,
 
   // Those that have been rolled, in order.
   pub readonly marbles: List<Marble> = [],
@@ -52,13 +54,19 @@ pub type Round {
     }
   }
 
-  // The cups stay where they are, and no marble is added to the supply.
+  // No marble is added to the supply, and cups that are fixed stay where they are.
   claim every method {
-    identical(@studio.cups, old @studio.cups) and @supply == old @supply
+    @supply == old @supply
+      and @can_move_cups == old @can_move_cups
+      and (@can_move_cups or identical(@studio.cups, old @studio.cups))
   }
 
-  // Only a tick moves a marble, marks the clay or turns the wheel.
-  claim every method except [advance] {
+  // Only the player moves a cup.
+  claim every method except [move_cup] { identical(@studio.cups, old @studio.cups) }
+
+  // Only a tick moves a marble, marks the clay or turns the wheel, though a cup that's moved takes
+  // its marbles with it.
+  claim every method except [advance, move_cup] {
     identical(@studio.wheel.angle, old @studio.wheel.angle)
       and every i, before in old @marbles { identical(@marbles[i], before) }
   }
@@ -74,7 +82,9 @@ spec fn is_marked_at(rolled: Marble, turning: Wheel) -> Bool {
   if rolled.stage == :on_wheel and rolled.track.last() is some(mark) { mark.turn == turning.turn() }
 }
 
-pub fn Round.new(take studio: Studio, supply: Size) -> Round { Round { studio, supply } }
+pub fn Round.new(take studio: Studio, supply: Size, can_move_cups: Bool = false) -> Round {
+  Round { studio, supply, can_move_cups }
+}
 
 pub fn Round.kick(edit self) { @studio.wheel.kick() }
 
@@ -87,6 +97,34 @@ pub fn Round.set_tilt(edit self, tilt: Tilt) { @studio.tilt = tilt }
 // Wets the clay that's now under a point of the room.
 pub fn Round.wet(edit self, in_room: Vec) {
   @studio.clay.wet(@studio.wheel.turn().to_clay(in_room))
+}
+
+// Does nothing if the cups are fixed.
+pub fn Round.move_cup(edit self, cup: Size, wanted: Bearing) {
+  claim if @can_move_cups {
+    cups.is_moved(old @studio.cups, @studio.cups, cup, wanted)
+  } else {
+    identical(self, old self)
+  }
+
+  // Nothing else changes, except that the marbles in that cup go with it.
+  claim identical(@studio, Studio { ..old @studio, cups: @studio.cups })
+  claim @marbles.size == old @marbles.size and every i, before in old @marbles {
+    if @can_move_cups and before.stage == :in_cup(cup) {
+      shift = @studio.cups.all[cup].center - (old @studio.cups).all[cup].center
+      marble.is_carried(before, @marbles[i], shift)
+    } else {
+      identical(@marbles[i], before)
+    }
+  }
+
+  if not @can_move_cups { return }
+  stood = @studio.cups.all[cup].center
+  @studio.cups.move(cup, wanted)
+  shift = @studio.cups.all[cup].center - stood
+  for edit rolled in @marbles {
+    if rolled.stage == :in_cup(cup) { rolled.carry(shift) }
+  }
 }
 
 pub fn Round.in_hand(self) -> Size { @supply - @marbles.size }

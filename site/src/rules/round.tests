@@ -1,11 +1,12 @@
 import math
 import ./clay { Clay }
 import ./cups { Cup, Cups }
+import ./lessons { Lesson, first_ramp }
 import ./wheel { Wheel, ticks_a_second }
 
 fn still_round(supply: Size, tilt: Tilt = Tilt {}) -> Round {
   standing = Cups.of([Cup(0, 0), Cup(90, 0)]) else panic("these are far apart")
-  Round(Studio { wheel: Wheel(), clay: Clay {}, tilt, cups: standing }, supply)
+  Round(Studio { wheel: Wheel(), clay: Clay {}, tilt, cups: standing }, supply, can_move_cups: true)
 }
 
 fn run(edit playing: Round, ticks: Int) -> List<Happening> {
@@ -102,6 +103,7 @@ type Move =
   | reverse
   | lean(Tilt)
   | wet(x: i8, y: i8)
+  | move_cup(is_first: Bool, wanted: Bearing)
   | release(Ramp)
   | wait(ticks: u8)
 
@@ -117,6 +119,7 @@ test "whatever the player does, every marble ends, and lies where it's said to" 
       :reverse => playing.reverse()
       :lean(steeper) => playing.set_tilt(steeper)
       :wet(x, y) => playing.wet(plane.vec(F64(x), F64(y)) / 400.0)
+      :move_cup(is_first, wanted) => playing.move_cup(if is_first { 0 } else { 1 }, wanted)
       :release(from) => playing.release(from)
       :wait(ticks) => _ = run(edit playing, ticks)
     }
@@ -153,5 +156,82 @@ test "a ring near the rim stays wet through twenty seconds of scrubbing further 
   expect playing.studio.clay.smears.size == 150
   for bearing in 0..360 {
     expect playing.studio.clay.surface_at(plane.toward(bearing) * 0.27) == :wet
+  }
+}
+
+fn free_play_at(rpm: F64) -> Round {
+  studio = Lesson.free_play.start().studio
+  Round(Studio { ..studio, wheel: Wheel(rpm: rpm) }, 12, can_move_cups: true)
+}
+
+fn finish(edit playing: Round) {
+  while playing.tally().rolling > 0 { _ = playing.advance() }
+}
+
+const plum = 3
+
+test "a cup that's put under a miss catches it, even if it's moved in the marble's last tick" {
+  var missed = free_play_at(80.0)
+  missed.release(first_ramp)
+  finish(edit missed)
+  expect missed.marbles[0].stage == :on_floor and missed.marbles[0].winding.loops() == 3
+
+  var caught = free_play_at(80.0)
+  caught.release(first_ramp)
+  _ = run(edit caught, each(0, 3 * ticks_a_second, missed.marbles[0].age - 1))
+  caught.move_cup(plum, 231)
+  finish(edit caught)
+  expect caught.marbles[0].stage == :in_cup(plum)
+  expect caught.marbles[0].track == missed.marbles[0].track
+  expect (F64(caught.marbles[0].age) / 120.0).to_fixed(2) == "13.42"
+}
+
+test "moving cups changes no path on the wheel, in a crowded round" (
+  shots: List<(Ramp, u8, Bearing)>,
+) {
+  set_time_limit(120s)
+  var plain = free_play_at(70.0), moved = free_play_at(70.0)
+  for (from, pick, wanted) in shots {
+    expect plain.release(from) == moved.release(from)
+    moved.move_cup(Int(pick) % 6, wanted)
+    expect run(edit plain, pick) == run(edit moved, pick)
+  }
+
+  finish(edit plain)
+  finish(edit moved)
+  expect moved.marbles.map(it => (it.age, it.track)) == plain.marbles.map(it => (it.age, it.track))
+}
+
+test "a marble goes with its cup at once, and stays in it" {
+  var playing = still_round(1)
+  playing.release(to_the_right)
+  _ = run(edit playing, 400)
+  playing.move_cup(1, 270)
+  for _ in 0..120 {
+    expect playing.marbles[0].stage == :in_cup(1)
+    expect (playing.marbles[0].ball.position - plane.vec(-0.358, 0.0)).length() < 0.02
+    _ = playing.advance()
+  }
+}
+
+test "a marble on the floor is pushed aside by a cup that's put on it, or squeezed out by two" {
+  var playing = still_round(1)
+  playing.release(Ramp { ..to_the_right, aim: 180, speed: each(5, 20) })
+  _ = run(edit playing, 20 * ticks_a_second)
+  expect playing.marbles[0].stage == :on_floor
+  for (cup, wanted) in each([(0, 180), (1, 160)], [(0, 170), (1, 190)]) {
+    playing.move_cup(cup, wanted)
+  }
+
+  expect run(edit playing, 120) == [] and playing.marbles[0].stage == :on_floor
+  at = playing.marbles[0].ball.position
+  expect at.length() > wheel.radius and not playing.studio.cups.all.any(cup => cup.is_under(at))
+}
+
+test "a lesson's cups can't be moved" {
+  for lesson in Lesson.all {
+    var playing = lesson.start()
+    playing.move_cup(0, 0)
+    expect (playing == lesson.start()) == (lesson != :free_play)
   }
 }
