@@ -1,6 +1,6 @@
 // Steps and questions that the page tests share.
 import test_tabs { BrowserTab, TestColor, becomes_true, css, open_tab, wait }
-import ./rules/plane { Vec, vec }
+import ./rules/plane { Bearing, Vec, toward, vec }
 
 pub const room = css("#room")
 pub const past_room = css("#past-room")
@@ -11,6 +11,12 @@ pub fn open_game() -> BrowserTab {
   tab.set_frame_rate(10)
   tab.click("Take the wheel")
   wait(200ms)
+  tab
+}
+
+pub fn open_free_play() -> BrowserTab {
+  tab = open_game()
+  tab.click("Free play")
   tab
 }
 
@@ -84,4 +90,34 @@ pub fn set_ramp(tab: BrowserTab, aim: Int, speed: Int, around: Int, reach: Int) 
   for (label, amount) in [("Aim", aim), ("Speed", speed), ("Around", around), ("Reach", reach)] {
     tab.type(label, "{amount}")
   }
+}
+
+// What Cup and Place show, such as "cobalt 30°".
+pub fn chosen_cup(tab: BrowserTab) -> Text {
+  "{tab.value("Cup")} {tab.texts(css("#cup .amount")).join("")}"
+}
+
+pub fn place_cup(tab: BrowserTab, glaze: Str, place: Bearing) {
+  tab.type("Cup", glaze)
+  tab.type("Place", "{place}")
+}
+
+// The colors of the cups' rims, in order. Any filled cup's is gold.
+const rims = [0x6f9be0, 0x9fd0b4, 0xe8b654, 0xbd7fb0, 0xefe5d0, 0xd96a5c]
+
+// The empty cup whose rim is drawn on both sides of a place. One that's a degree out isn't found.
+pub fn cup_drawn_at(tab: BrowserTab, place: Bearing, canvas: Str = room) -> Size? {
+  sides = [-0.058, 0.058].map(side => {
+    point = toward(place) * 0.358 + toward(place).perpendicular() * side
+    seen = color_in_room(tab, point, height: -0.03, canvas: canvas)
+    (seen.r << 16) | (seen.g << 8) | seen.b
+  })
+
+  if sides[0] == sides[1] { rims.find(sides[0]) } else { none }
+}
+
+// The canvas is clear there, but for shadows.
+pub fn is_floor_bare(tab: BrowserTab, place: Bearing, canvas: Str = room) -> Bool {
+  seen = color_in_room(tab, toward(place) * 0.39, height: -0.03, canvas: canvas)
+  seen.r + seen.g + seen.b == 0 and seen.a < 128
 }

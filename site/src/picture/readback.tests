@@ -40,6 +40,15 @@ pub fn Twins.spin_to_70(edit self) {
   expect @model.studio.wheel.rpm.is_near(70.0, 0.01)
 }
 
+// The same, for 80 rpm.
+pub fn Twins.spin_to_80(edit self) {
+  for _ in 0..3 { @kick() }
+  @run(4)
+  @kick()
+  @run(13)
+  expect @model.studio.wheel.rpm.is_near(80.0, 0.01)
+}
+
 // Typing is slow, so this leaves alone the sliders that are already right.
 fn Twins.set_ramp(edit self, wanted: Ramp) {
   if wanted.aim != @ramp.aim { @tab.type("Aim", "{wanted.aim}") }

@@ -62,6 +62,17 @@ pub fn Cups.has_room(self, number: Size, place: Bearing) -> Bool {
   true
 }
 
+// The next place that has room for this cup, going clockwise if `step` is 1, or back if it's -1.
+pub fn Cups.next_place(self, number: Size, step: Int) -> Bearing {
+  stands = @all[number].bearing
+  for count in 1..360 {
+    place = (stands + count * step).floor_mod(360)
+    if @has_room(number, place) { return place }
+  }
+
+  stands
+}
+
 // This cup has gone where it was sent, or as near as there's room, and the others haven't changed.
 pub spec fn is_moved(before: Cups, after: Cups, number: Size, wanted: Bearing) -> Bool {
   after.all.size == before.all.size

@@ -51,6 +51,12 @@ test "a cup stops against another, until the far side is nearer" {
   expect sent_to([180, 340, 20], 15) == 0
 }
 
+test "a step takes a cup one degree on, or past any cups that are in its way" {
+  standing = set_out([335, 355, 25])
+  expect standing.next_place(0, -1) == 334 and standing.next_place(0, 1) == 45
+  expect standing.next_place(2, -1) == 24 and standing.next_place(1, -1) == 315
+}
+
 test "however the cups are moved, each goes as near as it can while keeping 20° from the rest" (
   moves: List<(u8, Bearing)>,
 ) {

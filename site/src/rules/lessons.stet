@@ -30,7 +30,7 @@ pub table advice(lesson: Lesson) -> Str {
   :wet_ring     => "A marble can’t grip wet clay. It slides nearly straight across, and picks up a different circle on the far side."
   :left_foot    => "This wheel spins clockwise, so everything that you’ve learned is in a mirror."
   :masterpiece  => "A lean, two smears, four cups and hardly any line. You can still kick and brake while a marble rolls."
-  :free_play    => "There’s nothing to win here. Wet the clay, tilt the wheel, roll several marbles at once, and fire the pattern into a plate."
+  :free_play    => "There’s nothing to win here. Move the cups, wet the clay, tilt the wheel, roll several marbles at once, and fire the pattern into a plate."
 }
 
 // A cup, with one shot that's known to fill it.
@@ -129,6 +129,19 @@ pub fn Lesson.start(self) -> Round {
 
   if self == :free_play { return Round(studio, free_marbles, can_move_cups: true) }
   Round(studio, standing.all.size + spare_marbles)
+}
+
+// A fresh round, with any cups that can be moved left where they were in the last.
+pub fn Lesson.start_over(self, last: Round) -> Round {
+  claim result.can_move_cups == (self == :free_play)
+  claim identical(
+    result.studio.cups,
+    if self == :free_play { last.studio.cups } else { @start().studio.cups },
+  )
+
+  fresh = @start()
+  if not fresh.can_move_cups { return fresh }
+  Round(Studio { ..fresh.studio, cups: last.studio.cups }, fresh.supply, can_move_cups: true)
 }
 
 pub fn Lesson.hint(self, cup: Size) -> Shot { @targets()[cup].hint }

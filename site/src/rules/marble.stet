@@ -233,10 +233,10 @@ pub fn Marble.carry(edit self, by: Vec) {
 }
 
 pub spec fn is_carried(before: Marble, after: Marble, by: Vec) -> Bool {
-  identical(
-    after,
-    Marble { ..before, ball: Ball { ..before.ball, position: before.ball.position + by } },
-  )
+  identical(after, Marble {
+    ..before,
+    ball: Ball { ..before.ball, position: before.ball.position + by },
+  })
 }
 
 // Whether two marbles are the same in all but their velocity.

@@ -7,7 +7,7 @@ import ../rules/goal { Stars }
 import ../rules/history { History }
 import ../rules/lessons { Lesson }
 import ../rules/marble { Marble, Shot }
-import ../rules/plane { Vec }
+import ../rules/plane { Bearing, Vec }
 import ../rules/ramp { Ramp }
 import ../rules/round { Happening }
 import ../rules/wheel { tick, ticks_a_second, whole_rpm }
@@ -42,6 +42,9 @@ pub var has_sponge = false
 pub var sponge_at: Vec? = none
 pub var sponge_aim: Vec? = none
 
+// The cup whose place the slider shows, in free play.
+pub var chosen_cup: Size = 0
+
 // A hint, or what became of the latest marble to end. It lasts until the next is rolled.
 pub var news = ""
 
@@ -66,10 +69,11 @@ pub live rpm = whole_rpm(@round.studio.wheel.rpm)
 pub fn start(chosen: Lesson) {
   // Starting over keeps the ramp where the player had got it to, unless a hint had a part in that.
   if chosen != @lesson or @had_hint { @ramp = lessons.first_ramp }
+  if chosen != @lesson { @chosen_cup = 0 }
   take_sponge(false)
   @is_demo = false
+  @played = History(if chosen == @lesson { chosen.start_over(@round) } else { chosen.start() })
   @lesson = chosen
-  @played = History(chosen.start())
   @round_number += 1
   @news = ""
   @marked_rpm = none
@@ -134,6 +138,10 @@ pub fn press_sponge(at: Vec?) {
 }
 
 pub fn set_ramp(setting: Ramp) { @ramp = setting }
+
+pub fn choose_cup(cup: Size) { @chosen_cup = cup }
+
+pub fn move_cup(cup: Size, wanted: Bearing) { @played.play(:move_cup(cup, wanted)) }
 
 pub fn roll() {
   if not @can_roll { return }

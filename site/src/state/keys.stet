@@ -22,7 +22,8 @@ pub live commands = Key.all.map(id => shortcuts.Command { id, label: id.label, k
 var listener = shortcuts.Listener()
 
 pub fn press(event: KeyEvent) {
-  pressed = @listener.press(event, @commands) else return
+  // Cup's list counts as a text field, but no glaze begins with one of the game's letters.
+  pressed = @listener.press(KeyEvent { ..event, in_text_field: false }, @commands) else return
   if game.is_demo and pressed is not :help | :slow_motion { return }
   match pressed {
     :kick => game.kick()

@@ -1,9 +1,9 @@
 figure {
   flex: 1;
   display: grid;
-  grid-template-rows: minmax(11rem, 29rem) auto;
+  grid-template-rows: minmax(10rem, 29rem) auto;
   align-content: end;
-  min-height: 14.5rem;
+  min-height: 13rem;
   contain: size;
   gap: 0.3rem;
   margin: 0;

@@ -1,19 +1,13 @@
 import test_tabs { BrowserTab, css, role, wait }
 import ../helpers {
-  choose_lesson, coach, color_in_room, news, open_game, point_in_room, ramp_settings, rpm, set_ramp,
-  spin_to, tally,
+  choose_lesson, coach, color_in_room, news, open_free_play, point_in_room, ramp_settings, rpm,
+  set_ramp, spin_to, tally,
 }
 import ../rules/lessons { Lesson }
 import ../rules/plane { Vec, vec }
 import ../rules/ramp { Ramp }
 
 with test_tabs
-
-fn open_free_play() -> BrowserTab {
-  tab = open_game()
-  tab.click("Free play")
-  tab
-}
 
 // Wet clay is much darker than firm.
 fn is_wet(tab: BrowserTab, point: Vec) -> Bool { color_in_room(tab, point).r < 135 }

@@ -81,3 +81,6 @@ p {
 .row {
   --gap: 0.35rem;
 }
+
+/* Free play's three buttons then fit on one line. */
+.row button { padding-inline: 0.45rem }

@@ -3,6 +3,7 @@ import widgets/tabs
 import ../state/game
 import ./captions { Captions }
 import ./clay_view { ClayView }
+import ./cup_settings { CupSettings }
 import ./free_tools { FreeTools }
 import ./lesson_card { LessonCard }
 import ./pedals { Pedals }
@@ -29,6 +30,7 @@ pub view Workshop() {
       if game.is_free_play { <FreeTools/> }
       if game.has_sponge { <SpongeSettings/> }
       <RampSettings/>
+      if game.is_free_play { <CupSettings/> }
       <ClayView/>
     </aside>
   </tabs.Panel>
