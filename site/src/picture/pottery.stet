@@ -1,10 +1,10 @@
 // The cups, and the marbles that lie in them.
 import browser
 import math { pi }
-import ../rules/cups { Cup, mouth_radius, outer_radius }
+import ../rules/cups { Cup, Cups, mouth_radius, outer_radius }
 import ../rules/falling { cup_bottom_height, cup_rim_height, floor_height }
 import ../rules/goal
-import ../rules/plane { toward, vec }
+import ../rules/plane { Vec, toward, vec }
 import ../rules/round { Round }
 import ./brush { Pen }
 import ./camera { Camera, depth_scale, drop_of }
@@ -12,6 +12,9 @@ import ./colors { Glaze, glaze_of }
 import ./glass
 
 const rim_width = 2.0 * (outer_radius - mouth_radius)
+
+// A cup's foot is this share of its rim's width.
+const foot_share = 0.76
 
 pub fn draw_cup(pen: Pen, lens: Camera, playing: Round, number: Size) {
   cup = playing.studio.cups.all[number]
@@ -42,7 +45,7 @@ pub fn draw_cup(pen: Pen, lens: Camera, playing: Round, number: Size) {
 fn draw_body(pen: Pen, lens: Camera, cup: Cup, glaze: Glaze) {
   lens.face(pen, cup.center, height: cup_rim_height)
   lip = outer_radius * 1000.0
-  foot = lip * 0.76
+  foot = lip * foot_share
   depth = drop_of(cup_rim_height - floor_height)
   pen.begin_path()
   pen.move_to(lip, 0)
@@ -59,6 +62,22 @@ fn draw_inside(pen: Pen, lens: Camera, cup: Cup, glaze: Glaze) {
   pen.global_alpha = 1
   lens.lay_flat(pen, cup.center, height: cup_bottom_height)
   brush.haze(pen, mouth_radius * 0.75, "rgb(0 0 0 / 0.45)")
+}
+
+// The cup that's drawn at a pixel, or the nearer of two.
+pub fn cup_at(lens: Camera, standing: Cups, pixel: Vec) -> Size? {
+  List
+    .filled_by(standing.all.size, i => i)
+    .filter(i => is_on_cup(lens, standing.all[i], pixel))
+    .min_by(i => standing.all[i].center.y)
+}
+
+// A cup's outline is that of a stack of disks, from its rim down to its foot.
+fn is_on_cup(lens: Camera, cup: Cup, pixel: Vec) -> Bool {
+  [0.0, 0.25, 0.5, 0.75, 1.0].any(depth => {
+    point = lens.position_at(pixel, height: cup_rim_height + (floor_height - cup_rim_height) * depth)
+    (point - cup.center).length() <= outer_radius * (1.0 - (1.0 - foot_share) * depth * depth)
+  })
 }
 
 // An empty cup says how many loops it asks for.

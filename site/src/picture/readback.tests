@@ -42,10 +42,11 @@ pub fn Twins.spin_to_70(edit self) {
 
 // The same, for 80 rpm.
 pub fn Twins.spin_to_80(edit self) {
-  for _ in 0..3 { @kick() }
-  @run(4)
-  @kick()
-  @run(13)
+  for frames in [5, 4, 0, 12] {
+    @kick()
+    @run(frames)
+  }
+
   expect @model.studio.wheel.rpm.is_near(80.0, 0.01)
 }
 

@@ -1,5 +1,5 @@
-// What dragging and the keys do to the ramp.
-import ./plane { Vec, bearing_of }
+// What dragging and the keys do to the ramp and the cups.
+import ./plane { Bearing, Vec, angle_between, bearing_of }
 import ./ramp { Ramp }
 
 // Puts the landing spot as near to `point` as the ramp can reach.
@@ -18,4 +18,11 @@ pub fn pulled_to(setting: Ramp, point: Vec) -> Ramp {
 pub fn nudged(setting: Ramp, degrees: Int = 0, faster: Int = 0) -> Ramp {
   speed = (setting.speed + faster).clamp(ramp.lowest_speed, ramp.highest_speed)
   Ramp { ..setting, aim: (setting.aim + degrees).floor_mod(360), speed }
+}
+
+// A place on the rim, once it has gone as far round the axis as a pointer that went between two
+// points.
+pub fn slid(place: Bearing, from: Vec, to: Vec) -> Bearing {
+  degrees = angle_between(from, to).to_degrees().round().to_int_clamped(-180, 180)
+  (place - degrees).floor_mod(360)
 }

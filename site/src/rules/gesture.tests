@@ -1,4 +1,4 @@
-import ./plane { vec }
+import ./plane { toward, vec }
 
 const start = Ramp { around: 0, reach: 100, aim: 180, speed: 20 }
 
@@ -19,3 +19,12 @@ test "taking hold of the knob changes nothing" (setting: Ramp) {
 
 expect nudged(Ramp { ..start, aim: 1, speed: 35 }, degrees: -3, faster: 1)
   == Ramp { ..start, aim: 358, speed: 35 }
+
+test "a cup goes as far round as the pointer, however near the axis that is" (
+  place: Bearing,
+  from: Bearing,
+  to: Bearing,
+) {
+  expect slid(place, toward(from) * 0.4, toward(to) * each(0.01, 0.4, 3.0))
+    == (place + to - from + 360) % 360
+}

@@ -1,8 +1,10 @@
 // What the pointer is doing on the canvas.
 import ../picture/camera { Camera }
 import ../picture/chute
+import ../picture/pottery
+import ../rules/falling { cup_rim_height }
 import ../rules/gesture
-import ../rules/plane { Vec, vec }
+import ../rules/plane { Bearing, Vec, vec }
 import ../rules/ramp { Ramp }
 import ../rules/wheel
 import ./game
@@ -11,11 +13,14 @@ import ./game
 const knob_reach = 28.0
 const body_reach = 22.0
 
-pub type Part = knob | body | clay | sponge
+pub type Part = knob | body | clay | sponge | cup
+
+// Where a cup stood when it was taken hold of, and where the pointer was.
+data HeldCup { number: Size, place: Bearing, taken_at: Vec }
 
 // `offset` is from the pointer to the part that's held, so that the part doesn't jump to it.
 // `height` is the level that the part is dragged about on.
-data Grip { pointer: Int, part: Part, offset: Vec, height: F64, before: Ramp }
+data Grip { pointer: Int, part: Part, offset: Vec, height: F64, before: Ramp, cup: HeldCup? }
 
 var grip: Grip? = none
 pub var hovered: Part? = none
@@ -26,14 +31,36 @@ fn position_of(event: PointerEvent, height: F64) -> Vec {
   Camera.fitting(event.width, event.height).position_at(vec(event.x, event.y), height: height)
 }
 
+fn is_on_clay(event: PointerEvent) -> Bool { position_of(event, 0.0).length() <= wheel.radius }
+
+// Over a cup, the ramp gets just what it covers, since on a phone its margin would hide the rest.
+fn cup_at(event: PointerEvent) -> HeldCup? {
+  if not game.round.can_move_cups or game.has_sponge or is_on_clay(event) { return none }
+  lens = Camera.fitting(event.width, event.height)
+  pixel = vec(event.x, event.y)
+  if chute.is_on_knob(lens, game.ramp, pixel, 0.0)
+      or chute.is_on_body(lens, game.ramp, pixel, 0.0) {
+    return none
+  }
+
+  standing = game.round.studio.cups
+  number = try pottery.cup_at(lens, standing, pixel)
+  HeldCup {
+    number,
+    place: standing.all[number].bearing,
+    taken_at: position_of(event, cup_rim_height),
+  }
+}
+
 fn part_at(event: PointerEvent) -> Part? {
   if game.is_demo { return none }
   if game.has_sponge { return :sponge }
+  if cup_at(event) is not none { return :cup }
   lens = Camera.fitting(event.width, event.height)
   pixel = vec(event.x, event.y)
   if chute.is_on_knob(lens, game.ramp, pixel, knob_reach) { return :knob }
   if chute.is_on_body(lens, game.ramp, pixel, body_reach) { return :body }
-  if position_of(event, 0.0).length() <= wheel.radius { :clay } else { none }
+  if is_on_clay(event) { :clay } else { none }
 }
 
 pub fn press(event: PointerEvent) {
@@ -44,10 +71,12 @@ pub fn press(event: PointerEvent) {
     :knob => (top.position, top.height)
     :body => (game.ramp.spot(), 0.0)
     :clay | :sponge => (position_of(event, 0.0), 0.0)
+    :cup => (position_of(event, cup_rim_height), cup_rim_height)
   }
 
   offset = held - position_of(event, height)
-  @grip = Grip { pointer: event.id, part, offset, height, before: game.ramp }
+  @grip = Grip { pointer: event.id, part, offset, height, before: game.ramp, cup: cup_at(event) }
+  if @grip?.cup is some(cup) { game.choose_cup(cup.number) }
   if part is :clay | :sponge { move(event) }
 }
 
@@ -63,6 +92,9 @@ pub fn move(event: PointerEvent) {
     :knob => game.set_ramp(gesture.pulled_to(game.ramp, point))
     :body | :clay => game.set_ramp(gesture.moved_to(game.ramp, point))
     :sponge => game.press_sponge(point)
+    :cup => if held.cup is some(cup) {
+      game.move_cup(cup.number, gesture.slid(cup.place, cup.taken_at, point))
+    }
   }
 }
 
@@ -83,8 +115,15 @@ task end_interrupted_drag {
   if @grip is not none or game.dialog is some(:plate | :help | :leave(_)) { let_go() }
 }
 
-// If the browser interrupts a drag, the ramp goes back to where it was.
+// If the browser interrupts a drag, the cup or the ramp goes back to where it was.
 pub fn cancel(event: PointerEvent) {
-  if @grip is some(held) and held.pointer == event.id { game.set_ramp(held.before) }
+  if @grip is some(held) and held.pointer == event.id {
+    if held.cup is some(cup) {
+      game.move_cup(cup.number, cup.place)
+    } else {
+      game.set_ramp(held.before)
+    }
+  }
+
   lift(event)
 }

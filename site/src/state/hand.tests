@@ -1,7 +1,11 @@
 import test_tabs { BrowserTab, TestColor, css, wait }
 import ../helpers {
-  color_in_room, is_blue, open_game, pixel_of, point_in_room, ramp_settings, room,
+  chosen_cup, color_in_room, cup_drawn_at, is_blue, open_free_play, open_game, pixel_of,
+  point_in_room, ramp_settings, room,
 }
+import ../picture/readback { Twins }
+import ../rules/lessons { first_ramp }
+import ../rules/plane { toward }
 
 with test_tabs
 
@@ -161,10 +165,11 @@ test "on any screen, the ramp is taken hold of right up to the edge of what's dr
   }
 }
 
-// The ramp's settings, and whether the far edge of the clay is dark, as it is when it's wet.
-fn setup_of(tab: BrowserTab) -> (List<Text>, Bool) {
+// The ramp's settings, the chosen cup, and whether the far edge of the clay is dark, as it is when
+// it's wet.
+fn setup_of(tab: BrowserTab) -> (List<Text>, Text, Bool) {
   wait(200ms)
-  (ramp_settings(tab), color_in_room(tab, vec(0.01, 0.28)).r < 135)
+  (ramp_settings(tab), chosen_cup(tab), color_in_room(tab, vec(0.01, 0.28)).r < 135)
 }
 
 // A new part for the pointer to hold doesn't compile until it has its keys here.
@@ -176,6 +181,7 @@ test "whatever a drag on the canvas does, the keyboard can do too" {
     :body => (vec(0.19, 0.0), vec(0.07, 0.25), 0.04)
     :clay => (vec(-0.1, 0.1), vec(0.0, 0.25), 0.0)
     :sponge => (vec(0.0, 0.28), vec(0.0, 0.28), 0.0)
+    :cup => (vec(0.358, 0.0), vec(0.0, 0.358), -0.03)
   }
 
   keys: List<(Text, Text)> = match part {
@@ -186,6 +192,7 @@ test "whatever a drag on the canvas does, the keyboard can do too" {
       ("Sponge reach", "end"),
       ("Hold it on the clay", "space"),
     ]
+    :cup => [("Cup", "down"), ("Place", "home")]
   }
 
   tab = open_game()
@@ -205,4 +212,182 @@ test "whatever a drag on the canvas does, the keyboard can do too" {
   expect setup_of(tab) == untouched
   for (control, key) in keys { tab.press_in(control, key) }
   expect setup_of(tab) == dragged
+}
+
+// The pointer is level with the cups' rims.
+fn point_round(tab: BrowserTab, bearing: Bearing, meters: F64 = 0.38) {
+  point_in_room(tab, toward(bearing) * meters, height: -0.03)
+}
+
+fn drag_round(tab: BrowserTab, from: Bearing, to: Bearing) {
+  point_round(tab, from)
+  tab.pointer_down()
+  point_round(tab, to)
+  tab.pointer_up()
+}
+
+fn expect_cups_at(tab: BrowserTab, places: [Bearing]) {
+  wait(200ms)
+  for cup, place in places {
+    expect (place, cup_drawn_at(tab, place)) == (place, some(cup))
+  }
+}
+
+const free_places: List<Bearing> = [30, 90, 150, 210, 270, 330]
+
+test "a cup is taken hold of without a jump, and follows the pointer round the axis" {
+  set_time_limit(120s)
+  tab = open_free_play()
+  point_round(tab, 95)
+  tab.pointer_down()
+  expect chosen_cup(tab) == "celadon 90°"
+  for (bearing, meters) in [(95, 0.2), (115, 0.15), (100, 0.38), (115, 0.5)] {
+    point_round(tab, bearing, meters: meters)
+    expect chosen_cup(tab) == "celadon {bearing - 5}°"
+  }
+
+  tab.pointer_up()
+  drag_round(tab, 330, 305)
+  drag_round(tab, 27, 347)
+  expect chosen_cup(tab) == "cobalt 350°" and ramp_settings(tab) == at_first
+  expect_cups_at(tab, [350, 110, 150, 210, 270, 305])
+}
+
+test "a dragged cup stops at its neighbor and then hops over, and an interrupted drag is undone" {
+  tab = open_free_play()
+  start = pixel_of(tab, toward(150) * 0.38, height: -0.03)
+  tab.finger_down(room, start.x, start.y)
+  for (bearing, place) in [(185, 185), (205, 190), (215, 230), (240, 240)] {
+    to = pixel_of(tab, toward(bearing) * 0.38, height: -0.03)
+    tab.finger_move(room, to.x, to.y)
+    expect chosen_cup(tab) == "honey {place}°"
+  }
+
+  expect_cups_at(tab, [30, 90, 240, 210, 270, 330])
+  tab.cancel_touch()
+  expect_cups_at(tab, free_places)
+}
+
+test "a cup that's dragged while a marble rolls catches it, and a replay shows it move" {
+  set_time_limit(240s)
+  var twins = Twins(:free_play)
+  tab = twins.tab
+  twins.spin_to_80()
+  twins.roll(first_ramp)
+  twins.run(12)
+  point_round(tab, 210)
+  tab.pointer_down()
+  point_round(tab, 220)
+  twins.run(4)
+  expect helpers.rpm(tab) == 66
+  point_round(tab, 231)
+  tab.pointer_up()
+
+  // The model's cups are never moved, so its marble falls on the floor by the same path.
+  twins.run_to_the_end()
+  expect helpers.news(tab) == "Marble 1 made 3 loops and landed in the Plum cup."
+  unmoved = twins.model.marbles[0]
+  expect unmoved.stage == :on_floor
+  for i in 100..unmoved.track.size - 20 by 100 {
+    at = unmoved.track[i].in_room
+    if at.x < 0.09 or at.y < -0.04 { expect is_blue(color_in_room(tab, at)) }
+  }
+
+  tab.press("l")
+  expect helpers.readout(tab) == "13.42 s · 40 rpm · 3 loops · in the Plum cup"
+  for (moment, place) in [(360, 210), (361, 220), (481, 231)] {
+    tab.type("Moment", "{moment}")
+    wait(250ms)
+    expect cup_drawn_at(tab, place, canvas: helpers.past_room) == 3
+  }
+}
+
+test "the ramp, the clay and the sponge each take a press before a cup does" {
+  set_time_limit(120s)
+  tab = open_free_play()
+
+  // The near edge of this ramp is drawn over the far side of the Celadon cup's mouth.
+  helpers.set_ramp(tab, 270, 35, 90, 200)
+  wait(200ms)
+  over_cup = vec(0.34, 0.051)
+  expect part_painted(color_in_room(tab, over_cup, height: -0.03)) == :body
+  point_in_room(tab, over_cup, height: -0.03)
+  tab.pointer_down()
+  point_in_room(tab, over_cup - vec(0.2, -0.1), height: -0.03)
+  tab.pointer_up()
+  expect ramp_settings(tab) == ["270°", "35 cm/s", "0°", "100 mm"]
+
+  // The wheel overhangs the Oxblood cup.
+  point_round(tab, 330, meters: 0.31)
+  tab.pointer_down()
+  point_in_room(tab, vec(0.0, -0.1))
+  tab.pointer_up()
+  expect ramp_settings(tab) == ["270°", "35 cm/s", "180°", "100 mm"]
+
+  tab.click("Wet sponge")
+  drag_round(tab, 150, 175)
+  expect chosen_cup(tab) == "cobalt 30°"
+  expect_cups_at(tab, free_places)
+  helpers.place_cup(tab, "Honey", 175)
+  expect_cups_at(tab, [30, 90, 175, 210, 270, 330])
+}
+
+test "on a phone, a cup that's beside the knob can still be taken hold of" {
+  tab = open_free_play()
+  tab.resize(360, 640)
+  helpers.set_ramp(tab, 270, 35, 90, 200)
+  (from, to) = (toward(90) * 0.358, toward(110) * 0.358)
+  (start, end) = (pixel_of(tab, from, height: -0.03), pixel_of(tab, to, height: -0.03))
+  tab.finger_down(room, start.x, start.y)
+  tab.finger_move(room, end.x, end.y)
+  expect chosen_cup(tab) == "celadon 110°" and ramp_settings(tab)[2..] == ["90°", "200 mm"]
+}
+
+// This finds the outline by reading the picture, where only the cup is opaque.
+test "a cup is taken hold of right up to the edge of what's drawn, and not beyond" {
+  set_time_limit(120s)
+  tab = open_free_play()
+  tab.resize(1280, 800)
+  wait(200ms)
+  middle = pixel_of(tab, toward(150) * 0.358, height: -0.05)
+  for bearing in 0..=90 by 15 {
+    out = toward(bearing + 70)
+    var edge = middle + out * 70.0
+    while tab.color_at(room, edge.x, edge.y).a < 255 { edge -= out }
+    for (pixel, wanted) in [(edge + out * 4.0, "cobalt 30°"), (edge - out, "honey 150°")] {
+      tab.type("Cup", "Cobalt")
+      tab.finger_down(room, pixel.x, pixel.y)
+      tab.finger_up()
+      expect (bearing, chosen_cup(tab)) == (bearing, wanted)
+    }
+  }
+}
+
+test "where one cup is drawn in front of another, a press takes the one in front" {
+  tab = open_free_play()
+  for (place, chosen) in [(70, "celadon 90°"), (110, "cobalt 110°")] {
+    helpers.place_cup(tab, "Cobalt", place)
+    point_round(tab, (place + 90) / 2 + 2, meters: 0.358)
+    tab.pointer_down()
+    tab.pointer_up()
+    expect chosen_cup(tab) == chosen
+  }
+}
+
+test "a lesson has no Cup or Place, and dragging its cups moves nothing" {
+  tab = open_free_play()
+
+  // Not even a drag that began in free play does.
+  point_round(tab, 330)
+  tab.pointer_down()
+  tab.press_in("Free play", "home")
+  point_round(tab, 300)
+  tab.pointer_up()
+  expect_cups_at(tab, [200])
+
+  helpers.choose_lesson(tab, 2)
+  expect not tab.is_visible("Cup") and not tab.is_visible("Place")
+  for place in [290, 60, 150] { drag_round(tab, place, place + 25) }
+  expect_cups_at(tab, [290, 60, 150])
+  expect ramp_settings(tab) == at_first
 }

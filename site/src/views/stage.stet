@@ -9,7 +9,7 @@ pub view Stage() {
     role="img"
     aria-label="The wheel, seen from the room"
     class.is-played={not game.is_demo}
-    class.can-grab={hand.hovered is some(:knob | :body)}
+    class.can-grab={hand.hovered is some(:knob | :body | :cup)}
     class.can-point={hand.hovered == :clay}
     class.can-wet={game.has_sponge}
     class.is-holding={hand.is_holding}
