@@ -29,7 +29,7 @@ In free play, drag a cup to slide it round the rim, even while marbles roll. Or 
 - **Marbles that have ended stay as they ended.** Those in a cup go with it. One on the floor is pushed aside, and never scooped up.
 - Where the ramp or the clay is drawn over a cup, a press takes that. While the sponge is taken, a drag is the sponge's, though Place still works.
 - Start over leaves the cups where they are. Coming from a lesson, or a reload, puts them back.
-- A replay and its miss have the cups where they stood then. What if goes by where they stand now, since that's what its shot would meet, and draws a cup faintly there if it has moved.
+- A replay and its miss have the cups where they stood then. What if goes by where they stand now, since that's what its shot would meet, and draws a dashed rim there for any that has moved.
 
 ## Looking back
 

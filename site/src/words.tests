@@ -135,7 +135,7 @@ test "on a still wheel, a marble rolls from the moment that it lands, even on we
 test "What if says how its line would end, for the cups as they're filled now" {
   var played = coasting(:long_way, 70.0)
   roll(edit played, first_ramp)
-  trial = WhatIf.as_rolled(played.recordings[0].start, 0)
+  trial = WhatIf.as_rolled(played.recordings[0].start, 0, played.round.studio.cups)
   mended = WhatIf { ..trial, rpm: 84, turn: 34 }
   expect [trial, WhatIf { ..trial, turn: 39 }, mended].map(it => what_if(it.line(), played.round))
     == [

@@ -64,6 +64,14 @@ fn draw_inside(pen: Pen, lens: Camera, cup: Cup, glaze: Glaze) {
   brush.haze(pen, mouth_radius * 0.75, "rgb(0 0 0 / 0.45)")
 }
 
+// Just the rim of a cup, which mustn't be taken for one that's standing there.
+pub fn draw_dashed(pen: Pen, lens: Camera, cup: Cup, number: Size) {
+  lens.lay_flat(pen, cup.center, height: cup_rim_height)
+  pen.set_line_dash([0.012, 0.0123])
+  brush.ring(pen, mouth_radius, rim_width, glaze_of(number).light)
+  pen.set_line_dash([])
+}
+
 // The cup that's drawn at a pixel, or the nearer of two.
 pub fn cup_at(lens: Camera, standing: Cups, pixel: Vec) -> Size? {
   List

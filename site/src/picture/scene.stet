@@ -53,6 +53,10 @@ pub fn draw_replay(pen: Pen, replay: Replay, face: Slab, what_if: read Marble?, 
   draw_wheel(pen, lens, then, face)
   draw_on_clay(pen, lens, then, shown, replay.number)
   if what_if is some(ghost) {
+    for i, cup in now.studio.cups.all {
+      if cup != then.studio.cups.all[i] { pottery.draw_dashed(pen, lens, cup, i) }
+    }
+
     paths.draw_guide(pen, lens, ghost, now, is_over_path: true)
     if ghost.shot.ramp != shown { chute.draw_faintly(pen, lens, ghost.shot.ramp) }
   }

@@ -1,4 +1,5 @@
 // A shot that was rolled, tried again with another speed of the wheel or with its ramp swung round.
+import ./cups { Cups }
 import ./forecast { forecast }
 import ./marble { Marble, Shot, Studio }
 import ./ramp { Ramp }
@@ -10,12 +11,17 @@ pub type Rpm = Int where 0 <= it <= 100
 // In degrees clockwise round the axis.
 pub type Swing = Int where -180 <= it <= 180
 
-// `start` is as it was at the release of the shot that was `rolled`.
+// `start` is as it was at the release of the shot that was `rolled`, apart from its cups.
 pub data WhatIf { start: Studio, rolled: Shot, rpm: Rpm, turn: Swing = 0 }
 
-pub fn WhatIf.as_rolled(at_release: Round, number: Size) -> WhatIf {
+// The cups are the ones that are `standing` now, since those are what a mended shot would meet.
+pub fn WhatIf.as_rolled(at_release: Round, number: Size, standing: Cups) -> WhatIf {
   rolled = at_release.marbles[number].shot
-  WhatIf { start: at_release.studio, rolled, rpm: whole_rpm(rolled.rpm) }
+  WhatIf {
+    start: Studio { ..at_release.studio, cups: standing },
+    rolled,
+    rpm: whole_rpm(rolled.rpm),
+  }
 }
 
 // The real speed was seldom a whole number. The nearest one stands for it, so that the line can lie

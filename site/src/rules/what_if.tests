@@ -35,7 +35,7 @@ test "it starts as the very roll that was made, whatever has been done to the wh
   played.play(:reverse)
   played.play(:kick)
   for _ in 0..200 { _ = played.advance(vec(0.2, 0.0)) }
-  trial = WhatIf.as_rolled(played.recordings[1].start, 1)
+  trial = WhatIf.as_rolled(played.recordings[1].start, 1, played.round.studio.cups)
   expect trial.shot() == real.shot and course_of(trial.line()) == course_of(real)
 }
 
@@ -51,7 +51,7 @@ test "the line is what a marble does on a coasting wheel, with the sliders anywh
   run(edit played, 70)
   then = played.round.studio
   played.play(:release(from))
-  line = WhatIf { ..WhatIf.as_rolled(played.recordings[0].start, 0), rpm, turn }.line()
+  line = WhatIf { ..WhatIf.as_rolled(played.recordings[0].start, 0, then.cups), rpm, turn }.line()
 
   // The wheel was at 55.08 rpm.
   turning = then.wheel.coasting_at(if rpm == 55 { then.wheel.rpm } else { F64(rpm) })

@@ -60,7 +60,7 @@ fn play_a_tick() {
 }
 
 fn as_rolled(number: Size) -> WhatIf {
-  WhatIf.as_rolled(game.played.recordings[number].start, number)
+  WhatIf.as_rolled(game.played.recordings[number].start, number, game.round.studio.cups)
 }
 
 pub fn toggle_what_if() {

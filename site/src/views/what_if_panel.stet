@@ -8,6 +8,8 @@ import ../words
 import ./slider { Slider }
 
 pub view WhatIfPanel() {
+  live have_cups_moved = look_back.replay?.shown.studio.cups != game.round.studio.cups
+
   <div id="what-if">
     <div class="row">
       <button
@@ -20,6 +22,8 @@ pub view WhatIfPanel() {
       </button>
       if not game.is_free_play {
         <small id="cost" class="muted">"What if counts as a hint."</small>
+      } else if look_back.trial is not none and @have_cups_moved {
+        <small class="muted">"Dashes show a cup’s new place."</small>
       }
     </div>
     if look_back.trial is some(trial) { <Trial trial={trial}/> }

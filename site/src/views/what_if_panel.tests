@@ -165,3 +165,42 @@ test "a shot can be mended by keyboard alone, and What if is off when Look back 
   tab.press("l")
   expect tab.is_visible("What if") and sliders(tab) == []
 }
+
+// How many of twelve places on the Plum cup's rim have its glaze, if it were to stand here.
+fn plum_on_rim(tab: BrowserTab, place: plane.Bearing) -> Int {
+  List
+    .filled_by(12, i => plane.toward(place) * 0.358 + plane.toward(i * 30) * 0.058)
+    .count(
+      point => color_in_room(tab, point, height: -0.03, canvas: past_room)
+        == TestColor { r: 0xbd, g: 0x7f, b: 0xb0, a: 255 }
+    )
+}
+
+test "What if goes by where the cups stand now, and shows that beside where they stood" {
+  set_time_limit(240s)
+  note = "Dashes show a cup’s new place."
+  var twins = Twins(:free_play)
+  tab = twins.tab
+  twins.spin_to_80()
+  twins.roll(first_ramp)
+  twins.run_to_the_end()
+  tab.press("l")
+  tab.click("What if")
+  expect outcome(tab) == "This would make 3 loops, then hit the floor." and not tab.is_visible(note)
+
+  tab.click("Close")
+  helpers.place_cup(tab, "Plum", 231)
+  tab.press("l")
+  wait(250ms)
+  expect plum_on_rim(tab, 231) == 0 and not tab.is_visible(note)
+  tab.click("What if")
+  wait(250ms)
+  expect outcome(tab) == "This would make 3 loops, then fill the Plum cup."
+  expect 4 <= plum_on_rim(tab, 231) <= 10 and tab.is_visible(note)
+  expect helpers.cup_drawn_at(tab, 210, canvas: past_room) == 3
+  expect helpers.review(tab).ends_with("21° clockwise of the Plum cup.")
+
+  // At this speed it would have landed in that cup, where it stood.
+  tab.type("Wheel", "70")
+  expect outcome(tab) == "This would make 2 loops, then hit the floor."
+}
