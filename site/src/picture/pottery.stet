@@ -83,7 +83,8 @@ pub fn cup_at(lens: Camera, standing: Cups, pixel: Vec) -> Size? {
 // A cup's outline is that of a stack of disks, from its rim down to its foot.
 fn is_on_cup(lens: Camera, cup: Cup, pixel: Vec) -> Bool {
   [0.0, 0.25, 0.5, 0.75, 1.0].any(depth => {
-    point = lens.position_at(pixel, height: cup_rim_height + (floor_height - cup_rim_height) * depth)
+    point =
+      lens.position_at(pixel, height: cup_rim_height + (floor_height - cup_rim_height) * depth)
     (point - cup.center).length() <= outer_radius * (1.0 - (1.0 - foot_share) * depth * depth)
   })
 }

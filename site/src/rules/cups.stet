@@ -1,6 +1,8 @@
 // The cups that stand round the rim, and which of them catches a falling marble.
 import ./plane { Bearing, Vec, degrees_apart, degrees_from, is_within, toward }
 
+part proofs/cups
+
 pub const mouth_radius = 0.058
 
 // To the outside of the rim.
@@ -43,6 +45,12 @@ pub type Cups { pub readonly all: List<Cup> }
 
 // This is none if any two of the cups would be too close together.
 pub fn Cups.of(take all: List<Cup>) -> Cups? {
+  claim (result is not none) == (every i, a in all {
+    every j, b in all { i == j or are_apart(a, b) }
+  })
+
+  claim if result is some(standing) { identical(standing.all, all) }
+
   for i, a in all {
     for j, b in all {
       if i != j and not are_apart(a, b) { return none }
@@ -54,12 +62,13 @@ pub fn Cups.of(take all: List<Cup>) -> Cups? {
 
 // Whether this cup could stand at a place, and touch none of the others.
 pub fn Cups.has_room(self, number: Size, place: Bearing) -> Bool {
-  moved = Cup(place, @all[number].loops)
-  for i, other in @all {
-    if i != number and not are_apart(moved, other) { return false }
-  }
+  @with_cup_at(number, place) is not none
+}
 
-  true
+fn Cups.with_cup_at(self, number: Size, place: Bearing) -> Cups? {
+  var all = copy @all
+  all[number] = Cup(place, all[number].loops)
+  Cups.of(all)
 }
 
 // The next place that has room for this cup, going clockwise if `step` is 1, or back if it's -1.
@@ -93,12 +102,19 @@ pub fn Cups.move(edit self, number: Size, wanted: Bearing) {
   stood = @all[number].bearing
   var best = stood
   for place in 0..360 {
+    invariant best == stood or @has_room(number, best)
+    invariant every tried in 0..place {
+      if @has_room(number, tried) { degrees_apart(best, wanted) <= degrees_apart(tried, wanted) }
+    }
+
     is_nearer = (degrees_from(wanted, place).abs(), degrees_from(stood, place).abs())
       < (degrees_from(wanted, best).abs(), degrees_from(stood, best).abs())
     if is_nearer and @has_room(number, place) { best = place }
   }
 
-  if best != stood { @all[number] = Cup(best, @all[number].loops) }
+  if best != stood {
+    self = @with_cup_at(number, best) else panic("that place has room")
+  }
 }
 
 // The position of the cup that catches a marble which comes down at `point`, if any does.
@@ -114,6 +130,8 @@ pub fn Cups.catching(self, point: Vec) -> Size? {
     every b in @all {
       not (are_apart(a, b) and a.is_under(point) and b.is_under(point))
     }
+  } by {
+    share_no_point(a, b, point)
   }
 
   @all.find_where(cup => cup.is_under(point))

@@ -169,6 +169,20 @@ pub fn Marble.advance(edit self, studio: Studio, others: [Marble] = []) {
   }
 }
 
+// Until a marble has left the wheel, its tick is the same wherever the cups stand.
+pub proof fn ignores_the_cups(before: Marble, studio: Studio, others: [Marble], moved: Cups) {
+  require before.stage is :on_ramp | :on_wheel
+
+  claim if advanced(before, studio, others) returns after {
+    identical(after, advanced(before, Studio { ..studio, cups: moved }, others))
+  }
+}
+
+fn advanced(take rolled: Marble, studio: Studio, others: [Marble]) -> Marble {
+  rolled.advance(studio, others: others)
+  rolled
+}
+
 fn Marble.run_down_ramp(edit self, others: [Marble]) {
   proved require @stage == :on_ramp
 

@@ -1,0 +1,30 @@
+part of cups
+
+// The triangle inequality, for two mouths and a point that's in both.
+proof fn share_no_point(a: Cup, b: Cup, point: Vec) {
+  require is_within(point, 1000.0)
+
+  claim not (are_apart(a, b) and a.is_under(point) and b.is_under(point))
+
+  if are_apart(a, b) and a.is_under(point) and b.is_under(point) {
+    are_close(a.center, b.center, point)
+  }
+}
+
+proof fn are_close(a: Vec, b: Vec, point: Vec) {
+  require is_within(a, 1.0), is_within(b, 1.0), is_within(point, 2.0)
+  require (point - a).length() <= mouth_radius, (point - b).length() <= mouth_radius
+
+  claim (a - b).length() <= 2.0 * outer_radius
+
+  spec u = point - a
+  spec v = point - b
+  prove u.length_squared() <= 0.0034 and v.length_squared() <= 0.0034
+  prove (
+    (a - b).length_squared()
+      + (u + v).length_squared()
+      - 2.0 * (u.length_squared() + v.length_squared())
+  ).abs() <= 1e-9
+  prove (u + v).length_squared() >= 0.0
+  prove (a - b).length_squared() <= 0.014
+}
