@@ -102,6 +102,7 @@ pub fn Cups.move(edit self, number: Size, wanted: Bearing) {
   stood = @all[number].bearing
   var best = stood
   for place in 0..360 {
+    // The best place so far has room, and no place that has been tried is nearer and has room too.
     invariant best == stood or @has_room(number, best)
     invariant every tried in 0..place {
       if @has_room(number, tried) { degrees_apart(best, wanted) <= degrees_apart(tried, wanted) }

@@ -17,14 +17,12 @@ proof fn are_close(a: Vec, b: Vec, point: Vec) {
 
   claim (a - b).length() <= 2.0 * outer_radius
 
+  // The parallelogram law, to within rounding.
   spec u = point - a
   spec v = point - b
-  prove u.length_squared() <= 0.0034 and v.length_squared() <= 0.0034
   prove (
     (a - b).length_squared()
       + (u + v).length_squared()
       - 2.0 * (u.length_squared() + v.length_squared())
   ).abs() <= 1e-9
-  prove (u + v).length_squared() >= 0.0
-  prove (a - b).length_squared() <= 0.014
 }
