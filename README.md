@@ -44,6 +44,7 @@ Once a marble has ended, **Look back** (L) opens a replay of the one that ended 
 - if it's rolled at another speed. Half an rpm usually moves a landing by about 2°, but it can add or lose a whole loop.
 - if the wheel is kicked, braked or reversed while it rolls, or a kick hasn't yet worn off.
 - if it meets another marble, or has to wait for one.
+- if a cup is moved afterward.
 - if the clay has been wetted, or the tilt or the wheel's direction changed, since that release. Use this shot puts none of those back.
 - if there's a smear that isn't a whole ring, as in lesson 8, since the wheel will be at another angle.
 
@@ -53,7 +54,7 @@ What's proved is about a round, as the page moves it on a tick at a time, and ho
 
 **The track on the wheel and the path through the room describe the same motion.**
 - Proved: each tick that a marble begins and ends on the wheel adds one mark, at the marble's position and with the wheel's angle at that moment. Nothing else adds or changes a mark. A mark's place on the clay, turned by that angle, is within a nanometer of its place in the room.
-- Proved: while a marble is on the wheel, its track ends where it is, and only its velocity moves it. A kick, the brake, the sponge, a tilt or a reversal doesn't shift a marble or turn the wheel between ticks.
+- Proved: while a marble is on the wheel, its track ends where it is, and only its velocity moves it. A kick, the brake, the sponge, a tilt, a reversal or a cup's move doesn't shift it or turn the wheel between ticks.
 - Proved: a collision changes nothing but velocities, and only of marbles that touch on the wheel. Two that touch only each other bounce once, unless they're already parting. A bounce keeps their momentum and energy, and pushes along the line between them. Those last two sentences hold to within rounding, for centers at least 1 mm apart and speeds up to 100 m/s.
 - Only tested: that the turn goes the right way and by the right angle, and how three or more marbles bounce when they touch at once. Tests also read pixels back from a round of twelve marbles, at sample points: each one's track in the room, the riding view and the plate, the paths and tails in the room, and bare clay elsewhere.
 
@@ -74,8 +75,20 @@ What's proved is about a round, as the page moves it on a tick at a time, and ho
 
 **Each marble ends in exactly one cup or on the floor.**
 - Proved: every tick ages each marble that hasn't ended, and none is still going after 31 seconds of the game's time. It follows its ramp, where it may wait, stays on the wheel until it passes the rim or its time is up, and then flies straight on, as seen from above.
-- Proved: a marble ends in the cup whose round mouth it comes down in, or on the floor if it comes down in none, and it can't come down in two. The round reports its end in that tick and no other. For the rest of the round, nothing removes it, changes where it ended or moves a cup. The counts in hand, rolling, in cups and on the floor add up to the supply.
+- Proved: a marble ends in the cup whose round mouth it comes down in, or on the floor if it comes down in none, and it can't come down in two. The round reports its end in that tick and no other. For the rest of the round, nothing removes it or changes which cup it ended in, or that it ended on the floor. The counts in hand, rolling, in cups and on the floor add up to the supply.
 - Only tested: the ramp's shape, where the cups stand, the push from the rim or the flick, how long a fall takes, that a marble comes to rest and is drawn where it's said to be, and each count by itself.
+
+**A cup catches marbles where it's drawn, and no longer where it stood.**
+- Proved: a marble's end goes by the cups as they stand in that tick, and no two cups' rims ever touch. A cup that's moved goes where it was sent if there's room, and otherwise there's no nearer place that has any. The other cups stay, and its marbles are shifted just as it is.
+- Only tested: that having room means 20°, that a cup keeps its distance from the axis and is drawn where it stands, that it pushes aside a marble on the floor, and that the coach and What if go by its new place. So are dragging, Cup and Place, and the layout at 1280 by 800.
+
+**Moving a cup never changes a marble's path on the wheel.**
+- Proved: the move changes nothing but that cup and the marbles in it. A marble's tick on the ramp or the wheel is the same wherever the cups stand.
+- Only tested: the two together, by playing generated rounds with and without the moves.
+
+**A lesson's cups never move.**
+- Proved: every lesson's round begins with its cups fixed, and nothing that's done to such a round moves or frees one. A round that's started over has its lesson's own cups, or in free play the last round's.
+- Only tested: that the page starts the right round, and has no Cup or Place in a lesson.
 
 **A replay shows exactly what happened.**
 - Proved: a marble's recording begins with the round as its release left it. Each tick until it ends adds one moment, which is the whole round as that tick left it, and nothing that's done later changes one. However a replay is wound, forward or backward, it holds the recording's round for the moment that was asked for. So the rules above hold in a replay too.
@@ -108,6 +121,8 @@ It's also proved that a round is judged won exactly when each cup holds a marble
 - After a round in which a hint was taken, Start over and Try again put the ramp back where a lesson begins, and the new round can earn three stars. After a round with no hint, the ramp stays where it was.
 - You may kick, brake and roll while other marbles are rolling, and marbles on the wheel collide. The dotted line assumes that none of that will happen, and that the marble won't have to wait.
 - Choosing another tab, by pointer or key, first asks "Leave this round?" if a marble has been rolled and the round is neither won nor lost, as free play never is. Stay has the focus, Escape means Stay, and a click outside does nothing. Start over, Next, Try again and a reload don't ask.
+- A cup's drag is measured round the axis at the height of the cups' rims, so that the rim stays under the pointer. The ramp can be taken from a little outside what's drawn, but not where that's over a cup that can be moved. If the browser interrupts a drag, the cup goes back.
+- Start over keeps the cup that's chosen. The game's letter keys work while Cup has the focus, so a glaze is picked there by the arrows or its first letter.
 - The wheel waits while a dialog is open or the tab is hidden. Any dialog ends a drag. All but Look back also lift a sponge that's held by its button.
 - Look back fills the screen. On a phone, the room, the readout and the moment's slider stay in sight while the rest scrolls, and the riding view is last. Taking the slider or choosing another marble pauses it. It has Slow motion's button, and no other key of the game works there.
 - A moment is the round as a tick left it, so a move shows from the tick after it was made. In a replay the chosen marble has the whole path, and the ramp's knob is empty. A later marble's ramp is drawn faintly while that marble is on it, and so is What if's once it's turned.
@@ -125,4 +140,4 @@ It's all in site/src.
 - state/ has the vars: the round and its clock, the replay, the pointer, the keys, the sound and what's saved.
 - views/ has the markup, and words.stet the sentences about marbles.
 
-It uses Stet's look, icons, tabs, dialogs, tooltips and shortcuts. It leaves out extra/gestures, which pans and zooms a picture, since a drag here takes hold of one part of the ramp. It leaves out extra/data_table since it has no table, and toasts since the news has a fixed line above the wheel, where the player is looking.
+It uses Stet's look, icons, tabs, dialogs, tooltips and shortcuts. It leaves out extra/gestures, which pans and zooms a picture, since a drag here takes hold of a cup or one part of the ramp. It leaves out combobox, since a plain list holds six glazes, and extra/sortable, since a cup has a bearing and not a place in a list. It leaves out extra/data_table since it has no table, and toasts since the news has a fixed line above the wheel, where the player is looking.
