@@ -1,5 +1,5 @@
 // Every marble is drawn where it is, and its track and its path where it went, and nowhere else.
-import test_tabs { TestColor }
+import test_tabs { TestColor, wait }
 import ../helpers { color_in_room }
 import ../rules/friction { Contact }
 import ../rules/marble { Marble }
@@ -137,6 +137,10 @@ fn expect_bare(twins: Twins, picture: Picture, sight: Sight, expected: Expected,
 test "each of twelve marbles leaves its own track in all three pictures, and the rest is bare" {
   set_time_limit(180s)
   twins = play_crowd()
+
+  // In a smaller window, a track in the riding view is too fine to be sure of filling a pixel.
+  twins.tab.resize(2048, 1100, pixel_ratio: 2.0)
+  wait(250ms)
   for picture in Picture.all {
     (sight, expected) = (twins.sight(picture), expected_in(twins, picture))
     expect_tracks(twins, picture, sight, expected)
