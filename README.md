@@ -50,27 +50,31 @@ Once a marble has ended, **Look back** (L) opens a replay of the one that ended 
 
 ## The rules that it keeps
 
-What's proved is about a round, as the page moves it on a tick at a time, and holds for every marble in it. Nothing about the pictures is proved.
+A round moves on in ticks, 120 to the second. What's proved holds for every marble in a round. These things are only tested, under all the rules below:
+- the pictures, the sentences and the layout. Tests read the pictures back at sample points.
+- that each press, drag and key does what it should. REVIEWS.md has three cases where one doesn't.
+- how the wheel speeds up and slows, and how a marble's loops are counted.
 
 **The track on the wheel and the path through the room describe the same motion.**
-- Proved: each tick that a marble begins and ends on the wheel adds one mark, at the marble's position and with the wheel's angle at that moment. Nothing else adds or changes a mark. A mark's place on the clay, turned by that angle, is within a nanometer of its place in the room.
+- Proved: each whole tick on the wheel adds one mark, with the marble's place in the room, its place on the clay and the wheel's angle at that moment. Nothing else adds or changes a mark. A mark's place on the clay, turned by that angle, is within a nanometer of its place in the room.
 - Proved: while a marble is on the wheel, its track ends where it is, and only its velocity moves it. A kick, the brake, the sponge, a tilt, a reversal or a cup's move doesn't shift it or turn the wheel between ticks.
-- Proved: a collision changes nothing but velocities, and only of marbles that touch on the wheel. Two that touch only each other bounce once, unless they're already parting. A bounce keeps their momentum and energy, and pushes along the line between them. Those last two sentences hold to within rounding, for centers at least 1 mm apart and speeds up to 100 m/s.
-- Only tested: that the turn goes the right way and by the right angle, and how three or more marbles bounce when they touch at once. Tests also read pixels back from a round of twelve marbles, at sample points: each one's track in the room, the riding view and the plate, the paths and tails in the room, and bare clay elsewhere.
+- Proved: a collision changes nothing but velocities, and only of marbles that touch on the wheel.
+- Proved, to within rounding, for centers at least 1 mm apart and speeds up to 100 m/s: two marbles that touch only each other bounce once, unless they're already parting. The bounce keeps their momentum and energy, and pushes along the line between them.
+- Only tested: that the turn goes the right way and by the right angle, and how three or more marbles bounce when they touch at once. In a round of twelve marbles, tests also look for each track in the room, the riding view and the plate, for the paths in the room, and for bare clay elsewhere.
 
 **The surface under a marble decides whether it rolls or slips.**
 - Proved: in each tick on the wheel, a marble meets the round's own wheel and tilt, and the grip and the drag of the clay that it has come to. That clay is wet exactly when a smear covers it. The marble's mark records whether it rolled or slipped there.
 - Proved: it rolls exactly when that grip can stop its slide within the tick. Otherwise it slips, and is pushed as hard as the grip allows and no harder. Wet clay never holds a marble that firm clay would let slip.
 - Proved, to within rounding and for speeds up to 100 m/s: a marble that's said to roll isn't sliding, and only the slope and that surface's drag change its angular momentum about the point of contact.
 - Only tested: the figures that those proofs start from, which are each surface's grip and drag, which points a smear covers, the clay's velocity and the pull of a tilt. rules/textbook.tests checks them against a model of its own, in every tick of crowded and of generated rounds. Other tests look for two loops in every seven turns of the wheel, a drift across a slope, and loops that widen as the wheel slows.
-- Only tested: where the sponge leaves smears, that all three pictures draw them where the clay is wet, to 2.5 mm at sample points, and that a track is broad where the marble slipped.
+- Only tested: where the sponge leaves smears, that all three pictures draw them where the clay is wet, to 2.5 mm, and that a track is broad where the marble slipped.
 
 **Clay that's wet stays wet for the rest of the round.**
 - Proved: nothing removes a smear or moves it toward or from the axis, and its arc only grows. Once the clay holds 150 smears, the sponge changes nothing.
-- Only tested: that a longer arc covers every point that it did, that the sponge works until then, and that while a dry sponge is taken the coach says "The sponge is dry. Start over for fresh clay."
+- Only tested: that a longer arc covers every point that it did, that the sponge works until there are 150, and that while a dry sponge is taken the coach says "The sponge is dry. Start over for fresh clay."
 
 **No marble lands on another.**
-- Proved: a marble lands with its center more than 27 mm from that of any other that's on the wheel or in the air, as seen from above. It lands in the first tick when that's so, from 0.6 seconds after its release until its 30 seconds are up. Meanwhile it waits on the ramp with no track, and the wait doesn't change the spot, aim or speed that it lands with.
+- Proved: a marble lands with its center more than 27 mm from that of any other that's on the wheel or in the air, as seen from above. It lands 0.6 seconds after its release, or as soon after as its spot is clear, unless its 30 seconds run out first. Meanwhile it waits on the ramp with no track, and the wait doesn't change its spot, aim or speed.
 - Only tested: where the ramp's spot is, and that a waiting marble is drawn at the ramp's lip, with Roll disabled and the coach saying "Waiting for a clear spot."
 
 **Each marble ends in exactly one cup or on the floor.**
@@ -79,8 +83,10 @@ What's proved is about a round, as the page moves it on a tick at a time, and ho
 - Only tested: the ramp's shape, where the cups stand, the push from the rim or the flick, how long a fall takes, that a marble comes to rest and is drawn where it's said to be, and each count by itself.
 
 **A cup catches marbles where it's drawn, and no longer where it stood.**
-- Proved: a marble's end goes by the cups as they stand in that tick, and no two cups' rims ever touch. A cup that's moved goes where it was sent if there's room, and otherwise there's no nearer place that has any. The other cups stay, and its marbles are shifted just as it is.
-- Only tested: that having room means 20°, that a cup keeps its distance from the axis and is drawn where it stands, that it pushes aside a marble on the floor, and that the coach and What if go by its new place. So are dragging, Cup and Place, and the layout at 1280 by 800.
+- Proved: a marble's end goes by the cups as they stand in the tick when it comes down, and no two cups' rims ever touch.
+- Proved: when a cup is moved, its Place ends up at least as near to where it was sent as any place that has room. The marbles in it go with it, and the other cups stay.
+- Only tested: which places have room, namely those at least 20° from every other cup. The proof alone would allow a cup that never moved.
+- Only tested: that a cup is drawn and catches marbles at the Place that it shows, that it keeps its distance from the axis, that it pushes aside a marble on the floor, and that the coach and What if go by its new place.
 
 **Moving a cup never changes a marble's path on the wheel.**
 - Proved: the move changes nothing but that cup and the marbles in it. A marble's tick on the ramp or the wheel is the same wherever the cups stand.
@@ -91,24 +97,35 @@ What's proved is about a round, as the page moves it on a tick at a time, and ho
 - Only tested: that the page starts the right round, and has no Cup or Place in a lesson.
 
 **A replay shows exactly what happened.**
-- Proved: a marble's recording begins with the round as its release left it. Each tick until it ends adds one moment, which is the whole round as that tick left it, and nothing that's done later changes one. However a replay is wound, forward or backward, it holds the recording's round for the moment that was asked for. So the rules above hold in a replay too.
-- Only tested: that the page opens the right marble's recording, the readout, Play, and that both pictures draw the replay's round and nothing later, at sample points. Nothing tests that Play is silent. The pace of a dragged slider was measured by hand: about 30 ms of script for each move, with twelve long rolls, 150 smears and no GPU.
+- Proved: a marble's recording begins with the round as its release left it. Each tick until it ends adds one moment, which is the whole round as that tick left it, and nothing that's done later changes one. Whether a replay is wound forward or backward, it comes to the recorded round for the moment that was asked for.
+- Only tested: that the page opens the right marble's recording, the readout, Play, and that both pictures draw the replay's round and nothing later. Nothing tests that Play is silent. The pace of a dragged slider was measured by hand: about 30 ms of script for each move, with twelve long rolls, 150 smears and no GPU.
 
 **Looking back changes nothing on the wheel.**
-- Proved: a round that's being recorded is just what its moves and ticks alone would make it.
-- Only tested: that Look back makes no move and lets no tick pass, whatever is pressed in it, so that a marble that was rolling ends where it would have.
+- Proved: recording a round doesn't change how it goes.
+- Only tested: that the round waits while Look back is open, whatever is pressed in it, so that a marble that was rolling ends where it would have. A slider that's still held when Look back opens breaks this (REVIEWS.md).
 
 **A miss is measured to the nearest unfilled cup.**
-- Proved: there's a measure exactly when the marble is on the floor, wasn't flicked, and some cup is unfilled. It goes the shorter way round, in whole degrees, from the nearest such cup or the first of two that are as near, and says how many loops short of that cup the marble was.
-- Only tested: that it's given the round at the marble's end, the bearing of the place where the marble came down, and the sentence.
+- Proved: a miss is measured exactly when the marble is on the floor, wasn't flicked, and some cup is unfilled. It's measured from the nearest unfilled cup, in whole degrees by the shorter way round, and a tie goes to the cup that's listed first. It also says how many loops short of that cup the marble was.
+- Only tested: telling whether a marble was flicked, finding the angle at which it came down, and using the cups as they were at that moment.
 
 **What if's line is what a marble would really do from the same start.**
 - Proved: the line is followed until the marble has ended.
 - Only tested: that it's mark for mark a real marble's, in generated lessons and shots with the sliders anywhere, that it starts from the release and not from the present, where it's drawn, and what it costs in stars.
 
-**Checked on every call.** The proofs cover the ticks that finish, and a tick stops with an error if the sine and cosine of the wheel's angle don't make a direction of length 1. It also stops if a slide is over 1,000 m/s, a mark is over a meter from the axis, or a marble lands over a kilometer away. No test has met any of those.
+**A lesson is won by filling every cup.**
+- Proved: the verdict is a win exactly when each cup holds a marble with enough loops. Otherwise it's a loss exactly when no marble is in hand or rolling.
+- Proved: the count of marbles that a win took is at least the number that have ended, and at most the number that were rolled. Recording a win never takes a star away.
+- Only tested: that the page asks for the verdict at the right moment, which rolling marbles count, how many stars a win earns, and saving them. Tests play every lesson to a win by its hints.
 
-It's also proved that a round is judged won exactly when each cup holds a marble with enough loops, that it's otherwise judged lost exactly when no marble is in hand or rolling, that a win's count of marbles includes every one that has ended and none that's in hand, and that recording a win never takes a star away. Counting loops, turning a win's count into stars and saving them are only tested, as are the page's controls and figures. That includes taking hold of the ramp round its drawn outline on three sizes of screen, doing each kind of drag by keyboard, where the ramp is after Start over, when the page asks before leaving a round, and what shows at once on seven sizes of screen, or eight in Look back. Tests play every lesson to a win by its hints, and hold each marble's loops to its drawn path in crowded rounds. Of the sounds, they check only that nothing breaks and that muting is remembered. Tests read the digits that are painted on the cups of lessons 2 and 4, and on one marble's badge. Nothing reads the number on the dial.
+**Checked on every call.** The proofs cover the ticks that finish. A tick stops with an error if the sine and cosine of the wheel's angle don't make a direction of length 1, a slide is over 1,000 m/s, a mark is over a meter from the axis, or a marble lands over a kilometer away. A lesson stops as it starts if its cups touch. No test has met any of those.
+
+**Other tests** cover:
+- taking hold of the ramp round its outline on three sizes of screen, and doing each kind of drag by keyboard.
+- where the ramp is after Start over, and when the page asks before leaving a round.
+- what shows at once on seven sizes of screen, or eight in Look back, and free play's layout at 1280 by 800.
+- that each marble's count of loops matches its drawn path, in crowded rounds.
+- the digits on the cups of lessons 2 and 4, and on one marble's badge. Nothing reads the number on the tilt's dial.
+- that muting is remembered. Of the sounds themselves, they check only that nothing breaks.
 
 ## What was decided where the brief was silent
 
