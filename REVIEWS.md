@@ -16,7 +16,7 @@ Nothing panicked, every hint filled its cup, and I saw no proved rule broken. Th
 **2. While a marble is on the ramp, a press can miss the ramp that's drawn.**
 - Input: set Aim 270, Speed 5, Around 90 and Reach 0. From 91 rpm, roll a marble each second, or as soon after as Roll allows. The sixth waits about five seconds. Meanwhile drag the gold knob 90 pixels left and 110 down, and let go. The drawn ramp holds still, so click its knob again.
 - Right: a click on the drawn knob takes hold of it, and Around and Reach stay at 90° and 0 mm. README.md says that the knob aims the ramp and sets its speed.
-- Seen: the click threw the ramp to Around 68° and Reach 125 mm, which the picture didn't show until the marble had landed. In random huddles on the rules, a wait lasted up to 20 seconds.
+- Seen: the click threw the ramp to Around 68° and Reach 125 mm, which the picture didn't show until the marble had landed. In random huddles on the rules, a wait lasted up to 28 seconds.
 - A cup can take the press too. Put Ivory at 280°, set Aim 90, Speed 35, Around 270 and Reach 200, and roll. Before the marble lands, set Around to 180, and drag the part of the ramp that's drawn over Ivory. The cup moved, to 271°. README.md and the ticket say that where the ramp is drawn over a cup, a press takes the ramp.
 
 **3. End or Home on Place can send a cup away from where it was sent.**
