@@ -6,9 +6,10 @@ import { createServer } from "node:http"
 import { tmpdir } from "node:os"
 import { extname, join } from "node:path"
 
-// The canvases are on a GPU, which is drawn in software and may be crashed any number of times.
-const flags = [
-  "--headless", "--no-sandbox", "--remote-debugging-pipe", "--mute-audio",
+const flags = ["--headless", "--no-sandbox", "--remote-debugging-pipe", "--mute-audio"]
+
+// These put the canvases on a GPU, which is slow, but may be crashed any number of times.
+export const gpu_flags = [
   "--use-gl=angle", "--use-angle=swiftshader", "--enable-unsafe-swiftshader",
   "--ignore-gpu-blocklist", "--enable-gpu-rasterization", "--disable-gpu-process-crash-limit",
 ]
@@ -70,13 +71,13 @@ async function open_tab(send, address, prepare) {
   return { run, tell, close: () => send("Target.closeTarget", { targetId }) }
 }
 
-export async function with_chromium(steps) {
+export async function with_chromium(more_flags, steps) {
   const server = await serve(process.env.SITE)
   const address = `http://127.0.0.1:${server.address().port}/`
   const profile = await mkdtemp(join(tmpdir(), "marbles-"))
   const chromium = spawn(
     process.env.CHROME ?? process.env.CHROME_PATH ?? "chromium",
-    [...flags, `--user-data-dir=${profile}`],
+    [...flags, ...more_flags, `--user-data-dir=${profile}`],
     { stdio: ["ignore", "ignore", "ignore", "pipe", "pipe"], timeout: 600_000 },
   )
 
