@@ -5,7 +5,7 @@ A marble that's rolled onto a spinning wheel doesn't fly straight off. It goes r
 It's written in Stet, whose pages are experimental. It has been tried only in Chromium.
 
     stet run --watch    # serves it at http://127.0.0.1:8080, and needs Node 22.15 or later
-    stet test           # the page's tests need Chromium
+    stet test --scripts # the page's tests need Chromium
     stet prove
     stet release        # writes the site to site/dist
 
@@ -61,6 +61,9 @@ A round moves on in ticks, 120 to the second. What's proved holds for every marb
 - Proved: a collision changes nothing but velocities, and only of marbles that touch on the wheel.
 - Proved, to within rounding, for centers at least 1 mm apart and speeds up to 100 m/s: two marbles that touch only each other bounce once, unless they're already parting. The bounce keeps their momentum and energy, and pushes along the line between them.
 - Only tested: that the turn goes the right way and by the right angle, and how three or more marbles bounce when they touch at once. In a round of twelve marbles, tests also look for each track in the room, the riding view and the plate, for the paths in the room, and for bare clay elsewhere.
+
+**Whenever the browser can draw, the clay shows every track that has been made on it.**
+- Only tested: when the browser resets its graphics, every picture comes back by itself, and the round goes on as it was. A script plays a round of two marbles, with Look back and the plate, while it crashes Chromium's GPU or wipes canvases at random. It compares every pixel with the same round's when left alone.
 
 **The surface under a marble decides whether it rolls or slips.**
 - Proved: in each tick on the wheel, a marble meets the round's own wheel and tilt, and the grip and the drag of the clay that it has come to. That clay is wet exactly when a smear covers it. The marble's mark records whether it rolled or slipped there.
@@ -150,7 +153,7 @@ A round moves on in ticks, 120 to the second. What's proved holds for every marb
 
 ## The code
 
-It's all in site/src.
+It's all in site/src, apart from the script in test/ that resets the graphics.
 
 - rules/ has the motion and the scoring, with no vars or views, and all the claims. Start with ball.stet, friction.stet and marble.stet. history.stet records a round, and replay.stet winds a recording. The lemmas are in rules/proofs/.
 - picture/ paints the canvases. Its tests play the page in step with a round of their own, by readback.tests.

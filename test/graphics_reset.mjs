@@ -53,7 +53,7 @@ function prepare() {
   }
 }
 
-// `disturb` is called before each look at the page. Returns what was seen at each.
+// Any `disturb` is called before each look at the page. Returns what was seen at each.
 async function play(browser, disturb) {
   const tab = await browser.open_tab(prepare), seen = []
   const click = label => tab.run(it => click(it), label)
@@ -70,8 +70,19 @@ async function play(browser, disturb) {
   }
 
   async function look(when, canvases) {
-    await disturb(tab)
+    await disturb?.(tab)
     await note(when, canvases)
+  }
+
+  async function save(name) {
+    const picture = await tab.run(async () => {
+      window.saved = null
+      await click("Save picture")
+      await until(() => saved)
+      return pixels_of(await createImageBitmap(saved))
+    })
+
+    seen.push({ name, picture })
   }
 
   const [live, past] = [["room", "clay"], ["past-room", "past-clay"]]
@@ -100,13 +111,9 @@ async function play(browser, disturb) {
 
   await click("Fire a plate")
   await look("with the plate open", ["plate", ...live])
-  await click("Save picture")
-  const picture = await tab.run(async () => {
-    await until(() => window.saved)
-    return pixels_of(await createImageBitmap(saved))
-  })
-
-  seen.push({ name: "the saved picture", picture })
+  await save("the saved picture")
+  if (disturb) await tab.run(() => document.querySelector("#plate").getContext("2d").reset())
+  await save("the picture that's saved before the plate is back")
   await click("Back to the wheel")
 
   await click("Roll")
@@ -182,12 +189,12 @@ async function wipe_canvases(tab, choose, random) {
 }
 
 async function try_crashes(browser) {
-  const wanted = await play(browser, async () => {})
+  const wanted = await play(browser)
   expect_same(await play(browser, tab => crash_gpu(browser, tab)), wanted, "the GPU crashes")
 }
 
 async function try_wipes(browser) {
-  const wanted = await play(browser, async () => {})
+  const wanted = await play(browser)
   for (const seed of [1, 2, 3, 4, 5, 6]) {
     let state = seed * 7919
     const random = () => (state = state * 48271 % 2147483647) / 2147483647

@@ -53,8 +53,14 @@ pub fn new_sheet(size: Int) -> Pen {
   sheet = document.create_element("canvas")
   sheet.width = size
   sheet.height = size
-  sheet.get_context("2d") else panic("a new canvas always has a 2D pen")
+  pen = sheet.get_context("2d") else panic("a new canvas always has a 2D pen")
+  pen.line_cap = :round
+  pen.line_join = :round
+  pen
 }
+
+// When the browser resets its graphics, a sheet loses its paint, and its pen loses its settings.
+pub fn is_lost(sheet: Pen) -> Bool { sheet.line_cap != :round }
 
 // Gives a canvas as many pixels as it covers on the screen, and wipes it. Returns its size.
 pub fn wipe(pen: Pen) -> (F64, F64) {

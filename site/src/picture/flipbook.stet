@@ -18,6 +18,7 @@ pub fn Flipbook.new(size: Int) -> Flipbook { Flipbook { face: Slab(size) } }
 
 // `jumps` has to change whenever the replay does anything but play on.
 pub fn Flipbook.catch_up(edit self, replay: Replay, jumps: Int) {
+  if @face.is_lost() or @pages.any(page => page.is_lost()) { self = Flipbook(@face.size()) }
   if @number != replay.number {
     @number = replay.number
     @pages.clear()

@@ -28,8 +28,13 @@ pub fn Slab.new(size: Int) -> Slab {
   Slab { ground, tracks: clay_sheet(size) }
 }
 
+pub fn Slab.size(self) -> Int { @ground.canvas.width }
+
+pub fn Slab.is_lost(self) -> Bool { brush.is_lost(@ground) or brush.is_lost(@tracks) }
+
 // The sheet is wiped whenever `edition` changes, as it has to for a new round or another replay.
 pub fn Slab.catch_up(edit self, edition: Int, marbles: [Marble]) {
+  if @is_lost() { self = Slab(@size()) }
   if edition != @edition {
     @edition = edition
     @painted.clear()
@@ -47,8 +52,10 @@ pub fn Slab.catch_up(edit self, edition: Int, marbles: [Marble]) {
 
 pub type SavedTracks { sheet: Pen, painted: List<Size> }
 
+pub fn SavedTracks.is_lost(self) -> Bool { brush.is_lost(@sheet) }
+
 pub fn Slab.save_tracks(self) -> SavedTracks {
-  sheet = brush.new_sheet(@tracks.canvas.width)
+  sheet = brush.new_sheet(@size())
   sheet.draw_image(@tracks.canvas, 0, 0)
   SavedTracks { sheet, painted: @painted }
 }
@@ -90,8 +97,6 @@ fn clay_sheet(size: Int) -> Pen {
   pen = brush.new_sheet(size)
   half = F64(size) / 2.0
   pen.set_transform(half / radius, 0, 0, half / radius, half, half)
-  pen.line_cap = :round
-  pen.line_join = :round
   pen
 }
 

@@ -2,13 +2,17 @@
 import browser
 import icons { Icon }
 import widgets/dialog
+import ../picture/brush
 import ../picture/plate
 import ../rules/goal
 import ../state/game
 import ./stars { Stars }
 
+// A reset of the browser's graphics wipes the plate.
 fn paint(canvas: HTMLCanvasElement) {
-  if canvas.get_context("2d") is some(pen) { plate.draw(pen, game.round) }
+  pen = canvas.get_context("2d") else return
+  plate.draw(pen, game.round)
+  canvas.on_contextrestored(_ => plate.draw(pen, game.round))
 }
 
 pub view PlateDialog() {
@@ -17,7 +21,10 @@ pub view PlateDialog() {
   action save() {
     skip if running
 
-    picture = await document.element("canvas#plate").blob("image/png")
+    // The plate that's shown is blank while the graphics are being reset.
+    sheet = brush.new_sheet(plate.size)
+    plate.draw(sheet, game.round)
+    picture = await sheet.canvas.blob("image/png")
     @has_save_failed = picture is none
     if picture is some(bytes) {
       Files.download(File([bytes], "plate.png", type: "image/png"))
