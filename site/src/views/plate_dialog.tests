@@ -1,4 +1,4 @@
-import test_tabs { BrowserTab, becomes_true, css, role, wait }
+import test_tabs { BoundingBox, BrowserTab, becomes_true, css, role, wait }
 import ../helpers { choose_lesson, cups, news, open_game, ramp_settings, roll_at, set_ramp, tally }
 import ../state/keys { Key }
 
@@ -178,6 +178,64 @@ test "however a round ends, no key that's used in play does anything to the plat
   // The way onward is still there for a keyboard.
   for key in ["tab", "tab", "tab", "enter"] { tab.press(key) }
   expect tally(tab) == (if is_won { "9 in hand" } else { "7 in hand" })
+}
+
+fn is_plate_open(tab: BrowserTab) -> Bool { tab.is_visible(role(:dialog, "Your plate")) }
+
+fn wait_for_plate(tab: BrowserTab) {
+  expect not is_plate_open(tab) and becomes_true(5s, () => is_plate_open(tab))
+}
+
+// Puts a finger or the mouse down in the middle of a box, on the plate or beside it.
+fn press_at(tab: BrowserTab, box: BoundingBox, is_finger: Bool) {
+  frame = tab.bounding_box(css("dialog"))
+  (x, y) = (box.x + box.width / 2.0 - frame.x, box.y + box.height / 2.0 - frame.y)
+  if is_finger { return tab.finger_down(css("dialog"), x, y) }
+  tab.point_at(css("dialog"), x, y)
+  tab.pointer_down()
+}
+
+test "on a phone, taps that were meant for a pedal don't wipe a round that has just been won" {
+  set_time_limit(120s)
+  (width, height, pedal) = each((360, 640, "Kick"), (412, 780, "Kick"), (667, 375, "Roll"))
+  tab = open_game()
+  tab.resize(width, height)
+  roll_at(tab, 60)
+  box = tab.bounding_box(pedal)
+  wait_for_plate(tab)
+  for pause in [200ms, 350ms, 350ms] {
+    wait(pause)
+    press_at(tab, box, true)
+    tab.finger_up()
+    expect is_plate_open(tab)
+  }
+
+  expect tab.texts(css("dialog p")) == ["You filled 1 cup with 1 marble."]
+  wait(300ms)
+  tab.tap("Next: A quarter turn")
+  expect tab.texts(css("h2")) == ["A quarter turn"]
+}
+
+test "a lost round's plate ignores an early click but not Escape, and a fired one takes a click" {
+  set_time_limit(120s)
+  tab = open_game()
+  tab.set_frame_rate(4)
+  for _ in 0..7 {
+    wait(1s)
+    tab.click("Roll")
+  }
+
+  wait_for_plate(tab)
+  wait(500ms)
+  tab.click("Try again")
+  expect is_plate_open(tab)
+  tab.press("escape")
+  expect not is_plate_open(tab) and tally(tab) == "0 in hand · 7 on the floor"
+
+  tab.click("Fire a plate")
+  wait(200ms)
+  tab.click("Try again")
+  expect tally(tab) == "7 in hand"
 }
 
 test "the plate has the tracks on it, and is saved as a picture" {
