@@ -216,15 +216,20 @@ test "on a phone, taps that were meant for a pedal don't wipe a round that has j
   expect tab.texts(css("h2")) == ["A quarter turn"]
 }
 
-test "a lost round's plate ignores an early click but not Escape, and a fired one takes a click" {
-  set_time_limit(120s)
-  tab = open_game()
-  tab.set_frame_rate(4)
+fn roll_all_seven(tab: BrowserTab) {
   for _ in 0..7 {
     wait(1s)
     tab.click("Roll")
   }
 
+  expect becomes_true(5s, () => tally(tab) == "0 in hand · 7 on the floor")
+}
+
+test "a lost round's plate ignores an early click but not Escape, and a fired one takes a click" {
+  set_time_limit(120s)
+  tab = open_game()
+  tab.set_frame_rate(4)
+  roll_all_seven(tab)
   wait_for_plate(tab)
   wait(500ms)
   tab.click("Try again")
@@ -236,6 +241,80 @@ test "a lost round's plate ignores an early click but not Escape, and a fired on
   wait(200ms)
   tab.click("Try again")
   expect tally(tab) == "7 in hand"
+}
+
+fn let_go(tab: BrowserTab, is_finger: Bool) {
+  if is_finger { tab.finger_up() } else { tab.pointer_up() }
+}
+
+// A press that moved the focus would leave a button under the next Space.
+fn expect_untouched(tab: BrowserTab) {
+  expect is_plate_open(tab) and tab.is_focused(css("dialog .summary"))
+  expect tab.downloads().is_empty()
+}
+
+// Every button, the picture, and a corner of the screen that's outside the plate.
+fn places_to_press(tab: BrowserTab) -> List<BoundingBox> {
+  tab.bounding_boxes(css("dialog button, dialog canvas"))
+    + [BoundingBox { x: 0.0, y: 0.0, width: 6.0, height: 6.0 }]
+}
+
+// A plate that's due waits for a dialog, so Escape opens it at a moment that's known exactly.
+test "no press that begins in a plate's first second does anything, and one that's later does" {
+  set_time_limit(240s)
+  (is_won, is_finger, key, last) =
+    each((true, true, "?", 3), (true, false, "l", 4), (false, true, "l", 4), (false, false, "?", 1))
+  tab = open_game()
+  tab.set_frame_rate(4)
+  if is_finger { tab.resize(360, 640) }
+  if is_won { roll_at(tab, 60) } else { roll_all_seven(tab) }
+  tab.press(key)
+  wait(2s)
+  tab.press("escape")
+  places = places_to_press(tab)
+  expect places.size == 5
+  for pause in [0ms, 600ms, 390ms] {
+    wait(pause)
+    for place in places {
+      press_at(tab, place, is_finger)
+      let_go(tab, is_finger)
+      expect_untouched(tab)
+    }
+  }
+
+  press_at(tab, places[last], is_finger)
+  wait(20ms)
+  let_go(tab, is_finger)
+  expect_untouched(tab)
+
+  press_at(tab, places[last], is_finger)
+  let_go(tab, is_finger)
+  expect not is_plate_open(tab)
+}
+
+test "a finger that was already on a pedal does nothing to the plate when it's lifted" {
+  set_time_limit(120s)
+  tab = open_game()
+  tab.resize(360, 640)
+  roll_at(tab, 60)
+  box = tab.bounding_box("Kick")
+  tab.finger_down("Kick", box.width / 2.0, box.height / 2.0)
+  wait_for_plate(tab)
+  wait(1100ms)
+  tab.finger_up()
+  expect_untouched(tab)
+}
+
+test "a plate that's fired just before it's due takes a click at once, and after it was due" {
+  set_time_limit(120s)
+  tab = open_game()
+  tab.set_frame_rate(4)
+  roll_at(tab, 60)
+  tab.click("Fire a plate")
+  wait(each(0ms, 1400ms))
+  tab.click("Back to the wheel")
+  wait(2s)
+  expect not is_plate_open(tab)
 }
 
 test "the plate has the tracks on it, and is saved as a picture" {
