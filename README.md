@@ -124,6 +124,7 @@ A round moves on in ticks, 120 to the second. What's proved holds for every marb
 
 **Other tests** cover:
 - taking hold of the ramp round its outline on three sizes of screen, and doing each kind of drag by keyboard.
+- that a plate which opens by itself ignores a finger or the mouse for a second, wherever it's pressed.
 - where the ramp is after Start over, and when the page asks before leaving a round.
 - what shows at once on seven sizes of screen, or eight in Look back, and free play's layout at 1280 by 800.
 - that each marble's count of loops matches its drawn path, in crowded rounds.
@@ -144,6 +145,7 @@ A round moves on in ticks, 120 to the second. What's proved holds for every marb
 - A cup's drag is measured round the axis at the height of the cups' rims, so that the rim stays under the pointer. The ramp can be taken from a little outside what's drawn, but not where that's over a cup that can be moved. If the browser interrupts a drag, the cup goes back.
 - Start over keeps the cup that's chosen. The game's letter keys work while Cup has the focus, so a glaze is picked there by the arrows or its first letter.
 - The wheel waits while a dialog is open or the tab is hidden. Any dialog ends a drag. All but Look back also lift a sponge that's held by its button.
+- **A plate that opens by itself ignores any tap or click that begins before it has been open for a second,** since that may have been meant for a pedal. This goes for a win or a loss, on any screen, and for a press outside the plate. Its keys work at once, and so does a plate that's opened by Fire a plate.
 - Look back fills the screen. On a phone, the room, the readout and the moment's slider stay in sight while the rest scrolls, and the riding view is last. Taking the slider or choosing another marble pauses it. It has Slow motion's button, and no other key of the game works there.
 - A moment is the round as a tick left it, so a move shows from the tick after it was made. In a replay the chosen marble has the whole path, and the ramp's knob is empty. A later marble's ramp is drawn faintly while that marble is on it, and so is What if's once it's turned.
 - A miss's nearest cup is judged in whole degrees, so two can tie without being exactly as near. 0° and 180° are both called clockwise.

@@ -23,7 +23,7 @@ view Page() {
     <main>
       if game.is_demo { <Welcome/> } else { <Workshop/> }
     </main>
-    if game.dialog == :plate { <PlateDialog/> }
+    if game.dialog is some(:plate(is_asked_for)) { <PlateDialog is_asked_for={is_asked_for}/> }
     if game.dialog == :help { <HelpDialog/> }
     if game.dialog is some(:leave(chosen)) { <LeaveDialog chosen={chosen}/> }
     if look_back.replay is some(replay) { <LookBackDialog replay={replay}/> }

@@ -54,7 +54,7 @@ pub var outcome = Outcome.open
 var had_hint = false
 
 // The wheel waits while a dialog is open.
-pub type Dialog = plate | help | look_back | leave(chosen: Lesson)
+pub type Dialog = plate(is_asked_for: Bool) | help | look_back | leave(chosen: Lesson)
 pub var dialog: Dialog? = none
 pub var is_slow = false
 
@@ -222,13 +222,13 @@ action show_plate_soon() {
   restart if running
 
   await sleep(1200ms)
-  await until @dialog is not some(:help | :look_back)
-  @dialog = :plate
+  await until @dialog is none
+  @dialog = :plate(is_asked_for: false)
 }
 
 pub fn show(wanted: Dialog) { @dialog = wanted }
 
 pub fn close_dialog() {
-  if @dialog == :plate { show_plate_soon.stop() }
+  if @dialog is some(:plate(_)) { show_plate_soon.stop() }
   @dialog = none
 }

@@ -112,7 +112,7 @@ task end_interrupted_drag {
   restart on game.dialog, game.round_number
 
   // The round has to go on from Look back as it was, so a sponge that its button holds stays down.
-  if @grip is not none or game.dialog is some(:plate | :help | :leave(_)) { let_go() }
+  if @grip is not none or game.dialog is some(:plate(_) | :help | :leave(_)) { let_go() }
 }
 
 // If the browser interrupts a drag, the cup or the ramp goes back to where it was.

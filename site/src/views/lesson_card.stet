@@ -25,7 +25,11 @@ pub view LessonCard() {
       <button class="small" disabled={not look_back.can_open} on.click={look_back.open()}>
         <Icon name={icons.rewind}/>"Look back"
       </button>
-      <button class="small" disabled={game.round.marbles.is_empty()} on.click={game.show(:plate)}>
+      <button
+        class="small"
+        disabled={game.round.marbles.is_empty()}
+        on.click={game.show(:plate(is_asked_for: true))}
+      >
         <Icon name={icons.flame}/>"Fire a plate"
       </button>
     </div>

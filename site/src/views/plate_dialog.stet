@@ -15,8 +15,24 @@ fn paint(canvas: HTMLCanvasElement) {
   canvas.on_contextrestored(_ => plate.draw(pen, game.round))
 }
 
-pub view PlateDialog() {
+// In milliseconds. A press that begins sooner after the plate opens may be meant for the wheel.
+const time_to_notice = 1000.0
+
+pub view PlateDialog(is_asked_for: Bool) {
   var has_save_failed = false
+  var opened_at = window.performance.now()
+
+  // This starts out true for a press that was already under way.
+  var is_press_early = true
+
+  // An early press mustn't move the focus either. A click that a key makes has a `detail` of 0.
+  fn ignore_early_presses(frame: HTMLElement) {
+    frame.on_mousedown(event => if @is_press_early { event.prevent_default() }, capture: true)
+    frame.on_click(
+      event => if @is_press_early and event.detail > 0 { event.stop_immediate_propagation() },
+      capture: true,
+    )
+  }
 
   action save() {
     skip if running
@@ -31,7 +47,13 @@ pub view PlateDialog() {
     }
   }
 
-  <dialog.Dialog class="kiln" aria-label="Your plate" on.close={game.close_dialog()}>
+  <dialog.Dialog
+    class="kiln"
+    aria-label="Your plate"
+    on.close={game.close_dialog()}
+    on.pointerdown={@is_press_early = event.time_stamp < @opened_at + time_to_notice}
+    on.mount={if not is_asked_for { ignore_early_presses(element) }}
+  >
     <canvas
       id="plate"
       width={plate.size}

@@ -33,6 +33,7 @@ test "a win earns stars, which outlast a reload and a worse win" {
   miss(tab, 1)
   roll_at(tab, 60)
   expect summary(tab) == ["3 of 3 stars", "You filled 1 cup with 2 marbles."]
+  wait(1s)
   tab.click("Next: A quarter turn")
   expect tab.texts(css("h2")) == ["A quarter turn"]
 
