@@ -165,6 +165,39 @@ test "on any screen, the ramp is taken hold of right up to the edge of what's dr
   }
 }
 
+// Drags a finger to the left, and returns the ramp's settings before it undoes the drag.
+fn after_drag(tab: BrowserTab, from: Vec, pixels: F64 = 60.0) -> List<Text> {
+  tab.finger_down(room, from.x, from.y)
+  tab.finger_move(room, from.x - pixels, from.y)
+  settings = ramp_settings(tab)
+  tab.cancel_touch()
+  settings
+}
+
+test "on a phone, the bamboo moves the ramp, and the knob aims it from a little way off" {
+  set_time_limit(120s)
+  (width, height, speed) = each((390, 800, 19), (390, 800, 5), (360, 640, 19), (667, 375, 19))
+  tab = open_game()
+  tab.resize(width, height)
+  helpers.set_ramp(tab, 0, speed, 90, 120)
+  wait(200ms)
+  before = ramp_settings(tab)
+  ramp = Ramp { ..first_ramp, aim: 0, speed }
+  (lip, top) = (ramp.point(0.0), ramp.point(1.0))
+  middle = pixel_of(tab, top.position, height: top.height + 0.0135)
+  knobs_edge = pixel_of(tab, top.position, height: top.height + 0.0135 + 0.024 / 0.6)
+  bamboo = pixel_of(tab, lip.position, height: lip.height).mix(knobs_edge, 0.5)
+  expect part_painted(tab.color_at(room, bamboo.x, bamboo.y)) == :body
+
+  moved = after_drag(tab, bamboo)
+  expect moved[..2] == before[..2] and moved[2] == "270°"
+  if width == 390 { expect moved[3] == "25 mm" }
+  for below in [0.0, 20.0] {
+    aimed = after_drag(tab, middle + vec(0.0, below))
+    expect aimed[0] != "0°" and aimed[2..] == before[2..]
+  }
+}
+
 // The ramp's settings, the chosen cup, and whether the far edge of the clay is dark, as it is when
 // it's wet.
 fn setup_of(tab: BrowserTab) -> (List<Text>, Text, Bool) {
