@@ -18,6 +18,10 @@ const knob_rim = 3.5
 // The bamboo's edges and underside stand out this far beyond its width.
 const overhang = 0.004
 
+// However small the parts are drawn, these are big enough for a finger, in pixels.
+const knob_reach = 28.0
+const body_reach = 22.0
+
 // These lie on the wheel, under the marbles.
 pub fn draw_shadow(pen: Pen, lens: Camera, shown: Ramp) {
   lens.lay_flat(pen, vec(0.01, -0.004))
@@ -68,13 +72,25 @@ fn knob_of(shown: Ramp) -> RampPoint {
   RampPoint { ..top, height: top.height + ball.radius }
 }
 
+pub type Part = knob | body
+
+// The part that a press takes hold of.
+pub fn part_at(lens: Camera, shown: Ramp, pixel: Vec) -> Part? {
+  if is_on_knob(lens, shown, pixel, knob_reach) { return :knob }
+  if is_on_body(lens, shown, pixel, body_reach) { :body } else { none }
+}
+
+pub fn covers(lens: Camera, shown: Ramp, pixel: Vec) -> Bool {
+  is_on_knob(lens, shown, pixel, 0.0) or is_on_body(lens, shown, pixel, 0.0)
+}
+
 // These say whether a pixel is on a part as it's drawn, or within `reach` pixels of its middle.
-pub fn is_on_knob(lens: Camera, shown: Ramp, pixel: Vec, reach: F64) -> Bool {
+fn is_on_knob(lens: Camera, shown: Ramp, pixel: Vec, reach: F64) -> Bool {
   distance(lens, knob_of(shown), pixel)
     <= max(reach, (knob_radius + knob_rim) / 1000.0 * lens.scale)
 }
 
-pub fn is_on_body(lens: Camera, shown: Ramp, pixel: Vec, reach: F64) -> Bool {
+fn is_on_body(lens: Camera, shown: Ramp, pixel: Vec, reach: F64) -> Bool {
   List
     .filled_by(20, i => shown.point(F64(i) / 20.0))
     .any(point => distance(lens, point, pixel) <= max(reach, (half_width + overhang) * lens.scale))

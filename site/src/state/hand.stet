@@ -9,10 +9,6 @@ import ../rules/ramp { Ramp }
 import ../rules/wheel
 import ./game
 
-// However small the parts are drawn, these are big enough for a finger, in pixels.
-const knob_reach = 28.0
-const body_reach = 22.0
-
 pub type Part = knob | body | clay | sponge | cup
 
 // Where a cup stood when it was taken hold of, and where the pointer was.
@@ -38,11 +34,7 @@ fn cup_at(event: PointerEvent) -> HeldCup? {
   if not game.round.can_move_cups or game.has_sponge or is_on_clay(event) { return none }
   lens = Camera.fitting(event.width, event.height)
   pixel = vec(event.x, event.y)
-  if chute.is_on_knob(lens, game.ramp, pixel, 0.0)
-      or chute.is_on_body(lens, game.ramp, pixel, 0.0) {
-    return none
-  }
-
+  if chute.covers(lens, game.ramp, pixel) { return none }
   standing = game.round.studio.cups
   number = try pottery.cup_at(lens, standing, pixel)
   HeldCup {
@@ -57,10 +49,11 @@ fn part_at(event: PointerEvent) -> Part? {
   if game.has_sponge { return :sponge }
   if cup_at(event) is not none { return :cup }
   lens = Camera.fitting(event.width, event.height)
-  pixel = vec(event.x, event.y)
-  if chute.is_on_knob(lens, game.ramp, pixel, knob_reach) { return :knob }
-  if chute.is_on_body(lens, game.ramp, pixel, body_reach) { return :body }
-  if is_on_clay(event) { :clay } else { none }
+  match chute.part_at(lens, game.ramp, vec(event.x, event.y)) {
+    some(:knob) => :knob
+    some(:body) => :body
+    none => if is_on_clay(event) { :clay } else { none }
+  }
 }
 
 pub fn press(event: PointerEvent) {

@@ -152,15 +152,24 @@ test "on any screen, the ramp is taken hold of right up to the edge of what's dr
   }
 
   expect edges.size == 18 and edges.count(((_, part)) => part == :knob) >= 3
+
+  // Just beyond the knob's ring, some bamboo shows.
+  for bearing in 0..360 by 15 {
+    pixel = middle + plane.toward(bearing) * (span * 0.79 + 1.0)
+    if part_painted(tab.color_at(room, pixel.x, pixel.y)) == :body { edges.push((pixel, :body)) }
+  }
+
+  expect edges.size > 18
   for (pixel, part) in edges {
     before = ramp_settings(tab)
     tab.finger_down(room, pixel.x, pixel.y)
     expect (pixel, ramp_settings(tab)) == (pixel, before)
 
-    // A drag then does something, and one by the knob leaves the landing spot alone.
+    // A drag by the knob then leaves the landing spot alone, and one by the bamboo moves only that.
     tab.finger_move(room, pixel.x + span, pixel.y + span)
     expect ramp_settings(tab) != before
     if part == :knob { expect ramp_settings(tab)[2..] == before[2..] }
+    if part == :body { expect ramp_settings(tab)[..2] == before[..2] }
     tab.cancel_touch()
   }
 }
