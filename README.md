@@ -123,7 +123,8 @@ A round moves on in ticks, 120 to the second. What's proved holds for every marb
 **Checked on every call.** The proofs cover the ticks that finish. A tick stops with an error if the sine and cosine of the wheel's angle don't make a direction of length 1, a slide is over 1,000 m/s, a mark is over a meter from the axis, or a marble lands over a kilometer away. A lesson stops as it starts if its cups touch. No test has met any of those.
 
 **Other tests** cover:
-- taking hold of the ramp round its outline on three sizes of screen, and doing each kind of drag by keyboard.
+- which part of the ramp a press takes, round its drawn outline on three sizes of screen, and against a model for generated ramps and screens.
+- doing each kind of drag by keyboard.
 - that a plate which opens by itself ignores a finger or the mouse for a second, wherever it's pressed.
 - where the ramp is after Start over, and when the page asks before leaving a round.
 - what shows at once on seven sizes of screen, or eight in Look back, and free play's layout at 1280 by 800.
@@ -142,7 +143,8 @@ A round moves on in ticks, 120 to the second. What's proved holds for every marb
 - After a round in which a hint was taken, Start over and Try again put the ramp back where a lesson begins, and the new round can earn three stars. After a round with no hint, the ramp stays where it was.
 - You may kick, brake and roll while other marbles are rolling, and marbles on the wheel collide. The dotted line assumes that none of that will happen, and that the marble won't have to wait.
 - Choosing another tab, by pointer or key, first asks "Leave this round?" if a marble has been rolled and the round is neither won nor lost, as free play never is. Stay has the focus, Escape means Stay, and a click outside does nothing. Start over, Next, Try again and a reload don't ask.
-- A cup's drag is measured round the axis at the height of the cups' rims, so that the rim stays under the pointer. The ramp can be taken from a little outside what's drawn, but not where that's over a cup that can be moved. If the browser interrupts a drag, the cup goes back.
+- A cup's drag is measured round the axis at the height of the cups' rims, so that the rim stays under the pointer. If the browser interrupts a drag, the cup goes back.
+- A press on the knob as it's drawn takes the knob, and one on bamboo that shows takes the ramp. One that's outside both, but within 28 pixels of the knob's middle or 22 of the bamboo's, takes the part whose edge is nearer, unless it's over a cup that can be moved.
 - Start over keeps the cup that's chosen. The game's letter keys work while Cup has the focus, so a glaze is picked there by the arrows or its first letter.
 - The wheel waits while a dialog is open or the tab is hidden. Any dialog ends a drag. All but Look back also lift a sponge that's held by its button.
 - **A plate that opens by itself ignores any tap or click that begins before it has been open for a second,** since that may have been meant for a pedal. This goes for a win or a loss, on any screen, and for a press outside the plate. Its keys work at once, and so does a plate that's opened by Fire a plate.

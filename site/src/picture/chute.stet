@@ -7,9 +7,20 @@ import ./brush { Pen }
 import ./camera { Camera }
 import ./colors { Glass }
 import ./glass
+import ./shapes
 
 const half_width = 0.016
 const piece_count = 10
+
+// The bamboo is painted in bands, from its underside up. `width` is a share of the whole.
+table Band  | width: F64 | lift: F64 | color: Str {
+  underside | 0.8        | -0.012    | "#6b5226"
+  wall      | 1.0        | -0.006    | "#8f7135"
+  face      | 1.0        | 0.0       | "#d9bd7c"
+  groove    | 0.5        | 0.0       | "#bb9a56"
+}
+
+const edge_width = 0.0035
 
 // The knob's ring, in millimeters.
 const knob_radius = 22.0
@@ -37,16 +48,16 @@ pub fn draw_shadow(pen: Pen, lens: Camera, shown: Ramp) {
 
 pub fn draw(pen: Pen, lens: Camera, shown: Ramp) {
   pen.reset_transform()
-  across = toward(shown.aim).perpendicular() * half_width
   for share in [0.15, 0.75] { draw_cord(pen, lens, shown.point(share)) }
-  fill_band(pen, lens, shown, across * 0.8, -0.012, "#6b5226")
-  fill_band(pen, lens, shown, across, -0.006, "#8f7135")
-  fill_band(pen, lens, shown, across, 0.0, "#d9bd7c")
-  fill_band(pen, lens, shown, across * 0.5, 0.0, "#bb9a56")
-  for side in [across, -across] {
-    pen.begin_path()
-    trace_edge(pen, lens, shown, side, 0.002, false)
-    brush.stroke(pen, 0.0035 * lens.scale, "#f3e0aa")
+  for band in Band.all {
+    trace(pen, outline_of(lens, shown, band))
+    pen.fill_style = band.color
+    pen.fill()
+  }
+
+  for edge in edges_of(lens, shown) {
+    trace(pen, edge)
+    brush.stroke(pen, edge_width * lens.scale, "#f3e0aa")
   }
 }
 
@@ -74,12 +85,25 @@ fn knob_of(shown: Ramp) -> RampPoint {
 
 pub type Part = knob | body
 
-// The part that a press takes hold of.
+// A press takes the part that shows there, or from just outside, the one whose paint is nearer.
 pub fn part_at(lens: Camera, shown: Ramp, pixel: Vec) -> Part? {
-  if is_on_knob(lens, shown, pixel, knob_reach) { return :knob }
-  if is_on_body(lens, shown, pixel, body_reach) { :body } else { none }
+  is_in_reach =
+    is_on_knob(lens, shown, pixel, knob_reach) or is_on_body(lens, shown, pixel, body_reach)
+  if not is_in_reach { return none }
+  to_knob =
+    distance(lens, knob_of(shown), pixel) - (knob_radius + knob_rim / 2.0) / 1000.0 * lens.scale
+  if to_knob <= distance_to_bamboo(lens, shown, pixel) { :knob } else { :body }
 }
 
+// This is 0 on the bamboo, so the knob wins where it's drawn over that.
+fn distance_to_bamboo(lens: Camera, shown: Ramp, pixel: Vec) -> F64 {
+  to_bands = Band.all.map(band => shapes.distance_to_area(outline_of(lens, shown, band), pixel))
+  to_edges = edges_of(lens, shown)
+    .map(edge => shapes.distance_to_line(edge, pixel) - edge_width / 2.0 * lens.scale)
+  max(0.0, (to_bands + to_edges).min() else panic("the bamboo has bands"))
+}
+
+// This takes in a few millimeters more than is drawn.
 pub fn covers(lens: Camera, shown: Ramp, pixel: Vec) -> Bool {
   is_on_knob(lens, shown, pixel, 0.0) or is_on_body(lens, shown, pixel, 0.0)
 }
@@ -111,18 +135,26 @@ fn draw_cord(pen: Pen, lens: Camera, from: RampPoint) {
   pen.fill_rect(top.x, top.y, 0.0014 * lens.scale, bottom.y - top.y)
 }
 
-fn fill_band(pen: Pen, lens: Camera, shown: Ramp, side: Vec, lift: F64, color: Str) {
+fn trace(pen: Pen, pixels: [Vec]) {
   pen.begin_path()
-  trace_edge(pen, lens, shown, side, lift, false)
-  trace_edge(pen, lens, shown, -side, lift, true)
-  pen.fill_style = color
-  pen.fill()
+  for pixel in pixels { pen.line_to(pixel.x, pixel.y) }
 }
 
-fn trace_edge(pen: Pen, lens: Camera, shown: Ramp, side: Vec, lift: F64, from_top: Bool) {
-  for i in 0..=piece_count {
-    point = shown.point(F64(if from_top { piece_count - i } else { i }) / F64(piece_count))
-    pixel = lens.pixel_of(point.position + side, height: point.height + lift)
-    pen.line_to(pixel.x, pixel.y)
-  }
+// This ends where it began.
+fn outline_of(lens: Camera, shown: Ramp, band: Band) -> List<Vec> {
+  up = line_along(lens, shown, band.width, band.lift)
+  up + line_along(lens, shown, -band.width, band.lift).reversed() + [up[0]]
+}
+
+fn edges_of(lens: Camera, shown: Ramp) -> List<List<Vec>> {
+  [1.0, -1.0].map(side => line_along(lens, shown, side, 0.002))
+}
+
+// Pixels from the lip to the top. `side` runs from -1 at one edge to 1 at the other.
+fn line_along(lens: Camera, shown: Ramp, side: F64, lift: F64) -> List<Vec> {
+  across = toward(shown.aim).perpendicular() * half_width * side
+  List.filled_by(piece_count + 1, i => {
+    point = shown.point(F64(i) / F64(piece_count))
+    lens.pixel_of(point.position + across, height: point.height + lift)
+  })
 }
