@@ -105,7 +105,10 @@ A round moves on in ticks, 120 to the second. What's proved holds for every marb
 
 **Looking back changes nothing on the wheel.**
 - Proved: recording a round doesn't change how it goes.
-- Only tested: that the round waits while Look back is open, whatever is pressed in it, so that a marble that was rolling ends where it would have. A slider that's still held when Look back opens breaks this (REVIEWS.md).
+- Only tested: that the round waits while Look back is open, whatever is pressed in it, so that a marble that was rolling ends where it would have.
+
+**Nothing that's pressed or held behind a dialog changes the round or the ramp.**
+- Only tested: with every slider and the canvas dragged by mouse and by finger, Kick, Roll and Start over held, and the game's keys pressed, under each of the four dialogs.
 
 **A miss is measured to the nearest unfilled cup.**
 - Proved: a miss is measured exactly when the marble is on the floor, wasn't flicked, and some cup is unfilled. It's measured from the nearest unfilled cup, in whole degrees by the shorter way round, and a tie goes to the cup that's listed first. It also says how many loops short of that cup the marble was.
@@ -146,7 +149,7 @@ A round moves on in ticks, 120 to the second. What's proved holds for every marb
 - A cup's drag is measured round the axis at the height of the cups' rims, so that the rim stays under the pointer. If the browser interrupts a drag, the cup goes back.
 - A press on the knob as it's drawn takes the knob, and one on bamboo that shows takes the ramp. One that's outside both, but within 28 pixels of the knob's middle or 22 of the bamboo's, takes the part whose edge is nearer, unless it's over a cup that can be moved.
 - Start over keeps the cup that's chosen. The game's letter keys work while Cup has the focus, so a glaze is picked there by the arrows or its first letter.
-- The wheel waits while a dialog is open or the tab is hidden. Any dialog ends a drag. All but Look back also lift a sponge that's held by its button.
+- The wheel waits while a dialog is open or the tab is hidden. Any dialog ends a drag, on the canvas or of a slider, which then keeps and shows its value until it's used afresh. All but Look back also lift a sponge that's held by its button.
 - **A plate that opens by itself ignores any tap or click that begins before it has been open for a second,** since that may have been meant for a pedal. This goes for a win or a loss, on any screen, and for a press outside the plate. Its keys work at once, and so does a plate that's opened by Fire a plate.
 - Look back fills the screen. On a phone, the room, the readout and the moment's slider stay in sight while the rest scrolls, and the riding view is last. Taking the slider or choosing another marble pauses it. It has Slow motion's button, and no other key of the game works there.
 - A moment is the round as a tick left it, so a move shows from the tick after it was made. In a replay the chosen marble has the whole path, and the ramp's knob is empty. A later marble's ramp is drawn faintly while that marble is on it, and so is What if's once it's turned.

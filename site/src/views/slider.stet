@@ -1,7 +1,23 @@
 // A slider for a whole number, with its name and its value above it.
+import ../state/game
+
+// The browser goes on with a drag behind a dialog, and after it. The rest of that drag is ignored.
+type Drag = lifted | held | interrupted
 
 pub view Slider(label: Str, amount: Int, shown: Str, high: Int, low: Int = 0, on.slide: Int) {
-  <label>
+  var drag = Drag.lifted
+  var is_by_key = false
+
+  task interrupt_drag {
+    restart on game.dialog
+
+    if @drag == :held { @drag = :interrupted }
+    @is_by_key = false
+  }
+
+  // If the input heard moves as well as presses, it would take the pointer from its own thumb. A
+  // finger that scrolls the page sends no pointerup.
+  <label on.pointermove={@is_by_key = false}>
     <span>{label}</span>
     <span class="amount">{shown}</span>
     <input
@@ -11,7 +27,12 @@ pub view Slider(label: Str, amount: Int, shown: Str, high: Int, low: Int = 0, on
       min={low}
       max={high}
       value={amount}
-      on.input={on.slide(value.clamp(low, high))}
+      on.pointerdown={@drag = :held}
+      on.pointerup={@drag = :lifted}
+      on.touchend={@drag = :lifted}
+      on.touchcancel={@drag = :lifted}
+      on.keydown={@is_by_key = true}
+      on.input={if @drag != :interrupted or @is_by_key { on.slide(value.clamp(low, high)) }}
     />
   </label>
 }

@@ -180,8 +180,18 @@ test "a slider whose drag was ended keeps the focus, and takes a key that doesn'
   point_in_window(tab, aim - vec(30.0, 0.0))
   tab.pointer_up()
   expect ramp_settings(tab)[0] == "271°" and tab.value("Aim") == "271"
+}
 
-  // A screen reader sets a slider with neither a press nor a key.
-  tab.fire_event("Aim", "input", value: "100")
+// A screen reader sets a slider as `type` does, with neither a press nor a key.
+test "a slider that was let go behind a dialog can be set again without a press" {
+  is_finger = each(false, true)
+  tab = open_free_play()
+  aim = thumb_of(tab, "Aim", 270.0 / 359.0)
+  press(tab, aim, is_finger)
+  tab.press("?")
+  drag_to(tab, aim - vec(0.0, 200.0), is_finger)
+  if is_finger { tab.finger_up() } else { tab.pointer_up() }
+  tab.press("escape")
+  tab.type("Aim", "100")
   expect ramp_settings(tab)[0] == "100°"
 }
