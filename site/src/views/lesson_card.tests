@@ -1,4 +1,4 @@
-import test_tabs { css, wait }
+import test_tabs { BrowserTab, css, wait }
 import ../helpers {
   choose_lesson, color_in_room, cups, is_blue, news, open_game, ramp_settings, rpm, set_ramp,
   spin_to, tally,
@@ -77,6 +77,62 @@ test "starting over after a hint puts the ramp back, and the next time leaves it
   tab.type("Aim", "100")
   tab.click("Start over")
   expect ramp_settings(tab) == ["100°", "19 cm/s", "90°", "120 mm"]
+}
+
+const hint_news =
+  "The ramp is set for the Cobalt cup. Kick past the gold mark, and roll as the wheel slows to it."
+
+fn gold_mark(tab: BrowserTab) -> Text { tab.texts(css("#marked")).join("") }
+
+test "the hint's sentence goes when the ramp is changed, but a marble's news stays" {
+  set_time_limit(120s)
+  tab = open_game()
+  choose_lesson(tab, 4)
+  helpers.roll_at(tab, 70)
+  for key in ["a", "d"] { tab.press(key) }
+  expect news(tab) == "Marble 1 made 2 loops and fell on the floor."
+
+  tab.click("Hint")
+  expect ramp_settings(tab) == ["320°", "29 cm/s", "260°", "200 mm"]
+  for pedal in ["Kick", "Brake"] { tab.click(pedal) }
+  expect (news(tab), gold_mark(tab)) == (hint_news, "Roll at 82")
+  tab.click("Set up marble 1 again")
+  expect ramp_settings(tab) == ["270°", "19 cm/s", "90°", "120 mm"]
+  expect (news(tab), gold_mark(tab)) == ("", "Roll at 70")
+
+  tab.click("Hint")
+  expect news(tab) == hint_news
+  for button in ["Look back", "What if", "Use this shot"] { tab.click(button) }
+  expect (news(tab), gold_mark(tab)) == ("", "Roll at 70")
+
+  for way in ["key", "slider", "drag"] {
+    tab.click("Hint")
+    expect news(tab) == hint_news
+    match way {
+      "key" => tab.press("a")
+      "slider" => tab.type("Reach", "199")
+      else => {
+        helpers.point_in_room(tab, vec(-0.19, -0.08), height: 0.035)
+        tab.pointer_down()
+        expect news(tab) == hint_news
+        helpers.point_in_room(tab, vec(-0.1, -0.08), height: 0.035)
+        tab.pointer_up()
+      }
+    }
+
+    expect (news(tab), gold_mark(tab)) == ("", "Roll at 82")
+  }
+}
+
+test "a hint whose sentence has gone still costs a star" {
+  set_time_limit(120s)
+  tab = open_game()
+  tab.click("Hint")
+  for key in ["a", "d"] { tab.press(key) }
+  expect news(tab) == ""
+  helpers.roll_at(tab, 60)
+  wait(1500ms)
+  expect tab.attribute(css("dialog .stars"), "aria-label") == "2 of 3 stars"
 }
 
 test "pressing the open lesson's tab doesn't spoil the round" {
