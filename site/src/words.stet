@@ -6,6 +6,7 @@ import ./rules/goal
 import ./rules/marble { Marble, Studio }
 import ./rules/miss { Miss }
 import ./rules/round { Round, Tally }
+import ./rules/setup { News }
 import ./rules/wheel { ticks_a_second }
 
 pub fn loops(count: Int) -> Text {
@@ -13,6 +14,14 @@ pub fn loops(count: Int) -> Text {
 }
 
 pub fn cup_name(number: Size) -> Text { "{glaze_of(number).label} cup" }
+
+pub fn news(latest: News) -> Text {
+  match latest {
+    :nothing => ""
+    :hint(_, cup) => "The ramp is set for the {cup_name(cup)}. Kick past the gold mark, and roll as the wheel slows to it."
+    :report(text) => text
+  }
+}
 
 pub fn report(rolled: Marble, standing: Cups) -> Text {
   name = "Marble {rolled.number + 1}"

@@ -10,6 +10,7 @@ import ../rules/marble { Marble, Shot }
 import ../rules/plane { Bearing, Vec }
 import ../rules/ramp { Ramp }
 import ../rules/round { Happening }
+import ../rules/setup { Setup }
 import ../rules/wheel { tick, ticks_a_second, whole_rpm }
 import ../words
 import ./record
@@ -33,8 +34,10 @@ pub live round = if @is_demo { @demo_round } else { @played.round }
 
 // This changes whenever the clay is wiped.
 pub var round_number = 0
-pub var ramp = lessons.first_ramp
-pub var marked_rpm: Int? = none
+
+var next_shot = Setup(lessons.first_ramp)
+pub live ramp = @next_shot.ramp
+pub live marked_rpm = @next_shot.marked_rpm
 
 // In free play, the player can take a sponge. These are where in the room it's pressed, and where
 // its sliders point while they're in use.
@@ -45,8 +48,8 @@ pub var sponge_aim: Vec? = none
 // The cup whose place the slider shows, in free play.
 pub var chosen_cup: Size = 0
 
-// A hint, or what became of the latest marble to end. It lasts until the next is rolled.
-pub var news = ""
+// A hint, or what became of the latest marble to end. Neither outlasts the next roll.
+pub live news = words.news(@next_shot.news)
 
 // A round is settled once. Spare marbles can still be rolled, but they don't change its outcome.
 pub type Outcome = open | won(marbles: Int, stars: Stars) | lost
@@ -68,15 +71,13 @@ pub live rpm = whole_rpm(@round.studio.wheel.rpm)
 
 pub fn start(chosen: Lesson) {
   // Starting over keeps the ramp where the player had got it to, unless a hint had a part in that.
-  if chosen != @lesson or @had_hint { @ramp = lessons.first_ramp }
+  @next_shot = Setup(if chosen != @lesson or @had_hint { lessons.first_ramp } else { @ramp })
   if chosen != @lesson { @chosen_cup = 0 }
   take_sponge(false)
   @is_demo = false
   @played = History(if chosen == @lesson { chosen.start_over(@round) } else { chosen.start() })
   @lesson = chosen
   @round_number += 1
-  @news = ""
-  @marked_rpm = none
   @outcome = :open
   @had_hint = false
   @dialog = none
@@ -93,17 +94,12 @@ pub fn choose(chosen: Lesson) {
   }
 }
 
-// Puts the ramp as it was for a shot, and marks that shot's speed on the gauge.
-pub fn set_up(shot: Shot) {
-  @ramp = shot.ramp
-  @marked_rpm = whole_rpm(shot.rpm)
-}
+pub fn set_up(shot: Shot) { @next_shot.set_for(shot) }
 
 pub fn give_hint() {
   cup = goal.first_empty_cup(@round) else return
-  set_up(@lesson.hint(cup))
+  @next_shot.take_hint(@lesson, cup)
   @had_hint = true
-  @news = "The ramp is set for the {words.cup_name(cup)}. Kick past the gold mark, and roll as the wheel slows to it."
 }
 
 // Free play has no hints. A win's stars are settled already, so this takes none of them away.
@@ -137,7 +133,7 @@ pub fn press_sponge(at: Vec?) {
   if at is some(point) { @played.play(:wet(point)) }
 }
 
-pub fn set_ramp(setting: Ramp) { @ramp = setting }
+pub fn set_ramp(setting: Ramp) { @next_shot.set_ramp(setting) }
 
 pub fn choose_cup(cup: Size) { @chosen_cup = cup }
 
@@ -146,7 +142,7 @@ pub fn move_cup(cup: Size, wanted: Bearing) { @played.play(:move_cup(cup, wanted
 pub fn roll() {
   if not @can_roll { return }
   @played.play(:release(@ramp))
-  @news = ""
+  @next_shot.clear_news()
 }
 
 task keep_time {
@@ -195,7 +191,7 @@ fn notice(happening: Happening) {
 }
 
 fn announce(rolled: Marble, standing: Cups) {
-  @news = words.report(rolled, standing)
+  @next_shot.report(words.report(rolled, standing))
   if rolled.stage is :in_cup(cup) {
     sound.cup(cup, goal.is_good(rolled, standing))
   } else {
