@@ -118,6 +118,10 @@ A round moves on in ticks, 120 to the second. What's proved holds for every marb
 - Proved: the line is followed until the marble has ended.
 - Only tested: that it's mark for mark a real marble's, in generated lessons and shots with the sliders anywhere, that it starts from the release and not from the present, where it's drawn, and what it costs in stars.
 
+**While the page says that the ramp is set for a cup, the ramp and the gold mark are that hint's.**
+- Proved: while the news is a cup's hint, the ramp's settings and the marked speed are those of that cup's hint. Changing them leaves a marble's news alone, and setting them as they already are leaves a hint too.
+- Only tested: that the page shows that news, ramp and mark, and that the hint still costs a star once its sentence has gone.
+
 **A lesson is won by filling every cup.**
 - Proved: the verdict is a win exactly when each cup holds a marble with enough loops. Otherwise it's a loss exactly when no marble is in hand or rolling.
 - Proved: the count of marbles that a win took is at least the number that have ended, and at most the number that were rolled. Recording a win never takes a star away.
@@ -143,6 +147,7 @@ A round moves on in ticks, 120 to the second. What's proved holds for every marb
 - Whether a spot is clear is judged at the moment of landing, so a marble that finds it taken hops back to the ramp's lip. While it waits, the coach says so in place of anything else.
 - A marble on the floor may roll out of the picture, and is still counted.
 - A lesson has six more marbles than cups. Three stars take no hint and at most one miss, and two take at most three misses. A miss is a marble that fills no cup. One that's still rolling at the win counts only if it was rolled before one that filled a cup. No lesson is locked. Stars and muting are kept in the browser.
+- A hint's sentence goes as soon as the ramp or the gold mark differs from the hint's. Putting them back by hand doesn't bring it back, but Hint does.
 - After a round in which a hint was taken, Start over and Try again put the ramp back where a lesson begins, and the new round can earn three stars. After a round with no hint, the ramp stays where it was.
 - You may kick, brake and roll while other marbles are rolling, and marbles on the wheel collide. The dotted line assumes that none of that will happen, and that the marble won't have to wait.
 - Choosing another tab, by pointer or key, first asks "Leave this round?" if a marble has been rolled and the round is neither won nor lost, as free play never is. Stay has the focus, Escape means Stay, and a click outside does nothing. Start over, Next, Try again and a reload don't ask.

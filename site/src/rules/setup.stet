@@ -21,20 +21,29 @@ spec fn is_set_for(setting: Ramp, marked_rpm: Int?, shot: Shot) -> Bool {
 
 pub fn Setup.new(setting: Ramp) -> Setup { Setup { ramp: setting } }
 
-pub fn Setup.set_ramp(edit self, setting: Ramp) { @change(setting, @marked_rpm) }
+// A marble's news stays, and so does a hint that's still true.
+spec fn keeps_true_news(before: Setup, after: Setup) -> Bool {
+  is_unchanged = after.ramp == before.ramp and after.marked_rpm == before.marked_rpm
+  if before.news is not :hint(_, _) or is_unchanged { after.news == before.news }
+}
+
+pub fn Setup.set_ramp(edit self, setting: Ramp) {
+  claim @ramp == setting and @marked_rpm == old @marked_rpm
+  claim keeps_true_news(old self, self)
+
+  @change(setting, @marked_rpm)
+}
 
 // Puts the ramp as it was for a shot, and marks that shot's speed on the gauge.
-pub fn Setup.set_for(edit self, shot: Shot) { @change(shot.ramp, whole_rpm(shot.rpm)) }
+pub fn Setup.set_for(edit self, shot: Shot) {
+  claim is_set_for(@ramp, @marked_rpm, shot)
+  claim keeps_true_news(old self, self)
+
+  @change(shot.ramp, whole_rpm(shot.rpm))
+}
 
 fn Setup.change(edit self, setting: Ramp, marked_rpm: Int?) {
-  claim @ramp == setting and @marked_rpm == marked_rpm
-
-  // A marble's news stays, and so does a hint that's still true.
-  claim if old @news is not :hint(_, _)
-      or (setting == old @ramp and marked_rpm == old @marked_rpm) {
-    @news == old @news
-  }
-
+  if @news is :hint(_, _) and (setting != @ramp or marked_rpm != @marked_rpm) { @news = :nothing }
   @ramp = setting
   @marked_rpm = marked_rpm
 }
