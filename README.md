@@ -40,7 +40,7 @@ Once a marble has ended, **Look back** (L) opens a replay of the one that ended 
 - **What if** draws the whole line of the same shot, with another speed of the wheel or with the ramp swung round the axis. It starts from that release's clay, tilt, and wheel's angle and direction, and is judged by the cups as they stand and are filled now. **Use this shot** sets the ramp and marks the gauge.
 - In a lesson, pressing What if counts as a hint, even once the round is won or lost. Stars already won stay. The replay and the miss are free.
 
-**The real shot can still go otherwise** than What if's line:
+**The real shot can still go otherwise** than What if's line, and the page gives no warning:
 - if it's rolled at another speed. Half an rpm usually moves a landing by about 2°, but it can add or lose a whole loop.
 - if the wheel is kicked, braked or reversed while it rolls, or a kick hasn't yet worn off.
 - if it meets another marble, or has to wait for one.
@@ -52,7 +52,7 @@ Once a marble has ended, **Look back** (L) opens a replay of the one that ended 
 
 A round moves on in ticks, 120 to the second. What's proved holds for every marble in a round. These things are only tested, under all the rules below:
 - the pictures, the sentences and the layout. Tests read the pictures back at sample points.
-- that each press, drag and key does what it should. REVIEWS.md has three cases where one doesn't.
+- that each press, drag and key does what it should. "Known limits" has three cases where one doesn't.
 - how the wheel speeds up and slows, and how a marble's loops are counted.
 
 **The track on the wheel and the path through the room describe the same motion.**
@@ -142,7 +142,7 @@ A round moves on in ticks, 120 to the second. What's proved holds for every marb
 ## What was decided where the brief was silent
 
 - The ramp hangs over the wheel, since a circle that starts at the rim can't stay on it.
-- Any marble may fall into a cup, but only one that has made at least the cup's number of loops fills it. Otherwise the best shot would be a straight one, on a wheel that's standing still. A loop is a full turn of the marble's heading, as seen from the room, after it first grips. A bounce's turn counts like any other, but going straight back is no turn.
+- Any marble may fall into a cup, but only one that has made at least the cup's number of loops fills it. Otherwise the best shot would be a straight one, on a wheel that's standing still. A loop is a full turn of the marble's heading, as seen from the room, after it first grips. A bounce's turn counts like any other, but going straight back is no turn. Loops in opposite directions cancel, so reversing the wheel under a marble can lower its count.
 - A marble that's still on the wheel 30 seconds after its release is flicked to the floor. Time spent waiting on the ramp counts.
 - Whether a spot is clear is judged at the moment of landing, so a marble that finds it taken hops back to the ramp's lip. While it waits, the coach says so in place of anything else.
 - A marble on the floor may roll out of the picture, and is still counted.
@@ -153,15 +153,23 @@ A round moves on in ticks, 120 to the second. What's proved holds for every marb
 - Choosing another tab, by pointer or key, first asks "Leave this round?" if a marble has been rolled and the round is neither won nor lost, as free play never is. Stay has the focus, Escape means Stay, and a click outside does nothing. Start over, Next, Try again and a reload don't ask.
 - A cup's drag is measured round the axis at the height of the cups' rims, so that the rim stays under the pointer. If the browser interrupts a drag, the cup goes back.
 - A press on the knob as it's drawn takes the knob, and one on bamboo that shows takes the ramp. One that's outside both, but within 28 pixels of the knob's middle or 22 of the bamboo's, takes the part whose edge is nearer, unless it's over a cup that can be moved.
-- Start over keeps the cup that's chosen. The game's letter keys work while Cup has the focus, so a glaze is picked there by the arrows or its first letter.
+- Start over keeps the cup that's chosen. The game's letter keys work while Cup has the focus, so a glaze is picked there by the arrows or its first letter, and typing its whole name can brake or roll.
 - The wheel waits while a dialog is open or the tab is hidden. Any dialog ends a drag, on the canvas or of a slider, which then keeps and shows its value until it's used afresh. All but Look back also lift a sponge that's held by its button.
 - **A plate that opens by itself ignores any tap or click that begins before it has been open for a second,** since that may have been meant for a pedal. This goes for a win or a loss, on any screen, and for a press outside the plate. Its keys work at once, and so does a plate that's opened by Fire a plate.
-- Look back fills the screen. On a phone, the room, the readout and the moment's slider stay in sight while the rest scrolls, and the riding view is last. Taking the slider or choosing another marble pauses it. It has Slow motion's button, and no other key of the game works there.
+- Look back fills the screen. On a phone, the room, the readout and the moment's slider stay in sight while the rest scrolls, and the riding view is last. Moving the slider or choosing another marble pauses it. It has Slow motion's button, and no other key of the game works there.
 - A moment is the round as a tick left it, so a move shows from the tick after it was made. In a replay the chosen marble has the whole path, and the ramp's knob is empty. A later marble's ramp is drawn faintly while that marble is on it, and so is What if's once it's turned.
 - A miss's nearest cup is judged in whole degrees, so two can tie without being exactly as near. 0° and 180° are both called clockwise.
 - Wheel's first setting stands for the shot's exact speed, such as 70.3 for "70 rpm", so that the line lies on the real path. It won't if the wheel was kicked or braked, the clay or the tilt changed, or another marble got in the way. What if stays on for another marble, is off whenever Look back opens, and is no hint in free play.
+- Roll loses the focus when it's pressed, so a second Enter does nothing, though R works. Next doesn't move the focus to the new lesson's tab.
+- The letter keys need a keyboard that types Latin letters. The page isn't made for high contrast, where every lesson shows three stars, and the gauge's bar, the gold mark and the marbles in hand don't show.
 - On a phone on its side, the coach, the news, the gauge and the pedals stand beside the wheel, and all show at once. At 667 by 375 and at 800 by 390, the wheel is at least 220 pixels wide. The lesson and the sliders are below, and are scrolled to.
 - On the wheel, nothing steers a marble but friction, the tilt, the clay's drag and other marbles. The drag is what makes each loop wider than the last. A fall from the rim is slowed down so that the eye can follow it.
+
+## Known limits
+
+- **While a marble is on the ramp, a press can miss the ramp that's drawn.** The picture holds still until the marble has landed, but a press goes by the ramp's settings. So if those have changed meanwhile, it may take the clay or a cup.
+- **End or Home on Place can hop a cup over its neighbor,** when the cup stands just a degree from that end of the slider, since that's taken for an arrow key.
+- **Holding Look back's slider still with the mouse doesn't pause Play.** Moving it does.
 
 ## The code
 
