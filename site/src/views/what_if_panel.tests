@@ -142,6 +142,7 @@ test "after a win or a loss, What if leaves the stars, but the ramp goes back at
     expect stars(tab) == "3 of 3 stars"
   } else {
     expect becomes_true(2s, () => tab.is_visible("Out of marbles"))
+    wait(1100ms)
   }
 
   expect ramp_settings(tab) == ["280°", "19 cm/s", "100°", "120 mm"]
