@@ -63,7 +63,7 @@ A round moves on in ticks, 120 to the second. What's proved holds for every marb
 - Only tested: that the turn goes the right way and by the right angle, and how three or more marbles bounce when they touch at once. In a round of twelve marbles, tests also look for each track in the room, the riding view and the plate, for the paths in the room, and for bare clay elsewhere.
 
 **Whenever the browser can draw, the clay shows every track that has been made on it.**
-- Only tested: when the browser resets its graphics, every picture comes back by itself, and the round goes on as it was. A script plays a round of two marbles, with Look back and the plate, while it crashes Chromium's GPU or wipes canvases at random. It compares every pixel with the same round's when left alone, allowing for the edges of lines. With twelve long rolls and no GPU, the pictures came back in about 170 ms, as measured by hand. Where tracks cross, the later marble's may then be on top, as it is on the plate.
+- Only tested: when the browser resets its graphics, every picture comes back by itself, and the round goes on as it was. Two scripts play a round of two marbles, with Look back and the plate, while they crash Chromium's GPU or wipe canvases at random. They compare every pixel with the same round's when left alone, allowing for the edges of lines. With twelve long rolls and no GPU, the pictures came back in about 170 ms, as measured by hand. Where tracks cross, the later marble's may then be on top, as it is on the plate.
 
 **The surface under a marble decides whether it rolls or slips.**
 - Proved: in each tick on the wheel, a marble meets the round's own wheel and tilt, and the grip and the drag of the clay that it has come to. That clay is wet exactly when a smear covers it. The marble's mark records whether it rolled or slipped there.
@@ -173,7 +173,7 @@ A round moves on in ticks, 120 to the second. What's proved holds for every marb
 
 ## The code
 
-It's all in site/src, apart from the script in test/ that resets the graphics.
+It's all in site/src, apart from the scripts in test/ that reset the graphics.
 
 - rules/ has the motion and the scoring, with no vars or views, and all the claims. Start with ball.stet, friction.stet and marble.stet. history.stet records a round, and replay.stet winds a recording. The lemmas are in rules/proofs/.
 - picture/ paints the canvases. Its tests play the page in step with a round of their own, by readback.tests.

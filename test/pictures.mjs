@@ -1,8 +1,6 @@
-#!/usr/bin/env node
-// A reset of the browser's graphics wipes every canvas. This plays one round with resets and one
-// without, and expects the same pictures and the same words from both.
+// Plays a round and notes its pictures and its words, so that one in which the browser's graphics
+// are reset can be compared with one in which they aren't.
 import assert from "node:assert/strict"
-import { gpu_flags, with_chromium } from "./chromium.mjs"
 
 // This runs in the tab. Frames come only when they're asked for, so a round can be played twice.
 function prepare() {
@@ -54,7 +52,7 @@ function prepare() {
 }
 
 // Any `disturb` is called before each look at the page. Returns what was seen at each.
-async function play(browser, disturb) {
+export async function play(browser, disturb) {
   const tab = await browser.open_tab(prepare), seen = []
   const click = label => tab.run(it => click(it), label)
   const wait = seconds => tab.run(count => run_frames(count, 250), seconds * 4)
@@ -144,7 +142,7 @@ function count_strays(one, other) {
   return strays.size
 }
 
-function expect_same(seen, wanted, title) {
+export function expect_same(seen, wanted, title) {
   const wrong = seen.flatMap(({ name, words, picture }, i) => {
     if (!picture) return words === wanted[i].words ? [] : [name]
     const count = count_strays(picture, wanted[i].picture) + count_strays(wanted[i].picture, picture)
@@ -154,54 +152,3 @@ function expect_same(seen, wanted, title) {
   if (wrong.length > 0) process.exitCode = 1
   console.log(`${title}: ${wrong.length > 0 ? ["wrong", ...wrong].join("\n  ") : "passed"}`)
 }
-
-// The page goes on getting frames while its graphics are gone.
-async function crash_gpu(browser, tab) {
-  await tab.run(() => {
-    window.is_back = false
-    document.querySelector("#room").oncontextrestored = () => { is_back = true }
-  })
-
-  await browser.send("Browser.crashGpuProcess")
-  await tab.run(async () => {
-    while (!is_back || [...pens].some(pen => pen.isContextLost())) await run_frames(1, 0)
-  })
-}
-
-// A browser may take and give back its canvases one by one. This does that to some of them, in any
-// order, with frames in between. `choose` gives the numbers of those that go, out of how many.
-async function wipe_canvases(tab, choose, random) {
-  const steps = []
-  for (const number of choose(await tab.run(() => pens.size))) {
-    const [from, to] = [random(), random()].sort()
-    steps.push({ at: from, number, is_lost: true }, { at: to, number, is_lost: false })
-  }
-
-  await tab.run(async ordered => {
-    for (const { number, is_lost } of ordered) {
-      const pen = [...pens][number]
-      pen.reset()
-      pen.isContextLost = () => is_lost
-      pen.canvas.dispatchEvent(new Event(is_lost ? "contextlost" : "contextrestored"))
-      await run_frames(1, 0)
-    }
-  }, steps.sort((a, b) => a.at - b.at))
-}
-
-async function try_crashes(browser) {
-  const wanted = await play(browser)
-  expect_same(await play(browser, tab => crash_gpu(browser, tab)), wanted, "the GPU crashes")
-}
-
-async function try_wipes(browser) {
-  const wanted = await play(browser)
-  for (const seed of [1, 2, 3, 4, 5, 6]) {
-    let state = seed * 7919
-    const random = () => (state = state * 48271 % 2147483647) / 2147483647
-    const choose = count => [...Array(count).keys()].filter(() => random() < seed / 10)
-    const seen = await play(browser, tab => wipe_canvases(tab, choose, random))
-    expect_same(seen, wanted, `some canvases are wiped, by seed ${seed}`)
-  }
-}
-
-await Promise.all([with_chromium(gpu_flags, try_crashes), with_chromium([], try_wipes)])
