@@ -83,6 +83,49 @@ test "the sponge can't be carried into a lesson" {
   expect not is_wet(tab, vec(0.0, 0.2)) and not is_wet(tab, vec(0.0, 0.15))
 }
 
+test "Look back lifts a sponge that the mouse holds, which stays taken" {
+  set_time_limit(120s)
+  tab = open_free_play()
+  tab.click("Roll")
+  wait(4s)
+  tab.click("Wet sponge")
+  point_in_room(tab, vec(0.0, 0.2))
+  tab.pointer_down()
+  tab.press("l")
+  expect tab.is_visible(role(:dialog, "Look back"))
+  tab.press("escape")
+  point_in_room(tab, vec(0.0, -0.2))
+  tab.pointer_up()
+  wait(200ms)
+  expect is_wet(tab, vec(0.0, 0.2)) and not is_wet(tab, vec(0.0, -0.2))
+  expect tab.attribute("Wet sponge", "aria-pressed") == "true"
+  expect tab.attribute("Hold it on the clay", "aria-pressed") == "false"
+}
+
+test "the sponge's sliders start afresh, and Start over undoes all but Slow motion" {
+  set_time_limit(120s)
+  tab = open_free_play()
+  tab.click("Wet sponge")
+  tab.type("Sponge around", "90")
+  tab.type("Sponge reach", "200")
+  for _ in 0..2 { tab.click("Wet sponge") }
+  expect ["Sponge around", "Sponge reach"].map(label => tab.attribute(label, "aria-valuetext"))
+    == ["270°", "150 mm"]
+
+  tab.type("Tilt", "3")
+  tab.type("Downhill", "90")
+  tab.click("Reverse")
+  tab.press("m")
+  tab.click("Start over")
+  expect tab.attribute("Wet sponge", "aria-pressed") == "false"
+  expect tab.texts(css("#wheel .amount")) == ["level", "180°"]
+  expect tab.attribute("Slow motion", "aria-pressed") == "true"
+
+  tab.press("m")
+  helpers.roll_at(tab, 70)
+  expect news(tab) == "Marble 1 made 2 loops and landed in the Plum cup."
+}
+
 test "the first dab of the sponge on a still wheel shows" {
   tab = open_free_play()
   tab.click("Wet sponge")

@@ -48,6 +48,19 @@ test "a marble that's been rolled sets its shot up again" {
   expect tab.is_visible("Roll at 40")
 }
 
+test "the tip of a marble's button says that it's rolling, and then how it ended" {
+  set_time_limit(120s)
+  tab = helpers.open_free_play()
+  spin_to(tab, 70)
+  tab.click("Roll")
+  wait(2s)
+  expect tab.attribute("Set up marble 1 again", "data-tip")
+    == "Marble 1 is rolling. Press to set it up again."
+  wait(10s)
+  expect tab.attribute("Set up marble 1 again", "data-tip")
+    == "Marble 1 made 2 loops and landed in the Plum cup. Press to set it up again."
+}
+
 test "starting over in mid-roll wipes the clay and stops the wheel, but keeps the ramp" {
   set_time_limit(120s)
   tab = open_game()
@@ -122,6 +135,21 @@ test "the hint's sentence goes when the ramp is changed, but a marble's news sta
 
     expect (news(tab), gold_mark(tab)) == ("", "Roll at 82")
   }
+}
+
+test "a marble's news replaces a hint that was taken as it rolled, and the hint's ramp stays" {
+  set_time_limit(120s)
+  tab = open_game()
+  choose_lesson(tab, 4)
+  spin_to(tab, 70)
+  tab.click("Roll")
+  wait(2s)
+  tab.click("Hint")
+  expect news(tab) == hint_news
+  wait(10s)
+  expect news(tab) == "Marble 1 made 2 loops and fell on the floor."
+  expect ramp_settings(tab) == ["320°", "29 cm/s", "260°", "200 mm"]
+  expect gold_mark(tab) == "Roll at 82"
 }
 
 test "a hint whose sentence has gone still costs a star" {

@@ -92,6 +92,34 @@ test "following the hints wins a lesson, but not with three stars" {
   expect summary(tab)[1].starts_with("You filled 2 cups with 2 marbles.")
 }
 
+test "the last lesson is carried on with and leads to free play, and then none is left to offer" {
+  set_time_limit(240s)
+  tab = test_tabs.open_blank_tab()
+  tab.store(
+    :local,
+    "progress",
+    `{"best":{"first_circle":3,"quarter_turn":2,"by_eye":1,"long_way":3,"off_level":2,"wet_ring":1,"left_foot":3}}`,
+  )
+  tab.set_frame_rate(10)
+  tab.visit("/")
+  tab.click("Carry on: Masterpiece")
+  for speed in [83, 59, 72, 79] {
+    tab.click("Hint")
+    expect tab.is_visible("Roll at {speed}")
+    roll_at(tab, speed)
+  }
+
+  expect summary(tab) == [
+    "2 of 3 stars",
+    "You filled 4 cups with 4 marbles. For three stars, take no hint and miss no more than once.",
+  ]
+  wait(1s)
+  tab.click("Next: Free play")
+  expect tab.texts(css("h2")) == ["Free play"] and tally(tab) == "12 in hand"
+  tab.reload()
+  expect tab.is_visible("Take the wheel")
+}
+
 type Restart = at_once | in_mid_drag | after_a_roll | after_a_win | after_a_loss
 
 // Lesson 3's hints are nothing like the ramp that a lesson begins with.
