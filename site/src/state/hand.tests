@@ -4,6 +4,7 @@ import ../helpers {
   point_in_room, ramp_settings, room,
 }
 import ../picture/readback { Twins }
+import ../pointing { mouse }
 import ../rules/lessons { first_ramp }
 import ../rules/plane { toward }
 
@@ -432,4 +433,19 @@ test "a lesson has no Cup or Place, and dragging its cups moves nothing" {
   for place in [290, 60, 150] { drag_round(tab, place, place + 25) }
   expect_cups_at(tab, [290, 60, 150])
   expect ramp_settings(tab) == at_first
+}
+
+test "a cup whose drag a dialog ends stays where it had got to" {
+  tab = open_free_play()
+  point_round(tab, 150)
+  tab.pointer_down()
+  point_round(tab, 170)
+  canvas = tab.bounding_box(room)
+  further = vec(canvas.x, canvas.y) + pixel_of(tab, toward(180) * 0.38, height: -0.03)
+  tab.press("?")
+  mouse.drag_to(tab, further)
+  tab.press("escape")
+  point_round(tab, 130)
+  tab.pointer_up()
+  expect chosen_cup(tab) == "honey 170°" and ramp_settings(tab) == at_first
 }

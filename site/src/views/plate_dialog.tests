@@ -1,5 +1,7 @@
-import test_tabs { BoundingBox, BrowserTab, becomes_true, css, role, wait }
+import test_tabs { BrowserTab, becomes_true, css, role, wait }
 import ../helpers { choose_lesson, cups, news, open_game, ramp_settings, roll_at, set_ramp, tally }
+import ../pointing { finger, middle_of, mouse }
+import ../rules/plane { Vec, vec }
 import ../state/keys { Key }
 
 with test_tabs
@@ -215,27 +217,18 @@ fn wait_for_plate(tab: BrowserTab) {
   expect not is_plate_open(tab) and becomes_true(5s, () => is_plate_open(tab))
 }
 
-// Puts a finger or the mouse down in the middle of a box, on the plate or beside it.
-fn press_at(tab: BrowserTab, box: BoundingBox, is_finger: Bool) {
-  frame = tab.bounding_box(css("dialog"))
-  (x, y) = (box.x + box.width / 2.0 - frame.x, box.y + box.height / 2.0 - frame.y)
-  if is_finger { return tab.finger_down(css("dialog"), x, y) }
-  tab.point_at(css("dialog"), x, y)
-  tab.pointer_down()
-}
-
 test "on a phone, taps that were meant for a pedal don't wipe a round that has just been won" {
   set_time_limit(120s)
   (width, height, pedal) = each((360, 640, "Kick"), (412, 780, "Kick"), (667, 375, "Roll"))
   tab = open_game()
   tab.resize(width, height)
   roll_at(tab, 60)
-  box = tab.bounding_box(pedal)
+  place = middle_of(tab.bounding_box(pedal))
   wait_for_plate(tab)
   for pause in [200ms, 350ms, 350ms] {
     wait(pause)
-    press_at(tab, box, true)
-    tab.finger_up()
+    finger.press(tab, place)
+    finger.let_go(tab)
     expect is_plate_open(tab)
   }
 
@@ -272,10 +265,6 @@ test "a lost round's plate ignores an early click but not Escape, and a fired on
   expect tally(tab) == "7 in hand"
 }
 
-fn let_go(tab: BrowserTab, is_finger: Bool) {
-  if is_finger { tab.finger_up() } else { tab.pointer_up() }
-}
-
 // A press that moved the focus would leave a button under the next Space.
 fn expect_untouched(tab: BrowserTab) {
   expect is_plate_open(tab) and tab.is_focused(css("dialog .summary"))
@@ -283,19 +272,22 @@ fn expect_untouched(tab: BrowserTab) {
 }
 
 // Every button, the picture, and a corner of the screen that's outside the plate.
-fn places_to_press(tab: BrowserTab) -> List<BoundingBox> {
-  tab.bounding_boxes(css("dialog button, dialog canvas"))
-    + [BoundingBox { x: 0.0, y: 0.0, width: 6.0, height: 6.0 }]
+fn places_to_press(tab: BrowserTab) -> List<Vec> {
+  tab.bounding_boxes(css("dialog button, dialog canvas")).map(middle_of) + [vec(3.0, 3.0)]
 }
 
 // A plate that's due waits for a dialog, so Escape opens it at a moment that's known exactly.
 test "no press that begins in a plate's first second does anything, and one that's later does" {
   set_time_limit(240s)
-  (is_won, is_finger, key, last) =
-    each((true, true, "?", 3), (true, false, "l", 4), (false, true, "l", 4), (false, false, "?", 1))
+  (is_won, pointer, key, last) = each(
+    (true, finger, "?", 3),
+    (true, mouse, "l", 4),
+    (false, finger, "l", 4),
+    (false, mouse, "?", 1),
+  )
   tab = open_game()
   tab.set_frame_rate(4)
-  if is_finger { tab.resize(360, 640) }
+  if pointer == :finger { tab.resize(360, 640) }
   if is_won { roll_at(tab, 60) } else { roll_all_seven(tab) }
   tab.press(key)
   wait(2s)
@@ -305,19 +297,19 @@ test "no press that begins in a plate's first second does anything, and one that
   for pause in [0ms, 600ms, 390ms] {
     wait(pause)
     for place in places {
-      press_at(tab, place, is_finger)
-      let_go(tab, is_finger)
+      pointer.press(tab, place)
+      pointer.let_go(tab)
       expect_untouched(tab)
     }
   }
 
-  press_at(tab, places[last], is_finger)
+  pointer.press(tab, places[last])
   wait(20ms)
-  let_go(tab, is_finger)
+  pointer.let_go(tab)
   expect_untouched(tab)
 
-  press_at(tab, places[last], is_finger)
-  let_go(tab, is_finger)
+  pointer.press(tab, places[last])
+  pointer.let_go(tab)
   expect not is_plate_open(tab)
 }
 
