@@ -130,11 +130,7 @@ test "on any screen, Look back's room shows with the slider and the readout, and
   choose_lesson(tab, 8)
 
   // Ten marbles make the longest row of a lesson, and the last has all three sentences of a miss.
-  for _ in 0..10 {
-    tab.press("r")
-    wait(750ms)
-  }
-
+  helpers.roll_several(tab, 10)
   wait(6s)
   tab.click("Back to the wheel")
   for (width, height) in [

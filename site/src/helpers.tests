@@ -34,7 +34,25 @@ pub fn spin_to(tab: BrowserTab, wanted: Int) {
 pub fn roll_at(tab: BrowserTab, speed: Int) {
   spin_to(tab, speed)
   tab.click("Roll")
+  wait_for_ends(tab)
+}
+
+// Rolls marbles one after another, and leaves each the time to get off the ramp.
+pub fn roll_several(tab: BrowserTab, count: Int) {
+  for _ in 0..count {
+    tab.click("Roll")
+    wait(750ms)
+  }
+}
+
+// This returns as the last marble ends, which is 1.2 seconds before any plate opens.
+pub fn wait_for_ends(tab: BrowserTab) {
   expect becomes_true(20s, () => not tally(tab).contains("rolling"))
+}
+
+pub fn roll_and_wait(tab: BrowserTab, count: Int = 1) {
+  roll_several(tab, count)
+  wait_for_ends(tab)
 }
 
 // Where a point of the room is drawn. This is worked out afresh, and not by the page's camera.
@@ -65,6 +83,9 @@ pub fn point_in_room(tab: BrowserTab, point: Vec, height: F64 = 0.0) {
 
 // The ramp's aim, speed, around and reach.
 pub fn ramp_settings(tab: BrowserTab) -> List<Text> { tab.texts(css("#ramp .amount")) }
+
+// What those are when a lesson begins.
+pub const first_settings: List<Text> = ["270°", "19 cm/s", "90°", "120 mm"]
 
 pub fn coach(tab: BrowserTab) -> Text { tab.texts(css("#coach")).join("") }
 

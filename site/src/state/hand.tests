@@ -1,7 +1,7 @@
 import test_tabs { BrowserTab, TestColor, css, wait }
 import ../helpers {
-  chosen_cup, color_in_room, cup_drawn_at, is_blue, open_free_play, open_game, pixel_of,
-  point_in_room, ramp_settings, room,
+  chosen_cup, color_in_room, cup_drawn_at, first_settings, is_blue, open_free_play, open_game,
+  pixel_of, point_in_room, ramp_settings, room,
 }
 import ../picture/readback { Twins }
 import ../pointing { mouse }
@@ -9,8 +9,6 @@ import ../rules/lessons { first_ramp }
 import ../rules/plane { toward }
 
 with test_tabs
-
-const at_first: List<Text> = ["270°", "19 cm/s", "90°", "120 mm"]
 
 // Where the knob is when a lesson begins, and how high.
 const knob = vec(0.278, 0.0)
@@ -20,7 +18,7 @@ const gold = TestColor { r: 255, g: 210, b: 122, a: 255 }
 
 test "a press on the clay puts the ramp there, and it follows until it's let go" {
   tab = open_game()
-  expect ramp_settings(tab) == at_first
+  expect ramp_settings(tab) == first_settings
   point_in_room(tab, vec(0.0, 0.18))
   tab.pointer_down()
   expect ramp_settings(tab) == ["270°", "19 cm/s", "0°", "180 mm"]
@@ -38,7 +36,7 @@ test "the ramp is carried by its middle without jumping, and a press on the floo
   tab.pointer_up()
   point_in_room(tab, vec(0.19, 0.0), height: 0.04)
   tab.pointer_down()
-  expect ramp_settings(tab) == at_first
+  expect ramp_settings(tab) == first_settings
   point_in_room(tab, vec(0.12, 0.0), height: 0.04)
   expect ramp_settings(tab) == ["270°", "19 cm/s", "90°", "50 mm"]
 }
@@ -75,7 +73,7 @@ test "a second finger is ignored, and an interrupted drag is undone" {
   tab.finger_move(room, second.x, second.y + 40.0, finger: 2)
   expect ramp_settings(tab) == ["270°", "19 cm/s", "0°", "180 mm"]
   tab.cancel_touch()
-  expect ramp_settings(tab) == at_first
+  expect ramp_settings(tab) == first_settings
 }
 
 test "the sliders move the ramp that's drawn" {
@@ -292,7 +290,7 @@ test "a cup is taken hold of without a jump, and follows the pointer round the a
   tab.pointer_up()
   drag_round(tab, 330, 305)
   drag_round(tab, 27, 347)
-  expect chosen_cup(tab) == "cobalt 350°" and ramp_settings(tab) == at_first
+  expect chosen_cup(tab) == "cobalt 350°" and ramp_settings(tab) == first_settings
   expect_cups_at(tab, [350, 110, 150, 210, 270, 305])
 }
 
@@ -432,7 +430,7 @@ test "a lesson has no Cup or Place, and dragging its cups moves nothing" {
   expect not tab.is_visible("Cup") and not tab.is_visible("Place")
   for place in [290, 60, 150] { drag_round(tab, place, place + 25) }
   expect_cups_at(tab, [290, 60, 150])
-  expect ramp_settings(tab) == at_first
+  expect ramp_settings(tab) == first_settings
 }
 
 test "a cup whose drag a dialog ends stays where it had got to" {
@@ -447,5 +445,5 @@ test "a cup whose drag a dialog ends stays where it had got to" {
   tab.press("escape")
   point_round(tab, 130)
   tab.pointer_up()
-  expect chosen_cup(tab) == "honey 170°" and ramp_settings(tab) == at_first
+  expect chosen_cup(tab) == "honey 170°" and ramp_settings(tab) == first_settings
 }

@@ -47,10 +47,7 @@ test "the coach says that a marble is waiting, even if it's the last or the spon
   tab = open_game()
   tab.click("Free play")
   helpers.set_ramp(tab, 90, 35, 90, 200)
-  for _ in 0..10 {
-    tab.click("Roll")
-    wait(700ms)
-  }
+  helpers.roll_several(tab, 10)
 
   // The eleventh marble circles on the spot, where the twelfth is going to land.
   helpers.set_ramp(tab, 0, 5, 270, 18)

@@ -1,7 +1,7 @@
 import test_tabs { BrowserTab, css, role, wait }
 import ../helpers {
-  choose_lesson, coach, color_in_room, news, open_free_play, point_in_room, ramp_settings, rpm,
-  set_ramp, spin_to, tally,
+  choose_lesson, coach, color_in_room, first_settings, news, open_free_play, point_in_room,
+  ramp_settings, rpm, set_ramp, spin_to, tally,
 }
 import ../rules/lessons { Lesson }
 import ../rules/plane { Vec, vec }
@@ -25,7 +25,7 @@ test "a sponge that's held on the spinning wheel wets a ring, and leaves the ram
   wait(1s)
   expect is_wet(tab, vec(-0.2, 0.0)) and is_wet(tab, vec(0.0, 0.2))
   expect not is_wet(tab, vec(0.0, 0.27)) and not is_wet(tab, vec(0.0, 0.02))
-  expect ramp_settings(tab) == ["270°", "19 cm/s", "90°", "120 mm"]
+  expect ramp_settings(tab) == first_settings
 }
 
 test "the clay can be wetted with only a keyboard" {
@@ -163,11 +163,7 @@ test "reversing the wheel stops it, and then sends a marble out on the other sid
 test "free play is never lost" {
   set_time_limit(120s)
   tab = open_free_play()
-  for _ in 0..12 {
-    tab.click("Roll")
-    wait(700ms)
-  }
-
+  helpers.roll_several(tab, 12)
   wait(5s)
   expect tally(tab) == "0 in hand · 12 in cups" and not tab.is_visible(role(:dialog))
   expect coach(tab) == "That was the last marble."

@@ -1,7 +1,7 @@
 import test_tabs { BrowserTab, css, wait }
 import ../helpers {
-  choose_lesson, color_in_room, cups, is_blue, news, open_game, ramp_settings, rpm, set_ramp,
-  spin_to, tally,
+  choose_lesson, color_in_room, cups, first_settings, is_blue, news, open_game, ramp_settings, rpm,
+  set_ramp, spin_to, tally,
 }
 import ../rules/plane { vec }
 
@@ -84,7 +84,7 @@ test "starting over after a hint puts the ramp back, and the next time leaves it
   expect ramp_settings(tab) == ["320°", "29 cm/s", "260°", "200 mm"]
   expect tab.count(css(".gauge .mark")) == 1
   tab.click("Start over")
-  expect ramp_settings(tab) == ["270°", "19 cm/s", "90°", "120 mm"]
+  expect ramp_settings(tab) == first_settings
   expect tab.count(css(".gauge .mark")) == 0
 
   tab.type("Aim", "100")
@@ -110,7 +110,7 @@ test "the hint's sentence goes when the ramp is changed, but a marble's news sta
   for pedal in ["Kick", "Brake"] { tab.click(pedal) }
   expect (news(tab), gold_mark(tab)) == (hint_news, "Roll at 82")
   tab.click("Set up marble 1 again")
-  expect ramp_settings(tab) == ["270°", "19 cm/s", "90°", "120 mm"]
+  expect ramp_settings(tab) == first_settings
   expect (news(tab), gold_mark(tab)) == ("", "Roll at 70")
 
   tab.click("Hint")

@@ -1,5 +1,7 @@
 import test_tabs { BrowserTab, becomes_true, css, wait }
-import ../helpers { choose_lesson, color_in_room, is_blue, open_game, rpm, spin_to, tally }
+import ../helpers {
+  choose_lesson, color_in_room, is_blue, open_game, roll_and_wait, rpm, spin_to, tally,
+}
 import ../rules/plane { vec }
 import ../state/keys { Key }
 
@@ -60,15 +62,6 @@ test "however another tab is chosen, Stay and Escape change nothing, and Leave g
 
 type Moment = unrolled | on_ramp | after_a_miss | won | lost | free_play | free_play_spent
 
-fn roll(tab: BrowserTab, times: Int) {
-  for _ in 0..times {
-    tab.click("Roll")
-    wait(750ms)
-  }
-
-  expect becomes_true(20s, () => not tally(tab).contains("rolling"))
-}
-
 test "it asks exactly when a marble has been rolled, and the round is neither won nor lost" {
   set_time_limit(120s)
   (moment, should_ask) = each(
@@ -87,9 +80,9 @@ test "it asks exactly when a marble has been rolled, and the round is neither wo
   match moment {
     :unrolled => tab.click("Hint")
     :on_ramp => tab.click("Roll")
-    :after_a_miss | :won | :free_play => roll(tab, 1)
-    :lost => roll(tab, 7)
-    :free_play_spent => roll(tab, 12)
+    :after_a_miss | :won | :free_play => roll_and_wait(tab)
+    :lost => roll_and_wait(tab, count: 7)
+    :free_play_spent => roll_and_wait(tab, count: 12)
   }
 
   choose_lesson(tab, 2)

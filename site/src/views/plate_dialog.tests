@@ -1,19 +1,13 @@
 import test_tabs { BrowserTab, becomes_true, css, role, wait }
-import ../helpers { choose_lesson, cups, news, open_game, ramp_settings, roll_at, set_ramp, tally }
+import ../helpers {
+  choose_lesson, cups, first_settings, news, open_game, ramp_settings, roll_and_wait, roll_at,
+  roll_several, set_ramp, tally,
+}
 import ../pointing { finger, middle_of, mouse }
 import ../rules/plane { Vec, vec }
 import ../state/keys { Key }
 
 with test_tabs
-
-fn miss(tab: BrowserTab, times: Int) {
-  for _ in 0..times {
-    tab.click("Roll")
-    wait(800ms)
-  }
-
-  wait(3s)
-}
 
 fn summary(tab: BrowserTab) -> List<Text> {
   wait(1500ms)
@@ -32,7 +26,7 @@ test "a win earns stars, which outlast a reload and a worse win" {
   // A hint in an earlier round isn't held against this one.
   tab.click("Hint")
   tab.click("Start over")
-  miss(tab, 1)
+  roll_and_wait(tab)
   roll_at(tab, 60)
   expect summary(tab) == ["3 of 3 stars", "You filled 1 cup with 2 marbles."]
   wait(1s)
@@ -40,7 +34,7 @@ test "a win earns stars, which outlast a reload and a worse win" {
   expect tab.texts(css("h2")) == ["A quarter turn"]
 
   choose_lesson(tab, 1)
-  miss(tab, 4)
+  roll_and_wait(tab, count: 4)
   roll_at(tab, 60)
   expect summary(tab)[0] == "1 of 3 stars"
   tab.reload()
@@ -58,7 +52,8 @@ test "marbles that miss while the winner is still rolling cost stars" {
   // The first marble circles for 14 seconds, and these go straight off the edge.
   set_ramp(tab, 90, 35, 90, 200)
   wait(1s)
-  miss(tab, 6)
+  roll_several(tab, 6)
+  wait(3s)
   expect tally(tab) == "0 in hand · 1 rolling · 6 on the floor"
   expect becomes_true(20s, () => cups(tab) == ["Cobalt: filled"])
   expect summary(tab) == [
@@ -137,7 +132,7 @@ test "however a lesson is begun again, the ramp is kept exactly when no hint was
     :at_once => {}
     :in_mid_drag => tab.finger_down(helpers.room, 400.0, 300.0)
     :after_a_roll => {
-      miss(tab, 1)
+      roll_and_wait(tab)
       tab.click("Set up marble 1 again")
     }
     :after_a_win => {
@@ -148,7 +143,7 @@ test "however a lesson is begun again, the ramp is kept exactly when no hint was
       tab.press("escape")
     }
     :after_a_loss => {
-      miss(tab, 8)
+      roll_and_wait(tab, count: 8)
       expect becomes_true(5s, () => tab.is_visible("Out of marbles"))
     }
   }
@@ -158,19 +153,19 @@ test "however a lesson is begun again, the ramp is kept exactly when no hint was
 
   // An interrupted drag would put the ramp back as it was before the drag.
   if restart == :in_mid_drag { tab.cancel_touch() }
-  at_first: List<Text> = ["270°", "19 cm/s", "90°", "120 mm"]
-  expect before != at_first and tally(tab) == "8 in hand"
-  expect ramp_settings(tab) == (if has_hint { at_first } else { before })
+  expect before != first_settings and tally(tab) == "8 in hand"
+  expect ramp_settings(tab) == (if has_hint { first_settings } else { before })
   expect tab.count(css("#marked")) == 0 and news(tab) == ""
 }
 
 test "running out of marbles ends the round, and it can be tried again" {
   set_time_limit(120s)
   tab = open_game()
-  miss(tab, 7)
+  roll_and_wait(tab, count: 7)
   expect tab.is_disabled("Roll")
   wait(1500ms)
   expect tab.texts(css("dialog p")) == ["You filled 0 of 1 cup. It still makes a fine plate."]
+  wait(1s)
   tab.click("Try again")
   expect tally(tab) == "7 in hand" and first_lessons_stars(tab) == "0 of 3 stars"
 }
@@ -198,7 +193,7 @@ test "however a round ends, no key that's used in play does anything to the plat
   set_time_limit(120s)
   tab = open_game()
   is_won = each(false, true)
-  if is_won { roll_at(tab, 60) } else { miss(tab, 7) }
+  if is_won { roll_at(tab, 60) } else { roll_and_wait(tab, count: 7) }
   expect becomes_true(2s, () => tab.is_visible(role(:dialog, "Your plate")))
   before = tab.screen()
   for key in ["space", "enter", "left", "right", "up", "down"] + Key.all.map(it => it.keys) {
@@ -238,20 +233,12 @@ test "on a phone, taps that were meant for a pedal don't wipe a round that has j
   expect tab.texts(css("h2")) == ["A quarter turn"]
 }
 
-fn roll_all_seven(tab: BrowserTab) {
-  for _ in 0..7 {
-    wait(1s)
-    tab.click("Roll")
-  }
-
-  expect becomes_true(5s, () => tally(tab) == "0 in hand · 7 on the floor")
-}
-
 test "a lost round's plate ignores an early click but not Escape, and a fired one takes a click" {
   set_time_limit(120s)
   tab = open_game()
   tab.set_frame_rate(4)
-  roll_all_seven(tab)
+  roll_and_wait(tab, count: 7)
+  expect tally(tab) == "0 in hand · 7 on the floor"
   wait_for_plate(tab)
   wait(500ms)
   tab.click("Try again")
@@ -288,7 +275,9 @@ test "no press that begins in a plate's first second does anything, and one that
   tab = open_game()
   tab.set_frame_rate(4)
   if pointer == :finger { tab.resize(360, 640) }
-  if is_won { roll_at(tab, 60) } else { roll_all_seven(tab) }
+  if is_won { roll_at(tab, 60) } else { roll_and_wait(tab, count: 7) }
+  expect tally(tab)
+    == (if is_won { "6 in hand · 1 in a cup" } else { "0 in hand · 7 on the floor" })
   tab.press(key)
   wait(2s)
   tab.press("escape")
@@ -342,7 +331,7 @@ test "the plate has the tracks on it, and is saved as a picture" {
   set_time_limit(120s)
   tab = open_game()
   expect tab.is_disabled("Fire a plate")
-  miss(tab, 1)
+  roll_and_wait(tab)
   tab.click("Fire a plate")
   wait(2s)
   expect tab.texts(css("dialog p")) == ["These are the tracks of 1 marble."]

@@ -1,5 +1,5 @@
 import test_tabs { BrowserTab, css, open_blank_tab, open_tab, role, wait }
-import ../helpers { point_in_room, ramp_settings, rpm, tally }
+import ../helpers { first_settings, point_in_room, ramp_settings, rpm, tally }
 import ../rules/plane { vec }
 
 with test_tabs
@@ -31,7 +31,7 @@ test "the demo draws tracks by itself, and nothing of it is carried into the fir
   tab.click("Take the wheel")
   wait(2s)
   expect track_pixels(tab) == 0 and rpm(tab) == 0 and tally(tab) == "7 in hand"
-  expect ramp_settings(tab) == ["270°", "19 cm/s", "90°", "120 mm"]
+  expect ramp_settings(tab) == first_settings
   expect not tab.is_visible(role(:dialog))
 }
 

@@ -1,5 +1,7 @@
 import test_tabs { BrowserTab, TestColor, becomes_true, css, role, wait }
-import ../helpers { color_in_room, cups, open_game, past_room, ramp_settings, roll_at }
+import ../helpers {
+  color_in_room, cups, first_settings, open_game, past_room, ramp_settings, roll_at,
+}
 import ../picture/readback { Twins }
 import ../rules/lessons { first_ramp }
 import ../rules/marble { Marble }
@@ -67,7 +69,7 @@ test "a miss is mended, and the mended shot fills the cup" {
   roll_at(tab, 84)
   expect cups(tab)[0] == "Cobalt: filled"
   tab.click("Start over")
-  expect ramp_settings(tab) == ["270°", "19 cm/s", "90°", "120 mm"]
+  expect ramp_settings(tab) == first_settings
 }
 
 test "the line starts from the release, and in free play it's no hint" {
@@ -123,17 +125,7 @@ test "after a win or a loss, What if leaves the stars, but the ramp goes back at
   set_time_limit(240s)
   is_won = each(true, false)
   tab = open_game()
-  if is_won {
-    roll_at(tab, 60)
-  } else {
-    for _ in 0..7 {
-      tab.press("r")
-      wait(700ms)
-    }
-
-    expect becomes_true(5s, () => not helpers.tally(tab).contains("rolling"))
-  }
-
+  if is_won { roll_at(tab, 60) } else { helpers.roll_and_wait(tab, count: 7) }
   tab.press("l")
   tab.click("What if")
   tab.type("Turn", "10")
@@ -148,7 +140,7 @@ test "after a win or a loss, What if leaves the stars, but the ramp goes back at
   expect ramp_settings(tab) == ["280°", "19 cm/s", "100°", "120 mm"]
   if is_won { tab.press("escape") }
   tab.click(if is_won { "Start over" } else { "Try again" })
-  expect ramp_settings(tab) == ["270°", "19 cm/s", "90°", "120 mm"]
+  expect ramp_settings(tab) == first_settings
 }
 
 test "a shot can be mended by keyboard alone, and What if is off when Look back next opens" {
