@@ -93,6 +93,6 @@ test "a rolling marble's badge shows the loops that it has made, from the first 
 
   // These are 1, 3, 5 and 9 seconds after its release.
   expect badges == [none, none, 1, 2]
-  while twins.model.tally().rolling > 0 { twins.run(1) }
+  twins.run_to_the_end()
   expect helpers.cups(twins.tab) == ["Cobalt: filled", "Celadon: 4 loops"]
 }

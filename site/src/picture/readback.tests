@@ -2,17 +2,24 @@
 // that it shows at places on the clay.
 import test_tabs { BrowserTab, TestColor, css, open_blank_tab, wait }
 import ../helpers
+import ../rules/ball { Tilt }
 import ../rules/lessons { Lesson }
 import ../rules/plane { Vec, vec }
 import ../rules/ramp { Ramp }
 import ../rules/round { Round }
 
 // The page and the model get the same moves in the same ticks.
-pub data Twins { tab: BrowserTab, model: Round, ramp: Ramp = lessons.first_ramp }
+pub data Twins {
+  tab: BrowserTab,
+  model: Round,
+  ramp: Ramp = lessons.first_ramp,
+  film: List<Round>? = none,
+}
 
-pub fn Twins.new(lesson: Lesson) -> Twins {
+// On a sharp screen a track fills a pixel. The other is the usual 1280 by 800.
+pub fn Twins.new(lesson: Lesson, is_sharp: Bool = true) -> Twins {
   tab = open_blank_tab()
-  tab.resize(1280, 900, pixel_ratio: 2.0)
+  if is_sharp { tab.resize(1280, 900, pixel_ratio: 2.0) }
   tab.set_frame_rate(4)
   tab.visit("/")
   tab.click("Take the wheel")
@@ -29,6 +36,33 @@ pub fn Twins.new(lesson: Lesson) -> Twins {
 pub fn Twins.kick(edit self) {
   @tab.press("k")
   @model.kick()
+}
+
+pub fn Twins.brake(edit self) {
+  @tab.press("b")
+  @model.brake()
+}
+
+pub fn Twins.reverse(edit self) {
+  @tab.click("Reverse")
+  @model.reverse()
+}
+
+pub fn Twins.tilt(edit self, tenths: Int) {
+  @tab.type("Tilt", "{tenths}")
+  @model.set_tilt(Tilt { tenths })
+}
+
+// Takes the sponge, or puts it away.
+pub fn Twins.toggle_sponge(self) { @tab.click("Wet sponge") }
+
+// The sponge has to have been taken.
+pub fn Twins.hold_sponge(edit self, in_room: Vec, frames: Int) {
+  helpers.point_in_room(@tab, in_room)
+  @tab.pointer_down()
+  @model.wet(in_room)
+  @run(frames, sponge: in_room)
+  @tab.pointer_up()
 }
 
 // Brings a still wheel to within a hundredth of 70 rpm, coasting.
@@ -68,9 +102,10 @@ pub fn Twins.roll(edit self, from: Ramp) {
 // A frame is a quarter of a second. `sponge` is where that's being held.
 pub fn Twins.run(edit self, frames: Int, sponge: Vec? = none) {
   wait(250ms * frames)
-  for _ in 0..30 * frames {
+  for ticks in 1..=30 * frames {
     _ = @model.advance()
     if sponge is some(point) { @model.wet(point) }
+    if ticks % 30 == 0 and edit @film is some(film) { film.push(@model) }
   }
 }
 
@@ -78,12 +113,37 @@ pub fn Twins.run_to_the_end(edit self) {
   while @model.tally().rolling > 0 { @run(1) }
 }
 
+// Until `end_film`, the model is copied after each frame, which is every thirtieth tick.
+pub fn Twins.start_film(edit self) { @film = [] }
+
+pub fn Twins.end_film(edit self) -> List<Round> { @film.take() else panic("no film was started") }
+
 // This is out at the right edge, where it hides the least.
 pub const parked = Ramp { around: 90, reach: 200, aim: 270, speed: 5 }
 
-pub fn is_behind_parked_ramp(in_room: Vec) -> Bool { in_room.x > 0.17 and in_room.y > -0.04 }
-
 pub type Picture = room | ride | plate
+
+pub fn Twins.is_behind_ramp(self, picture: Picture, on_clay: Vec) -> Bool {
+  expect @ramp == parked or @ramp == lessons.first_ramp
+  point = @in_room(on_clay)
+  picture == :room and point.x > (if @ramp == parked { 0.17 } else { 0.095 }) and point.y > -0.04
+}
+
+// Whether a point is clear of the rim, the ramp, and the marbles with their shadows and badges.
+pub fn Twins.is_in_the_open(self, picture: Picture, on_clay: Vec) -> Bool {
+  point = @in_room(on_clay)
+  reach = match picture {
+    :room => 0.06
+    :ride => 0.018
+    :plate => 0.0
+  }
+
+  point.length() < 0.29
+    and not @is_behind_ramp(picture, on_clay)
+    and @model.marbles.all(
+      rolled => rolled.stage.is_end() or (rolled.ball.position - point).length() >= reach
+    )
+}
 
 // A picture of the clay. `right` and `away` are the pixels that a meter of the clay's x and y
 // cover.
@@ -122,8 +182,10 @@ pub fn Twins.sight(self, picture: Picture, is_replay: Bool = false) -> Sight {
   Sight { tab: @tab, canvas, axis, right: vec(scale, 0.0), away: vec(0.0, -scale) }
 }
 
+pub fn Sight.pixel(self, on_clay: Vec) -> Vec { @axis + @right * on_clay.x + @away * on_clay.y }
+
 pub fn Sight.color(self, on_clay: Vec) -> TestColor {
-  pixel = @axis + @right * on_clay.x + @away * on_clay.y
+  pixel = @pixel(on_clay)
   @tab.color_at(@canvas, pixel.x, pixel.y)
 }
 

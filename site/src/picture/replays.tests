@@ -1,7 +1,6 @@
 // Both of a replay's pictures show the round as it was at that moment, and nothing later.
 import test_tabs { wait }
-import ../helpers { color_in_room, past_room, point_in_room, readout }
-import ../rules/ball { Tilt }
+import ../helpers { color_in_room, past_room, readout }
 import ../rules/lessons { first_ramp }
 import ../rules/plane { Vec, vec }
 import ../rules/ramp { Ramp }
@@ -14,29 +13,10 @@ import ./tracks {
 
 with test_tabs
 
-// The model is copied after each frame, so `film` has every thirtieth tick.
-fn run_filmed(edit twins: Twins, edit film: List<Round>, frames: Int, sponge: Vec? = none) {
-  for _ in 0..frames {
-    twins.run(1, sponge: sponge)
-    film.push(twins.model)
-  }
-}
-
 // A few of the points, from the first to the last.
 fn few(points: [Vec], count: Int) -> List<Vec> {
   if points.size <= count { return points.list() }
   List.filled_by(count, i => points[i * (points.size - 1) / (count - 1)])
-}
-
-// Whether a point is clear of the rim, the first ramp, and the marbles with their badges.
-fn is_in_the_open(then: Twins, picture: Picture, on_clay: Vec) -> Bool {
-  point = then.in_room(on_clay)
-  reach = if picture == :room { 0.06 } else { 0.018 }
-  point.length() < 0.29
-    and not (picture == :room and point.x > 0.095 and point.y > -0.04)
-    and then.model.marbles.all(
-      rolled => rolled.stage.is_end() or (rolled.ball.position - point).length() >= reach
-    )
 }
 
 // Moves the slider to where `past` was in this marble's roll, and reads both pictures back.
@@ -60,7 +40,7 @@ fn expect_shown(now: Twins, past: Round, number: Size) {
     for i, rolled in past.marbles {
       fine = rolled.track.filter(mark => mark.contact == :rolling).map(mark => mark.on_clay)
       track = few(fine, 30).filter(
-        point => is_in_the_open(then, picture, point)
+        point => then.is_in_the_open(picture, point)
           and is_clear_of(made, point, except: i)
           and is_clear_of(paths, point)
       )
@@ -69,13 +49,13 @@ fn expect_shown(now: Twins, past: Round, number: Size) {
       expect (picture, i, missing) == (picture, i, [])
     }
 
-    path = few(paths[number], 30).filter(point => is_in_the_open(then, picture, point))
+    path = few(paths[number], 30).filter(point => then.is_in_the_open(picture, point))
     expect few(path, 4).all(point => looks_like(sight.color(point), glass_colors[number % 6]))
 
     // The tracks that were still to come are where something later would show.
     to_come = now.model.marbles.flat_map(rolled => few(rolled.track.map(mark => mark.on_clay), 8))
     clear = (to_come + scattered(400)).filter(
-      point => is_in_the_open(then, picture, point)
+      point => then.is_in_the_open(picture, point)
         and is_clear_of(made + paths, point)
         and not is_on_edge(past.studio.clay, point)
     )
@@ -114,36 +94,20 @@ fn shows_dial(twins: Twins) -> Bool {
   color_in_room(twins.tab, vec(-0.39, -0.27), height: -0.095, canvas: past_room).r > 200
 }
 
-fn hold_sponge(edit twins: Twins, edit film: List<Round>, in_room: Vec, frames: Int) {
-  twins.tab.click("Wet sponge")
-  point_in_room(twins.tab, in_room)
-  twins.tab.pointer_down()
-  twins.model.wet(in_room)
-  run_filmed(edit twins, edit film, frames, sponge: in_room)
-  twins.tab.pointer_up()
-  twins.tab.click("Wet sponge")
-}
-
-fn tilt(edit twins: Twins) {
-  twins.tab.type("Tilt", "4")
-  twins.model.set_tilt(Tilt { tenths: 4 })
-}
-
-fn reverse_wheel(edit twins: Twins) {
-  twins.tab.click("Reverse")
-  twins.model.reverse()
-}
-
 test "an earlier marble's replay has none of what was done afterward" {
   set_time_limit(240s)
   var twins = Twins(:free_play)
   twins.spin_to_70()
   twins.roll(first_ramp)
-  var film = [twins.model].list()
-  while twins.model.tally().rolling > 0 { run_filmed(edit twins, edit film, 1) }
-  hold_sponge(edit twins, edit film, vec(0.0, -0.2), 7)
-  tilt(edit twins)
-  reverse_wheel(edit twins)
+  released = copy twins.model
+  twins.start_film()
+  twins.run_to_the_end()
+  film = [released] + twins.end_film()
+  twins.toggle_sponge()
+  twins.hold_sponge(vec(0.0, -0.2), 7)
+  twins.toggle_sponge()
+  twins.tilt(4)
+  twins.reverse()
   twins.kick()
   twins.roll(Ramp { ..first_ramp, around: 180, aim: 0 })
   twins.run_to_the_end()
@@ -169,29 +133,32 @@ test "an earlier marble's replay has none of what was done afterward" {
 
 test "a crowded round is replayed as it was, whether the slider comes forward or backward" {
   set_time_limit(240s)
-  var twins = Twins(:free_play), film = List<Round>()
+  var twins = Twins(:free_play)
   for _ in 0..4 { twins.kick() }
   while twins.model.studio.wheel.foot != :lifted or twins.model.studio.wheel.rpm > 80.0 {
     twins.run(1)
   }
 
+  twins.start_film()
   for i in 0..12 {
-    while not twins.model.can_release() { run_filmed(edit twins, edit film, 1) }
+    while not twins.model.can_release() { twins.run(1) }
     twins.roll(first_ramp)
     match i {
       2 | 11 => twins.kick()
-      3 => {
-        twins.tab.press("b")
-        twins.model.brake()
+      3 => twins.brake()
+      5 => {
+        twins.toggle_sponge()
+        twins.hold_sponge(vec(0.0, -0.1), 2)
+        twins.toggle_sponge()
       }
-      5 => hold_sponge(edit twins, edit film, vec(0.0, -0.1), 2)
-      7 => tilt(edit twins)
-      10 => reverse_wheel(edit twins)
+      7 => twins.tilt(4)
+      10 => twins.reverse()
       else => {}
     }
   }
 
-  while twins.model.tally().rolling > 0 { run_filmed(edit twins, edit film, 1) }
+  twins.run_to_the_end()
+  film = twins.end_film()
   twins.tab.press("l")
   longest = twins.model.marbles.max_by(rolled => rolled.age) else panic("there are twelve")
   for number in [longest.number, 10] {

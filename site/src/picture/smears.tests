@@ -5,7 +5,7 @@ import ../helpers { point_in_room }
 import ../rules/clay { Clay }
 import ../rules/lessons { Lesson }
 import ../rules/plane { Vec, at_angle, vec }
-import ./readback { Picture, Sight, Twins, is_behind_parked_ramp, parked, scattered }
+import ./readback { Picture, Sight, Twins, parked, scattered }
 
 with test_tabs
 
@@ -51,8 +51,7 @@ fn expect_smears_drawn(edit twins: Twins, fewest: Int = 25) {
   )
   for picture in Picture.all {
     sight = twins.sight(picture)
-    shown =
-      points.filter(point => picture != :room or not is_behind_parked_ramp(twins.in_room(point)))
+    shown = points.filter(point => not twins.is_behind_ramp(picture, point))
     wrong =
       shown.filter(point => looks_wet(sight, picture, point) != (surface.surface_at(point) == :wet))
     expect (picture, wrong) == (picture, [])
@@ -69,30 +68,19 @@ test "a lesson's smears are drawn where they're wet, and turn with the wheel" {
   expect_smears_drawn(edit twins)
 }
 
-fn hold_sponge(edit twins: Twins, in_room: Vec, frames: Int) {
-  point_in_room(twins.tab, in_room)
-  twins.tab.pointer_down()
-  twins.model.wet(in_room)
-  twins.run(frames, sponge: in_room)
-  twins.tab.pointer_up()
-}
-
 test "the sponge's dabs and arcs are drawn where they're wet, whichever way the wheel turned" {
   set_time_limit(120s)
   var twins = Twins(:free_play)
-  twins.tab.click("Wet sponge")
-  for dab in [vec(-0.2, 0.0), vec(0.0, 0.295), vec(-0.15, -0.21)] {
-    hold_sponge(edit twins, dab, 0)
-  }
+  twins.toggle_sponge()
+  for dab in [vec(-0.2, 0.0), vec(0.0, 0.295), vec(-0.15, -0.21)] { twins.hold_sponge(dab, 0) }
 
   // One arc is tighter than the sponge is wide, and one crosses the angle 0.
   twins.kick()
-  hold_sponge(edit twins, vec(0.0, -0.01), 3)
-  hold_sponge(edit twins, vec(-0.05, 0.09), 3)
-  twins.tab.click("Reverse")
-  twins.model.reverse()
+  twins.hold_sponge(vec(0.0, -0.01), 3)
+  twins.hold_sponge(vec(-0.05, 0.09), 3)
+  twins.reverse()
   twins.kick()
-  hold_sponge(edit twins, vec(0.0, -0.17), 4)
+  twins.hold_sponge(vec(0.0, -0.17), 4)
   expect twins.model.studio.clay.smears.size == 6
   expect_smears_drawn(edit twins)
 }
@@ -106,9 +94,9 @@ test "a smear that's alone on the clay is drawn too, however small it is" {
     (vec(0.0, 0.0), true),
   )
   var twins = Twins(:free_play)
-  twins.tab.click("Wet sponge")
+  twins.toggle_sponge()
   if is_turning { twins.kick() }
-  hold_sponge(edit twins, dab, 1)
+  twins.hold_sponge(dab, 1)
   expect twins.model.studio.clay.smears.size == 1
   expect_smears_drawn(edit twins, fewest: 3)
 }
@@ -133,32 +121,30 @@ test "a ring stays wet while the sponge is used up, and the sponge is dry until 
   for _ in 0..3 { twins.kick() }
   twins.run(4)
   expect helpers.rpm(twins.tab) == 70
-  twins.tab.click("Wet sponge")
-  hold_sponge(edit twins, vec(0.0, 0.27), 6)
+  twins.toggle_sponge()
+  twins.hold_sponge(vec(0.0, 0.27), 6)
   expect helpers.coach(twins.tab) == "Hold the sponge on the clay to wet it."
-  twins.tab.click("Reverse")
-  twins.model.reverse()
+  twins.reverse()
   use_up_sponge(twins.tab)
   twins.roll(parked)
   twins.freeze()
   ring = List.filled_by(24, i => at_angle(F64(i) * tau / 24.0) * 0.27)
   for picture in Picture.all {
     sight = twins.sight(picture)
-    shown =
-      ring.filter(point => picture != :room or not is_behind_parked_ramp(twins.in_room(point)))
+    shown = ring.filter(point => not twins.is_behind_ramp(picture, point))
     expect (picture, shown.filter(point => not looks_wet(sight, picture, point))) == (picture, [])
   }
 
   twins.tab.press("escape")
   expect helpers.coach(twins.tab) == "The sponge is dry. Start over for fresh clay."
-  twins.tab.click("Wet sponge")
+  twins.toggle_sponge()
   expect not helpers.coach(twins.tab).contains("sponge")
 
   twins.tab.click("Start over")
   twins.model = Lesson.free_play.start()
-  twins.tab.click("Wet sponge")
+  twins.toggle_sponge()
   expect helpers.coach(twins.tab) == "Hold the sponge on the clay to wet it."
-  hold_sponge(edit twins, vec(-0.1, 0.1), 1)
+  twins.hold_sponge(vec(-0.1, 0.1), 1)
   expect looks_wet(twins.sight(:ride), :ride, vec(-0.1, 0.1))
   expect not looks_wet(twins.sight(:ride), :ride, vec(0.0, 0.27))
 }

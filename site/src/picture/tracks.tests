@@ -5,7 +5,7 @@ import ../rules/friction { Contact }
 import ../rules/marble { Marble }
 import ../rules/plane { Vec, vec }
 import ../rules/ramp { Ramp }
-import ./readback { Picture, Sight, Twins, is_behind_parked_ramp, scattered }
+import ./readback { Picture, Sight, Twins, scattered }
 
 with test_tabs
 
@@ -82,22 +82,6 @@ pub fn is_clear_of(lines: [List<Vec>], point: Vec, except: Int = -1) -> Bool {
   true
 }
 
-// Whether a point is clear of the rim, the ramp, and the marbles with their shadows and badges.
-fn is_in_the_open(twins: Twins, picture: Picture, on_clay: Vec) -> Bool {
-  point = twins.in_room(on_clay)
-  reach = match picture {
-    :room => 0.06
-    :ride => 0.018
-    :plate => 0.0
-  }
-
-  point.length() < 0.29
-    and not (picture == :room and is_behind_parked_ramp(point))
-    and twins.model.marbles.all(
-      rolled => rolled.stage.is_end() or (rolled.ball.position - point).length() >= reach
-    )
-}
-
 // Five of the points, from the first to the last, of which there have to be plenty.
 fn samples(points: [Vec]) -> List<Vec> {
   expect points.size >= 20
@@ -111,7 +95,7 @@ fn expect_tracks(twins: Twins, picture: Picture, sight: Sight, expected: Expecte
       point = rolled.track[i].on_clay
       is_fine = rolled.track[i..i + 2].all(mark => mark.contact == :rolling)
       if is_fine
-          and is_in_the_open(twins, picture, point)
+          and twins.is_in_the_open(picture, point)
           and is_clear_of(expected.tracks, point, except: number)
           and is_clear_of(expected.paths, point) {
         line.push(point)
@@ -126,7 +110,7 @@ fn expect_tracks(twins: Twins, picture: Picture, sight: Sight, expected: Expecte
 
 fn expect_bare(twins: Twins, picture: Picture, sight: Sight, expected: Expected, points: [Vec]) {
   clear = points.filter(
-    point => is_in_the_open(twins, picture, point)
+    point => twins.is_in_the_open(picture, point)
       and is_clear_of(expected.tracks, point)
       and is_clear_of(expected.paths, point)
   )
@@ -157,7 +141,7 @@ test "the room shows the latest marble's whole path, a tail for each that's roll
   for number, path in expected.paths {
     if path.is_empty() { continue }
     line = path.filter(
-      point => is_in_the_open(twins, :room, point)
+      point => twins.is_in_the_open(:room, point)
         and is_clear_of(expected.paths, point, except: number)
     )
     missing =
@@ -265,7 +249,7 @@ test "a later marble's track is broad just where it slipped, in all three pictur
         point = from.mix(to, 0.5) + (to - from).perpendicular().normalize_or_zero() * 0.003
         is_steady = track[i - 2..i + 2].all(mark => mark.contact == contact)
         if is_steady
-            and is_in_the_open(twins, picture, point)
+            and twins.is_in_the_open(picture, point)
             and is_clear_of(expected.tracks, point, except: 1)
             and is_clear_of(expected.paths, point) {
           beside.push(point)

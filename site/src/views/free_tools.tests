@@ -3,7 +3,8 @@ import ../helpers {
   choose_lesson, coach, color_in_room, first_settings, news, open_free_play, point_in_room,
   ramp_settings, rpm, set_ramp, spin_to, tally,
 }
-import ../rules/lessons { Lesson }
+import ../picture/readback { Twins }
+import ../rules/lessons { Lesson, first_ramp }
 import ../rules/plane { Vec, vec }
 import ../rules/ramp { Ramp }
 
@@ -171,47 +172,32 @@ test "free play is never lost" {
 
 test "a track is a fine line over firm clay, and a broad smudge where the marble slipped" {
   set_time_limit(120s)
-  tab = open_free_play()
-  tab.click("Wet sponge")
-  point_in_room(tab, vec(-0.1, 0.0))
-  tab.pointer_down()
-  tab.pointer_up()
+  var twins = Twins(:free_play, is_sharp: false)
+  tab = twins.tab
+  twins.toggle_sponge()
+  twins.hold_sponge(vec(-0.1, 0.0), 0)
 
   // Nothing makes a marble slip on a still wheel, even where it's wet.
-  tab.click("Roll")
-  wait(4s)
-  tab.click("Fire a plate")
-  wait(2s)
-  expect plate_green(tab, -0.1, 0.0) > 200 and plate_green(tab, -0.1, 0.003) < 110
+  twins.roll(first_ramp)
+  twins.run_to_the_end()
+  twins.freeze()
+  plate = twins.sight(:plate)
+  expect plate.color(vec(-0.1, 0.0)).g > 200 and plate.color(vec(-0.1, 0.003)).g < 110
 
-  // This one lands in a wet ring on a spinning wheel. The model says where its track runs.
+  // This one lands in a wet ring on a spinning wheel.
   tab.press("escape")
   choose_lesson(tab, 6)
   tab.click("Leave")
-  set_ramp(tab, 0, 10, 90, 170)
-  var model = Lesson.wet_ring.start()
-  for _ in 0..2 {
-    tab.click("Kick")
-    model.kick()
-  }
-
-  tab.click("Roll")
-  model.release(Ramp { around: 90, reach: 170, aim: 0, speed: 10 })
-  wait(2s)
-  for _ in 0..100 { _ = model.advance() }
-  mark = model.marbles[0].track[20]
+  twins = Twins { tab, model: Lesson.wet_ring.start() }
+  for _ in 0..2 { twins.kick() }
+  twins.roll(Ramp { around: 90, reach: 170, aim: 0, speed: 10 })
+  twins.run(8)
+  twins.freeze()
+  mark = twins.model.marbles[0].track[20]
   expect mark.contact == :slipping
-  tab.click("Fire a plate")
-  wait(2s)
   for outward in [-0.0025, 0.0, 0.0025] {
-    point = mark.on_clay * (1.0 + outward / 0.17)
-    expect 120 < plate_green(tab, point.x, point.y) < 180
+    expect 120 < twins.sight(:plate).color(mark.on_clay * (1.0 + outward / 0.17)).g < 180
   }
-}
-
-fn plate_green(tab: BrowserTab, x: F64, y: F64) -> Int {
-  half = tab.bounding_box(css("#plate")).width / 2.0
-  tab.color_at(css("#plate"), half + x * half / 0.337, half - y * half / 0.337).g
 }
 
 test "the dial on the floor points downhill" {
