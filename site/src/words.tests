@@ -1,30 +1,9 @@
 import ./rules/history { History }
 import ./rules/lessons { Lesson, first_ramp }
+import ./rules/playable { Playable, coasting }
 import ./rules/ramp { Ramp }
 import ./rules/replay { Replay }
 import ./rules/what_if { WhatIf }
-import ./rules/wheel { Wheel }
-
-// A lesson whose wheel is coasting at exactly this speed.
-fn coasting(lesson: Lesson, rpm: F64) -> History {
-  fresh = lesson.start()
-  turning = Wheel(spin: fresh.studio.wheel.spin, rpm: rpm)
-  History(Round(Studio { ..fresh.studio, wheel: turning }, fresh.supply))
-}
-
-fn roll(edit played: History, from: Ramp) {
-  played.play(:release(from))
-  while played.round.tally().rolling > 0 { _ = played.advance(none) }
-}
-
-fn spin_to(edit played: History, rpm: F64) {
-  while played.round.studio.wheel.rpm < rpm {
-    played.play(:kick)
-    for _ in 0..31 { _ = played.advance(none) }
-  }
-
-  while played.round.studio.wheel.rpm > rpm { _ = played.advance(none) }
-}
 
 fn review_of(played: History, number: Size) -> Text {
   review(Replay(played.recordings[number], number).at_end, number)
@@ -41,9 +20,9 @@ fn readouts(played: History, moments: [Size]) -> List<Text> {
 }
 
 test "a miss is measured from where the marble came down, however far it then rolls" {
-  var played = coasting(:long_way, 70.0)
-  roll(edit played, first_ramp)
-  spin_to(edit played, 10.0)
+  var played = History(coasting(:long_way, 70.0))
+  played.roll(first_ramp)
+  played.spin_to(10.0)
   expect review_of(played, 0)
     == "Marble 1 made 2 loops and fell on the floor. It came down 39° counterclockwise of the Cobalt cup. It was 1 loop short."
   expect readouts(played, [0, 71, 72, 600, 1270, 1271]) == [
@@ -57,12 +36,12 @@ test "a miss is measured from where the marble came down, however far it then ro
 }
 
 test "a miss is measured to the nearest cup that was unfilled at the time" {
-  var played = coasting(:by_eye, 60.0)
-  roll(edit played, first_ramp)
-  spin_to(edit played, 79.0)
-  roll(edit played, Ramp { aim: 175, speed: 22, around: 135, reach: 200 })
-  spin_to(edit played, 60.0)
-  roll(edit played, first_ramp)
+  var played = History(coasting(:by_eye, 60.0))
+  played.roll(first_ramp)
+  played.spin_to(79.0)
+  played.roll(Ramp { aim: 175, speed: 22, around: 135, reach: 200 })
+  played.spin_to(60.0)
+  played.roll(first_ramp)
   expect [0, 1, 2].map(number => review_of(played, number)) == [
     "Marble 1 made 1 loop and fell on the floor. It came down 89° clockwise of the Celadon cup. It was 1 loop short.",
     "Marble 2 made 2 loops and landed in the Celadon cup.",
@@ -85,28 +64,28 @@ test "a miss goes the shorter way round, and a tie goes to the cup that's listed
     (Lesson.first_circle, 21, "179° counterclockwise of the Cobalt cup. It was 1 loop short."),
   )
   var played = History(lesson.start())
-  roll(edit played, straight(aim))
+  played.roll(straight(aim))
   expect review_of(played, 0)
     == "Marble 1 made no loops and fell on the floor. It came down {expected}"
 }
 
 test "a cup that holds only a marble with too few loops is still unfilled" {
   var played = History(Lesson.first_circle.start())
-  for aim in [200, 170] { roll(edit played, straight(aim)) }
+  for aim in [200, 170] { played.roll(straight(aim)) }
   expect review_of(played, 0) == "Marble 1 made no loops, but the Cobalt cup asks for 1."
   expect review_of(played, 1).contains("30° counterclockwise of the Cobalt cup.")
 }
 
 test "nothing is added if every cup was filled" {
-  var played = coasting(:first_circle, 60.0)
-  roll(edit played, first_ramp)
+  var played = History(coasting(:first_circle, 60.0))
+  played.roll(first_ramp)
   played.play(:reverse)
-  roll(edit played, first_ramp)
+  played.roll(first_ramp)
   expect review_of(played, 1) == "Marble 2 made no loops and fell on the floor."
 }
 
 test "nothing is added for a flicked marble" {
-  var played = coasting(:long_way, 100.0)
+  var played = History(coasting(:long_way, 100.0))
   played.play(:release(Ramp { around: 270, reach: 17, aim: 0, speed: 5 }))
   while played.last_ended is none {
     played.play(:kick)
@@ -117,8 +96,8 @@ test "nothing is added for a flicked marble" {
 }
 
 test "the readout says what the marble is doing, and on which clay" {
-  var played = coasting(:wet_ring, 70.0)
-  roll(edit played, first_ramp)
+  var played = History(coasting(:wet_ring, 70.0))
+  played.roll(first_ramp)
   expect readouts(played, [36, 360, 480]) == [
     "0.30 s · 69 rpm · no loops · on the ramp",
     "3.00 s · 60 rpm · no loops · rolling on firm clay",
@@ -128,13 +107,13 @@ test "the readout says what the marble is doing, and on which clay" {
 
 test "on a still wheel, a marble rolls from the moment that it lands, even on wet clay" {
   var played = History(Lesson.wet_ring.start())
-  roll(edit played, Ramp { ..first_ramp, reach: 170 })
+  played.roll(Ramp { ..first_ramp, reach: 170 })
   expect readouts(played, [72]) == ["0.60 s · 0 rpm · no loops · rolling on wet clay"]
 }
 
 test "What if says how its line would end, for the cups as they're filled now" {
-  var played = coasting(:long_way, 70.0)
-  roll(edit played, first_ramp)
+  var played = History(coasting(:long_way, 70.0))
+  played.roll(first_ramp)
   trial = WhatIf.as_rolled(played.recordings[0].start, 0, played.round.studio.cups)
   mended = WhatIf { ..trial, rpm: 84, turn: 34 }
   expect [trial, WhatIf { ..trial, turn: 39 }, mended].map(it => what_if(it.line(), played.round))
@@ -144,7 +123,7 @@ test "What if says how its line would end, for the cups as they're filled now" {
       "This would make 3 loops, then fill the Cobalt cup.",
     ]
 
-  spin_to(edit played, 84.0)
-  roll(edit played, mended.shot().ramp)
+  played.spin_to(84.0)
+  played.roll(mended.shot().ramp)
   expect what_if(mended.line(), played.round) == "This would reach the Cobalt cup again."
 }

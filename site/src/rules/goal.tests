@@ -1,17 +1,6 @@
 import ./lessons { Lesson, first_ramp }
+import ./playable { Playable }
 import ./ramp { Ramp }
-
-// Kicks the wheel past `rpm`, lets it coast down to that, and rolls a marble to its end.
-fn roll_at(edit playing: Round, from: Ramp, rpm: F64) {
-  while playing.studio.wheel.rpm < rpm {
-    playing.kick()
-    for _ in 0..31 { _ = playing.advance() }
-  }
-
-  while playing.studio.wheel.rpm > rpm { _ = playing.advance() }
-  playing.release(from)
-  while playing.tally().rolling > 0 { _ = playing.advance() }
-}
 
 test "every lesson is won by its hints, even if each marble goes a little early or late" {
   lesson = Lesson.all[each(0..8)]
@@ -19,7 +8,8 @@ test "every lesson is won by its hints, even if each marble goes a little early 
   var playing = lesson.start()
   for cup in 0..playing.studio.cups.all.size {
     expect verdict(playing) == :undecided and first_empty_cup(playing) == cup
-    roll_at(edit playing, lesson.hint(cup).ramp, lesson.hint(cup).rpm + error)
+    playing.spin_to(lesson.hint(cup).rpm + error)
+    playing.roll(lesson.hint(cup).ramp)
   }
 
   expect verdict(playing) == :won(playing.studio.cups.all.size)
@@ -27,10 +17,11 @@ test "every lesson is won by its hints, even if each marble goes a little early 
 
 test "a marble that drops in without looping doesn't fill the cup" {
   var playing = Lesson.first_circle.start()
-  roll_at(edit playing, Ramp { around: 0, reach: 0, aim: 200, speed: 30 }, 0.0)
+  playing.roll(Ramp { around: 0, reach: 0, aim: 200, speed: 30 })
   expect playing.marbles[0].stage == :in_cup(0) and verdict(playing) == :undecided
 
-  roll_at(edit playing, first_ramp, 60.0)
+  playing.spin_to(60.0)
+  playing.roll(first_ramp)
   expect verdict(playing) == :won(2)
 }
 
@@ -42,7 +33,7 @@ test "a marble that's still rolling at the win counts only if it was rolled befo
   var playing = Round(marble.Studio { ..Lesson.first_circle.start().studio, cups: standing }, 7)
   for from in shots {
     playing.release(from)
-    for _ in 0..100 { _ = playing.advance() }
+    playing.run(100)
   }
 
   while playing.tally().rolling == 2 { _ = playing.advance() }
@@ -57,21 +48,21 @@ test "a marble that a bounce has turned back short of its loops doesn't fill the
     Ramp { around: 290, reach: 40, aim: 240, speed: 24 },
     Ramp { around: 90, reach: 110, aim: 110, speed: 18 },
   ] {
-    for _ in 0..120 { _ = playing.advance() }
+    playing.run(120)
     playing.release(from)
   }
 
-  while playing.tally().rolling > 0 { _ = playing.advance() }
+  playing.run_to_the_end()
   expect playing.marbles[1].stage == :in_cup(2)
   expect playing.marbles[1].winding.loops() == 1 and filler(playing, 2) is none
 }
 
 test "a round is lost only when the last marble has ended" {
   var playing = Lesson.first_circle.start()
-  for _ in 0..6 { roll_at(edit playing, first_ramp, 0.0) }
+  for _ in 0..6 { playing.roll(first_ramp) }
   playing.release(first_ramp)
   expect verdict(playing) == :undecided
-  for _ in 0..600 { _ = playing.advance() }
+  playing.run(600)
   expect verdict(playing) == :lost
 }
 

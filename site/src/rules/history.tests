@@ -1,9 +1,6 @@
 import ./lessons { Lesson, first_ramp }
 import ./plane { vec }
-
-fn run(edit played: History, ticks: Int) {
-  for _ in 0..ticks { _ = played.advance(none) }
-}
+import ./playable { Playable }
 
 fn repeated(recording: Recording) -> Round {
   var playing = copy recording.start
@@ -24,7 +21,7 @@ test "a recording brings the round from its marble's release to its end, and the
   expect played.recordings[0].steps.size == at_end.marbles[0].age
 
   played.play(:reverse)
-  run(edit played, 10)
+  played.run(10)
   expect repeated(played.recordings[0]) == at_end
 }
 
@@ -37,11 +34,11 @@ test "a release that's refused gets no recording" {
 test "the marble that ended last needn't be the one that was rolled last" {
   var played = History(Lesson.free_play.start())
   played.play(:release(first_ramp))
-  run(edit played, 72)
+  played.run(72)
   played.play(:release(off_the_edge))
   expect played.last_ended is none
-  run(edit played, 150)
+  played.run(150)
   expect played.last_ended == 1
-  run(edit played, 300)
+  played.run(300)
   expect played.last_ended == 0
 }

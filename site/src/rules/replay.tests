@@ -1,8 +1,8 @@
 import ./ball { Tilt }
 import ./history { History, Move }
 import ./lessons { Lesson }
-import ./plane { Bearing, Vec, vec }
-import ./ramp { Ramp }
+import ./plane { Vec, vec }
+import ./playable { Deed, Playable }
 import ./round { Happening }
 
 // A plain round gets the same moves as the history. It's copied whole at each marble's release and
@@ -19,21 +19,24 @@ fn Filmed.new(lesson: Lesson, stride: Int) -> Filmed {
   Filmed { played: History(lesson.start()), model: lesson.start(), stride }
 }
 
-fn Filmed.play(edit self, move: Move) {
-  @played.play(move)
-  match move {
-    :kick => @model.kick()
-    :brake => @model.brake()
-    :reverse => @model.reverse()
-    :set_tilt(tilt) => @model.set_tilt(tilt)
-    :wet(in_room) => @model.wet(in_room)
-    :move_cup(cup, wanted) => @model.move_cup(cup, wanted)
-    :release(from) => if @model.release(from) { @films.push([@model]) }
-  }
-}
+// The model's moves are made here, so that they share nothing with the history's.
+Filmed is Playable {
+  fn now(self) -> read Round { @model }
 
-fn Filmed.run(edit self, ticks: Int, sponge: Vec? = none) {
-  for _ in 0..ticks {
+  fn make(edit self, move: Move) {
+    @played.play(move)
+    match move {
+      :kick => @model.kick()
+      :brake => @model.brake()
+      :reverse => @model.reverse()
+      :set_tilt(tilt) => @model.set_tilt(tilt)
+      :wet(in_room) => @model.wet(in_room)
+      :move_cup(cup, wanted) => @model.move_cup(cup, wanted)
+      :release(from) => if @model.release(from) { @films.push([@model]) }
+    }
+  }
+
+  fn tick(edit self, sponge: Vec?) -> List<Happening> {
     were_going = @model.marbles.map(rolled => not rolled.stage.is_end())
     happened = @model.advance()
     if sponge is some(in_room) { @model.wet(in_room) }
@@ -45,6 +48,8 @@ fn Filmed.run(edit self, ticks: Int, sponge: Vec? = none) {
         @films[number].push(@model)
       }
     }
+
+    happened
   }
 }
 
@@ -58,25 +63,25 @@ fn Filmed.replay(self, number: Size) -> Replay {
 test "every moment of twelve crowded rolls is as it was, whether it's reached forward or backward" {
   set_time_limit(120s)
   var filmed = Filmed(:free_play, 1)
-  for _ in 0..4 { filmed.play(:kick) }
+  for _ in 0..4 { filmed.make(:kick) }
   filmed.run(120)
   while filmed.model.studio.wheel.rpm > 80.0 { filmed.run(1) }
   for i in 0..12 {
     while not filmed.model.can_release() { filmed.run(1) }
-    filmed.play(:release(lessons.first_ramp))
+    filmed.make(:release(lessons.first_ramp))
     filmed.run(20, sponge: if i % 4 == 2 { vec(0.0, 0.02 * F64(i)) } else { none })
     match i {
-      1 | 5 | 11 => filmed.play(:kick)
-      3 => filmed.play(:brake)
-      4 => filmed.play(:wet(vec(-0.1, 0.1)))
-      6 | 8 | 9 => filmed.play(:move_cup(i - 6, 40 * i - 100))
-      7 => filmed.play(:set_tilt(Tilt { tenths: 4, downhill: 45 }))
-      10 => filmed.play(:reverse)
+      1 | 5 | 11 => filmed.make(:kick)
+      3 => filmed.make(:brake)
+      4 => filmed.make(:wet(vec(-0.1, 0.1)))
+      6 | 8 | 9 => filmed.make(:move_cup(i - 6, 40 * i - 100))
+      7 => filmed.make(:set_tilt(Tilt { tenths: 4, downhill: 45 }))
+      10 => filmed.make(:reverse)
       else => {}
     }
   }
 
-  while filmed.model.tally().rolling > 0 { filmed.run(1) }
+  filmed.run_to_the_end()
   expect filmed.films.size == 12 and filmed.collisions > 0 and filmed.played.round == filmed.model
   for number, film in filmed.films {
     var replay = filmed.replay(number)
@@ -92,17 +97,6 @@ test "every moment of twelve crowded rolls is as it was, whether it's reached fo
   }
 }
 
-type Deed =
-  | kick
-  | brake
-  | reverse
-  | lean(Tilt)
-  | dab(x: i8, y: i8)
-  | scrub(x: i8, y: i8, ticks: u8)
-  | move_cup(u8, Bearing)
-  | release(Ramp)
-  | wait(ticks: u8)
-
 test "whatever the player does, a replay that jumps about shows the round as it was" (
   lesson: Lesson,
   deeds: List<Deed>,
@@ -112,21 +106,8 @@ test "whatever the player does, a replay that jumps about shows the round as it 
 
   // A copy of every tick of several long rolls would take gigabytes.
   var filmed = Filmed(lesson, 17)
-  for deed in deeds {
-    match deed {
-      :kick => filmed.play(:kick)
-      :brake => filmed.play(:brake)
-      :reverse => filmed.play(:reverse)
-      :lean(tilt) => filmed.play(:set_tilt(tilt))
-      :dab(x, y) => filmed.play(:wet(vec(F64(x), F64(y)) / 400.0))
-      :scrub(x, y, ticks) => filmed.run(ticks, sponge: vec(F64(x), F64(y)) / 400.0)
-      :move_cup(pick, wanted) => filmed.play(:move_cup(Int(pick) % 6, wanted))
-      :release(from) => filmed.play(:release(from))
-      :wait(ticks) => filmed.run(ticks)
-    }
-  }
-
-  while filmed.model.tally().rolling > 0 { filmed.run(1) }
+  for deed in deeds { filmed.act(deed, 6) }
+  filmed.run_to_the_end()
   expect filmed.played.round == filmed.model
   for number, film in filmed.films {
     var replay = filmed.replay(number)

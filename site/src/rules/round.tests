@@ -2,17 +2,12 @@ import math
 import ./clay { Clay }
 import ./cups { Cup, Cups }
 import ./lessons { Lesson, first_ramp }
+import ./playable { Deed, Playable, coasting }
 import ./wheel { Wheel, ticks_a_second }
 
 fn still_round(supply: Size, tilt: Tilt = Tilt {}) -> Round {
   standing = Cups.of([Cup(0, 0), Cup(90, 0)]) else panic("these are far apart")
   Round(Studio { wheel: Wheel(), clay: Clay {}, tilt, cups: standing }, supply, can_move_cups: true)
-}
-
-fn run(edit playing: Round, ticks: Int) -> List<Happening> {
-  var heard = List<Happening>()
-  for _ in 0..ticks { heard.append(playing.advance()) }
-  heard
 }
 
 const to_the_right = Ramp { around: 0, reach: 0, aim: 90, speed: 30 }
@@ -21,7 +16,7 @@ test "marbles are reported and counted as they land, in a cup or on the floor" {
   var playing = still_round(7)
   for number, aim in [90, 180, 90] {
     playing.release(Ramp { ..to_the_right, aim })
-    expect run(edit playing, 400) == [:landed, :ended(number)]
+    expect playing.run(400) == [:landed, :ended(number)]
     expect playing.marbles[number].stage == (if aim == 90 { :in_cup(1) } else { :on_floor })
   }
 
@@ -32,18 +27,18 @@ test "marbles are reported and counted as they land, in a cup or on the floor" {
 test "the ramp takes one marble at a time, until there are none left" {
   var playing = still_round(2)
   expect playing.release(to_the_right) and not playing.release(to_the_right)
-  _ = run(edit playing, marble.ramp_ticks)
+  playing.run(marble.ramp_ticks)
   expect playing.release(to_the_right)
-  _ = run(edit playing, 400)
+  playing.run(400)
   expect not playing.release(to_the_right)
 }
 
 test "a fast marble knocks a slow one on ahead of it" {
   var playing = still_round(2)
   playing.release(Ramp { ..to_the_right, speed: 10 })
-  _ = run(edit playing, marble.ramp_ticks)
+  playing.run(marble.ramp_ticks)
   playing.release(Ramp { ..to_the_right, speed: 35 })
-  expect run(edit playing, 130).count(heard => heard == :collided) == 1
+  expect playing.run(130).count(heard => heard == :collided) == 1
   expect playing.marbles[0].ball.velocity.x > playing.marbles[1].ball.velocity.x
 }
 
@@ -76,7 +71,7 @@ test "twelve marbles that are rolled at one spot, a second apart, each land clea
 test "a marble that's rolled onto an empty wheel lands after 0.6 seconds" (from: Ramp) {
   var playing = still_round(1)
   playing.release(from)
-  expect run(edit playing, 71) == [] and not playing.marbles[0].is_waiting()
+  expect playing.run(71) == [] and not playing.marbles[0].is_waiting()
   expect playing.advance() == [:landed]
 }
 
@@ -97,35 +92,13 @@ test "a marble waits until the one in its way has been flicked clear, and gets n
   expect playing.marbles.all(rolled => rolled.was_flicked() and rolled.age == 30 * 120 + 72)
 }
 
-type Move =
-  | kick
-  | brake
-  | reverse
-  | lean(Tilt)
-  | wet(x: i8, y: i8)
-  | move_cup(is_first: Bool, wanted: Bearing)
-  | release(Ramp)
-  | wait(ticks: u8)
-
 test "whatever the player does, every marble ends, and lies where it's said to" (
-  moves: List<Move>,
+  deeds: List<Deed>,
   tilt: Tilt,
 ) {
   var playing = still_round(6, tilt: tilt)
-  for move in moves {
-    match move {
-      :kick => playing.kick()
-      :brake => playing.brake()
-      :reverse => playing.reverse()
-      :lean(steeper) => playing.set_tilt(steeper)
-      :wet(x, y) => playing.wet(plane.vec(F64(x), F64(y)) / 400.0)
-      :move_cup(is_first, wanted) => playing.move_cup(if is_first { 0 } else { 1 }, wanted)
-      :release(from) => playing.release(from)
-      :wait(ticks) => _ = run(edit playing, ticks)
-    }
-  }
-
-  _ = run(edit playing, 33 * ticks_a_second)
+  for deed in deeds { playing.act(deed, 2) }
+  playing.run(33 * ticks_a_second)
   for rolled in playing.marbles {
     over = playing.studio.cups.all.find_where(cup => cup.is_under(rolled.ball.position))
     expect rolled.stage == (if over is some(cup) { :in_cup(cup) } else { :on_floor })
@@ -136,7 +109,7 @@ test "whatever the player does, every marble ends, and lies where it's said to" 
 test "the sponge wets the clay that's under it now, however far the wheel has turned" {
   var playing = still_round(1)
   playing.kick()
-  _ = run(edit playing, 90)
+  playing.run(90)
   playing.wet(plane.vec(0.0, 0.2))
 
   // The wheel has turned the dab from where it is on the clay to the far side of the room.
@@ -159,28 +132,19 @@ test "a ring near the rim stays wet through twenty seconds of scrubbing further 
   }
 }
 
-fn free_play_at(rpm: F64) -> Round {
-  studio = Lesson.free_play.start().studio
-  Round(Studio { ..studio, wheel: Wheel(rpm: rpm) }, 12, can_move_cups: true)
-}
-
-fn finish(edit playing: Round) {
-  while playing.tally().rolling > 0 { _ = playing.advance() }
-}
-
 const plum = 3
 
 test "a cup that's put under a miss catches it, even if it's moved in the marble's last tick" {
-  var missed = free_play_at(80.0)
+  var missed = coasting(:free_play, 80.0)
   missed.release(first_ramp)
-  finish(edit missed)
+  missed.run_to_the_end()
   expect missed.marbles[0].stage == :on_floor and missed.marbles[0].winding.loops() == 3
 
-  var caught = free_play_at(80.0)
+  var caught = coasting(:free_play, 80.0)
   caught.release(first_ramp)
-  _ = run(edit caught, each(0, 3 * ticks_a_second, missed.marbles[0].age - 1))
+  caught.run(each(0, 3 * ticks_a_second, missed.marbles[0].age - 1))
   caught.move_cup(plum, 231)
-  finish(edit caught)
+  caught.run_to_the_end()
   expect caught.marbles[0].stage == :in_cup(plum)
   expect caught.marbles[0].track == missed.marbles[0].track
   expect (F64(caught.marbles[0].age) / 120.0).to_fixed(2) == "13.42"
@@ -190,22 +154,22 @@ test "moving cups changes no path on the wheel, in a crowded round" (
   shots: List<(Ramp, u8, Bearing)>,
 ) {
   set_time_limit(120s)
-  var plain = free_play_at(70.0), moved = free_play_at(70.0)
+  var plain = coasting(:free_play, 70.0), moved = coasting(:free_play, 70.0)
   for (from, pick, wanted) in shots {
     expect plain.release(from) == moved.release(from)
     moved.move_cup(Int(pick) % 6, wanted)
-    expect run(edit plain, pick) == run(edit moved, pick)
+    expect plain.run(pick) == moved.run(pick)
   }
 
-  finish(edit plain)
-  finish(edit moved)
+  plain.run_to_the_end()
+  moved.run_to_the_end()
   expect moved.marbles.map(it => (it.age, it.track)) == plain.marbles.map(it => (it.age, it.track))
 }
 
 test "a marble goes with its cup at once, and stays in it" {
   var playing = still_round(1)
   playing.release(to_the_right)
-  _ = run(edit playing, 400)
+  playing.run(400)
   playing.move_cup(1, 270)
   for _ in 0..120 {
     expect playing.marbles[0].stage == :in_cup(1)
@@ -217,13 +181,13 @@ test "a marble goes with its cup at once, and stays in it" {
 test "a marble on the floor is pushed aside by a cup that's put on it, or squeezed out by two" {
   var playing = still_round(1)
   playing.release(Ramp { ..to_the_right, aim: 180, speed: each(5, 20) })
-  _ = run(edit playing, 20 * ticks_a_second)
+  playing.run(20 * ticks_a_second)
   expect playing.marbles[0].stage == :on_floor
   for (cup, wanted) in each([(0, 180), (1, 160)], [(0, 170), (1, 190)]) {
     playing.move_cup(cup, wanted)
   }
 
-  expect run(edit playing, 120) == [] and playing.marbles[0].stage == :on_floor
+  expect playing.run(120) == [] and playing.marbles[0].stage == :on_floor
   at = playing.marbles[0].ball.position
   expect at.length() > wheel.radius and not playing.studio.cups.all.any(cup => cup.is_under(at))
 }

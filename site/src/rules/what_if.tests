@@ -3,16 +3,7 @@ import ./history { History }
 import ./lessons { Lesson, first_ramp }
 import ./mark
 import ./plane { vec }
-
-fn run(edit played: History, ticks: Int) {
-  for _ in 0..ticks { _ = played.advance(none) }
-}
-
-fn roll(edit played: History, from: Ramp) -> Marble {
-  played.play(:release(from))
-  while played.round.tally().rolling > 0 { run(edit played, 1) }
-  played.round.marbles[played.round.marbles.size - 1]
-}
+import ./playable { Playable }
 
 fn course_of(rolled: Marble) -> (marble.Stage, Int, Size, List<mark.Mark>) {
   (rolled.stage, rolled.age, rolled.winding.loops(), rolled.track)
@@ -25,16 +16,16 @@ test "it starts as the very roll that was made, whatever has been done to the wh
   delay: u8,
 ) {
   var played = History(lesson.start())
-  _ = roll(edit played, first_ramp)
+  played.roll(first_ramp)
   for _ in 0..kicks % 5 { played.play(:kick) }
-  for _ in 0..40 { _ = played.advance(vec(0.1, 0.0)) }
-  run(edit played, 80 + Int(delay))
-  real = roll(edit played, from)
+  played.run(40, sponge: vec(0.1, 0.0))
+  played.run(80 + Int(delay))
+  real = played.roll(from)
 
   played.play(:set_tilt(Tilt { tenths: 5 }))
   played.play(:reverse)
   played.play(:kick)
-  for _ in 0..200 { _ = played.advance(vec(0.2, 0.0)) }
+  played.run(200, sponge: vec(0.2, 0.0))
   trial = WhatIf.as_rolled(played.recordings[1].start, 1, played.round.studio.cups)
   expect trial.shot() == real.shot and course_of(trial.line()) == course_of(real)
 }
@@ -48,7 +39,7 @@ test "the line is what a marble does on a coasting wheel, with the sliders anywh
 ) {
   var played = History(lesson.start())
   for _ in 0..3 { played.play(:kick) }
-  run(edit played, 70)
+  played.run(70)
   then = played.round.studio
   played.play(:release(from))
   line = WhatIf { ..WhatIf.as_rolled(played.recordings[0].start, 0, then.cups), rpm, turn }.line()
@@ -64,5 +55,5 @@ test "the line is what a marble does on a coasting wheel, with the sliders anywh
     aim: (from.aim + turn + 360) % 360,
   }
 
-  expect course_of(line) == course_of(roll(edit again, swung))
+  expect course_of(line) == course_of(again.roll(swung))
 }

@@ -2,6 +2,7 @@ import random
 import ./lessons { Lesson }
 import ./marble { Marble }
 import ./plane { at_angle }
+import ./playable { Playable }
 import ./ramp { Ramp }
 import ./round { Round }
 
@@ -84,7 +85,7 @@ test "marbles that are knocked to and fro along one line make no loop" {
     around = (line + 180 * i) % 360
     speed = 5 + rng.below(20)
     playing.release(Ramp { around, reach: 100 + rng.below(100), aim: (around + 180) % 360, speed })
-    for _ in 0..75 { _ = playing.advance() }
+    playing.run(75)
     while playing.marbles[i].is_waiting() { _ = playing.advance() }
 
     // Each bounce magnifies any rounding, which in time takes a marble off the line.
