@@ -1,6 +1,7 @@
 // Marbles on the Potter's Wheel. The rules are in rules/, the canvases are painted by picture/, the
 // vars are in state/, and the markup is in views/.
 import widgets/tooltips
+import ./state/dialogs
 import ./state/game
 import ./state/keys
 import ./state/look_back
@@ -23,9 +24,9 @@ view Page() {
     <main>
       if game.is_demo { <Welcome/> } else { <Workshop/> }
     </main>
-    if game.dialog is some(:plate(is_asked_for)) { <PlateDialog is_asked_for={is_asked_for}/> }
-    if game.dialog == :help { <HelpDialog/> }
-    if game.dialog is some(:leave(chosen)) { <LeaveDialog chosen={chosen}/> }
+    if dialogs.open is some(:plate(is_asked_for)) { <PlateDialog is_asked_for={is_asked_for}/> }
+    if dialogs.open == :help { <HelpDialog/> }
+    if dialogs.open is some(:leave(chosen)) { <LeaveDialog chosen={chosen}/> }
     if look_back.replay is some(replay) { <LookBackDialog replay={replay}/> }
     <tooltips.Tooltips/>
   </div>

@@ -3,7 +3,7 @@ import ../rules/ball { Tilt }
 import ../rules/cups { Cups }
 import ../rules/demo
 import ../rules/forecast { forecast }
-import ../rules/goal { Stars }
+import ../rules/goal
 import ../rules/history { History }
 import ../rules/lessons { Lesson }
 import ../rules/marble { Marble, Shot }
@@ -13,7 +13,8 @@ import ../rules/round { Happening }
 import ../rules/setup { Setup }
 import ../rules/wheel { tick, ticks_a_second, whole_rpm }
 import ../words
-import ./record
+import ./dialogs
+import ./score
 import ./sound
 
 // A hidden tab gets no frames, so a long gap between two counts as this many seconds.
@@ -51,14 +52,6 @@ pub var chosen_cup: Size = 0
 // A hint, or what became of the latest marble to end. Neither outlasts the next roll.
 pub live news = words.news(@next_shot.news)
 
-// A round is settled once. Spare marbles can still be rolled, but they don't change its outcome.
-pub type Outcome = open | won(marbles: Int, stars: Stars) | lost
-pub var outcome = Outcome.open
-var had_hint = false
-
-// The wheel waits while a dialog is open.
-pub type Dialog = plate(is_asked_for: Bool) | help | look_back | leave(chosen: Lesson)
-pub var dialog: Dialog? = none
 pub var is_slow = false
 
 pub live is_free_play = @lesson == :free_play
@@ -71,27 +64,15 @@ pub live rpm = whole_rpm(@round.studio.wheel.rpm)
 
 pub fn start(chosen: Lesson) {
   // Starting over keeps the ramp where the player had got it to, unless a hint had a part in that.
-  @next_shot = Setup(if chosen != @lesson or @had_hint { lessons.first_ramp } else { @ramp })
+  @next_shot = Setup(if chosen != @lesson or score.had_hint { lessons.first_ramp } else { @ramp })
   if chosen != @lesson { @chosen_cup = 0 }
   take_sponge(false)
   @is_demo = false
   @played = History(if chosen == @lesson { chosen.start_over(@round) } else { chosen.start() })
   @lesson = chosen
   @round_number += 1
-  @outcome = :open
-  @had_hint = false
-  @dialog = none
-  show_plate_soon.stop()
-}
-
-// A tab is easily chosen by mistake, so this asks before it wipes an unfinished round.
-pub fn choose(chosen: Lesson) {
-  if chosen == @lesson { return }
-  if @outcome == :open and not @round.marbles.is_empty() {
-    @dialog = :leave(chosen)
-  } else {
-    start(chosen)
-  }
+  score.reset()
+  dialogs.reset()
 }
 
 pub fn set_up(shot: Shot) { @next_shot.set_for(shot) }
@@ -99,12 +80,7 @@ pub fn set_up(shot: Shot) { @next_shot.set_for(shot) }
 pub fn give_hint() {
   cup = goal.first_empty_cup(@round) else return
   @next_shot.take_hint(@lesson, cup)
-  @had_hint = true
-}
-
-// Free play has no hints. A win's stars are settled already, so this takes none of them away.
-pub fn count_as_hint() {
-  if not @is_free_play { @had_hint = true }
+  score.count_hint(@lesson)
 }
 
 pub fn kick() {
@@ -146,7 +122,7 @@ pub fn roll() {
 }
 
 task keep_time {
-  run while @dialog is none and not (@is_demo and @is_demo_still)
+  run while dialogs.open is none and not (@is_demo and @is_demo_still)
 
   await tick_forever(() => if @is_demo { advance_demo() } else { advance() })
 }
@@ -185,7 +161,7 @@ fn notice(happening: Happening) {
     :collided => sound.collision()
     :ended(number) => {
       announce(@round.marbles[number], @round.studio.cups)
-      if @outcome == :open and not @is_free_play { settle() }
+      score.settle(@lesson, @round)
     }
   }
 }
@@ -197,34 +173,4 @@ fn announce(rolled: Marble, standing: Cups) {
   } else {
     sound.floor()
   }
-}
-
-fn settle() {
-  match goal.verdict(@round) {
-    :undecided => return
-    :lost => @outcome = :lost
-    :won(marbles) => {
-      stars = goal.stars(marbles - @round.studio.cups.all.size, @had_hint)
-      @outcome = :won(marbles, stars)
-      record.add_win(@lesson, stars)
-    }
-  }
-
-  show_plate_soon()
-}
-
-// The last marble gets a moment to come to rest.
-action show_plate_soon() {
-  restart if running
-
-  await sleep(1200ms)
-  await until @dialog is none
-  @dialog = :plate(is_asked_for: false)
-}
-
-pub fn show(wanted: Dialog) { @dialog = wanted }
-
-pub fn close_dialog() {
-  if @dialog is some(:plate(_)) { show_plate_soon.stop() }
-  @dialog = none
 }

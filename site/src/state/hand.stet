@@ -7,6 +7,7 @@ import ../rules/gesture
 import ../rules/plane { Bearing, Vec, vec }
 import ../rules/ramp { Ramp }
 import ../rules/wheel
+import ./dialogs
 import ./game
 
 pub type Part = knob | body | clay | sponge | cup
@@ -102,10 +103,10 @@ fn let_go() {
 
 // A dialog can open in the middle of a drag, and so can a new round.
 task end_interrupted_drag {
-  restart on game.dialog, game.round_number
+  restart on dialogs.open, game.round_number
 
   // The round has to go on from Look back as it was, so a sponge that its button holds stays down.
-  if @grip is not none or game.dialog is some(:plate(_) | :help | :leave(_)) { let_go() }
+  if @grip is not none or dialogs.open is some(:plate(_) | :help | :leave(_)) { let_go() }
 }
 
 // If the browser interrupts a drag, the cup or the ramp goes back to where it was.

@@ -1,6 +1,7 @@
 // The keyboard. Space, Enter and the arrows are left to whichever control has the focus.
 import widgets/shortcuts
 import ../rules/gesture { nudged }
+import ./dialogs
 import ./game
 import ./look_back
 
@@ -37,7 +38,7 @@ pub fn press(event: KeyEvent) {
     :aim_right => game.set_ramp(nudged(game.ramp, degrees: 3))
     :faster => game.set_ramp(nudged(game.ramp, faster: 1))
     :slower => game.set_ramp(nudged(game.ramp, faster: -1))
-    :help => game.show(:help)
+    :help => dialogs.show(:help)
   }
 }
 

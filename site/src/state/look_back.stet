@@ -1,7 +1,9 @@
 // The roll that's being looked back at. This only reads the round, which waits meanwhile.
 import ../rules/replay { Replay }
 import ../rules/what_if { WhatIf }
+import ./dialogs
 import ./game
+import ./score
 
 // This is none unless Look back is open.
 pub var replay: Replay? = none
@@ -18,14 +20,14 @@ pub live can_open = game.played.last_ended is not none
 
 pub fn open() {
   choose(game.played.last_ended else return)
-  game.show(:look_back)
+  dialogs.show(:look_back)
 }
 
 pub fn close() {
   @replay = none
   @trial = none
   @is_playing = false
-  game.close_dialog()
+  dialogs.close()
 }
 
 pub fn choose(number: Size) {
@@ -66,7 +68,7 @@ fn as_rolled(number: Size) -> WhatIf {
 pub fn toggle_what_if() {
   number = @replay?.number else return
   @trial = if @trial is none { as_rolled(number) } else { none }
-  game.count_as_hint()
+  score.count_hint(game.lesson)
 }
 
 pub fn try_out(changed: WhatIf) { @trial = changed }

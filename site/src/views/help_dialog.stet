@@ -1,11 +1,11 @@
 // How to play, and why the marbles circle.
 import widgets/dialog
 import widgets/shortcuts
-import ../state/game
+import ../state/dialogs
 import ../state/keys
 
 pub view HelpDialog() {
-  <dialog.Dialog class="help" aria-label="How to play" on.close={game.close_dialog()}>
+  <dialog.Dialog class="help" aria-label="How to play" on.close={dialogs.close()}>
     <h2 tabindex="-1" autofocus>"How to play"</h2>
     <ol>
       <li>"Kick the wheel up to speed. From then on it coasts, and slows."</li>
@@ -24,6 +24,6 @@ pub view HelpDialog() {
     </p>
     <h3>"Keys"</h3>
     <shortcuts.Sheet commands={keys.commands}/>
-    <button class="primary" on.click={game.close_dialog()}>"Back to the wheel"</button>
+    <button class="primary" on.click={dialogs.close()}>"Back to the wheel"</button>
   </dialog.Dialog>
 }

@@ -1,11 +1,12 @@
 // The question that's asked before another lesson's tab wipes an unfinished round.
 import widgets/dialog
 import ../rules/lessons { Lesson }
+import ../state/dialogs
 import ../state/game
 
 pub view LeaveDialog(chosen: Lesson) {
   fn answer(is_leaving: Bool) {
-    if is_leaving { game.start(chosen) } else { game.close_dialog() }
+    if is_leaving { game.start(chosen) } else { dialogs.close() }
 
     // The focus would otherwise go back to a tab that may not be the selected one.
     Window.focus_match("[role=tab][aria-selected=true]", 0)

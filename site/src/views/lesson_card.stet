@@ -3,8 +3,10 @@ import icons { Icon }
 import ../picture/colors { glass_of, glaze_of }
 import ../rules/goal
 import ../rules/lessons
+import ../state/dialogs
 import ../state/game
 import ../state/look_back
+import ../state/score
 import ../words
 
 pub view LessonCard() {
@@ -17,7 +19,7 @@ pub view LessonCard() {
       <button class="small" on.click={game.start(game.lesson)}>
         <Icon name={icons.rotate_ccw}/>"Start over"
       </button>
-      if game.outcome == :open and not game.is_free_play {
+      if score.outcome == :open and not game.is_free_play {
         <button class="small" on.click={game.give_hint()}>
           <Icon name={icons.lightbulb}/>"Hint"
         </button>
@@ -28,7 +30,7 @@ pub view LessonCard() {
       <button
         class="small"
         disabled={game.round.marbles.is_empty()}
-        on.click={game.show(:plate(is_asked_for: true))}
+        on.click={dialogs.show(:plate(is_asked_for: true))}
       >
         <Icon name={icons.flame}/>"Fire a plate"
       </button>

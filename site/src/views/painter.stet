@@ -4,6 +4,7 @@ import ../picture/flipbook { Flipbook }
 import ../picture/ride
 import ../picture/scene
 import ../picture/slab { Slab }
+import ../state/dialogs
 import ../state/game
 import ../state/look_back
 
@@ -12,7 +13,7 @@ pub fn paint_forever() {
   clay = document.element("canvas#clay").get_context("2d") else return
   var large = Slab(slab_size()), small = Slab(slab_size() / 2)
   loop {
-    await until game.dialog != :look_back
+    await until dialogs.open != :look_back
     large.catch_up(game.round_number, game.round.marbles)
     small.catch_up(game.round_number, game.round.marbles)
     scene.draw(room, game.round, game.guide, large, game.sponge_aim)

@@ -5,7 +5,9 @@ import widgets/dialog
 import ../picture/brush
 import ../picture/plate
 import ../rules/goal
+import ../state/dialogs
 import ../state/game
+import ../state/score
 import ./stars { Stars }
 
 // A reset of the browser's graphics wipes the plate.
@@ -50,7 +52,7 @@ pub view PlateDialog(is_asked_for: Bool) {
   <dialog.Dialog
     class="kiln"
     aria-label="Your plate"
-    on.close={game.close_dialog()}
+    on.close={dialogs.close()}
     on.pointerdown={@is_press_early = event.time_stamp < @opened_at + time_to_notice}
     on.mount={if not is_asked_for { ignore_early_presses(element) }}
   >
@@ -68,7 +70,7 @@ pub view PlateDialog(is_asked_for: Bool) {
       <p role="alert">"This browser couldn’t save the picture."</p>
     }
     <div class="choices">
-      <button class="ghost" on.click={game.close_dialog()}>"Back to the wheel"</button>
+      <button class="ghost" on.click={dialogs.close()}>"Back to the wheel"</button>
       <button on.click={save()}><Icon name={icons.download}/>"Save picture"</button>
       <Onward/>
     </div>
@@ -78,7 +80,7 @@ pub view PlateDialog(is_asked_for: Bool) {
 view Summary() {
   live cup_count = game.round.studio.cups.all.size
 
-  match game.outcome {
+  match score.outcome {
     :won(marbles, stars) => {
       <h2>"Lesson learned " <Stars count={stars}/></h2>
       <p>
@@ -100,9 +102,9 @@ view Summary() {
 }
 
 view Onward() {
-  if game.outcome is :won(_, _) and game.lesson.next() is some(next) {
+  if score.outcome is :won(_, _) and game.lesson.next() is some(next) {
     <button class="primary" on.click={game.start(next)}>"Next: {next.title}"</button>
-  } else if game.outcome != :open {
+  } else if score.outcome != :open {
     <button class="primary" on.click={game.start(game.lesson)}>"Try again"</button>
   }
 }

@@ -1,5 +1,5 @@
 // A slider for a whole number, with its name and its value above it.
-import ../state/game
+import ../state/dialogs
 
 // The browser goes on with a drag behind a dialog, and after it. The rest of that drag is ignored.
 type Drag = lifted | held | interrupted
@@ -9,7 +9,7 @@ pub view Slider(label: Str, amount: Int, shown: Str, high: Int, low: Int = 0, on
   var is_by_key = false
 
   task interrupt_drag {
-    restart on game.dialog
+    restart on dialogs.open
 
     if @drag == :held { @drag = :interrupted }
     @is_by_key = false

@@ -4,7 +4,7 @@ import ../picture/readback { Twins }
 import ../pointing { finger, mouse }
 import ../rules/lessons { first_ramp }
 import ../rules/plane { Vec, vec }
-import ../state/game { Dialog }
+import ../state/dialogs { Dialog }
 import ../state/keys { Key }
 
 with test_tabs
@@ -81,12 +81,12 @@ fn open_quiet_round() -> BrowserTab {
   tab
 }
 
-const dialogs: List<Dialog> = [:help, :look_back, :plate(true), :leave(:first_circle)]
+const every_dialog: List<Dialog> = [:help, :look_back, :plate(true), :leave(:first_circle)]
 
 // This finds the controls on the page, so it covers any that's added.
 test "whatever is being dragged as any dialog opens changes nothing from then on" {
   set_time_limit(300s)
-  (wanted, pointer) = (dialogs[each(0..dialogs.size)], each(mouse, finger))
+  (wanted, pointer) = (every_dialog[each(0..every_dialog.size)], each(mouse, finger))
   tab = open_quiet_round()
   has_sponge = (wanted is :help | :leave(_)) == (pointer == :finger)
   if has_sponge { tab.press_in("Wet sponge", "space") }
@@ -115,7 +115,7 @@ test "whatever is being dragged as any dialog opens changes nothing from then on
 
 test "no button that's held as a dialog opens, and no key of the game, gets past the dialog" {
   set_time_limit(180s)
-  wanted = dialogs[each(0..dialogs.size)]
+  wanted = every_dialog[each(0..every_dialog.size)]
   tab = open_quiet_round()
   before = tab.screen()
   for button in ["Kick", "Roll", "Start over"] {

@@ -1,5 +1,6 @@
 // The small buttons at the end of the header.
 import icons { Icon }
+import ../state/dialogs
 import ../state/game
 import ../state/sound
 
@@ -19,7 +20,7 @@ pub view Switches() {
       class="icon ghost"
       aria-label="How to play"
       data-tip="How to play"
-      on.click={game.show(:help)}
+      on.click={dialogs.show(:help)}
     >
       <Icon name={icons.circle_question_mark}/>
     </button>
