@@ -1,8 +1,8 @@
 // Marbles on the Potter's Wheel. The rules are in rules/, the canvases are painted by picture/, the
 // vars are in state/, and the markup is in views/.
 import widgets/tooltips
+import ./state/demo
 import ./state/dialogs
-import ./state/game
 import ./state/keys
 import ./state/look_back
 import ./views/help_dialog { HelpDialog }
@@ -18,11 +18,11 @@ view Page() {
   <div class="page dark" on.keydown={keys.press(event)}>
     <header id="top">
       <h1>"Marbles " <i>"on the"</i> " Potter’s Wheel"</h1>
-      if not game.is_demo { <LessonTabs/> }
+      if not demo.is_on { <LessonTabs/> }
       <Switches/>
     </header>
     <main>
-      if game.is_demo { <Welcome/> } else { <Workshop/> }
+      if demo.is_on { <Welcome/> } else { <Workshop/> }
     </main>
     if dialogs.open is some(:plate(is_asked_for)) { <PlateDialog is_asked_for={is_asked_for}/> }
     if dialogs.open == :help { <HelpDialog/> }

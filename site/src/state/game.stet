@@ -1,7 +1,6 @@
-// The round that's being played, and the clock that moves it on.
+// The round that's being played, the player's moves in it, and the clock that moves it on.
 import ../rules/ball { Tilt }
 import ../rules/cups { Cups }
-import ../rules/demo
 import ../rules/forecast { forecast }
 import ../rules/goal
 import ../rules/history { History }
@@ -13,64 +12,53 @@ import ../rules/round { Happening }
 import ../rules/setup { Setup }
 import ../rules/wheel { tick, ticks_a_second, whole_rpm }
 import ../words
+import ./chosen_cup
+import ./demo
 import ./dialogs
 import ./score
 import ./sound
+import ./sponge
 
 // A hidden tab gets no frames, so a long gap between two counts as this many seconds.
 const longest_frame = 0.25
 const slow_pace = 0.35
 
 pub var lesson = Lesson.first_circle
-
-// Until the first lesson is started, the round is a demo. That's a still picture for someone who
-// has asked for less motion.
-pub var is_demo = true
-var is_demo_still = Window.matches_media("(prefers-reduced-motion: reduce)")
-var demo_round = demo.start(9)
+pub var is_slow = false
 
 // The player's own round can only be changed by way of this, so no move goes unrecorded.
 pub var played = History(Lesson.first_circle.start())
-pub live round = if @is_demo { @demo_round } else { @played.round }
+pub live round = if demo.is_on { demo.round } else { @played.round }
 
 // This changes whenever the clay is wiped.
-pub var round_number = 0
+pub live round_number = demo.repeats + @starts
+var starts = 0
 
 var next_shot = Setup(lessons.first_ramp)
 pub live ramp = @next_shot.ramp
 pub live marked_rpm = @next_shot.marked_rpm
 
-// In free play, the player can take a sponge. These are where in the room it's pressed, and where
-// its sliders point while they're in use.
-pub var has_sponge = false
-pub var sponge_at: Vec? = none
-pub var sponge_aim: Vec? = none
-
-// The cup whose place the slider shows, in free play.
-pub var chosen_cup: Size = 0
-
 // A hint, or what became of the latest marble to end. Neither outlasts the next roll.
 pub live news = words.news(@next_shot.news)
-
-pub var is_slow = false
 
 pub live is_free_play = @lesson == :free_play
 pub live tally = @round.tally()
 pub live can_roll = @round.can_release()
 pub live is_marble_waiting = @round.marbles.any(rolled => rolled.is_waiting())
-live guide_seconds = if @is_demo { 0 } else { @lesson.guide_seconds }
+live guide_seconds = if demo.is_on { 0 } else { @lesson.guide_seconds }
 pub live guide = forecast(@round.studio, @ramp, @guide_seconds * ticks_a_second)
 pub live rpm = whole_rpm(@round.studio.wheel.rpm)
 
 pub fn start(chosen: Lesson) {
+  demo.stop()
+
   // Starting over keeps the ramp where the player had got it to, unless a hint had a part in that.
   @next_shot = Setup(if chosen != @lesson or score.had_hint { lessons.first_ramp } else { @ramp })
-  if chosen != @lesson { @chosen_cup = 0 }
-  take_sponge(false)
-  @is_demo = false
+  if chosen != @lesson { chosen_cup.choose(0) }
   @played = History(if chosen == @lesson { chosen.start_over(@round) } else { chosen.start() })
   @lesson = chosen
-  @round_number += 1
+  @starts += 1
+  sponge.put_away()
   score.reset()
   dialogs.reset()
 }
@@ -96,22 +84,12 @@ pub fn reverse() { @played.play(:reverse) }
 
 pub fn set_tilt(tilt: Tilt) { @played.play(:set_tilt(tilt)) }
 
-pub fn take_sponge(is_taken: Bool) {
-  @has_sponge = is_taken
-  @sponge_at = none
-  @sponge_aim = none
-}
-
-pub fn aim_sponge(at: Vec?) { @sponge_aim = at }
-
-pub fn press_sponge(at: Vec?) {
-  @sponge_at = at
-  if at is some(point) { @played.play(:wet(point)) }
+pub fn press_sponge(at: Vec) {
+  sponge.hold(at)
+  @played.play(:wet(at))
 }
 
 pub fn set_ramp(setting: Ramp) { @next_shot.set_ramp(setting) }
-
-pub fn choose_cup(cup: Size) { @chosen_cup = cup }
 
 pub fn move_cup(cup: Size, wanted: Bearing) { @played.play(:move_cup(cup, wanted)) }
 
@@ -122,9 +100,9 @@ pub fn roll() {
 }
 
 task keep_time {
-  run while dialogs.open is none and not (@is_demo and @is_demo_still)
+  run while dialogs.open is none and not demo.is_still
 
-  await tick_forever(() => if @is_demo { advance_demo() } else { advance() })
+  await tick_forever(() => if demo.is_on { demo.advance() } else { advance() })
 }
 
 // Calls `on_tick` at the game's pace, however often the frames come.
@@ -142,17 +120,8 @@ pub fn tick_forever(on_tick: fn()) {
   }
 }
 
-fn advance_demo() {
-  demo.take_turn(edit @demo_round)
-  _ = @demo_round.advance()
-  if demo.is_over(@demo_round) {
-    @demo_round = demo.start(0)
-    @round_number += 1
-  }
-}
-
 fn advance() {
-  for happening in @played.advance(@sponge_at) { notice(happening) }
+  for happening in @played.advance(sponge.held_at) { notice(happening) }
 }
 
 fn notice(happening: Happening) {

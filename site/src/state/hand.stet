@@ -7,8 +7,11 @@ import ../rules/gesture
 import ../rules/plane { Bearing, Vec, vec }
 import ../rules/ramp { Ramp }
 import ../rules/wheel
+import ./chosen_cup
+import ./demo
 import ./dialogs
 import ./game
+import ./sponge
 
 pub type Part = knob | body | clay | sponge | cup
 
@@ -32,7 +35,7 @@ fn is_on_clay(event: PointerEvent) -> Bool { position_of(event, 0.0).length() <=
 
 // Over a cup, the ramp gets just what it covers, since on a phone its margin would hide the rest.
 fn cup_at(event: PointerEvent) -> HeldCup? {
-  if not game.round.can_move_cups or game.has_sponge or is_on_clay(event) { return none }
+  if not game.round.can_move_cups or sponge.is_taken or is_on_clay(event) { return none }
   lens = Camera.fitting(event.width, event.height)
   pixel = vec(event.x, event.y)
   if chute.covers(lens, game.ramp, pixel) { return none }
@@ -46,8 +49,8 @@ fn cup_at(event: PointerEvent) -> HeldCup? {
 }
 
 fn part_at(event: PointerEvent) -> Part? {
-  if game.is_demo { return none }
-  if game.has_sponge { return :sponge }
+  if demo.is_on { return none }
+  if sponge.is_taken { return :sponge }
   if cup_at(event) is not none { return :cup }
   lens = Camera.fitting(event.width, event.height)
   match chute.part_at(lens, game.ramp, vec(event.x, event.y)) {
@@ -70,7 +73,7 @@ pub fn press(event: PointerEvent) {
 
   offset = held - position_of(event, height)
   @grip = Grip { pointer: event.id, part, offset, height, before: game.ramp, cup: cup_at(event) }
-  if @grip?.cup is some(cup) { game.choose_cup(cup.number) }
+  if @grip?.cup is some(cup) { chosen_cup.choose(cup.number) }
   if part is :clay | :sponge { move(event) }
 }
 
@@ -98,15 +101,14 @@ pub fn lift(event: PointerEvent) {
 
 fn let_go() {
   @grip = none
-  game.press_sponge(none)
+  sponge.lift()
 }
 
 // A dialog can open in the middle of a drag, and so can a new round.
 task end_interrupted_drag {
   restart on dialogs.open, game.round_number
 
-  // The round has to go on from Look back as it was, so a sponge that its button holds stays down.
-  if @grip is not none or dialogs.open is some(:plate(_) | :help | :leave(_)) { let_go() }
+  if @grip is not none { let_go() }
 }
 
 // If the browser interrupts a drag, the cup or the ramp goes back to where it was.

@@ -1,6 +1,7 @@
 // The keyboard. Space, Enter and the arrows are left to whichever control has the focus.
 import widgets/shortcuts
 import ../rules/gesture { nudged }
+import ./demo
 import ./dialogs
 import ./game
 import ./look_back
@@ -25,7 +26,7 @@ var listener = shortcuts.Listener()
 pub fn press(event: KeyEvent) {
   // Cup's list counts as a text field, but no glaze begins with one of the game's letters.
   pressed = @listener.press(KeyEvent { ..event, in_text_field: false }, @commands) else return
-  if game.is_demo and pressed is not :help | :slow_motion { return }
+  if demo.is_on and pressed is not :help | :slow_motion { return }
   match pressed {
     :kick => game.kick()
     :brake => game.brake()

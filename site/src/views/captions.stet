@@ -1,21 +1,22 @@
 // The two lines over the room: what the next marble would do, and what the last one did.
 import ../rules/goal
 import ../state/game
+import ../state/sponge
 import ../words
 
 // Below this, a marble seldom makes a whole loop.
 const looping_rpm = 40
 
 live is_good_moment =
-  game.can_roll and not game.has_sponge and goal.would_fill(game.round, game.guide)
+  game.can_roll and not sponge.is_taken and goal.would_fill(game.round, game.guide)
 
 fn coaching() -> Text {
   if game.is_marble_waiting { return "Waiting for a clear spot." }
-  if game.has_sponge and game.round.studio.clay.is_sponge_dry() {
+  if sponge.is_taken and game.round.studio.clay.is_sponge_dry() {
     return "The sponge is dry. Start over for fresh clay."
   }
 
-  if game.has_sponge { return "Hold the sponge on the clay to wet it." }
+  if sponge.is_taken { return "Hold the sponge on the clay to wet it." }
   if game.tally.in_hand == 0 { return "That was the last marble." }
   if not game.can_roll { return "" }
   if not @is_good_moment {

@@ -1,19 +1,20 @@
 // Controls that do what dragging a cup does, for someone without a pointer.
 import ../picture/colors { Glaze, glaze_of }
 import ../rules/plane { Bearing }
+import ../state/chosen_cup
 import ../state/game
 import ./slider { Slider }
 
 pub view CupSettings() {
   var is_by_pointer = false
   live standing = game.round.studio.cups
-  live place = @standing.all[game.chosen_cup].bearing
+  live place = @standing.all[chosen_cup.number].bearing
 
   // An arrow key asks for a degree at a time, which alone would never get a cup past its neighbor.
   fn slide(wanted: Bearing) {
     step = wanted - @place
     is_arrow = step.abs() == 1 and not @is_by_pointer
-    cup = game.chosen_cup
+    cup = chosen_cup.number
     game.move_cup(cup, if is_arrow { @standing.next_place(cup, step) } else { wanted })
   }
 
@@ -28,8 +29,8 @@ pub view CupSettings() {
       <span>"Cup"</span>
       <select
         aria-label="Cup"
-        value={glaze_of(game.chosen_cup)}
-        on.change={game.choose_cup(Int(value))}
+        value={glaze_of(chosen_cup.number)}
+        on.change={chosen_cup.choose(Int(value))}
       >
         for glaze in Glaze.all {
           <option value={glaze.name}>{glaze.label}</option>

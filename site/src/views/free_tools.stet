@@ -2,6 +2,7 @@
 import icons { Icon }
 import ../rules/ball { Tilt }
 import ../state/game
+import ../state/sponge
 import ../words
 import ./slider { Slider }
 
@@ -12,8 +13,8 @@ pub view FreeTools() {
     <legend>"Wheel"</legend>
     <button
       class="small"
-      aria-pressed={game.has_sponge}
-      on.click={game.take_sponge(not game.has_sponge)}
+      aria-pressed={sponge.is_taken}
+      on.click={if sponge.is_taken { sponge.put_away() } else { sponge.take_up() }}
     >
       <Icon name={icons.droplets}/>"Wet sponge"
     </button>

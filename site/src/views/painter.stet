@@ -7,6 +7,7 @@ import ../picture/slab { Slab }
 import ../state/dialogs
 import ../state/game
 import ../state/look_back
+import ../state/sponge
 
 pub fn paint_forever() {
   room = document.element("canvas#room").get_context("2d") else return
@@ -16,7 +17,7 @@ pub fn paint_forever() {
     await until dialogs.open != :look_back
     large.catch_up(game.round_number, game.round.marbles)
     small.catch_up(game.round_number, game.round.marbles)
-    scene.draw(room, game.round, game.guide, large, game.sponge_aim)
+    scene.draw(room, game.round, game.guide, large, sponge.aimed_at)
     ride.draw(clay, game.round, small)
     _ = await Window.next_frame()
   }

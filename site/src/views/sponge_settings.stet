@@ -1,6 +1,7 @@
 // Controls that do what pressing the sponge on the canvas does, for someone without a pointer.
 import ../rules/plane { Bearing, Vec, toward }
 import ../state/game
+import ../state/sponge
 import ./slider { Slider }
 
 // In millimeters from the axis. From here the sponge wets the very edge of the wheel.
@@ -10,14 +11,14 @@ pub view SpongeSettings() {
   var around: Bearing = 270
   var reach = 150
   live spot: Vec = toward(@around) * (F64(@reach) / 1000.0)
-  live is_pressed = game.sponge_at is not none
+  live is_pressed = sponge.held_at is not none
 
   fn move() {
-    game.aim_sponge(@spot)
+    sponge.aim(@spot)
     if @is_pressed { game.press_sponge(@spot) }
   }
 
-  <fieldset class="sliders" on.focusin={game.aim_sponge(@spot)} on.focusout={game.aim_sponge(none)}>
+  <fieldset class="sliders" on.focusin={sponge.aim(@spot)} on.focusout={sponge.aim(none)}>
     <legend>"Sponge"</legend>
     <Slider
       label="Sponge around"
@@ -42,7 +43,7 @@ pub view SpongeSettings() {
     <button
       class="small"
       aria-pressed={@is_pressed}
-      on.click={game.press_sponge(if @is_pressed { none } else { @spot })}
+      on.click={if @is_pressed { sponge.lift() } else { game.press_sponge(@spot) }}
     >
       "Hold it on the clay"
     </button>

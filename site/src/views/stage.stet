@@ -1,6 +1,7 @@
 // The canvas that shows the room.
-import ../state/game
+import ../state/demo
 import ../state/hand
+import ../state/sponge
 import ./painter
 
 pub view Stage() {
@@ -8,10 +9,10 @@ pub view Stage() {
     id="room"
     role="img"
     aria-label="The wheel, seen from the room"
-    class.is-played={not game.is_demo}
+    class.is-played={not demo.is_on}
     class.can-grab={hand.hovered is some(:knob | :body | :cup)}
     class.can-point={hand.hovered == :clay}
-    class.can-wet={game.has_sponge}
+    class.can-wet={sponge.is_taken}
     class.is-holding={hand.is_holding}
     on.pointerdown={hand.press(event)}
     on.pointermove={hand.move(event)}

@@ -1,6 +1,7 @@
 // The screen that's played on.
 import widgets/tabs
 import ../state/game
+import ../state/sponge
 import ./captions { Captions }
 import ./clay_view { ClayView }
 import ./cup_settings { CupSettings }
@@ -28,7 +29,7 @@ pub view Workshop() {
     <aside>
       <LessonCard/>
       if game.is_free_play { <FreeTools/> }
-      if game.has_sponge { <SpongeSettings/> }
+      if sponge.is_taken { <SpongeSettings/> }
       <RampSettings/>
       if game.is_free_play { <CupSettings/> }
       <ClayView/>
