@@ -4,7 +4,6 @@ import widgets/tooltips
 import ./state/demo
 import ./state/dialogs
 import ./state/keys
-import ./state/look_back
 import ./views/help_dialog { HelpDialog }
 import ./views/leave_dialog { LeaveDialog }
 import ./views/lesson_tabs { LessonTabs }
@@ -24,10 +23,13 @@ view Page() {
     <main>
       if demo.is_on { <Welcome/> } else { <Workshop/> }
     </main>
-    if dialogs.open is some(:plate(is_asked_for)) { <PlateDialog is_asked_for={is_asked_for}/> }
-    if dialogs.open == :help { <HelpDialog/> }
-    if dialogs.open is some(:leave(chosen)) { <LeaveDialog chosen={chosen}/> }
-    if look_back.replay is some(replay) { <LookBackDialog replay={replay}/> }
+    match dialogs.open {
+      some(:plate(is_asked_for)) => <PlateDialog is_asked_for={is_asked_for}/>
+      some(:help) => <HelpDialog/>
+      some(:leave(chosen)) => <LeaveDialog chosen={chosen}/>
+      some(:look_back(number)) => <LookBackDialog first={number}/>
+      none => {}
+    }
     <tooltips.Tooltips/>
   </div>
 }

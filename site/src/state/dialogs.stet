@@ -1,9 +1,11 @@
 // Which dialog is open, if any is. The wheel waits meanwhile.
 import ../rules/lessons { Lesson }
 
-pub type Dialog = plate(is_asked_for: Bool) | help | look_back | leave(chosen: Lesson)
+// Look back opens on the marble with this number.
+pub type Dialog = plate(is_asked_for: Bool) | help | look_back(number: Size) | leave(chosen: Lesson)
 
 pub var open: Dialog? = none
+pub live is_looking_back = @open is some(:look_back(_))
 
 pub fn show(wanted: Dialog) { @open = wanted }
 

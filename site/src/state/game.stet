@@ -44,6 +44,7 @@ pub live news = words.news(@next_shot.news)
 pub live is_free_play = @lesson == :free_play
 pub live tally = @round.tally()
 pub live can_roll = @round.can_release()
+pub live can_look_back = @played.last_ended is not none
 pub live is_marble_waiting = @round.marbles.any(rolled => rolled.is_waiting())
 live guide_seconds = if demo.is_on { 0 } else { @lesson.guide_seconds }
 pub live guide = forecast(@round.studio, @ramp, @guide_seconds * ticks_a_second)
@@ -97,6 +98,10 @@ pub fn roll() {
   if not @can_roll { return }
   @played.play(:release(@ramp))
   @next_shot.clear_news()
+}
+
+pub fn look_back() {
+  if @played.last_ended is some(number) { dialogs.show(:look_back(number)) }
 }
 
 task keep_time {

@@ -4,7 +4,6 @@ import ../rules/gesture { nudged }
 import ./demo
 import ./dialogs
 import ./game
-import ./look_back
 
 pub table Key | keys: Str | label: Str {
   kick        | "k"       | "Kick the wheel"
@@ -34,7 +33,7 @@ pub fn press(event: KeyEvent) {
     // A key that's held a moment too long mustn't spend a second marble.
     :roll => if not event.repeat { game.roll() }
     :slow_motion => if not event.repeat { game.toggle_slow_motion() }
-    :look_back => look_back.open()
+    :look_back => game.look_back()
     :aim_left => game.set_ramp(nudged(game.ramp, degrees: -3))
     :aim_right => game.set_ramp(nudged(game.ramp, degrees: 3))
     :faster => game.set_ramp(nudged(game.ramp, faster: 1))

@@ -29,5 +29,5 @@ pub fn lift() { @held_at = none }
 task lift_for_dialog {
   restart on dialogs.open
 
-  if dialogs.open is some(opened) and opened != :look_back { lift() }
+  if dialogs.open is not none and not dialogs.is_looking_back { lift() }
 }

@@ -5,7 +5,6 @@ import ../rules/goal
 import ../rules/lessons
 import ../state/dialogs
 import ../state/game
-import ../state/look_back
 import ../state/score
 import ../words
 
@@ -24,7 +23,7 @@ pub view LessonCard() {
           <Icon name={icons.lightbulb}/>"Hint"
         </button>
       }
-      <button class="small" disabled={not look_back.can_open} on.click={look_back.open()}>
+      <button class="small" disabled={not game.can_look_back} on.click={game.look_back()}>
         <Icon name={icons.rewind}/>"Look back"
       </button>
       <button

@@ -64,7 +64,7 @@ test "How to play ends a slider's drag, even if it's closed before the button is
 fn open_by_keys(tab: BrowserTab, wanted: Dialog) {
   match wanted {
     :help => tab.press("?")
-    :look_back => tab.press("l")
+    :look_back(_) => tab.press("l")
     :plate(_) => tab.press_in("Fire a plate", "enter")
     :leave(_) => tab.press_in("Free play", "home")
   }
@@ -81,7 +81,7 @@ fn open_quiet_round() -> BrowserTab {
   tab
 }
 
-const every_dialog: List<Dialog> = [:help, :look_back, :plate(true), :leave(:first_circle)]
+const every_dialog: List<Dialog> = [:help, :look_back(0), :plate(true), :leave(:first_circle)]
 
 // This finds the controls on the page, so it covers any that's added.
 test "whatever is being dragged as any dialog opens changes nothing from then on" {

@@ -1,38 +1,48 @@
 // The part of Look back in which a shot is mended.
 import icons { Icon }
+import ../rules/cups { Cups }
 import ../rules/goal
+import ../rules/marble { Marble }
 import ../rules/what_if { WhatIf }
+import ../state/dialogs
 import ../state/game
-import ../state/look_back
 import ../words
 import ./slider { Slider }
 
-pub view WhatIfPanel() {
-  live have_cups_moved = look_back.replay?.shown.studio.cups != game.round.studio.cups
+// `line` is the trial's, and `cups_then` are the cups that the replay shows.
+pub view WhatIfPanel(edit trial: WhatIf?, line: Marble?, cups_then: Cups, on.toggle) {
+  live have_cups_moved = cups_then != game.round.studio.cups
 
   <div id="what-if">
     <div class="row">
       <button
         class="small"
-        aria-pressed={look_back.trial is not none}
+        aria-pressed={@trial is not none}
         aria-describedby={if game.is_free_play { none } else { "cost" }}
-        on.click={look_back.toggle_what_if()}
+        on.click={on.toggle()}
       >
         <Icon name={icons.lightbulb}/>"What if"
       </button>
       if not game.is_free_play {
         <small id="cost" class="muted">"What if counts as a hint."</small>
-      } else if look_back.trial is not none and @have_cups_moved {
+      } else if @trial is not none and @have_cups_moved {
         <small class="muted">"Dashes show a cup’s new place."</small>
       }
     </div>
-    if look_back.trial is some(trial) { <Trial trial={trial}/> }
+    if @trial is some(trial) {
+      <Trial trial={trial} line={line} on.try_out={@trial = value}/>
+    }
   </div>
 }
 
-view Trial(trial: WhatIf) {
+view Trial(trial: WhatIf, line: Marble?, on.try_out: WhatIf) {
   // On a phone, there may be no room for this under what's above it.
   task show_all { Window.scroll_into_view("what-if") }
+
+  fn use_shot() {
+    game.set_up(trial.shot())
+    dialogs.close()
+  }
 
   <div class="trial">
     <div class="sliders">
@@ -41,7 +51,7 @@ view Trial(trial: WhatIf) {
         amount={trial.rpm}
         shown="{trial.rpm} rpm"
         high={100}
-        on.slide={look_back.try_out(WhatIf { ..trial, rpm: value })}
+        on.slide={on.try_out(WhatIf { ..trial, rpm: value })}
       />
       <Slider
         label="Turn"
@@ -49,14 +59,14 @@ view Trial(trial: WhatIf) {
         shown={words.turn(trial.turn)}
         low={-180}
         high={180}
-        on.slide={look_back.try_out(WhatIf { ..trial, turn: value })}
+        on.slide={on.try_out(WhatIf { ..trial, turn: value })}
       />
     </div>
-    if look_back.line is some(line) {
-      <p id="outcome" role="status" class.is-good={goal.would_fill(game.round, line)}>
-        {words.what_if(line, game.round)}
+    if line is some(ghost) {
+      <p id="outcome" role="status" class.is-good={goal.would_fill(game.round, ghost)}>
+        {words.what_if(ghost, game.round)}
       </p>
     }
-    <button class="primary small" on.click={look_back.use_shot()}>"Use this shot"</button>
+    <button class="primary small" on.click={use_shot()}>"Use this shot"</button>
   </div>
 }
