@@ -4,7 +4,7 @@ import ../picture/chute
 import ../picture/pottery
 import ../rules/falling { cup_rim_height }
 import ../rules/gesture
-import ../rules/plane { Bearing, Vec, vec }
+import ../rules/plane { Bearing, Vec, origin, vec }
 import ../rules/ramp { Ramp }
 import ../rules/wheel
 import ./chosen_cup
@@ -13,94 +13,124 @@ import ./dialogs
 import ./game
 import ./sponge
 
-pub type Part = knob | body | clay | sponge | cup
+// What a press would take.
+pub type Part = knob | body | clay | sponge | cup(number: Size)
 
-// Where a cup stood when it was taken hold of, and where the pointer was.
-data HeldCup { number: Size, place: Bearing, taken_at: Vec }
+// What's held. `offset` is from the pointer to the part, so that the part doesn't jump to it.
+// `before` and `place` are what's put back if the browser interrupts the drag.
+type Grip =
+  | knob(offset: Vec, before: Ramp)
+  | body(offset: Vec, before: Ramp)
+  | sponge(before: Ramp)
+  | cup(number: Size, place: Bearing, taken_at: Vec)
 
-// `offset` is from the pointer to the part that's held, so that the part doesn't jump to it.
-// `height` is the level that the part is dragged about on.
-data Grip { pointer: Int, part: Part, offset: Vec, height: F64, before: Ramp, cup: HeldCup? }
+// Any other finger is ignored until this one lifts.
+data Drag { pointer_id: Int, grip: Grip }
 
-var grip: Grip? = none
+var drag: Drag? = none
 pub var hovered: Part? = none
 
-pub live is_holding = @grip is not none
+pub live is_holding = @drag is not none
 
-fn position_of(event: PointerEvent, height: F64) -> Vec {
-  Camera.fitting(event.width, event.height).position_at(vec(event.x, event.y), height: height)
+// Where the pointer is on the canvas, with the camera that the canvas is drawn by.
+data Pointer { lens: Camera, pixel: Vec }
+
+fn Pointer.new(event: PointerEvent) -> Pointer {
+  Pointer { lens: Camera.fitting(event.width, event.height), pixel: vec(event.x, event.y) }
 }
 
-fn is_on_clay(event: PointerEvent) -> Bool { position_of(event, 0.0).length() <= wheel.radius }
+// The point of the room that it's over, on the level that a part is dragged about on.
+fn Pointer.level_with(self, height: F64) -> Vec { @lens.position_at(@pixel, height: height) }
 
-// Over a cup, the ramp gets just what it covers, since on a phone its margin would hide the rest.
-fn cup_at(event: PointerEvent) -> HeldCup? {
-  if not game.round.can_move_cups or sponge.is_taken or is_on_clay(event) { return none }
-  lens = Camera.fitting(event.width, event.height)
-  pixel = vec(event.x, event.y)
-  if chute.covers(lens, game.ramp, pixel) { return none }
-  standing = game.round.studio.cups
-  number = try pottery.cup_at(lens, standing, pixel)
-  HeldCup {
-    number,
-    place: standing.all[number].bearing,
-    taken_at: position_of(event, cup_rim_height),
-  }
-}
+fn Pointer.on_clay(self) -> Vec { @level_with(0.0) }
 
-fn part_at(event: PointerEvent) -> Part? {
+fn part_at(pointer: Pointer) -> Part? {
   if demo.is_on { return none }
   if sponge.is_taken { return :sponge }
-  if cup_at(event) is not none { return :cup }
-  lens = Camera.fitting(event.width, event.height)
-  match chute.part_at(lens, game.ramp, vec(event.x, event.y)) {
+  is_on_clay = pointer.on_clay().length() <= wheel.radius
+  if not is_on_clay and cup_at(pointer) is some(number) { return :cup(number) }
+  match chute.part_at(pointer.lens, game.ramp, pointer.pixel) {
     some(:knob) => :knob
     some(:body) => :body
-    none => if is_on_clay(event) { :clay } else { none }
+    none => if is_on_clay { :clay } else { none }
   }
 }
 
-pub fn press(event: PointerEvent) {
-  if @grip is not none or event.button != 0 { return }
-  part = part_at(event) else return
+// Over a cup, the ramp gets just what it covers, since on a phone its margin would hide the rest.
+fn cup_at(pointer: Pointer) -> Size? {
+  if not game.round.can_move_cups { return none }
+  if chute.covers(pointer.lens, game.ramp, pointer.pixel) { return none }
+  pottery.cup_at(pointer.lens, game.round.studio.cups, pointer.pixel)
+}
+
+fn grip_on(part: Part, pointer: Pointer) -> Grip {
   top = game.ramp.point(1.0)
-  (held, height) = match part {
-    :knob => (top.position, top.height)
-    :body => (game.ramp.spot(), 0.0)
-    :clay | :sponge => (position_of(event, 0.0), 0.0)
-    :cup => (position_of(event, cup_rim_height), cup_rim_height)
-  }
+  match part {
+    :knob => :knob(top.position - pointer.level_with(top.height), game.ramp)
+    :body => :body(game.ramp.spot() - pointer.on_clay(), game.ramp)
 
-  offset = held - position_of(event, height)
-  @grip = Grip { pointer: event.id, part, offset, height, before: game.ramp, cup: cup_at(event) }
-  if @grip?.cup is some(cup) { chosen_cup.choose(cup.number) }
-  if part is :clay | :sponge { move(event) }
-}
-
-pub fn move(event: PointerEvent) {
-  held = @grip else {
-    @hovered = part_at(event)
-    return
-  }
-
-  if event.id != held.pointer { return }
-  point = position_of(event, held.height) + held.offset
-  match held.part {
-    :knob => game.set_ramp(gesture.pulled_to(game.ramp, point))
-    :body | :clay => game.set_ramp(gesture.moved_to(game.ramp, point))
-    :sponge => game.press_sponge(point)
-    :cup => if held.cup is some(cup) {
-      game.move_cup(cup.number, gesture.slid(cup.place, cup.taken_at, point))
+    // The ramp comes to a press on bare clay, and is carried from there.
+    :clay => :body(origin, game.ramp)
+    :sponge => :sponge(game.ramp)
+    :cup(number) => {
+      place = game.round.studio.cups.all[number].bearing
+      :cup(number, place, pointer.level_with(cup_rim_height))
     }
   }
 }
 
+fn follow(grip: Grip, pointer: Pointer) {
+  match grip {
+    :knob(offset, before) => {
+      // The knob rises with the speed, but is dragged on the level that it was taken at.
+      top = pointer.level_with(before.point(1.0).height) + offset
+      game.set_ramp(gesture.pulled_to(game.ramp, top))
+    }
+    :body(offset, _) => game.set_ramp(gesture.moved_to(game.ramp, pointer.on_clay() + offset))
+    :sponge(_) => game.press_sponge(pointer.on_clay())
+    :cup(number, place, taken_at) =>
+      game.move_cup(number, gesture.slid(place, taken_at, pointer.level_with(cup_rim_height)))
+  }
+}
+
+pub fn press(event: PointerEvent) {
+  if @drag is not none or event.button != 0 { return }
+  pointer = Pointer(event)
+  part = part_at(pointer) else return
+  grip = grip_on(part, pointer)
+  @drag = Drag { pointer_id: event.id, grip }
+  match part {
+    :cup(number) => chosen_cup.choose(number)
+    :clay | :sponge => follow(grip, pointer)
+    :knob | :body => {}
+  }
+}
+
+pub fn move(event: PointerEvent) {
+  match @drag {
+    some(held) => if held.pointer_id == event.id { follow(held.grip, Pointer(event)) }
+    none => @hovered = part_at(Pointer(event))
+  }
+}
+
 pub fn lift(event: PointerEvent) {
-  if @grip?.pointer == event.id { let_go() }
+  if @drag?.pointer_id == event.id { let_go() }
+}
+
+// If the browser interrupts a drag, the cup or the ramp goes back to where it was.
+pub fn cancel(event: PointerEvent) {
+  held = @drag else return
+  if held.pointer_id != event.id { return }
+  match held.grip {
+    :knob(_, before) | :body(_, before) | :sponge(before) => game.set_ramp(before)
+    :cup(number, place, _) => game.move_cup(number, place)
+  }
+
+  let_go()
 }
 
 fn let_go() {
-  @grip = none
+  @drag = none
   sponge.lift()
 }
 
@@ -108,18 +138,5 @@ fn let_go() {
 task end_interrupted_drag {
   restart on dialogs.open, game.round_number
 
-  if @grip is not none { let_go() }
-}
-
-// If the browser interrupts a drag, the cup or the ramp goes back to where it was.
-pub fn cancel(event: PointerEvent) {
-  if @grip is some(held) and held.pointer == event.id {
-    if held.cup is some(cup) {
-      game.move_cup(cup.number, cup.place)
-    } else {
-      game.set_ramp(held.before)
-    }
-  }
-
-  lift(event)
+  if @drag is not none { let_go() }
 }

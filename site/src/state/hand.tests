@@ -216,13 +216,13 @@ fn setup_of(tab: BrowserTab) -> (List<Text>, Text, Bool) {
 // A new part for the pointer to hold doesn't compile until it has its keys here.
 test "whatever a drag on the canvas does, the keyboard can do too" {
   set_time_limit(120s)
-  part = Part.all[each(0..Part.all.size)]
+  part = each(Part.knob, Part.body, Part.clay, Part.sponge, Part.cup(1))
   (from, to, height) = match part {
     :knob => (knob, vec(0.12, -0.3), knob_height)
     :body => (vec(0.19, 0.0), vec(0.07, 0.25), 0.04)
     :clay => (vec(-0.1, 0.1), vec(0.0, 0.25), 0.0)
     :sponge => (vec(0.0, 0.28), vec(0.0, 0.28), 0.0)
-    :cup => (vec(0.358, 0.0), vec(0.0, 0.358), -0.03)
+    :cup(_) => (vec(0.358, 0.0), vec(0.0, 0.358), -0.03)
   }
 
   keys: List<(Text, Text)> = match part {
@@ -233,7 +233,7 @@ test "whatever a drag on the canvas does, the keyboard can do too" {
       ("Sponge reach", "end"),
       ("Hold it on the clay", "space"),
     ]
-    :cup => [("Cup", "down"), ("Place", "home")]
+    :cup(_) => [("Cup", "down"), ("Place", "home")]
   }
 
   tab = open_game()

@@ -10,7 +10,7 @@ pub view Stage() {
     role="img"
     aria-label="The wheel, seen from the room"
     class.is-played={not demo.is_on}
-    class.can-grab={hand.hovered is some(:knob | :body | :cup)}
+    class.can-grab={hand.hovered is some(:knob | :body | :cup(_))}
     class.can-point={hand.hovered == :clay}
     class.can-wet={sponge.is_taken}
     class.is-holding={hand.is_holding}
