@@ -1,4 +1,5 @@
-// The ramp: a split bamboo, with a knob at its top and a ring on the clay where a marble lands.
+// Draws the ramp: a split bamboo, with a knob at its top and a ring on the clay where a marble
+// lands. Its sizes and outlines are public for chute_press.stet, which measures a press by them.
 import browser
 import ../rules/ball
 import ../rules/plane { Vec, toward, vec }
@@ -7,31 +8,23 @@ import ./brush { Pen }
 import ./camera { Camera }
 import ./colors { Glass }
 import ./glass
-import ./shapes
 
-const half_width = 0.016
+pub const half_width = 0.016
 const piece_count = 10
 
 // The bamboo is painted in bands, from its underside up. `width` is a share of the whole.
-table Band  | width: F64 | lift: F64 | color: Str {
-  underside | 0.8        | -0.012    | "#6b5226"
-  wall      | 1.0        | -0.006    | "#8f7135"
-  face      | 1.0        | 0.0       | "#d9bd7c"
-  groove    | 0.5        | 0.0       | "#bb9a56"
+pub table Band | width: F64 | lift: F64 | color: Str {
+  underside    | 0.8        | -0.012    | "#6b5226"
+  wall         | 1.0        | -0.006    | "#8f7135"
+  face         | 1.0        | 0.0       | "#d9bd7c"
+  groove       | 0.5        | 0.0       | "#bb9a56"
 }
 
-const edge_width = 0.0035
+pub const edge_width = 0.0035
 
 // The knob's ring, in millimeters.
-const knob_radius = 22.0
-const knob_rim = 3.5
-
-// The bamboo's edges and underside stand out this far beyond its width.
-const overhang = 0.004
-
-// However small the parts are drawn, these are big enough for a finger, in pixels.
-const knob_reach = 28.0
-const body_reach = 22.0
+pub const knob_radius = 22.0
+pub const knob_rim = 3.5
 
 // These lie on the wheel, under the marbles.
 pub fn draw_shadow(pen: Pen, lens: Camera, shown: Ramp) {
@@ -78,52 +71,6 @@ pub fn draw_knob(pen: Pen, lens: Camera, shown: Ramp, waiting: Glass?) {
   if waiting is some(tint) { glass.draw_sphere(pen, tint) }
 }
 
-fn knob_of(shown: Ramp) -> RampPoint {
-  top = shown.point(1.0)
-  RampPoint { ..top, height: top.height + ball.radius }
-}
-
-pub type Part = knob | body
-
-// A press takes the part that shows there, or from just outside, the one whose paint is nearer.
-pub fn part_at(lens: Camera, shown: Ramp, pixel: Vec) -> Part? {
-  is_in_reach =
-    is_on_knob(lens, shown, pixel, knob_reach) or is_on_body(lens, shown, pixel, body_reach)
-  if not is_in_reach { return none }
-  to_knob =
-    distance(lens, knob_of(shown), pixel) - (knob_radius + knob_rim / 2.0) / 1000.0 * lens.scale
-  if to_knob <= distance_to_bamboo(lens, shown, pixel) { :knob } else { :body }
-}
-
-// This is 0 on the bamboo, so the knob wins where it's drawn over that.
-fn distance_to_bamboo(lens: Camera, shown: Ramp, pixel: Vec) -> F64 {
-  to_bands = Band.all.map(band => shapes.distance_to_area(outline_of(lens, shown, band), pixel))
-  to_edges = edges_of(lens, shown)
-    .map(edge => shapes.distance_to_line(edge, pixel) - edge_width / 2.0 * lens.scale)
-  max(0.0, (to_bands + to_edges).min() else panic("the bamboo has bands"))
-}
-
-// This takes in a few millimeters more than is drawn.
-pub fn covers(lens: Camera, shown: Ramp, pixel: Vec) -> Bool {
-  is_on_knob(lens, shown, pixel, 0.0) or is_on_body(lens, shown, pixel, 0.0)
-}
-
-// These say whether a pixel is on a part as it's drawn, or within `reach` pixels of its middle.
-fn is_on_knob(lens: Camera, shown: Ramp, pixel: Vec, reach: F64) -> Bool {
-  distance(lens, knob_of(shown), pixel)
-    <= max(reach, (knob_radius + knob_rim) / 1000.0 * lens.scale)
-}
-
-fn is_on_body(lens: Camera, shown: Ramp, pixel: Vec, reach: F64) -> Bool {
-  List
-    .filled_by(20, i => shown.point(F64(i) / 20.0))
-    .any(point => distance(lens, point, pixel) <= max(reach, (half_width + overhang) * lens.scale))
-}
-
-fn distance(lens: Camera, point: RampPoint, pixel: Vec) -> F64 {
-  (lens.pixel_of(point.position, height: point.height) - pixel).length()
-}
-
 // The ramp hangs from the ceiling, by cords that fade into the dark.
 fn draw_cord(pen: Pen, lens: Camera, from: RampPoint) {
   bottom = lens.pixel_of(from.position, height: from.height)
@@ -140,13 +87,18 @@ fn trace(pen: Pen, pixels: [Vec]) {
   for pixel in pixels { pen.line_to(pixel.x, pixel.y) }
 }
 
+pub fn knob_of(shown: Ramp) -> RampPoint {
+  top = shown.point(1.0)
+  RampPoint { ..top, height: top.height + ball.radius }
+}
+
 // This ends where it began.
-fn outline_of(lens: Camera, shown: Ramp, band: Band) -> List<Vec> {
+pub fn outline_of(lens: Camera, shown: Ramp, band: Band) -> List<Vec> {
   up = line_along(lens, shown, band.width, band.lift)
   up + line_along(lens, shown, -band.width, band.lift).reversed() + [up[0]]
 }
 
-fn edges_of(lens: Camera, shown: Ramp) -> List<List<Vec>> {
+pub fn edges_of(lens: Camera, shown: Ramp) -> List<List<Vec>> {
   [1.0, -1.0].map(side => line_along(lens, shown, side, 0.002))
 }
 

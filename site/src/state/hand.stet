@@ -1,6 +1,6 @@
 // What the pointer is doing on the canvas.
 import ../picture/camera { Camera }
-import ../picture/chute
+import ../picture/chute_press
 import ../picture/pottery
 import ../rules/falling { cup_rim_height }
 import ../rules/gesture
@@ -49,7 +49,7 @@ fn part_at(pointer: Pointer) -> Part? {
   if sponge.is_taken { return :sponge }
   is_on_clay = pointer.on_clay().length() <= wheel.radius
   if not is_on_clay and cup_at(pointer) is some(number) { return :cup(number) }
-  match chute.part_at(pointer.lens, game.ramp, pointer.pixel) {
+  match chute_press.part_at(pointer.lens, game.ramp, pointer.pixel) {
     some(:knob) => :knob
     some(:body) => :body
     none => if is_on_clay { :clay } else { none }
@@ -59,7 +59,7 @@ fn part_at(pointer: Pointer) -> Part? {
 // Over a cup, the ramp gets just what it covers, since on a phone its margin would hide the rest.
 fn cup_at(pointer: Pointer) -> Size? {
   if not game.round.can_move_cups { return none }
-  if chute.covers(pointer.lens, game.ramp, pointer.pixel) { return none }
+  if chute_press.covers(pointer.lens, game.ramp, pointer.pixel) { return none }
   pottery.cup_at(pointer.lens, game.round.studio.cups, pointer.pixel)
 }
 

@@ -1,4 +1,6 @@
 // A press is judged here by a cloud of points on the bamboo, which is worked out afresh.
+import ../rules/plane { toward }
+
 type ScreenWidth = Int where 220 <= it <= 2200
 
 // The points are at most 2 mm apart, on the top and the two layers of the underside.
