@@ -1,13 +1,13 @@
 // The end of a round: its tracks, fired into a plate, and where to go next.
 import browser
 import icons { Icon }
-import widgets/dialog
 import ../picture/brush
 import ../picture/plate
 import ../rules/goal
 import ../state/dialogs
 import ../state/game
 import ../state/score
+import ./guarded_dialog { GuardedDialog }
 import ./stars { Stars }
 
 // A reset of the browser's graphics wipes the plate.
@@ -17,24 +17,8 @@ fn paint(canvas: HTMLCanvasElement) {
   canvas.on_contextrestored(_ => plate.draw(pen, game.round))
 }
 
-// In milliseconds. A press that begins sooner after the plate opens may be meant for the wheel.
-const time_to_notice = 1000.0
-
 pub view PlateDialog(is_asked_for: Bool) {
   var has_save_failed = false
-  var opened_at = window.performance.now()
-
-  // This starts out true for a press that was already under way.
-  var is_press_early = true
-
-  // An early press mustn't move the focus either. A click that a key makes has a `detail` of 0.
-  fn ignore_early_presses(frame: HTMLElement) {
-    frame.on_mousedown(event => if @is_press_early { event.prevent_default() }, capture: true)
-    frame.on_click(
-      event => if @is_press_early and event.detail > 0 { event.stop_immediate_propagation() },
-      capture: true,
-    )
-  }
 
   action save() {
     skip if running
@@ -49,12 +33,11 @@ pub view PlateDialog(is_asked_for: Bool) {
     }
   }
 
-  <dialog.Dialog
+  <GuardedDialog
     class="kiln"
     aria-label="Your plate"
+    is_guarded={not is_asked_for}
     on.close={dialogs.close()}
-    on.pointerdown={@is_press_early = event.time_stamp < @opened_at + time_to_notice}
-    on.mount={if not is_asked_for { ignore_early_presses(element) }}
   >
     <canvas
       id="plate"
@@ -74,7 +57,7 @@ pub view PlateDialog(is_asked_for: Bool) {
       <button on.click={save()}><Icon name={icons.download}/>"Save picture"</button>
       <Onward/>
     </div>
-  </dialog.Dialog>
+  </GuardedDialog>
 }
 
 view Summary() {
