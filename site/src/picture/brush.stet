@@ -54,12 +54,15 @@ pub fn new_sheet(size: Int) -> Pen {
   sheet.width = size
   sheet.height = size
   pen = sheet.get_context("2d") else panic("a new canvas always has a 2D pen")
-  pen.line_cap = :round
   pen.line_join = :round
+
+  // `is_lost` depends on this, so change a sheet's cap only between `save` and `restore`.
+  pen.line_cap = :round
   pen
 }
 
-// When the browser resets its graphics, a sheet loses its paint, and its pen loses its settings.
+// When the browser resets its graphics, a sheet loses its paint, and its pen loses its settings. So
+// a cap that's no longer the round one from `new_sheet` means that the paint has gone.
 pub fn is_lost(sheet: Pen) -> Bool { sheet.line_cap != :round }
 
 // Gives a canvas as many pixels as it covers on the screen, and wipes it. Returns its size.

@@ -6,11 +6,13 @@ import ../state/game
 import ./slider { Slider }
 
 pub view CupSettings() {
+  // An input doesn't say what caused it, so this notes whether a press or a key came last.
   var is_by_pointer = false
   live standing = game.round.studio.cups
   live place = @standing.all[chosen_cup.number].bearing
 
   // An arrow key asks for a degree at a time, which alone would never get a cup past its neighbor.
+  // A slow drag does too, but mustn't hop, since its next step would bring the cup back.
   fn slide(wanted: Bearing) {
     step = wanted - @place
     is_arrow = step.abs() == 1 and not @is_by_pointer
