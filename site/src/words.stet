@@ -1,6 +1,5 @@
-// The sentences that tell the player what a marble did, or would do.
+// The news, the tally and Look back's account of a roll. What the coach says is in coach.stet.
 import ./picture/colors { glaze_of }
-import ./rules/ball { Tilt }
 import ./rules/cups { Cups }
 import ./rules/goal
 import ./rules/marble { Marble, Studio }
@@ -68,27 +67,6 @@ fn doing(rolled: Marble, studio: Studio) -> Text {
   }
 }
 
-pub fn prediction(ghost: Marble, playing: Round) -> Text {
-  made = loops(ghost.winding.loops())
-  match ghost.stage {
-    :in_cup(cup) if goal.would_fill(playing, ghost) => "Roll now: {made}, then the {cup_name(cup)}!"
-    :in_cup(cup) if goal.filler(playing, cup) is not none =>
-      "This would reach the {cup_name(cup)} again."
-    :in_cup(cup) => "This would reach the {cup_name(cup)}, but with {made}."
-    :on_floor => "This would make {made}, then hit the floor."
-    :on_ramp | :on_wheel | :in_air(_) => "Where the line ends, you’re on your own."
-  }
-}
-
-// As the coach would say it, but of a shot that can't be rolled this instant.
-pub fn what_if(ghost: Marble, playing: Round) -> Text {
-  if ghost.stage is :in_cup(cup) and goal.would_fill(playing, ghost) {
-    return "This would make {loops(ghost.winding.loops())}, then fill the {cup_name(cup)}."
-  }
-
-  prediction(ghost, playing)
-}
-
 pub fn tally(counts: Tally) -> Text {
   parts = [
     (counts.rolling, "rolling"),
@@ -101,12 +79,4 @@ pub fn tally(counts: Tally) -> Text {
   }
 
   line
-}
-
-pub fn tilt(slope: Tilt) -> Text {
-  if slope.tenths == 0 { "level" } else { "0.{slope.tenths}°" }
-}
-
-pub fn turn(degrees: Int) -> Text {
-  if degrees < 0 { "−{-degrees}°" } else { "{degrees}°" }
 }

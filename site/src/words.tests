@@ -3,7 +3,6 @@ import ./rules/lessons { Lesson, first_ramp }
 import ./rules/playable { Playable, coasting }
 import ./rules/ramp { Ramp }
 import ./rules/replay { Replay }
-import ./rules/what_if { WhatIf }
 
 fn review_of(played: History, number: Size) -> Text {
   review(Replay(played.recordings[number], number).at_end, number)
@@ -109,21 +108,4 @@ test "on a still wheel, a marble rolls from the moment that it lands, even on we
   var played = History(Lesson.wet_ring.start())
   played.roll(Ramp { ..first_ramp, reach: 170 })
   expect readouts(played, [72]) == ["0.60 s · 0 rpm · no loops · rolling on wet clay"]
-}
-
-test "What if says how its line would end, for the cups as they're filled now" {
-  var played = History(coasting(:long_way, 70.0))
-  played.roll(first_ramp)
-  trial = WhatIf.as_rolled(played.recordings[0].start, 0, played.round.studio.cups)
-  mended = WhatIf { ..trial, rpm: 84, turn: 34 }
-  expect [trial, WhatIf { ..trial, turn: 39 }, mended].map(it => what_if(it.line(), played.round))
-    == [
-      "This would make 2 loops, then hit the floor.",
-      "This would reach the Cobalt cup, but with 2 loops.",
-      "This would make 3 loops, then fill the Cobalt cup.",
-    ]
-
-  played.spin_to(84.0)
-  played.roll(mended.shot().ramp)
-  expect what_if(mended.line(), played.round) == "This would reach the Cobalt cup again."
 }

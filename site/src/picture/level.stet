@@ -3,12 +3,16 @@ import browser
 import ../rules/ball { Tilt }
 import ../rules/falling { floor_height }
 import ../rules/plane { angle_of, toward, vec }
-import ../words
 import ./brush { Pen }
 import ./camera { Camera }
 import ./colors
 
 const place = vec(-0.39, -0.27)
+
+// Tilt's slider shows this too.
+pub fn label(slope: Tilt) -> Text {
+  if slope.tenths == 0 { "level" } else { "0.{slope.tenths}°" }
+}
 
 pub fn draw(pen: Pen, lens: Camera, slope: Tilt) {
   if slope.tenths == 0 { return }
@@ -25,5 +29,5 @@ pub fn draw(pen: Pen, lens: Camera, slope: Tilt) {
 
   brush.stroke(pen, 0.005, colors.chalk)
   lens.face(pen, place, height: floor_height)
-  brush.write(pen, "{words.tilt(slope)} downhill", 19.0, vec(0.0, 50.0))
+  brush.write(pen, "{label(slope)} downhill", 19.0, vec(0.0, 50.0))
 }

@@ -45,7 +45,6 @@ pub live is_free_play = @lesson == :free_play
 pub live tally = @round.tally()
 pub live can_roll = @round.can_release()
 pub live can_look_back = @played.last_ended is not none
-pub live is_marble_waiting = @round.marbles.any(rolled => rolled.is_waiting())
 live guide_seconds = if demo.is_on { 0 } else { @lesson.guide_seconds }
 pub live guide = forecast(@round.studio, @ramp, @guide_seconds * ticks_a_second)
 pub live rpm = whole_rpm(@round.studio.wheel.rpm)

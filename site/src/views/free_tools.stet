@@ -1,9 +1,9 @@
 // What can be done to the wheel in free play.
 import icons { Icon }
+import ../picture/level
 import ../rules/ball { Tilt }
 import ../state/game
 import ../state/sponge
-import ../words
 import ./slider { Slider }
 
 pub view FreeTools() {
@@ -22,7 +22,7 @@ pub view FreeTools() {
     <Slider
       label="Tilt"
       amount={@tilt.tenths}
-      shown={words.tilt(@tilt)}
+      shown={level.label(@tilt)}
       high={5}
       on.slide={game.set_tilt(Tilt { ..@tilt, tenths: value })}
     />

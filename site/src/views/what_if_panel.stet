@@ -1,12 +1,12 @@
 // The part of Look back in which a shot is mended.
 import icons { Icon }
+import ../coach
 import ../rules/cups { Cups }
 import ../rules/goal
 import ../rules/marble { Marble }
 import ../rules/what_if { WhatIf }
 import ../state/dialogs
 import ../state/game
-import ../words
 import ./slider { Slider }
 
 // `line` is the trial's, and `cups_then` are the cups that the replay shows.
@@ -56,7 +56,7 @@ view Trial(trial: WhatIf, line: Marble?, on.try_out: WhatIf) {
       <Slider
         label="Turn"
         amount={trial.turn}
-        shown={words.turn(trial.turn)}
+        shown={turn_label(trial.turn)}
         low={-180}
         high={180}
         on.slide={on.try_out(WhatIf { ..trial, turn: value })}
@@ -64,9 +64,13 @@ view Trial(trial: WhatIf, line: Marble?, on.try_out: WhatIf) {
     </div>
     if line is some(ghost) {
       <p id="outcome" role="status" class.is-good={goal.would_fill(game.round, ghost)}>
-        {words.what_if(ghost, game.round)}
+        {coach.what_if(game.round, ghost)}
       </p>
     }
     <button class="primary small" on.click={use_shot()}>"Use this shot"</button>
   </div>
+}
+
+fn turn_label(degrees: Int) -> Text {
+  if degrees < 0 { "−{-degrees}°" } else { "{degrees}°" }
 }
