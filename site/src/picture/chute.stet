@@ -63,12 +63,12 @@ pub fn draw_faintly(pen: Pen, lens: Camera, other: Ramp) {
 }
 
 // The knob holds the next marble, if there is one.
-pub fn draw_knob(pen: Pen, lens: Camera, shown: Ramp, waiting: Glass?) {
+pub fn draw_knob(pen: Pen, lens: Camera, shown: Ramp, in_knob: Glass?) {
   knob = knob_of(shown)
   lens.face(pen, knob.position, height: knob.height)
   brush.disk(pen, knob_radius, "rgb(40 24 12 / 0.85)")
   brush.ring(pen, knob_radius, knob_rim, colors.gold)
-  if waiting is some(tint) { glass.draw_sphere(pen, tint) }
+  if in_knob is some(tint) { glass.draw_sphere(pen, tint) }
 }
 
 // The ramp hangs from the ceiling, by cords that fade into the dark.

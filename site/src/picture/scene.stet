@@ -35,8 +35,8 @@ pub fn draw(pen: Pen, playing: Round, ghost: Marble, face: Slab, sponge: Vec?) {
   draw_wheel(pen, lens, playing, face)
   draw_on_clay(pen, lens, playing, shown, playing.marbles.size - 1)
   if playing.can_release() { paths.draw_guide(pen, lens, ghost, playing) }
-  waiting: Glass? = if playing.can_release() { glass_of(playing.marbles.size) } else { none }
-  draw_above_clay(pen, lens, playing, shown, waiting)
+  in_knob: Glass? = if playing.can_release() { glass_of(playing.marbles.size) } else { none }
+  draw_above_clay(pen, lens, playing, shown, in_knob)
   if sponge is some(spot) {
     lens.lay_flat(pen, spot)
     brush.ring(pen, clay.smear_half_width, 0.003, colors.chalk)
@@ -118,14 +118,13 @@ fn draw_on_clay(pen: Pen, lens: Camera, playing: Round, shown: Ramp, featured: I
   pen.restore()
 }
 
-// `waiting` is the marble that's in the ramp's knob.
-fn draw_above_clay(pen: Pen, lens: Camera, playing: Round, shown: Ramp, waiting: Glass?) {
+fn draw_above_clay(pen: Pen, lens: Camera, playing: Round, shown: Ramp, in_knob: Glass?) {
   for rolled in playing.marbles {
     if rolled.stage is :on_wheel | :in_air(_) { glass.draw(pen, lens, rolled) }
   }
 
   chute.draw(pen, lens, shown)
-  chute.draw_knob(pen, lens, shown, waiting)
+  chute.draw_knob(pen, lens, shown, in_knob)
   for rolled in playing.marbles { glass.draw_loop_count(pen, lens, rolled) }
 
   // A marble that waits mustn't be hidden by the badge of the one that's in its way.

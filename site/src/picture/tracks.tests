@@ -52,10 +52,11 @@ fn play_crowd() -> Twins {
   twins
 }
 
-// The latest marble's whole path is shown, and the last two seconds of any other's that's going.
-pub fn shown_path(rolled: Marble, is_latest: Bool) -> List<Vec> {
+// The featured marble is the latest, or in a replay the chosen one. Its whole path is shown, and
+// the last two seconds of any other's that's going.
+pub fn shown_path(rolled: Marble, is_featured: Bool) -> List<Vec> {
   path = rolled.track.map(mark => mark.in_room)
-  if is_latest { return path }
+  if is_featured { return path }
   if rolled.stage.is_end() { [] } else { path[max(0, path.size - 240)..] }
 }
 

@@ -56,7 +56,7 @@ test "on a large screen, the top of the knob's gold ring takes hold of the knob"
   tab.type("Reach", "0")
   wait(200ms)
 
-  // The ring is 22 mm round the waiting marble, and heights are drawn at 0.6 of their size.
+  // The ring is 22 mm round the knob's marble, and heights are drawn at 0.6 of their size.
   (top, height) = (vec(0.158, 0.0), knob_height + 0.0135 + 0.022 / 0.6)
   expect color_in_room(tab, top, height: height) == gold
   point_in_room(tab, top, height: height)
@@ -82,7 +82,7 @@ test "the sliders move the ramp that's drawn" {
   wait(200ms)
   expect ramp_settings(tab) == ["90°", "30 cm/s", "180°", "100 mm"]
 
-  // The first marble waits on the knob.
+  // The first marble is in the knob.
   expect is_blue(color_in_room(tab, vec(-0.191, -0.1), height: 0.075 + 0.0135))
 }
 
