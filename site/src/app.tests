@@ -1,8 +1,43 @@
-import test_tabs { BoundingBox, BrowserTab, css, wait }
-import ./helpers { choose_lesson, color_in_room, is_blue, open_game, pixel_of, room, rpm }
+import test_tabs { BoundingBox, BrowserTab, becomes_true, css, wait }
+import ./helpers {
+  choose_lesson, coach, color_in_room, is_blue, open_game, pixel_of, room, rpm, tally,
+}
 import ./rules/plane { Vec, toward, vec }
 
 with test_tabs
+
+test "README.md's example wins lesson 1, even for someone who is slow to roll or has to kick again" {
+  set_time_limit(120s)
+  (delay, kicks_again) = each((0ms, false), (1500ms, false), (500ms, true))
+  tab = open_game()
+  expect tab.is_visible("First circle") and tally(tab) == "7 in hand"
+  expect coach(tab) == "Kick the wheel to set it spinning."
+  for _ in 0..3 {
+    tab.click("Kick")
+    wait(300ms)
+  }
+
+  expect rpm(tab) == 70 and coach(tab) == "This would make 2 loops, then hit the floor."
+  roll_now = "Roll now: 1 loop, then the Cobalt cup!"
+  expect becomes_true(3s, () => coach(tab) == roll_now) and rpm(tab) == 62
+  if kicks_again {
+    wait(3s)
+    tab.click("Kick")
+    wait(3s)
+    expect becomes_true(5s, () => coach(tab) == roll_now)
+  }
+
+  wait(delay)
+  tab.click("Roll")
+  helpers.wait_for_ends(tab)
+  expect helpers.news(tab) == "Marble 1 made 1 loop and landed in the Cobalt cup."
+  wait(2500ms)
+  expect tab.has_text(css("dialog h2"), "Lesson learned")
+  expect tab.attribute(css("dialog .stars"), "aria-label") == "3 of 3 stars"
+  expect tab.texts(css("dialog p")) == ["You filled 1 cup with 1 marble."]
+  tab.click("Next: A quarter turn")
+  expect tab.texts(css("h2")) == ["A quarter turn"]
+}
 
 test "kicks speed the wheel up, the brake slows it, and then it coasts" {
   tab = open_game()
