@@ -168,7 +168,7 @@ The code is in site/src.
 - rules/ has the motion and the scoring, with no vars or views, and all the claims. Start with ball.stet, friction.stet and marble.stet. history.stet records a round, and replay.stet winds a recording. The lemmas are in rules/proofs/.
 - picture/ paints the canvases, and says what's drawn under a press.
 - state/ has the vars that views share, with a file for each subject. Start with game.stet, which has the round and its clock.
-- views/ has the markup. coach.stet has what the coach says, and words.stet has the news and Look back's sentences.
+- views/ has the markup. words.stet has the news and Look back's sentences, and state/coach.stet has the coach's.
 
 The tests share four files of helpers. rules/playable.tests plays a round with no page, helpers.tests works and reads the page, pointing.tests drags by mouse or finger, and picture/readback.tests plays the page in step with a model and reads its pictures. The scripts in test/ reset the graphics, read the cursor and count tones, which a page test can't.
 

@@ -1,4 +1,5 @@
-// The news, the tally and Look back's account of a roll. What the coach says is in coach.stet.
+// The news, the tally and Look back's account of a roll. What the coach says is in
+// state/coach.stet.
 import ./picture/colors { glaze_of }
 import ./rules/cups { Cups }
 import ./rules/goal

@@ -1,10 +1,10 @@
 // The part of Look back in which a shot is mended.
 import icons { Icon }
-import ../coach
 import ../rules/cups { Cups }
 import ../rules/goal
 import ../rules/marble { Marble }
 import ../rules/what_if { WhatIf }
+import ../state/coach
 import ../state/dialogs
 import ../state/game
 import ./slider { Slider }

@@ -1,7 +1,7 @@
-import ./rules/history { History }
-import ./rules/lessons { first_ramp }
-import ./rules/playable { Playable, coasting }
-import ./rules/what_if { WhatIf }
+import ../rules/history { History }
+import ../rules/lessons { first_ramp }
+import ../rules/playable { Playable, coasting }
+import ../rules/what_if { WhatIf }
 
 test "What if says how its line would end, for the cups as they're filled now" {
   var played = History(coasting(:long_way, 70.0))

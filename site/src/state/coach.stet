@@ -1,37 +1,40 @@
-// What the coach says of a shot that hasn't been rolled. `ghost` is that shot's forecast.
-import ./rules/goal
-import ./rules/marble { Marble }
-import ./rules/round { Round }
-import ./rules/wheel { whole_rpm }
-import ./words { cup_name, loops }
+// What the coach says of a shot that hasn't been rolled. The next shot's forecast, `game.guide`, is
+// slow to work out, so it's read only once nothing else has to be said.
+import ../rules/goal
+import ../rules/marble { Marble }
+import ../rules/round { Round }
+import ../words { cup_name, loops }
+import ./game
+import ./sponge
 
 // Below this, a marble seldom makes a whole loop.
 const looping_rpm = 40
 
-pub fn is_good_moment(playing: Round, ghost: Marble, has_sponge: Bool) -> Bool {
-  playing.can_release() and not has_sponge and goal.would_fill(playing, ghost)
-}
+live is_marble_waiting = game.round.marbles.any(rolled => rolled.is_waiting())
 
-pub fn advice(playing: Round, ghost: Marble, has_sponge: Bool) -> Text {
-  if playing.marbles.any(rolled => rolled.is_waiting()) { return "Waiting for a clear spot." }
-  if has_sponge and playing.studio.clay.is_sponge_dry() {
+pub live is_good_moment =
+  game.can_roll and not sponge.is_taken and goal.would_fill(game.round, game.guide)
+
+pub fn advice() -> Text {
+  if @is_marble_waiting { return "Waiting for a clear spot." }
+  if sponge.is_taken and game.round.studio.clay.is_sponge_dry() {
     return "The sponge is dry. Start over for fresh clay."
   }
 
-  if has_sponge { return "Hold the sponge on the clay to wet it." }
-  if playing.in_hand() == 0 { return "That was the last marble." }
-  if not playing.can_release() { return "" }
-  if not is_good_moment(playing, ghost, has_sponge) {
-    rpm = whole_rpm(playing.studio.wheel.rpm)
-    if rpm == 0 { return "Kick the wheel to set it spinning." }
-    if rpm < looping_rpm and playing.tally().rolling == 0 {
+  if sponge.is_taken { return "Hold the sponge on the clay to wet it." }
+  if game.tally.in_hand == 0 { return "That was the last marble." }
+  if not game.can_roll { return "" }
+  if not @is_good_moment {
+    if game.rpm == 0 { return "Kick the wheel to set it spinning." }
+    if game.rpm < looping_rpm and game.tally.rolling == 0 {
       return "Kick again. A faster wheel makes tighter loops."
     }
   }
 
-  prediction(playing, ghost)
+  prediction(game.round, game.guide)
 }
 
+// `ghost` is the shot's forecast.
 fn prediction(playing: Round, ghost: Marble) -> Text {
   made = loops(ghost.winding.loops())
   match ghost.stage {
